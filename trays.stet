@@ -1,0 +1,1 @@
+// Plans how surgical instrument trays circulate through a hospital's supply room.
