@@ -1,0 +1,47 @@
+// What the caller supplies. Times are whole minutes from the start of the plan, and records refer
+// to each other by name.
+
+pub data Room {
+  programs: List<Program> = [],
+  machines: List<Machine> = [],
+  recipes: List<Recipe> = [],
+  trays: List<Tray> = [],
+  instruments: List<Instrument> = [],
+  shifts: List<Shift> = [],
+  bookings: List<Booking> = [],
+}
+
+// A washing or sterilizing cycle. Trays can share a load only if they need the same program.
+pub data Program { name: Text, minutes: Int }
+
+pub type MachineKind = washer | sterilizer
+
+// The capacity is in the same unit as a recipe's size.
+pub data Machine { name: Text, kind: MachineKind, capacity: Int, programs: List<Text> }
+
+pub data Recipe {
+  name: Text,
+  tools: List<Text>,  // One entry for each instrument, so two clamps are listed twice.
+  size: Int,
+  wash_program: Text,
+  assembly_minutes: Int,
+  sterilize_program: Text,
+  cooling_minutes: Int,
+}
+
+// The state of a tray when the plan starts. A sterile one is cool, and its load passed its test.
+pub type Condition = dirty | washed | sterile
+
+pub data Tray { name: Text, recipe: Text, condition: Condition }
+
+// One physical instrument. It's a spare if it has no tray.
+pub data Instrument { name: Text, tool: Text, tray: Text? }
+
+// One person is at work from `start` until just before `end`.
+pub data Shift { worker: Text, start: Int, end: Int }
+
+// An operation needs one tray of a recipe, and returns it `minutes` after it's issued.
+pub data Booking { operation: Text, recipe: Text, needed_at: Int, minutes: Int }
+
+// Why a room was refused: the name of one of its lists, a position in that list, and the fault.
+pub data Invalid { list: Text, position: Int, message: Text }

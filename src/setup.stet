@@ -1,0 +1,215 @@
+// Checks a room, and replaces its names by positions. Each list keeps the order that the caller
+// gave it, so a position means the same thing in a Room, a Setup and a Report.
+
+import ./room { Condition, Invalid, MachineKind, Room, Shift }
+
+// About 4,000 years of minutes. Keeping inputs to 31 bits means that their sums can't overflow.
+pub const max_number = 2_147_483_647
+
+pub data Setup {
+  program_minutes: List<Int>,
+  machines: List<Machine>,
+  recipes: List<Recipe>,
+  trays: List<Tray>,
+  instrument_tools: List<Int>,
+  tool_names: List<Text>,
+  shifts: List<Shift>,
+  bookings: List<Booking>,
+}
+
+pub data Machine { kind: MachineKind, capacity: Int, programs: List<Int> }
+
+// How many minutes each step of processing takes.
+pub data Times { wash: Int, assembly: Int, sterilize: Int, cooling: Int }
+
+pub data Recipe {
+  tools: List<Int>,  // The tool that belongs in each slot.
+  size: Int,
+  wash_program: Int,
+  sterilize_program: Int,
+  times: Times,
+}
+
+// `contents` has the instrument in each of the recipe's slots, or none where it's missing.
+pub data Tray { recipe: Int, condition: Condition, contents: List<Int?> }
+
+pub data Booking { recipe: Int, needed_at: Int, minutes: Int }
+
+pub fn Recipe.program(self, kind: MachineKind) -> Int {
+  match kind {
+    :washer => @wash_program
+    :sterilizer => @sterilize_program
+  }
+}
+
+pub fn Machine.accepts(self, recipe: Recipe) -> Bool {
+  recipe.size <= @capacity and @programs.has(recipe.program(@kind))
+}
+
+pub fn Setup.new(room: Room) -> Setup {
+  programs = positions("programs", room.programs.map(program => program.name))
+  recipes = positions("recipes", room.recipes.map(recipe => recipe.name))
+  trays = positions("trays", room.trays.map(tray => tray.name))
+  _ = positions("machines", room.machines.map(machine => machine.name))
+  _ = positions("instruments", room.instruments.map(instrument => instrument.name))
+
+  var tools = Map<Text, Int>()
+  for recipe in room.recipes {
+    for tool in recipe.tools { _ = tools.get_or_insert(tool, tools.size) }
+  }
+
+  for instrument in room.instruments { _ = tools.get_or_insert(instrument.tool, tools.size) }
+
+  var setup = Setup {
+    program_minutes: [],
+    machines: [],
+    recipes: [],
+    trays: [],
+    instrument_tools: room.instruments.map(instrument => tools[instrument.tool]),
+    tool_names: tools.keys(),
+    shifts: room.shifts,
+    bookings: [],
+  }
+
+  setup.add_machines(room, programs)
+  setup.add_recipes(room, programs, tools)
+  setup.add_trays(room, recipes, trays)
+  setup.add_bookings(room, recipes)
+  check_shifts(room.shifts)
+  setup
+}
+
+fn Setup.add_machines(edit self, room: Room, programs: Map<Text, Int>) {
+  for position, program in room.programs {
+    row = Row { list: "programs", position }
+    @program_minutes.push(row.number("minutes", program.minutes, 1))
+  }
+
+  for position, machine in room.machines {
+    row = Row { list: "machines", position }
+    @machines.push(Machine {
+      kind: machine.kind,
+      capacity: row.number("capacity", machine.capacity, 1),
+      programs: machine.programs.map(name => row.find("program", name, programs)),
+    })
+  }
+}
+
+fn Setup.add_recipes(edit self, room: Room, programs: Map<Text, Int>, tools: Map<Text, Int>) {
+  for position, given in room.recipes {
+    row = Row { list: "recipes", position }
+    wash_program = row.find("program", given.wash_program, programs)
+    sterilize_program = row.find("program", given.sterilize_program, programs)
+    recipe = Recipe {
+      tools: given.tools.map(tool => tools[tool]),
+      size: row.number("size", given.size, 1),
+      wash_program,
+      sterilize_program,
+      times: Times {
+        wash: @program_minutes[wash_program],
+        assembly: row.number("assembly minutes", given.assembly_minutes, 1),
+        sterilize: @program_minutes[sterilize_program],
+        cooling: row.number("cooling minutes", given.cooling_minutes, 0),
+      },
+    }
+
+    // Otherwise its trays would wait forever, and the report wouldn't say why.
+    for kind in MachineKind.all {
+      if not @machines.any(machine => machine.kind == kind and machine.accepts(recipe)) {
+        fail row.invalid("no {kind.name} both runs its program and has room for it")
+      }
+    }
+
+    @recipes.push(recipe)
+  }
+}
+
+fn Setup.add_trays(edit self, room: Room, recipes: Map<Text, Int>, trays: Map<Text, Int>) {
+  for position, tray in room.trays {
+    recipe = Row { list: "trays", position }.find("recipe", tray.recipe, recipes)
+    contents = List<Int?>.filled(@recipes[recipe].tools.size, none)
+    @trays.push(Tray { recipe, condition: tray.condition, contents })
+  }
+
+  for position, instrument in room.instruments {
+    name = instrument.tray else continue
+    row = Row { list: "instruments", position }
+    edit tray = @trays[row.find("tray", name, trays)]
+    tools = @recipes[tray.recipe].tools
+    slot = free_slot(tools, @instrument_tools[position], slot => tray.contents[slot] is none)
+      else fail row.invalid("tray \"{name}\" has no place left for \"{instrument.tool}\"")
+    tray.contents[slot] = position
+  }
+
+  for position, tray in @trays {
+    if tray.condition == :sterile and tray.contents.find(none) is some(slot) {
+      tool = @tool_names[@recipes[tray.recipe].tools[slot]]
+      fail Row { list: "trays", position }.invalid("it's marked sterile but lacks \"{tool}\"")
+    }
+  }
+}
+
+fn Setup.add_bookings(edit self, room: Room, recipes: Map<Text, Int>) {
+  for position, booking in room.bookings {
+    row = Row { list: "bookings", position }
+    @bookings.push(Booking {
+      recipe: row.find("recipe", booking.recipe, recipes),
+      needed_at: row.number("needed at", booking.needed_at, 0),
+      minutes: row.number("minutes", booking.minutes, 1),
+    })
+  }
+}
+
+// The planner treats each shift as a pair of hands, so one worker's shifts mustn't overlap.
+fn check_shifts(shifts: [Shift]) {
+  var busy_until = Map<Text, Int>()
+  for position in List.filled_by(shifts.size, i => i).sorted_by(i => shifts[i].start) {
+    shift = shifts[position]
+    row = Row { list: "shifts", position }
+    start = row.number("start", shift.start, 0)
+    if busy_until.get(shift.worker) is some(end) and start < end {
+      fail row.invalid("\"{shift.worker}\" is already on another shift")
+    }
+
+    busy_until[shift.worker] = row.number("end", shift.end, start + 1)
+  }
+}
+
+fn free_slot(tools: [Int], tool: Int, is_free: fn(Int) -> Bool) -> Int? {
+  for slot, wanted in tools {
+    if wanted == tool and is_free(slot) { return slot }
+  }
+
+  none
+}
+
+fn positions(list: Str, names: [Text]) -> Map<Text, Int> {
+  var found = Map<Text, Int>()
+  for position, name in names {
+    row = Row { list, position }
+    if name.is_empty() { fail row.invalid("it has no name") }
+    if found.has(name) { fail row.invalid("\"{name}\" is listed twice") }
+    found[name] = position
+  }
+
+  found
+}
+
+// The record that's being checked.
+type Row { list: Str, position: Int }
+
+fn Row.invalid(self, message: Str) -> Invalid {
+  Invalid { list: @list, position: @position, message }
+}
+
+fn Row.number(self, what: Str, number: Int, low: Int, high: Int = max_number) -> Int {
+  if not low <= number <= high {
+    fail @invalid("{what} must be from {low} to {high}, but is {number}")
+  }
+
+  number
+}
+
+fn Row.find(self, what: Str, name: Str, known: Map<Text, Int>) -> Int {
+  known.get(name) else fail @invalid("there's no {what} \"{name}\"")
+}

@@ -1,0 +1,65 @@
+import /tests/rooms { add_instrument, add_tray, book, small_room }
+
+// Returns why a good room is refused after the change.
+fn refusal(change: fn(edit Room)) -> Text {
+  var given = small_room()
+  add_tray(edit given, "hip", :sterile)
+  book(edit given, "hip", 100)
+  change(edit given)
+  _ = Setup.new(given) catch e { return "{e.list}[{e.position}]: {e.message}" }
+  "accepted"
+}
+
+test "instruments go into the slots for their tools, and the rest are spares" {
+  var given = small_room()
+  add_instrument(edit given, "hook")
+  add_tray(edit given, "hand", :dirty, without: ["clamp"])
+  setup = Setup.new(given)
+  expect setup.trays == [Tray { recipe: 2, condition: :dirty, contents: [none, 1, 2] }]
+  expect setup.instrument_tools.map(tool => setup.tool_names[tool]) == ["hook", "hook", "hook"]
+  expect setup.recipes[2].times == Times { wash: 30, assembly: 10, sterilize: 40, cooling: 20 }
+}
+
+test "an empty room is accepted" { expect Setup.new(Room {}).trays.is_empty() }
+
+test "names have to be present, unique and known" {
+  expect refusal((edit r) => r.trays[0].name = "") == "trays[0]: it has no name"
+  expect refusal((edit r) => r.instruments[1].name = "clamp 0")
+    == `instruments[1]: "clamp 0" is listed twice`
+  expect refusal((edit r) => r.bookings[0].recipe = "toe") == `bookings[0]: there's no recipe "toe"`
+  expect refusal((edit r) => r.trays[0].recipe = "toe") == `trays[0]: there's no recipe "toe"`
+  expect refusal((edit r) => r.instruments[0].tray = "x") == `instruments[0]: there's no tray "x"`
+  expect refusal((edit r) => r.machines[1].programs.push("x"))
+    == `machines[1]: there's no program "x"`
+}
+
+test "numbers have to be in range" {
+  expect refusal((edit r) => r.programs[2].minutes = 0)
+    == "programs[2]: minutes must be from 1 to 2147483647, but is 0"
+  expect refusal((edit r) => r.bookings[0].needed_at = max_number + 1)
+    == "bookings[0]: needed at must be from 0 to 2147483647, but is 2147483648"
+  expect refusal((edit r) => r.shifts[0].end = 0)
+    == "shifts[0]: end must be from 1 to 2147483647, but is 0"
+  expect refusal((edit r) => r.recipes[0].cooling_minutes = 0) == "accepted"
+}
+
+test "a tray holds only what its recipe lists, and all of that if it's sterile" {
+  expect refusal((edit r) => add_instrument(edit r, "saw", "hip 0"))
+    == `instruments[2]: tray "hip 0" has no place left for "saw"`
+  expect refusal((edit r) => r.instruments[1].tray = none)
+    == `trays[0]: it's marked sterile but lacks "saw"`
+}
+
+test "each recipe needs a washer and a sterilizer" {
+  expect refusal((edit r) => r.recipes[1].size = 5)
+    == "recipes[1]: no washer both runs its program and has room for it"
+  expect refusal((edit r) => r.recipes[1].sterilize_program = "wash")
+    == "recipes[1]: no sterilizer both runs its program and has room for it"
+}
+
+test "a worker's shifts may touch, but not overlap" {
+  expect refusal((edit r) => r.shifts.insert(0, Shift { worker: "Ann", start: 9_999, end: 20_000 }))
+    == `shifts[0]: "Ann" is already on another shift`
+  expect refusal((edit r) => r.shifts.push(Shift { worker: "Ann", start: 10_000, end: 20_000 }))
+    == "accepted"
+}

@@ -1,0 +1,55 @@
+// A small room for tests to build on.
+
+import /src/room { Booking, Condition, Instrument, Machine, Program, Recipe, Room, Shift, Tray }
+
+// Has one washer, one sterilizer and one worker, but no trays. Processing a tray takes 30 minutes
+// to wash, 10 to assemble, 40 to sterilize and 20 to cool, which is 100 in all.
+pub fn small_room() -> Room {
+  Room {
+    programs: [
+      Program { name: "wash", minutes: 30 },
+      Program { name: "steam", minutes: 40 },
+      Program { name: "plasma", minutes: 50 },
+    ],
+    machines: [
+      Machine { name: "washer", kind: :washer, capacity: 4, programs: ["wash"] },
+      Machine { name: "sterilizer", kind: :sterilizer, capacity: 4, programs: ["steam", "plasma"] },
+    ],
+    recipes: [
+      recipe("hip", ["clamp", "saw"]),
+      recipe("knee", ["clamp", "drill"]),
+      recipe("hand", ["clamp", "hook", "hook"]),
+    ],
+    shifts: [Shift { worker: "Ann", start: 0, end: 10_000 }],
+  }
+}
+
+pub fn recipe(name: Str, tools: [Str]) -> Recipe {
+  Recipe {
+    name,
+    tools: tools.map(tool => "{tool}"),
+    size: 1,
+    wash_program: "wash",
+    assembly_minutes: 10,
+    sterilize_program: "steam",
+    cooling_minutes: 20,
+  }
+}
+
+// Adds a tray with all of its recipe's instruments, apart from the tools in `without`.
+pub fn add_tray(edit room: Room, recipe: Str, condition: Condition, without: [Str] = []) {
+  name = "{recipe} {room.trays.size}"
+  room.trays.push(Tray { name, recipe, condition })
+  found = room.recipes.first_where(each => each.name == recipe) else panic("no such recipe")
+  for tool in copy found.tools {
+    if not without.has(tool) { add_instrument(edit room, tool, name) }
+  }
+}
+
+pub fn add_instrument(edit room: Room, tool: Str, tray: Text? = none) {
+  room.instruments.push(Instrument { name: "{tool} {room.instruments.size}", tool, tray })
+}
+
+pub fn book(edit room: Room, recipe: Str, needed_at: Int, minutes: Int = 60) {
+  room.bookings.push(Booking { operation: "op {room.bookings.size}", recipe, needed_at, minutes })
+}
