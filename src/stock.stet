@@ -1,0 +1,228 @@
+// Keeps track of every tray and instrument. The planner decides what to do, but it can only change
+// them through these methods, so the safety rules here hold whatever it decides.
+
+import ./room { Condition }
+import ./setup { Setup, Times }
+
+// The stages of a tray's round, in order. A dirty, washed or packed tray is waiting for the next
+// step, and a ready one is on the shelf.
+pub type Stage =
+  | dirty
+  | washing
+  | washed
+  | assembling
+  | packed
+  | sterilizing
+  | cooling
+  | ready
+  | in_use
+
+// Why a slot is empty.
+pub type Origin = start
+
+// A slot holds an instrument, or is empty.
+pub type Slot = holds(Int) | empty(Origin)
+
+pub data SlotId { tray: Int, slot: Int }
+
+pub type Place = in_tray(SlotId) | spare
+
+// A tray entered a stage.
+pub data Move { at: Int, tray: Int, stage: Stage }
+
+pub data Tray {
+  tools: List<Int>,  // The tool that the recipe puts in each slot.
+  times: Times,
+  slots: List<Slot>,
+  stage: Stage = :dirty,
+  since: Int = 0,
+  minutes_out: Int = 0,  // How long its latest operation keeps it.
+}
+
+pub type Stock {
+  pub readonly now: Int = 0,
+  pub readonly trays: List<Tray>,
+  pub readonly places: List<Place>,  // Where each instrument is.
+  instrument_tools: List<Int>,
+  pub readonly moves: List<Move> = [],
+}
+  claim @places.size == @instrument_tools.size
+  claim every tray in @trays { tray.slots.size == tray.tools.size }
+
+  // Every instrument is in exactly one place. It has one entry in `places`, and a slot holds it
+  // just when that entry names the slot.
+  claim every t in 0..@trays.size {
+    every s in 0..@trays[t].slots.size {
+      if @trays[t].slots[s] is :holds(i) {
+        0 <= i < @places.size
+          and @places[i] == :in_tray(SlotId { tray: t, slot: s })
+          and @instrument_tools[i] == @trays[t].tools[s]
+      }
+    }
+  }
+  claim every i in 0..@places.size {
+    if @places[i] is :in_tray(id) {
+      0 <= id.tray < @trays.size
+        and 0 <= id.slot < @trays[id.tray].slots.size
+        and @trays[id.tray].slots[id.slot] == :holds(i)
+    }
+  }
+
+  // From assembly until it's back from its operation, a tray has all of its instruments.
+  claim every tray in @trays {
+    if tray.stage is not (:dirty | :washing | :washed) {
+      every slot in tray.slots { slot is :holds(_) }
+    }
+  }
+
+  // No instrument or tray appears or vanishes, and no tray skips or shortens a step.
+  claim every pub method {
+    @now >= old @now
+      and @instrument_tools == old @instrument_tools
+      and @trays.size == old @trays.size
+      and every t in 0..@trays.size { may_follow((old @trays)[t], @trays[t], @now) }
+  }
+
+spec fn may_follow(was: Tray, tray: Tray, now: Int) -> Bool {
+  elapsed = now - was.since
+  is_in_order = match tray.stage {
+    :dirty => true
+    :washing => was.stage == :dirty
+    :washed => was.stage == :washing and elapsed >= was.times.wash
+    :assembling => was.stage == :washed
+    :packed => was.stage == :assembling and elapsed >= was.times.assembly
+    :sterilizing => was.stage == :packed
+    :cooling => was.stage == :sterilizing and elapsed >= was.times.sterilize
+    :ready => was.stage == :cooling and elapsed >= was.times.cooling
+    :in_use => was.stage == :ready
+  }
+
+  // Whatever changes a tray's contents leaves it dirty, unless it was waiting to be assembled.
+  is_open = tray.stage == :dirty or (was.stage == :washed and tray.stage == :washed)
+
+  tray.tools == was.tools
+    and tray.times == was.times
+    and (is_open or tray.slots == was.slots)
+    and if tray.stage == was.stage {
+      tray.since == was.since
+    } else {
+      is_in_order and tray.since == now
+    }
+}
+
+pub fn Tray.is_complete(self) -> Bool { @slots.all(slot => slot is :holds(_)) }
+
+// Returns when its stage ends, or none if it's waiting for a decision.
+pub fn Tray.busy_until(self) -> Int? {
+  match @stage {
+    :washing => @since + @times.wash
+    :assembling => @since + @times.assembly
+    :sterilizing => @since + @times.sterilize
+    :cooling => @since + @times.cooling
+    :in_use => @since + @minutes_out
+    :dirty | :washed | :packed | :ready => none
+  }
+}
+
+pub fn Stock.new(setup: Setup) -> Stock {
+  var stock = Stock {
+    trays: [],
+    places: List.filled(setup.instrument_tools.size, Place.spare),
+    instrument_tools: setup.instrument_tools,
+  }
+
+  for tray in setup.trays {
+    recipe = setup.recipes[tray.recipe]
+    stock.add_empty_tray(recipe.tools, recipe.times)
+  }
+
+  for id, tray in setup.trays {
+    for slot, held in tray.contents {
+      if held is some(instrument) { stock.put(instrument, SlotId { tray: id, slot }) }
+    }
+
+    // allow(slow-guard): it looks at each tray once.
+    stock.start_as(id, tray.condition)
+  }
+
+  stock
+}
+
+pub fn Stock.advance(edit self, now: Int) {
+  require now >= @now
+
+  @now = now
+}
+
+pub fn Stock.wash(edit self, tray: Int) {
+  require @trays[tray].stage == :dirty
+
+  @enter(tray, :washing)
+}
+
+pub fn Stock.assemble(edit self, tray: Int) {
+  require @trays[tray].stage == :washed and @trays[tray].is_complete()
+
+  @enter(tray, :assembling)
+}
+
+pub fn Stock.sterilize(edit self, tray: Int) {
+  require @trays[tray].stage == :packed
+
+  @enter(tray, :sterilizing)
+}
+
+pub fn Stock.issue(edit self, tray: Int, minutes: Int) {
+  require @trays[tray].stage == :ready
+
+  @trays[tray].minutes_out = minutes
+  @enter(tray, :in_use)
+}
+
+// Moves a tray on if its stage is over, and returns the stage that it has entered.
+pub fn Stock.finish_stage(edit self, tray: Int) -> Stage? {
+  claim (result is not none) == ((old @trays)[tray].busy_until() is some(end) and end <= @now)
+
+  if try @trays[tray].busy_until() > @now { return none }
+  next: Stage = match @trays[tray].stage {
+    :washing => :washed
+    :assembling => :packed
+    :sterilizing => :cooling
+    :cooling => :ready
+    :in_use => :dirty
+    :dirty | :washed | :packed | :ready => panic("a waiting tray isn't busy")
+  }
+
+  @enter(tray, next)
+  next
+}
+
+fn Stock.add_empty_tray(edit self, tools: [Int], times: Times) {
+  @trays.push(Tray { tools, times, slots: List.filled(tools.size, Slot.empty(:start)) })
+}
+
+fn Stock.start_as(edit self, tray: Int, condition: Condition) {
+  require condition != :sterile or @trays[tray].is_complete()
+
+  @enter(tray, match condition {
+    :dirty => :dirty
+    :washed => :washed
+    :sterile => :ready
+  })
+}
+
+fn Stock.enter(edit self, tray: Int, stage: Stage) {
+  proved require stage is :dirty | :washing | :washed or @trays[tray].is_complete()
+
+  @trays[tray].stage = stage
+  @trays[tray].since = @now
+  @moves.push(Move { at: @now, tray, stage })
+}
+
+fn Stock.put(edit self, instrument: Int, into: SlotId) {
+  require @places[instrument] == :spare and @trays[into.tray].slots[into.slot] is :empty(_)
+  require @instrument_tools[instrument] == @trays[into.tray].tools[into.slot]
+
+  @trays[into.tray].slots[into.slot] = :holds(instrument)
+  @places[instrument] = :in_tray(into)
+}
