@@ -9,6 +9,7 @@ pub data Room {
   instruments: List<Instrument> = [],
   shifts: List<Shift> = [],
   bookings: List<Booking> = [],
+  policy: Policy = Policy {},
 }
 
 // A washing or sterilizing cycle. Trays can share a load only if they need the same program.
@@ -42,6 +43,16 @@ pub data Shift { worker: Text, start: Int, end: Int }
 
 // An operation needs one tray of a recipe, and returns it `minutes` after it's issued.
 pub data Booking { operation: Text, recipe: Text, needed_at: Int, minutes: Int }
+
+// The defaults start each machine as soon as it has a tray.
+pub data Policy {
+  // A load that fills this much of a machine is started at once.
+  fill_percent: Int = 0,
+  // An idle machine holds a smaller load until one of its trays has waited this long.
+  max_wait_minutes: Int = 0,
+  // The time allowed for queuing before each of washing, assembly and sterilizing.
+  margin_minutes: Int = 0,
+}
 
 // Why a room was refused: the name of one of its lists, a position in that list, and the fault.
 pub data Invalid { list: Text, position: Int, message: Text }

@@ -1,7 +1,7 @@
 // Checks a room, and replaces its names by positions. Each list keeps the order that the caller
 // gave it, so a position means the same thing in a Room, a Setup and a Report.
 
-import ./room { Condition, Invalid, MachineKind, Room, Shift }
+import ./room { Condition, Invalid, MachineKind, Policy, Room, Shift }
 
 // About 4,000 years of minutes. Keeping inputs to 31 bits means that their sums can't overflow.
 pub const max_number = 2_147_483_647
@@ -15,6 +15,7 @@ pub data Setup {
   tool_names: List<Text>,
   shifts: List<Shift>,
   bookings: List<Booking>,
+  policy: Policy,
 }
 
 pub data Machine { kind: MachineKind, capacity: Int, programs: List<Int> }
@@ -69,6 +70,7 @@ pub fn Setup.new(room: Room) -> Setup {
     tool_names: tools.keys(),
     shifts: room.shifts,
     bookings: [],
+    policy: room.policy,
   }
 
   setup.add_machines(room, programs)
@@ -76,6 +78,7 @@ pub fn Setup.new(room: Room) -> Setup {
   setup.add_trays(room, recipes, trays)
   setup.add_bookings(room, recipes)
   check_shifts(room.shifts)
+  check_policy(room.policy)
   setup
 }
 
@@ -173,6 +176,13 @@ fn check_shifts(shifts: [Shift]) {
 
     busy_until[shift.worker] = row.number("end", shift.end, start + 1)
   }
+}
+
+fn check_policy(policy: Policy) {
+  row = Row { list: "policy", position: 0 }
+  _ = row.number("fill percent", policy.fill_percent, 0, 100)
+  _ = row.number("max wait minutes", policy.max_wait_minutes, 0)
+  _ = row.number("margin minutes", policy.margin_minutes, 0)
 }
 
 fn free_slot(tools: [Int], tool: Int, is_free: fn(Int) -> Bool) -> Int? {

@@ -40,6 +40,8 @@ test "numbers have to be in range" {
     == "bookings[0]: needed at must be from 0 to 2147483647, but is 2147483648"
   expect refusal((edit r) => r.shifts[0].end = 0)
     == "shifts[0]: end must be from 1 to 2147483647, but is 0"
+  expect refusal((edit r) => r.policy.fill_percent = 101)
+    == "policy[0]: fill percent must be from 0 to 100, but is 101"
   expect refusal((edit r) => r.recipes[0].cooling_minutes = 0) == "accepted"
 }
 

@@ -1,0 +1,56 @@
+// Works backward through the shifts to find how late each step may start. A tray that's needed at
+// 7:30 may have to be sterilized the evening before, since nobody is there at night.
+
+import ./room { MachineKind, Shift }
+import ./setup { Times }
+
+// The shifts are in order of their starts, and `reach[i]` is the latest end among the first i + 1.
+pub type Roster { shifts: List<Shift>, reach: List<Int> }
+
+// The minute by which each step should start. It's 0, for at once, if no shift is early enough.
+pub data Deadlines { wash: Int, assembly: Int, sterilize: Int }
+
+pub fn Deadlines.of_machine(self, kind: MachineKind) -> Int {
+  match kind {
+    :washer => @wash
+    :sterilizer => @sterilize
+  }
+}
+
+pub fn Roster.new(given: [Shift]) -> Roster {
+  shifts = given.sorted_by(shift => shift.start)
+  var reach = List<Int>(), latest = 0
+  for shift in shifts {
+    latest = max(latest, shift.end)
+    reach.push(latest)
+  }
+
+  Roster { shifts, reach }
+}
+
+// Returns the last minute, up to `limit`, at which one worker can begin a job and finish it.
+pub fn Roster.latest_start(self, limit: Int, job_minutes: Int) -> Int? {
+  var latest: Int? = none
+  for i in reverse 0..@shifts.partition_point(shift => shift.start <= limit) {
+    if latest is some(found) and found >= min(limit, @reach[i] - job_minutes) { break }
+    start = min(limit, @shifts[i].end - job_minutes)
+    if start >= @shifts[i].start { latest = max(start, latest else start) }
+  }
+
+  latest
+}
+
+// A machine can be started in any minute when someone is at work, and then runs by itself.
+pub fn Roster.latest_machine_start(self, limit: Int) -> Int? { @latest_start(limit, 1) }
+
+pub fn Roster.deadlines(self, needed_at: Int, times: Times, margin: Int) -> Deadlines {
+  sterilize = @deadline(needed_at - times.cooling - times.sterilize, 1, margin)
+  assembly = @deadline(sterilize - times.assembly, times.assembly, margin)
+  Deadlines { wash: @deadline(assembly - times.wash, 1, margin), assembly, sterilize }
+}
+
+// The margin is counted back from a staffed minute, or a night would swallow it.
+fn Roster.deadline(self, limit: Int, job_minutes: Int, margin: Int) -> Int {
+  last_chance = @latest_start(limit, job_minutes) else return 0
+  @latest_start(last_chance - margin, job_minutes) else 0
+}
