@@ -47,6 +47,9 @@ pub fn Machine.accepts(self, recipe: Recipe) -> Bool {
   recipe.size <= @capacity and @programs.has(recipe.program(@kind))
 }
 
+// Bookings are served in order of time, and then in the order that they were listed.
+pub fn Setup.turn(self, booking: Int) -> (Int, Int) { (@bookings[booking].needed_at, booking) }
+
 pub fn Setup.new(room: Room) -> Setup {
   programs = positions("programs", room.programs.map(program => program.name))
   recipes = positions("recipes", room.recipes.map(recipe => recipe.name))

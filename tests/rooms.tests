@@ -1,5 +1,6 @@
 // A small room for tests to build on.
 
+import /src/report { Report }
 import /src/room { Booking, Condition, Instrument, Machine, Program, Recipe, Room, Shift, Tray }
 
 // Has one washer, one sterilizer and one worker, but no trays. Processing a tray takes 30 minutes
@@ -52,4 +53,17 @@ pub fn add_instrument(edit room: Room, tool: Str, tray: Text? = none) {
 
 pub fn book(edit room: Room, recipe: Str, needed_at: Int, minutes: Int = 60) {
   room.bookings.push(Booking { operation: "op {room.bookings.size}", recipe, needed_at, minutes })
+}
+
+// Returns the booking, the tray and the minute of each issue.
+pub fn issues(report: Report) -> List<(Int, Int, Int)> {
+  report.issues.map(issue => (issue.booking, issue.tray, issue.at))
+}
+
+// Returns the stages that a tray went through, as in "dirty 0, washing 5".
+pub fn history(report: Report, tray: Int) -> Text {
+  report.moves
+    .filter(move => move.tray == tray)
+    .map(move => "{move.stage.name} {move.at}")
+    .join(", ")
 }

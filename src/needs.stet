@@ -1,0 +1,37 @@
+// Works out which booking is counting on each tray, which is what makes a tray urgent.
+
+part of planner
+
+// Pairs each recipe's trays, nearest to the shelf first, with its unfilled bookings in turn.
+fn Planner.match_needs(edit self) {
+  for recipe in 0..@trays_of.size {
+    for rank, tray in @trays_of[recipe].sorted_by(tray => @distance_from_shelf(tray)) {
+      @needs[tray] = @unfilled[recipe].get(rank)
+    }
+  }
+}
+
+// An incomplete tray may be stuck, so it comes after every complete one that's in the room.
+fn Planner.distance_from_shelf(self, position: Int) -> (Bool, Bool, Int, Int) {
+  tray = @stock.trays[position]
+  steps_left = Int(Stage.ready) - Int(tray.stage)
+  (tray.stage == :in_use, not tray.is_complete(), steps_left, tray.busy_until() else tray.since)
+}
+
+// Returns the trays in a waiting stage, with the earliest deadline for the next step first.
+fn Planner.queue(self, stage: Stage, deadline_of: fn(Deadlines) -> Int) -> List<Int> {
+  var waiting = List<Int>()
+  for position, tray in @stock.trays {
+    if tray.stage == stage { waiting.push(position) }
+  }
+
+  waiting.sorted_by(tray => {
+    deadline = @needs[tray].map(booking => deadline_of(@deadlines[booking]))
+    (deadline else Int.max_value(), @turn_of(tray), @stock.trays[tray].since)
+  })
+}
+
+// Orders trays by when they're needed. One that no booking is counting on comes last.
+fn Planner.turn_of(self, tray: Int) -> (Int, Int) {
+  if @needs[tray] is some(booking) { @setup.turn(booking) } else { (Int.max_value(), 0) }
+}

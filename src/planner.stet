@@ -1,0 +1,119 @@
+// Runs the supply room from one event to the next, until nothing more can happen.
+
+part needs, machines, bench
+
+import ./crew { Crew }
+import ./loading { Batch, Candidate, Reason }
+import ./report { Assembly, Issue, Load, Report }
+import ./roster { Deadlines, Roster }
+import ./setup { Recipe, Setup }
+import ./stock { Stage, Stock }
+
+type Planner {
+  setup: Setup,
+  roster: Roster,
+  deadlines: List<Deadlines>,  // For each booking.
+  trays_of: List<List<Int>>,   // For each recipe.
+  stock: Stock,
+  crew: Crew,
+  unfilled: List<Deque<Int>>,  // For each recipe, the bookings that have no tray yet, in turn.
+  needs: List<Int?>,           // For each tray, the booking that's counting on it.
+  machines_free_at: List<Int>,
+  alarm: Int? = none,  // When to reconsider the work that's being held back.
+  report: Report = Report {},
+}
+
+pub fn run(take setup: Setup) -> Report {
+  var planner = Planner.new(setup)
+  loop {
+    planner.work()
+    next = planner.next_event() else return planner.finish()
+    planner.stock.advance(next)
+  }
+}
+
+fn Planner.new(take setup: Setup) -> Planner {
+  roster = Roster.new(setup.shifts)
+  deadlines = setup.bookings.map(booking => {
+    times = setup.recipes[booking.recipe].times
+    roster.deadlines(booking.needed_at, times, setup.policy.margin_minutes)
+  })
+
+  var trays_of = List.filled(setup.recipes.size, List<Int>())
+  for position, tray in setup.trays { trays_of[tray.recipe].push(position) }
+
+  var unfilled = List.filled(setup.recipes.size, Deque<Int>())
+  for booking in List.filled_by(setup.bookings.size, i => i).sorted_by(i => setup.turn(i)) {
+    unfilled[setup.bookings[booking].recipe].push_back(booking)
+  }
+
+  Planner {
+    roster,
+    deadlines,
+    trays_of,
+    unfilled,
+    stock: Stock.new(setup),
+    crew: Crew.new(setup.shifts),
+    needs: List<Int?>.filled(setup.trays.size, none),
+    machines_free_at: List.filled(setup.machines.size, 0),
+    setup,
+  }
+}
+
+// Does everything that's due in the current minute.
+fn Planner.work(edit self) {
+  @finish_stages()
+  @issue_trays()
+
+  @alarm = none
+  @crew.advance(@stock.now)
+  if not @crew.is_anyone_present() { return }
+
+  // Starting one thing can change which tray a booking counts on, so each start is decided afresh.
+  loop {
+    @alarm = none
+    @match_needs()
+    if not (@start_assembly() or @start_machine()) { return }
+  }
+}
+
+fn Planner.finish_stages(edit self) {
+  for tray in 0..@stock.trays.size {
+    // A tray that needs no cooling passes through two stages at once.
+    while @stock.finish_stage(tray) is not none {}
+  }
+}
+
+// Gives each booking that's due the tray that has been on the shelf longest.
+fn Planner.issue_trays(edit self) {
+  now = @stock.now
+  for recipe in 0..@unfilled.size {
+    while @unfilled[recipe].first() is some(booking) and @setup.bookings[booking].needed_at <= now {
+      shelf = @trays_of[recipe].filter(tray => @stock.trays[tray].stage == :ready)
+      tray = shelf.min_by(tray => @stock.trays[tray].since) else break
+      @stock.issue(tray, @setup.bookings[booking].minutes)
+      @report.issues.push(Issue { booking, tray, at: now })
+      @unfilled[recipe].pop_front()
+    }
+  }
+}
+
+fn Planner.next_event(self) -> Int? {
+  var next = earliest(@alarm, @crew.next_arrival())
+  for tray in @stock.trays { next = earliest(next, tray.busy_until()) }
+  for bookings in @unfilled {
+    needed_at = @setup.bookings[bookings.first() else continue].needed_at
+    if needed_at > @stock.now { next = earliest(next, needed_at) }
+  }
+
+  next
+}
+
+fn Planner.finish(self) -> Report { Report { ..@report, moves: @stock.moves } }
+
+fn Planner.recipe_of(self, tray: Int) -> read Recipe { @setup.recipes[@setup.trays[tray].recipe] }
+
+fn earliest(a: Int?, b: Int?) -> Int? {
+  first = a else return b
+  min(first, b else first)
+}

@@ -1,0 +1,27 @@
+// What the caller gets back. A tray, machine, program, shift, booking or instrument is given by its
+// position in the Room's list, and a load by its position here. Events are in order of time.
+
+import ./loading { Reason }
+import ./stock { Move }
+
+pub data Report {
+  moves: List<Move> = [],  // Every change of stage, beginning with each tray's stage at minute 0.
+  loads: List<Load> = [],
+  assemblies: List<Assembly> = [],
+  issues: List<Issue> = [],
+}
+
+// One cycle of a washer or a sterilizer. `used` is how much of its capacity the trays took.
+pub data Load {
+  machine: Int,
+  program: Int,
+  start: Int,
+  end: Int,
+  trays: List<Int>,
+  used: Int,
+  reason: Reason,
+}
+
+pub data Assembly { tray: Int, shift: Int, start: Int, end: Int }
+
+pub data Issue { booking: Int, tray: Int, at: Int }
