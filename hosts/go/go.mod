@@ -1,0 +1,3 @@
+module trays
+
+go 1.24

@@ -1,0 +1,58 @@
+package trays
+
+// A Report says what happened, in order of time. A tray, machine, program, shift, booking or
+// instrument is an index into the Room's slice, and a load is an index into the Report's.
+type Report struct {
+	Moves      []Move // Every change of stage, beginning with each tray's stage at minute 0.
+	Loads      []Load
+	Assemblies []Assembly
+	Issues     []Issue
+}
+
+// A Stage is a part of a tray's round.
+type Stage string
+
+const (
+	Dirty       Stage = "dirty" // Waiting for a washer.
+	Washing     Stage = "washing"
+	Washed      Stage = "washed" // Waiting for a worker, or for a missing tool.
+	Assembling  Stage = "assembling"
+	Packed      Stage = "packed" // Waiting for a sterilizer.
+	Sterilizing Stage = "sterilizing"
+	Cooling     Stage = "cooling"
+	Ready       Stage = "ready" // On the shelf.
+	InUse       Stage = "in use"
+)
+
+// A Move says that a tray entered a stage.
+type Move struct {
+	At, Tray int
+	Stage    Stage
+}
+
+// A Reason says why a machine was started.
+type Reason string
+
+const (
+	FullEnough Reason = "full enough"
+	Deadline   Reason = "deadline"
+	Waited     Reason = "waited"
+)
+
+// A Load is one cycle of a washer or a sterilizer.
+type Load struct {
+	Machine, Program int
+	Start, End       int
+	Trays            []int
+	Used             int // How much of the machine's capacity the trays took.
+	Reason           Reason
+}
+
+type Assembly struct {
+	Tray, Shift int
+	Start, End  int
+}
+
+type Issue struct {
+	Booking, Tray, At int
+}

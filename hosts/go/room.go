@@ -1,0 +1,87 @@
+package trays
+
+// A Room is everything that a plan is made from. Times are whole minutes from the start of the
+// plan, and records refer to each other by name.
+type Room struct {
+	Programs    []Program
+	Machines    []Machine
+	Recipes     []Recipe
+	Trays       []Tray
+	Instruments []Instrument
+	Shifts      []Shift
+	Bookings    []Booking
+	Policy      Policy
+}
+
+// A Program is a washing or sterilizing cycle. Trays share a load only if they need the same one.
+type Program struct {
+	Name    string
+	Minutes int
+}
+
+type MachineKind uint8
+
+const (
+	Washer MachineKind = iota
+	Sterilizer
+)
+
+type Machine struct {
+	Name     string
+	Kind     MachineKind
+	Capacity int // In the same unit as a recipe's Size.
+	Programs []string
+}
+
+type Recipe struct {
+	Name             string
+	Tools            []string // One entry for each instrument, so two clamps are listed twice.
+	Size             int
+	WashProgram      string
+	AssemblyMinutes  int
+	SterilizeProgram string
+	CoolingMinutes   int
+}
+
+// A Condition is the state of a tray when the plan starts.
+type Condition uint8
+
+const (
+	StartsDirty Condition = iota
+	StartsWashed
+	StartsSterile // It's complete and cool, and its load passed its test.
+)
+
+type Tray struct {
+	Name      string
+	Recipe    string
+	Condition Condition
+}
+
+// An Instrument is one physical copy of a tool.
+type Instrument struct {
+	Name string
+	Tool string
+	Tray string // Empty for a spare.
+}
+
+// A Shift has one person at work from Start until just before End.
+type Shift struct {
+	Worker     string
+	Start, End int
+}
+
+// A Booking needs one tray of a recipe, and returns it Minutes after it's issued.
+type Booking struct {
+	Operation string
+	Recipe    string
+	NeededAt  int
+	Minutes   int
+}
+
+// The zero Policy starts each machine as soon as it has a tray.
+type Policy struct {
+	FillPercent    int // A load that fills this much of a machine is started at once.
+	MaxWaitMinutes int // An idle machine holds a smaller load until a tray has waited this long.
+	MarginMinutes  int // The time allowed for queuing before each of the three steps.
+}

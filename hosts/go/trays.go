@@ -1,0 +1,228 @@
+// Package trays plans how surgical instrument trays circulate through a hospital's supply room.
+package trays
+
+// All use of C is in this file, since cgo rejects the header's types if several files name them.
+
+// #cgo LDFLAGS: ${SRCDIR}/lib/libtrays.a
+// #include <stdlib.h>
+// #include "lib/trays.h"
+import "C"
+
+import (
+	_ "embed"
+	"fmt"
+	"runtime"
+	"unsafe"
+)
+
+// Go's build cache ignores an archive in LDFLAGS, but it notices when an embedded file changes.
+//
+//go:embed lib/libtrays.a
+var _ string
+
+// An InvalidError names the record that made Plan refuse a room.
+type InvalidError struct {
+	List     string // Such as "bookings".
+	Position int
+	Message  string
+}
+
+func (e *InvalidError) Error() string {
+	return fmt.Sprintf("%s[%d]: %s", e.List, e.Position, e.Message)
+}
+
+// Plan works through the room's schedule. The same room always gives the same report, and any
+// number of goroutines may call it at once. A room that doesn't add up gives an *InvalidError.
+func Plan(room Room) (*Report, error) {
+	// The reason that a call stopped is kept for each thread.
+	runtime.LockOSThread()
+	defer runtime.UnlockOSThread()
+
+	// Everything that the call allocates, including its result, is freed with this heap.
+	heap := (*C.trays_Heap)(C.calloc(1, C.sizeof_trays_Heap))
+	if heap == nil {
+		return nil, fmt.Errorf("planning stopped: out of memory")
+	}
+	defer C.free(unsafe.Pointer(heap))
+	defer C.trays_free_heap(heap)
+
+	var in encoder
+	defer in.Unpin()
+	input := in.room(room)
+
+	var result C.trays_ReportOrInvalid
+	if C.trays_try_plan(heap, &input, &result) != C.trays_RETURNED {
+		return nil, fmt.Errorf("planning stopped: %s", C.GoString(C.trays_stopped()))
+	}
+	if result.kind == C.trays_ReportOrInvalid_failed {
+		invalid := (*C.trays_Invalid)(unsafe.Pointer(&result.anon0))
+		return nil, &InvalidError{decodeText(invalid.list), int(invalid.position), decodeText(invalid.message)}
+	}
+	return decodeReport((*C.trays_Report)(unsafe.Pointer(&result.anon0))), nil
+}
+
+// An encoder lays a Room out as C structs, and pins their memory until Unpin is called.
+type encoder struct{ runtime.Pinner }
+
+func (e *encoder) room(room Room) (out C.trays_Room) {
+	out.programs.data, out.programs.size = encodeAll(e, room.Programs, e.program)
+	out.machines.data, out.machines.size = encodeAll(e, room.Machines, e.machine)
+	out.recipes.data, out.recipes.size = encodeAll(e, room.Recipes, e.recipe)
+	out.trays.data, out.trays.size = encodeAll(e, room.Trays, e.tray)
+	out.instruments.data, out.instruments.size = encodeAll(e, room.Instruments, e.instrument)
+	out.shifts.data, out.shifts.size = encodeAll(e, room.Shifts, e.shift)
+	out.bookings.data, out.bookings.size = encodeAll(e, room.Bookings, e.booking)
+	out.policy = C.trays_Policy{
+		fill_percent:     C.int64_t(room.Policy.FillPercent),
+		max_wait_minutes: C.int64_t(room.Policy.MaxWaitMinutes),
+		margin_minutes:   C.int64_t(room.Policy.MarginMinutes),
+	}
+	return out
+}
+
+func (e *encoder) program(p Program) C.trays_Program {
+	return C.trays_Program{name: e.text(p.Name), minutes: C.int64_t(p.Minutes)}
+}
+
+func (e *encoder) machine(m Machine) C.trays_Machine {
+	return C.trays_Machine{
+		name:     e.text(m.Name),
+		kind:     C.trays_MachineKind(m.Kind),
+		capacity: C.int64_t(m.Capacity),
+		programs: e.texts(m.Programs),
+	}
+}
+
+func (e *encoder) recipe(r Recipe) C.trays_Recipe {
+	return C.trays_Recipe{
+		name:              e.text(r.Name),
+		tools:             e.texts(r.Tools),
+		size:              C.int64_t(r.Size),
+		wash_program:      e.text(r.WashProgram),
+		assembly_minutes:  C.int64_t(r.AssemblyMinutes),
+		sterilize_program: e.text(r.SterilizeProgram),
+		cooling_minutes:   C.int64_t(r.CoolingMinutes),
+	}
+}
+
+func (e *encoder) tray(t Tray) C.trays_Tray {
+	return C.trays_Tray{name: e.text(t.Name), recipe: e.text(t.Recipe), condition: C.trays_Condition(t.Condition)}
+}
+
+func (e *encoder) instrument(i Instrument) C.trays_Instrument {
+	return C.trays_Instrument{
+		name: e.text(i.Name),
+		tool: e.text(i.Tool),
+		tray: C.trays_TextOrNone{is_some: i.Tray != "", value: e.text(i.Tray)},
+	}
+}
+
+func (e *encoder) shift(s Shift) C.trays_Shift {
+	return C.trays_Shift{worker: e.text(s.Worker), start: C.int64_t(s.Start), end: C.int64_t(s.End)}
+}
+
+func (e *encoder) booking(b Booking) C.trays_Booking {
+	return C.trays_Booking{
+		operation: e.text(b.Operation),
+		recipe:    e.text(b.Recipe),
+		needed_at: C.int64_t(b.NeededAt),
+		minutes:   C.int64_t(b.Minutes),
+	}
+}
+
+func (e *encoder) text(s string) C.trays_Text {
+	if s == "" {
+		return C.trays_Text{}
+	}
+	data := unsafe.StringData(s)
+	e.Pin(data)
+	return C.trays_Text{data: (*C.char)(unsafe.Pointer(data)), size: C.size_t(len(s))}
+}
+
+func (e *encoder) texts(items []string) (out C.trays_TextList) {
+	out.data, out.size = encodeAll(e, items, e.text)
+	return out
+}
+
+func encodeAll[From, To any](e *encoder, items []From, encode func(From) To) (*To, C.size_t) {
+	if len(items) == 0 {
+		return nil, 0
+	}
+	out := make([]To, len(items))
+	for i, item := range items {
+		out[i] = encode(item)
+	}
+	e.Pin(&out[0])
+	return &out[0], C.size_t(len(out))
+}
+
+// decodeReport copies a report out of the library's memory.
+func decodeReport(r *C.trays_Report) *Report {
+	return &Report{
+		Moves:      decodeAll(r.moves.data, r.moves.size, decodeMove),
+		Loads:      decodeAll(r.loads.data, r.loads.size, decodeLoad),
+		Assemblies: decodeAll(r.assemblies.data, r.assemblies.size, decodeAssembly),
+		Issues:     decodeAll(r.issues.data, r.issues.size, decodeIssue),
+	}
+}
+
+var stages = [...]Stage{
+	C.trays_Stage_dirty:       Dirty,
+	C.trays_Stage_washing:     Washing,
+	C.trays_Stage_washed:      Washed,
+	C.trays_Stage_assembling:  Assembling,
+	C.trays_Stage_packed:      Packed,
+	C.trays_Stage_sterilizing: Sterilizing,
+	C.trays_Stage_cooling:     Cooling,
+	C.trays_Stage_ready:       Ready,
+	C.trays_Stage_in_use:      InUse,
+}
+
+var reasons = [...]Reason{
+	C.trays_Reason_full_enough: FullEnough,
+	C.trays_Reason_deadline:    Deadline,
+	C.trays_Reason_waited:      Waited,
+}
+
+func decodeMove(m C.trays_Move) Move {
+	return Move{At: int(m.at), Tray: int(m.tray), Stage: stages[m.stage]}
+}
+
+func decodeLoad(l C.trays_Load) Load {
+	return Load{
+		Machine: int(l.machine),
+		Program: int(l.program),
+		Start:   int(l.start),
+		End:     int(l.end),
+		Trays:   decodeInts(l.trays),
+		Used:    int(l.used),
+		Reason:  reasons[l.reason],
+	}
+}
+
+func decodeAssembly(a C.trays_Assembly) Assembly {
+	return Assembly{Tray: int(a.tray), Shift: int(a.shift), Start: int(a.start), End: int(a.end)}
+}
+
+func decodeIssue(i C.trays_Issue) Issue {
+	return Issue{Booking: int(i.booking), Tray: int(i.tray), At: int(i.at)}
+}
+
+func decodeText(t C.trays_Text) string {
+	return string(unsafe.Slice((*byte)(unsafe.Pointer(t.data)), t.size))
+}
+
+func decodeInts(list C.trays_IntList) []int {
+	return decodeAll(list.data, list.size, func(n C.int64_t) int { return int(n) })
+}
+
+func decodeAll[From, To any](data *From, size C.size_t, decode func(From) To) []To {
+	if size == 0 {
+		return nil
+	}
+	out := make([]To, size)
+	for i, item := range unsafe.Slice(data, size) {
+		out[i] = decode(item)
+	}
+	return out
+}

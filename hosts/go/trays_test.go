@@ -1,0 +1,98 @@
+package trays
+
+import (
+	"errors"
+	"reflect"
+	"sync"
+	"testing"
+)
+
+// smallRoom has one dirty hip tray, which is needed at minute 200.
+func smallRoom() Room {
+	return Room{
+		Programs: []Program{{"steam", 40}, {"wash", 30}},
+		Machines: []Machine{{"W", Washer, 4, []string{"wash"}}, {"S", Sterilizer, 4, []string{"steam"}}},
+		Recipes: []Recipe{
+			{"hip", []string{"clamp", "saw"}, 2, "wash", 10, "steam", 20},
+			{"knee", []string{"clamp"}, 1, "wash", 10, "steam", 20},
+		},
+		Trays:       []Tray{{"hip 1", "hip", StartsDirty}},
+		Instruments: []Instrument{{"c1", "clamp", "hip 1"}, {"s1", "saw", "hip 1"}},
+		Shifts:      []Shift{{"Bo", 2000, 2001}, {"Ann", 5, 1000}},
+		Bookings:    []Booking{{"op", "hip", 200, 1900}},
+	}
+}
+
+func mustPlan(t *testing.T, room Room) *Report {
+	t.Helper()
+	report, err := Plan(room)
+	if err != nil {
+		t.Fatal(err)
+	}
+	return report
+}
+
+func expectEqual[T any](t *testing.T, got, want T) {
+	t.Helper()
+	if !reflect.DeepEqual(got, want) {
+		t.Errorf("got  %+v\nwant %+v", got, want)
+	}
+}
+
+func TestATrayGoesRound(t *testing.T) {
+	room := smallRoom()
+	room.Policy = Policy{FillPercent: 75, MaxWaitMinutes: 60, MarginMinutes: 3}
+	report := mustPlan(t, room)
+	expectEqual(t, report.Moves, []Move{
+		{0, 0, Dirty}, {60, 0, Washing}, {90, 0, Washed}, {90, 0, Assembling}, {100, 0, Packed},
+		{137, 0, Sterilizing}, {177, 0, Cooling}, {197, 0, Ready}, {200, 0, InUse}, {2100, 0, Dirty},
+	})
+	expectEqual(t, report.Loads, []Load{{0, 1, 60, 90, []int{0}, 2, Waited}, {1, 0, 137, 177, []int{0}, 2, Deadline}})
+	expectEqual(t, report.Assemblies, []Assembly{{0, 1, 90, 100}})
+	expectEqual(t, report.Issues, []Issue{{0, 0, 200}})
+}
+
+func TestAnEmptyRoomGivesAnEmptyReport(t *testing.T) {
+	expectEqual(t, mustPlan(t, Room{}), &Report{})
+}
+
+func TestAnInvalidRoomNamesItsRecord(t *testing.T) {
+	room := smallRoom()
+	room.Instruments[1].Tray = "höft"
+	_, err := Plan(room)
+	var invalid *InvalidError
+	if !errors.As(err, &invalid) {
+		t.Fatalf("got %v", err)
+	}
+	expectEqual(t, *invalid, InvalidError{"instruments", 1, `there's no tray "höft"`})
+}
+
+func TestMalformedValuesAreErrorsAndNotCrashes(t *testing.T) {
+	badText, badKind := smallRoom(), smallRoom()
+	badText.Bookings[0].Operation = "\xff"
+	badKind.Machines[0].Kind = 7
+	for _, room := range []Room{badText, badKind} {
+		if _, err := Plan(room); err == nil {
+			t.Error("the room was accepted")
+		}
+	}
+	mustPlan(t, smallRoom())
+}
+
+func TestGoroutinesCanPlanOneRoomAtOnce(t *testing.T) {
+	room := smallRoom()
+	want := mustPlan(t, room)
+	var group sync.WaitGroup
+	for range 16 {
+		group.Add(1)
+		go func() {
+			defer group.Done()
+			for range 50 {
+				got, err := Plan(room)
+				expectEqual(t, err, nil)
+				expectEqual(t, got, want)
+			}
+		}()
+	}
+	group.Wait()
+}
