@@ -1,4 +1,4 @@
-// Assembles washed trays.
+// Assembles washed trays, and finds the tools that they lack.
 
 part of planner
 
@@ -7,7 +7,8 @@ fn Planner.start_assembly(edit self) -> Bool {
   longest_job = @crew.longest_job()
   for tray in @queue(:washed, deadlines => deadlines.assembly) {
     minutes = @recipe_of(tray).times.assembly
-    if minutes > longest_job or not @stock.trays[tray].is_complete() { continue }
+    if minutes > longest_job { continue }
+    for slot in @find_tools(tray) else continue { @supply(SlotId { tray, slot }) }
 
     start = @stock.now
 
@@ -21,4 +22,23 @@ fn Planner.start_assembly(edit self) -> Bool {
   }
 
   false
+}
+
+// Returns the tray's empty slots if all of them can be filled. Filling only some would tie up tools
+// that could complete another tray.
+fn Planner.find_tools(self, position: Int) -> List<Int>? {
+  tray = @stock.trays[position]
+  var found = List<Int>()
+  for slot, contents in tray.slots {
+    if contents is :holds(_) { continue }
+    tool = tray.tools[slot]
+    if found.count(other => tray.tools[other] == tool) >= @spares.count(tool) { return none }
+    found.push(slot)
+  }
+
+  found
+}
+
+fn Planner.supply(edit self, into: SlotId) {
+  @stock.fit_spare(@spares.pick(@stock.trays[into.tray].tools[into.slot]), into)
 }

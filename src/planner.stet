@@ -7,7 +7,8 @@ import ./loading { Batch, Candidate, Reason }
 import ./report { Assembly, Issue, Load, Report }
 import ./roster { Deadlines, Roster }
 import ./setup { Recipe, Setup }
-import ./stock { Stage, Stock }
+import ./spares { Spares }
+import ./stock { SlotId, Stage, Stock }
 
 type Planner {
   setup: Setup,
@@ -15,9 +16,11 @@ type Planner {
   deadlines: List<Deadlines>,  // For each booking.
   trays_of: List<List<Int>>,   // For each recipe.
   stock: Stock,
+  spares: Spares,
   crew: Crew,
   unfilled: List<Deque<Int>>,  // For each recipe, the bookings that have no tray yet, in turn.
   needs: List<Int?>,           // For each tray, the booking that's counting on it.
+  out: Map<Int, Int> = Map(),  // The booking of each tray that's in use.
   machines_free_at: List<Int>,
   alarm: Int? = none,  // When to reconsider the work that's being held back.
   report: Report = Report {},
@@ -47,12 +50,14 @@ fn Planner.new(take setup: Setup) -> Planner {
     unfilled[setup.bookings[booking].recipe].push_back(booking)
   }
 
+  stock = Stock.new(setup)
   Planner {
     roster,
     deadlines,
     trays_of,
     unfilled,
-    stock: Stock.new(setup),
+    spares: Spares.new(setup, stock.places),
+    stock,
     crew: Crew.new(setup.shifts),
     needs: List<Int?>.filled(setup.trays.size, none),
     machines_free_at: List.filled(setup.machines.size, 0),
@@ -63,6 +68,7 @@ fn Planner.new(take setup: Setup) -> Planner {
 // Does everything that's due in the current minute.
 fn Planner.work(edit self) {
   @finish_stages()
+  while @spares.next_repaired(@stock.now) is some(instrument) { @stock.finish_repair(instrument) }
   @issue_trays()
 
   @alarm = none
@@ -80,7 +86,20 @@ fn Planner.work(edit self) {
 fn Planner.finish_stages(edit self) {
   for tray in 0..@stock.trays.size {
     // A tray that needs no cooling passes through two stages at once.
-    while @stock.finish_stage(tray) is not none {}
+    while @stock.finish_stage(tray) is some(stage) {
+      if stage == :dirty { @take_back(tray) }
+    }
+  }
+}
+
+fn Planner.take_back(edit self, tray: Int) {
+  booking = @out.swap_remove(tray) else panic("the tray was issued")
+  for damage in copy @setup.bookings[booking].damage {
+    from = SlotId { tray, slot: damage.slot }
+    instrument = @stock.remove_damaged(from, booking, damage.repair_minutes is not none)
+    if damage.repair_minutes is some(minutes) {
+      @spares.expect_back(instrument, @setup.instrument_tools[instrument], @stock.now + minutes)
+    }
   }
 }
 
@@ -92,6 +111,7 @@ fn Planner.issue_trays(edit self) {
       shelf = @trays_of[recipe].filter(tray => @stock.trays[tray].stage == :ready)
       tray = shelf.min_by(tray => @stock.trays[tray].since) else break
       @stock.issue(tray, @setup.bookings[booking].minutes)
+      @out[tray] = booking
       @report.issues.push(Issue { booking, tray, at: now })
       @unfilled[recipe].pop_front()
     }
@@ -99,7 +119,7 @@ fn Planner.issue_trays(edit self) {
 }
 
 fn Planner.next_event(self) -> Int? {
-  var next = earliest(@alarm, @crew.next_arrival())
+  var next = earliest(@alarm, earliest(@crew.next_arrival(), @spares.next_return()))
   for tray in @stock.trays { next = earliest(next, tray.busy_until()) }
   for bookings in @unfilled {
     needed_at = @setup.bookings[bookings.first() else continue].needed_at
@@ -109,7 +129,9 @@ fn Planner.next_event(self) -> Int? {
   next
 }
 
-fn Planner.finish(self) -> Report { Report { ..@report, moves: @stock.moves } }
+fn Planner.finish(self) -> Report {
+  Report { ..@report, moves: @stock.moves, transfers: @stock.transfers, places: @stock.places }
+}
 
 fn Planner.recipe_of(self, tray: Int) -> read Recipe { @setup.recipes[@setup.trays[tray].recipe] }
 

@@ -2,13 +2,15 @@
 // position in the Room's list, and a load by its position here. Events are in order of time.
 
 import ./loading { Reason }
-import ./stock { Move }
+import ./stock { Move, Place, Transfer }
 
 pub data Report {
   moves: List<Move> = [],  // Every change of stage, beginning with each tray's stage at minute 0.
   loads: List<Load> = [],
   assemblies: List<Assembly> = [],
   issues: List<Issue> = [],
+  transfers: List<Transfer> = [],
+  places: List<Place> = [],  // Where each instrument ends up.
 }
 
 // One cycle of a washer or a sterilizer. `used` is how much of its capacity the trays took.

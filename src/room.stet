@@ -42,7 +42,17 @@ pub data Instrument { name: Text, tool: Text, tray: Text? }
 pub data Shift { worker: Text, start: Int, end: Int }
 
 // An operation needs one tray of a recipe, and returns it `minutes` after it's issued.
-pub data Booking { operation: Text, recipe: Text, needed_at: Int, minutes: Int }
+pub data Booking {
+  operation: Text,
+  recipe: Text,
+  needed_at: Int,
+  minutes: Int,
+  damage: List<Damage> = [],  // The planner doesn't know of this until the tray comes back.
+}
+
+// One instrument is taken out of the tray when it comes back. It becomes a spare after its repair,
+// or is lost if it has none.
+pub data Damage { tool: Text, repair_minutes: Int? }
 
 // The defaults start each machine as soon as it has a tray.
 pub data Policy {

@@ -34,7 +34,9 @@ pub data Recipe {
 // `contents` has the instrument in each of the recipe's slots, or none where it's missing.
 pub data Tray { recipe: Int, condition: Condition, contents: List<Int?> }
 
-pub data Booking { recipe: Int, needed_at: Int, minutes: Int }
+pub data Booking { recipe: Int, needed_at: Int, minutes: Int, damage: List<Damage> }
+
+pub data Damage { slot: Int, repair_minutes: Int? }
 
 pub fn Recipe.program(self, kind: MachineKind) -> Int {
   match kind {
@@ -79,7 +81,7 @@ pub fn Setup.new(room: Room) -> Setup {
   setup.add_machines(room, programs)
   setup.add_recipes(room, programs, tools)
   setup.add_trays(room, recipes, trays)
-  setup.add_bookings(room, recipes)
+  setup.add_bookings(room, recipes, tools)
   check_shifts(room.shifts)
   check_policy(room.policy)
   setup
@@ -155,11 +157,22 @@ fn Setup.add_trays(edit self, room: Room, recipes: Map<Text, Int>, trays: Map<Te
   }
 }
 
-fn Setup.add_bookings(edit self, room: Room, recipes: Map<Text, Int>) {
+fn Setup.add_bookings(edit self, room: Room, recipes: Map<Text, Int>, tools: Map<Text, Int>) {
   for position, booking in room.bookings {
     row = Row { list: "bookings", position }
+    recipe = row.find("recipe", booking.recipe, recipes)
+    var damage = List<Damage>()
+    for given in booking.damage {
+      tool = row.find("tool", given.tool, tools)
+      slot = free_slot(@recipes[recipe].tools, tool, slot => damage.all(each => each.slot != slot))
+        else fail row.invalid("its tray has no \"{given.tool}\" left to damage")
+      if given.repair_minutes is some(minutes) { _ = row.number("repair minutes", minutes, 0) }
+      damage.push(Damage { slot, repair_minutes: given.repair_minutes })
+    }
+
     @bookings.push(Booking {
-      recipe: row.find("recipe", booking.recipe, recipes),
+      recipe,
+      damage,
       needed_at: row.number("needed at", booking.needed_at, 0),
       minutes: row.number("minutes", booking.minutes, 1),
     })

@@ -1,4 +1,4 @@
-import /tests/rooms { add_instrument, add_tray, book, small_room }
+import /tests/rooms { add_instrument, add_tray, book, damage, small_room }
 
 // Returns why a good room is refused after the change.
 fn refusal(change: fn(edit Room)) -> Text {
@@ -64,4 +64,15 @@ test "a worker's shifts may touch, but not overlap" {
     == `shifts[0]: "Ann" is already on another shift`
   expect refusal((edit r) => r.shifts.push(Shift { worker: "Ann", start: 10_000, end: 20_000 }))
     == "accepted"
+}
+
+test "an operation can damage only what its tray holds" {
+  expect refusal((edit r) => damage(edit r, "hook", 5))
+    == `bookings[0]: its tray has no "hook" left to damage`
+  expect refusal((edit r) => {
+    for _ in 0..2 { damage(edit r, "saw", none) }
+  }) == `bookings[0]: its tray has no "saw" left to damage`
+
+  expect refusal((edit r) => damage(edit r, "saw", -1))
+    == "bookings[0]: repair minutes must be from 0 to 2147483647, but is -1"
 }

@@ -17,18 +17,21 @@ pub type Stage =
   | ready
   | in_use
 
-// Why a slot is empty.
-pub type Origin = start
+// Why a slot is empty: it was so when the plan began, or a booking damaged its instrument.
+pub type Origin = start | damaged(Int)
 
 // A slot holds an instrument, or is empty.
 pub type Slot = holds(Int) | empty(Origin)
 
 pub data SlotId { tray: Int, slot: Int }
 
-pub type Place = in_tray(SlotId) | spare
+pub type Place = in_tray(SlotId) | spare | in_repair | lost
 
 // A tray entered a stage.
 pub data Move { at: Int, tray: Int, stage: Stage }
+
+// An instrument went to another place.
+pub data Transfer { at: Int, instrument: Int, to: Place }
 
 pub data Tray {
   tools: List<Int>,  // The tool that the recipe puts in each slot.
@@ -45,6 +48,7 @@ pub type Stock {
   pub readonly places: List<Place>,  // Where each instrument is.
   instrument_tools: List<Int>,
   pub readonly moves: List<Move> = [],
+  pub readonly transfers: List<Transfer> = [],
 }
   claim @places.size == @instrument_tools.size
   claim every tray in @trays { tray.slots.size == tray.tools.size }
@@ -197,6 +201,30 @@ pub fn Stock.finish_stage(edit self, tray: Int) -> Stage? {
   next
 }
 
+// Takes the instrument that a booking damaged out of a dirty tray, and returns it.
+pub fn Stock.remove_damaged(edit self, from: SlotId, booking: Int, is_repairable: Bool) -> Int {
+  require @trays[from.tray].stage == :dirty
+
+  instrument = @take_out(from, :damaged(booking))
+  @places[instrument] = if is_repairable { :in_repair } else { :lost }
+  @record_transfer(instrument)
+  instrument
+}
+
+pub fn Stock.finish_repair(edit self, instrument: Int) {
+  require @places[instrument] == :in_repair
+
+  @places[instrument] = :spare
+  @record_transfer(instrument)
+}
+
+pub fn Stock.fit_spare(edit self, instrument: Int, into: SlotId) {
+  require @trays[into.tray].stage == :washed
+
+  @put(instrument, into)
+  @record_transfer(instrument)
+}
+
 fn Stock.add_empty_tray(edit self, tools: [Int], times: Times) {
   @trays.push(Tray { tools, times, slots: List.filled(tools.size, Slot.empty(:start)) })
 }
@@ -225,4 +253,18 @@ fn Stock.put(edit self, instrument: Int, into: SlotId) {
 
   @trays[into.tray].slots[into.slot] = :holds(instrument)
   @places[instrument] = :in_tray(into)
+}
+
+// Leaves the instrument as a spare, for the caller to move on.
+fn Stock.take_out(edit self, from: SlotId, origin: Origin) -> Int {
+  proved require @trays[from.tray].stage is :dirty | :washed
+
+  :holds(instrument) = @trays[from.tray].slots[from.slot] else panic("the slot is already empty")
+  @trays[from.tray].slots[from.slot] = :empty(origin)
+  @places[instrument] = :spare
+  instrument
+}
+
+fn Stock.record_transfer(edit self, instrument: Int) {
+  @transfers.push(Transfer { at: @now, instrument, to: @places[instrument] })
 }

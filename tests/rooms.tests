@@ -1,7 +1,9 @@
 // A small room for tests to build on.
 
 import /src/report { Report }
-import /src/room { Booking, Condition, Instrument, Machine, Program, Recipe, Room, Shift, Tray }
+import /src/room {
+  Booking, Condition, Damage, Instrument, Machine, Program, Recipe, Room, Shift, Tray,
+}
 
 // Has one washer, one sterilizer and one worker, but no trays. Processing a tray takes 30 minutes
 // to wash, 10 to assemble, 40 to sterilize and 20 to cool, which is 100 in all.
@@ -53,6 +55,11 @@ pub fn add_instrument(edit room: Room, tool: Str, tray: Text? = none) {
 
 pub fn book(edit room: Room, recipe: Str, needed_at: Int, minutes: Int = 60) {
   room.bookings.push(Booking { operation: "op {room.bookings.size}", recipe, needed_at, minutes })
+}
+
+// Has the latest booking damage a tool.
+pub fn damage(edit room: Room, tool: Str, repair_minutes: Int?) {
+  room.bookings[room.bookings.size - 1].damage.push(Damage { tool, repair_minutes })
 }
 
 // Returns the booking, the tray and the minute of each issue.

@@ -7,6 +7,8 @@ type Report struct {
 	Loads      []Load
 	Assemblies []Assembly
 	Issues     []Issue
+	Transfers  []Transfer
+	Places     []Place // Where each instrument ends up.
 }
 
 // A Stage is a part of a tray's round.
@@ -55,4 +57,28 @@ type Assembly struct {
 
 type Issue struct {
 	Booking, Tray, At int
+}
+
+// None stands for an index or a time that doesn't apply.
+const None = -1
+
+type PlaceKind string
+
+const (
+	InTray   PlaceKind = "in tray"
+	Spare    PlaceKind = "spare"
+	InRepair PlaceKind = "in repair"
+	Lost     PlaceKind = "lost"
+)
+
+// A Place is where an instrument is.
+type Place struct {
+	Kind PlaceKind
+	Tray int // None unless it's in a tray.
+}
+
+// A Transfer says that an instrument went to another place.
+type Transfer struct {
+	At, Instrument int
+	To             Place
 }

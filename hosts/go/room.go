@@ -77,6 +77,14 @@ type Booking struct {
 	Recipe    string
 	NeededAt  int
 	Minutes   int
+	Damage    []Damage // The planner doesn't know of this until the tray comes back.
+}
+
+// Damage takes one instrument out of a tray when it comes back.
+type Damage struct {
+	Tool          string
+	RepairMinutes int  // After this long, it becomes a spare.
+	Lost          bool // It never comes back, and RepairMinutes is ignored.
 }
 
 // The zero Policy starts each machine as soon as it has a tray.

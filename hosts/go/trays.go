@@ -122,12 +122,19 @@ func (e *encoder) shift(s Shift) C.trays_Shift {
 }
 
 func (e *encoder) booking(b Booking) C.trays_Booking {
-	return C.trays_Booking{
+	out := C.trays_Booking{
 		operation: e.text(b.Operation),
 		recipe:    e.text(b.Recipe),
 		needed_at: C.int64_t(b.NeededAt),
 		minutes:   C.int64_t(b.Minutes),
 	}
+	out.damage.data, out.damage.size = encodeAll(e, b.Damage, e.damage)
+	return out
+}
+
+func (e *encoder) damage(d Damage) C.trays_Damage {
+	repair := C.trays_IntOrNone{is_some: C.bool(!d.Lost), value: C.int64_t(d.RepairMinutes)}
+	return C.trays_Damage{tool: e.text(d.Tool), repair_minutes: repair}
 }
 
 func (e *encoder) text(s string) C.trays_Text {
@@ -163,6 +170,8 @@ func decodeReport(r *C.trays_Report) *Report {
 		Loads:      decodeAll(r.loads.data, r.loads.size, decodeLoad),
 		Assemblies: decodeAll(r.assemblies.data, r.assemblies.size, decodeAssembly),
 		Issues:     decodeAll(r.issues.data, r.issues.size, decodeIssue),
+		Transfers:  decodeAll(r.transfers.data, r.transfers.size, decodeTransfer),
+		Places:     decodeAll(r.places.data, r.places.size, decodePlace),
 	}
 }
 
@@ -182,6 +191,13 @@ var reasons = [...]Reason{
 	C.trays_Reason_full_enough: FullEnough,
 	C.trays_Reason_deadline:    Deadline,
 	C.trays_Reason_waited:      Waited,
+}
+
+var placeKinds = [...]PlaceKind{
+	C.trays_Place_in_tray:   InTray,
+	C.trays_Place_spare:     Spare,
+	C.trays_Place_in_repair: InRepair,
+	C.trays_Place_lost:      Lost,
 }
 
 func decodeMove(m C.trays_Move) Move {
@@ -206,6 +222,18 @@ func decodeAssembly(a C.trays_Assembly) Assembly {
 
 func decodeIssue(i C.trays_Issue) Issue {
 	return Issue{Booking: int(i.booking), Tray: int(i.tray), At: int(i.at)}
+}
+
+func decodeTransfer(t C.trays_Transfer) Transfer {
+	return Transfer{At: int(t.at), Instrument: int(t.instrument), To: decodePlace(t.to)}
+}
+
+func decodePlace(p C.trays_Place) Place {
+	place := Place{Kind: placeKinds[p.kind], Tray: None}
+	if place.Kind == InTray {
+		place.Tray = int((*C.trays_SlotId)(unsafe.Pointer(&p.anon0)).tray)
+	}
+	return place
 }
 
 func decodeText(t C.trays_Text) string {

@@ -19,7 +19,7 @@ func smallRoom() Room {
 		Trays:       []Tray{{"hip 1", "hip", StartsDirty}},
 		Instruments: []Instrument{{"c1", "clamp", "hip 1"}, {"s1", "saw", "hip 1"}},
 		Shifts:      []Shift{{"Bo", 2000, 2001}, {"Ann", 5, 1000}},
-		Bookings:    []Booking{{"op", "hip", 200, 1900}},
+		Bookings:    []Booking{{"op", "hip", 200, 1900, nil}},
 	}
 }
 
@@ -50,6 +50,16 @@ func TestATrayGoesRound(t *testing.T) {
 	expectEqual(t, report.Loads, []Load{{0, 1, 60, 90, []int{0}, 2, Waited}, {1, 0, 137, 177, []int{0}, 2, Deadline}})
 	expectEqual(t, report.Assemblies, []Assembly{{0, 1, 90, 100}})
 	expectEqual(t, report.Issues, []Issue{{0, 0, 200}})
+}
+
+func TestDamagedInstrumentsAreRepairedOrLost(t *testing.T) {
+	room := smallRoom()
+	room.Bookings[0].Damage = []Damage{{Tool: "saw", RepairMinutes: 7}, {Tool: "clamp", Lost: true}}
+	report := mustPlan(t, room)
+	expectEqual(t, report.Transfers, []Transfer{
+		{2100, 1, Place{InRepair, None}}, {2100, 0, Place{Lost, None}}, {2107, 1, Place{Spare, None}},
+	})
+	expectEqual(t, report.Places, []Place{{Lost, None}, {Spare, None}})
 }
 
 func TestAnEmptyRoomGivesAnEmptyReport(t *testing.T) {

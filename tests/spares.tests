@@ -1,0 +1,53 @@
+import ./rooms { add_instrument, add_tray, book, damage, issues, small_room }
+import /src/room { Room }
+import /src/stock { SlotId, Transfer }
+import /trays { plan }
+
+// The one hip tray comes back at 60 without its saw, and is needed again at 100.
+fn room_with_damage(repair_minutes: Int?) -> Room {
+  var room = small_room()
+  add_tray(edit room, "hip", :sterile)
+  book(edit room, "hip", 0)
+  damage(edit room, "saw", repair_minutes)
+  book(edit room, "hip", 100)
+  room
+}
+
+test "a tray waits for its damaged tool to be repaired" {
+  report = plan(room_with_damage(200))
+  expect issues(report) == [(0, 0, 0), (1, 0, 330)]
+  expect report.transfers == [
+    Transfer { at: 60, instrument: 1, to: :in_repair },
+    Transfer { at: 260, instrument: 1, to: :spare },
+    Transfer { at: 260, instrument: 1, to: :in_tray(SlotId { tray: 0, slot: 1 }) },
+  ]
+}
+
+test "a lost tool is replaced only by a spare of the same tool" {
+  var room = room_with_damage(none)
+  add_instrument(edit room, "clamp")
+  expect issues(plan(room)) == [(0, 0, 0)]
+
+  add_instrument(edit room, "saw")
+  report = plan(room)
+  expect issues(report) == [(0, 0, 0), (1, 0, 160)]
+  expect report.places[1..] == [:lost, :spare, :in_tray(SlotId { tray: 0, slot: 1 })]
+}
+
+test "a tray takes no spares until there are enough to complete it" {
+  var room = small_room()
+  add_tray(edit room, "hand", :washed, without: ["hook"])
+  add_instrument(edit room, "hook")
+  expect plan(room).transfers.is_empty()
+
+  add_instrument(edit room, "hook")
+  expect plan(room).assemblies.size == 1
+}
+
+test "the last spare goes to the tray that's needed first" {
+  var room = small_room()
+  for recipe in ["hip", "knee"] { add_tray(edit room, recipe, :washed, without: ["clamp"]) }
+  add_instrument(edit room, "clamp")
+  book(edit room, "knee", 500)
+  expect issues(plan(room)) == [(0, 1, 500)]
+}
