@@ -2,13 +2,23 @@
 
 part of planner
 
+// The empty slots of a tray, by where their tools will come from.
+type Supplies { from_spares: List<Int> = [], from_trays: List<Request> = [] }
+
 // Starts on the most urgent tray that someone can finish. Returns false if there's none.
 fn Planner.start_assembly(edit self) -> Bool {
   longest_job = @crew.longest_job()
   for tray in @queue(:washed, deadlines => deadlines.assembly) {
     minutes = @recipe_of(tray).times.assembly
     if minutes > longest_job { continue }
-    for slot in @find_tools(tray) else continue { @supply(SlotId { tray, slot }) }
+
+    borrow_at = @borrowing_time(tray)
+    supplies = @find_tools(tray, borrow_at is some(at) and at <= @stock.now) else {
+      if borrow_at is some(at) and at > @stock.now { @alarm = earliest(@alarm, at) }
+      continue
+    }
+
+    @supply(tray, supplies)
 
     start = @stock.now
 
@@ -24,21 +34,33 @@ fn Planner.start_assembly(edit self) -> Bool {
   false
 }
 
-// Returns the tray's empty slots if all of them can be filled. Filling only some would tie up tools
-// that could complete another tray.
-fn Planner.find_tools(self, position: Int) -> List<Int>? {
+// Returns a way to fill every empty slot of a tray, if there is one. Filling only some would tie up
+// tools that could complete another tray.
+fn Planner.find_tools(self, position: Int, may_borrow: Bool) -> Supplies? {
   tray = @stock.trays[position]
-  var found = List<Int>()
+  var found = Supplies {}
   for slot, contents in tray.slots {
     if contents is :holds(_) { continue }
     tool = tray.tools[slot]
-    if found.count(other => tray.tools[other] == tool) >= @spares.count(tool) { return none }
-    found.push(slot)
+    if found.from_spares.count(other => tray.tools[other] == tool) < @spares.count(tool) {
+      found.from_spares.push(slot)
+    } else if may_borrow {
+      from = try @find_lender(position, tool, found.from_trays)
+      found.from_trays.push(Request { from, into_slot: slot })
+    } else {
+      return none
+    }
   }
 
   found
 }
 
-fn Planner.supply(edit self, into: SlotId) {
-  @stock.fit_spare(@spares.pick(@stock.trays[into.tray].tools[into.slot]), into)
+fn Planner.supply(edit self, tray: Int, supplies: Supplies) {
+  for slot in supplies.from_spares {
+    @stock.fit_spare(@spares.pick(@stock.trays[tray].tools[slot]), SlotId { tray, slot })
+  }
+
+  for lender, requests in supplies.from_trays.group_by(request => request.from.tray) {
+    @borrow(lender, tray, requests)
+  }
 }

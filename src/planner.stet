@@ -1,20 +1,21 @@
 // Runs the supply room from one event to the next, until nothing more can happen.
 
-part needs, machines, bench
+part needs, machines, bench, borrowing
 
 import ./crew { Crew }
 import ./loading { Batch, Candidate, Reason }
-import ./report { Assembly, Issue, Load, Report }
+import ./report { Assembly, Borrowing, Issue, Load, Report }
 import ./roster { Deadlines, Roster }
 import ./setup { Recipe, Setup }
 import ./spares { Spares }
-import ./stock { SlotId, Stage, Stock }
+import ./stock { Loan, SlotId, Stage, Stock }
 
 type Planner {
   setup: Setup,
   roster: Roster,
-  deadlines: List<Deadlines>,  // For each booking.
-  trays_of: List<List<Int>>,   // For each recipe.
+  deadlines: List<Deadlines>,    // For each booking.
+  trays_of: List<List<Int>>,     // For each recipe.
+  slots_of: List<List<SlotId>>,  // For each tool, every slot that it belongs in.
   stock: Stock,
   spares: Spares,
   crew: Crew,
@@ -45,6 +46,13 @@ fn Planner.new(take setup: Setup) -> Planner {
   var trays_of = List.filled(setup.recipes.size, List<Int>())
   for position, tray in setup.trays { trays_of[tray.recipe].push(position) }
 
+  var slots_of = List.filled(setup.tool_names.size, List<SlotId>())
+  for tray, given in setup.trays {
+    for slot, tool in setup.recipes[given.recipe].tools {
+      slots_of[tool].push(SlotId { tray, slot })
+    }
+  }
+
   var unfilled = List.filled(setup.recipes.size, Deque<Int>())
   for booking in List.filled_by(setup.bookings.size, i => i).sorted_by(i => setup.turn(i)) {
     unfilled[setup.bookings[booking].recipe].push_back(booking)
@@ -55,6 +63,7 @@ fn Planner.new(take setup: Setup) -> Planner {
     roster,
     deadlines,
     trays_of,
+    slots_of,
     unfilled,
     spares: Spares.new(setup, stock.places),
     stock,

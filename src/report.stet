@@ -1,14 +1,16 @@
 // What the caller gets back. A tray, machine, program, shift, booking or instrument is given by its
-// position in the Room's list, and a load by its position here. Events are in order of time.
+// position in the Room's list, and a load or a borrowing by its position here. Events are in order
+// of time.
 
 import ./loading { Reason }
-import ./stock { Move, Place, Transfer }
+import ./stock { Move, Origin, Place, Transfer }
 
 pub data Report {
   moves: List<Move> = [],  // Every change of stage, beginning with each tray's stage at minute 0.
   loads: List<Load> = [],
   assemblies: List<Assembly> = [],
   issues: List<Issue> = [],
+  borrowings: List<Borrowing> = [],
   transfers: List<Transfer> = [],
   places: List<Place> = [],  // Where each instrument ends up.
 }
@@ -27,3 +29,14 @@ pub data Load {
 pub data Assembly { tray: Int, shift: Int, start: Int, end: Int }
 
 pub data Issue { booking: Int, tray: Int, at: Int }
+
+// One instrument went from one tray to another, for good.
+pub data Borrowing {
+  at: Int,
+  instrument: Int,
+  lender: Int,
+  borrower: Int,
+  booking: Int,    // The booking that was counting on the borrower.
+  opened: Bool,    // The lender was sealed, so it went back to be washed.
+  origin: Origin,  // Why the borrower lacked the tool, which may be an earlier borrowing.
+}

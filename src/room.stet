@@ -54,7 +54,7 @@ pub data Booking {
 // or is lost if it has none.
 pub data Damage { tool: Text, repair_minutes: Int? }
 
-// The defaults start each machine as soon as it has a tray.
+// The defaults start each machine as soon as it has a tray, and never borrow.
 pub data Policy {
   // A load that fills this much of a machine is started at once.
   fill_percent: Int = 0,
@@ -62,6 +62,8 @@ pub data Policy {
   max_wait_minutes: Int = 0,
   // The time allowed for queuing before each of washing, assembly and sterilizing.
   margin_minutes: Int = 0,
+  // Whether a tray that can't wait any longer for a tool may take it from another tray.
+  may_borrow: Bool = false,
 }
 
 // Why a room was refused: the name of one of its lists, a position in that list, and the fault.

@@ -17,8 +17,9 @@ pub type Stage =
   | ready
   | in_use
 
-// Why a slot is empty: it was so when the plan began, or a booking damaged its instrument.
-pub type Origin = start | damaged(Int)
+// Why a slot is empty: it was so when the plan began, a booking damaged its instrument, or a
+// borrowing took it.
+pub type Origin = start | damaged(Int) | lent(Int)
 
 // A slot holds an instrument, or is empty.
 pub type Slot = holds(Int) | empty(Origin)
@@ -32,6 +33,9 @@ pub data Move { at: Int, tray: Int, stage: Stage }
 
 // An instrument went to another place.
 pub data Transfer { at: Int, instrument: Int, to: Place }
+
+// One instrument to move from a lender's slot to a borrower's.
+pub data Loan { borrowing: Int, from_slot: Int, into_slot: Int }
 
 pub data Tray {
   tools: List<Int>,  // The tool that the recipe puts in each slot.
@@ -115,6 +119,9 @@ spec fn may_follow(was: Tray, tray: Tray, now: Int) -> Bool {
 }
 
 pub fn Tray.is_complete(self) -> Bool { @slots.all(slot => slot is :holds(_)) }
+
+// Its instruments are clean and within reach: not in a machine, a worker's hands or a hot pack.
+pub fn Tray.can_lend(self) -> Bool { @stage is :washed | :packed | :ready }
 
 // Returns when its stage ends, or none if it's waiting for a decision.
 pub fn Tray.busy_until(self) -> Int? {
@@ -223,6 +230,20 @@ pub fn Stock.fit_spare(edit self, instrument: Int, into: SlotId) {
 
   @put(instrument, into)
   @record_transfer(instrument)
+}
+
+// A lender that's waiting to be assembled is open already, and stays where it is. Any other has to
+// be opened, and goes back to be washed.
+pub fn Stock.lend(edit self, lender: Int, borrower: Int, loans: [Loan]) {
+  require @trays[lender].can_lend() and @trays[borrower].stage == :washed and lender != borrower
+  claim @trays[lender].stage == if (old @trays)[lender].stage == :washed { :washed } else { :dirty }
+
+  if @trays[lender].stage != :washed { @enter(lender, :dirty) }
+  for loan in loans {
+    instrument = @take_out(SlotId { tray: lender, slot: loan.from_slot }, :lent(loan.borrowing))
+    @put(instrument, SlotId { tray: borrower, slot: loan.into_slot })
+    @record_transfer(instrument)
+  }
 }
 
 fn Stock.add_empty_tray(edit self, tools: [Int], times: Times) {

@@ -62,6 +62,15 @@ pub fn damage(edit room: Room, tool: Str, repair_minutes: Int?) {
   room.bookings[room.bookings.size - 1].damage.push(Damage { tool, repair_minutes })
 }
 
+// The hip tray is washed but has no clamp, and is needed at 200. Its deadline for assembly is 130.
+pub fn room_short_of_a_clamp() -> Room {
+  var room = small_room()
+  room.policy.may_borrow = true
+  add_tray(edit room, "hip", :washed, without: ["clamp"])
+  book(edit room, "hip", 200)
+  room
+}
+
 // Returns the booking, the tray and the minute of each issue.
 pub fn issues(report: Report) -> List<(Int, Int, Int)> {
   report.issues.map(issue => (issue.booking, issue.tray, issue.at))

@@ -1,12 +1,14 @@
 package trays
 
 // A Report says what happened, in order of time. A tray, machine, program, shift, booking or
-// instrument is an index into the Room's slice, and a load is an index into the Report's.
+// instrument is an index into the Room's slice, and a load or a borrowing is an index into the
+// Report's.
 type Report struct {
 	Moves      []Move // Every change of stage, beginning with each tray's stage at minute 0.
 	Loads      []Load
 	Assemblies []Assembly
 	Issues     []Issue
+	Borrowings []Borrowing
 	Transfers  []Transfer
 	Places     []Place // Where each instrument ends up.
 }
@@ -81,4 +83,28 @@ type Place struct {
 type Transfer struct {
 	At, Instrument int
 	To             Place
+}
+
+type OriginKind string
+
+const (
+	MissingAtStart OriginKind = "missing at start"
+	Damaged        OriginKind = "damaged"
+	Lent           OriginKind = "lent"
+)
+
+// An Origin says why a tray lacked a tool.
+type Origin struct {
+	Kind      OriginKind
+	Booking   int // The booking that damaged it, or None.
+	Borrowing int // The borrowing that took it, or None.
+}
+
+// A Borrowing moves one instrument from one tray to another, for good.
+type Borrowing struct {
+	At, Instrument   int
+	Lender, Borrower int
+	Booking          int    // The booking that was counting on the borrower.
+	Opened           bool   // The lender was sealed, so it went back to be washed.
+	Origin           Origin // Why the borrower lacked the tool.
 }

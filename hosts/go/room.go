@@ -87,9 +87,10 @@ type Damage struct {
 	Lost          bool // It never comes back, and RepairMinutes is ignored.
 }
 
-// The zero Policy starts each machine as soon as it has a tray.
+// The zero Policy starts each machine as soon as it has a tray, and never borrows.
 type Policy struct {
-	FillPercent    int // A load that fills this much of a machine is started at once.
-	MaxWaitMinutes int // An idle machine holds a smaller load until a tray has waited this long.
-	MarginMinutes  int // The time allowed for queuing before each of the three steps.
+	FillPercent    int  // A load that fills this much of a machine is started at once.
+	MaxWaitMinutes int  // An idle machine holds a smaller load until a tray has waited this long.
+	MarginMinutes  int  // The time allowed for queuing before each of the three steps.
+	MayBorrow      bool // A tray that can't wait any longer for a tool may take it from another.
 }

@@ -76,6 +76,7 @@ func (e *encoder) room(room Room) (out C.trays_Room) {
 		fill_percent:     C.int64_t(room.Policy.FillPercent),
 		max_wait_minutes: C.int64_t(room.Policy.MaxWaitMinutes),
 		margin_minutes:   C.int64_t(room.Policy.MarginMinutes),
+		may_borrow:       C.bool(room.Policy.MayBorrow),
 	}
 	return out
 }
@@ -170,6 +171,7 @@ func decodeReport(r *C.trays_Report) *Report {
 		Loads:      decodeAll(r.loads.data, r.loads.size, decodeLoad),
 		Assemblies: decodeAll(r.assemblies.data, r.assemblies.size, decodeAssembly),
 		Issues:     decodeAll(r.issues.data, r.issues.size, decodeIssue),
+		Borrowings: decodeAll(r.borrowings.data, r.borrowings.size, decodeBorrowing),
 		Transfers:  decodeAll(r.transfers.data, r.transfers.size, decodeTransfer),
 		Places:     decodeAll(r.places.data, r.places.size, decodePlace),
 	}
@@ -222,6 +224,31 @@ func decodeAssembly(a C.trays_Assembly) Assembly {
 
 func decodeIssue(i C.trays_Issue) Issue {
 	return Issue{Booking: int(i.booking), Tray: int(i.tray), At: int(i.at)}
+}
+
+func decodeBorrowing(b C.trays_Borrowing) Borrowing {
+	return Borrowing{
+		At:         int(b.at),
+		Instrument: int(b.instrument),
+		Lender:     int(b.lender),
+		Borrower:   int(b.borrower),
+		Booking:    int(b.booking),
+		Opened:     bool(b.opened),
+		Origin:     decodeOrigin(b.origin),
+	}
+}
+
+func decodeOrigin(o C.trays_Origin) Origin {
+	payload := (*C.int64_t)(unsafe.Pointer(&o.anon0))
+	switch o.kind {
+	case C.trays_Origin_start:
+		return Origin{Kind: MissingAtStart, Booking: None, Borrowing: None}
+	case C.trays_Origin_damaged:
+		return Origin{Kind: Damaged, Booking: int(*payload), Borrowing: None}
+	case C.trays_Origin_lent:
+		return Origin{Kind: Lent, Booking: None, Borrowing: int(*payload)}
+	}
+	panic("trays: unknown kind of origin")
 }
 
 func decodeTransfer(t C.trays_Transfer) Transfer {

@@ -62,6 +62,25 @@ func TestDamagedInstrumentsAreRepairedOrLost(t *testing.T) {
 	expectEqual(t, report.Places, []Place{{Lost, None}, {Spare, None}})
 }
 
+// roomShortOfAClamp has two trays that have to share one clamp.
+func roomShortOfAClamp() Room {
+	room := smallRoom()
+	room.Policy.MayBorrow = true
+	room.Trays = append(room.Trays, Tray{"knee 1", "knee", StartsSterile})
+	room.Instruments = []Instrument{{"s1", "saw", "hip 1"}, {"c1", "clamp", "knee 1"}}
+	room.Bookings = []Booking{{"op 1", "hip", 200, 60, nil}, {"op 2", "knee", 300, 60, nil}}
+	return room
+}
+
+func TestABorrowingNamesTheOneBehindIt(t *testing.T) {
+	report := mustPlan(t, roomShortOfAClamp())
+	expectEqual(t, report.Borrowings, []Borrowing{
+		{130, 1, 1, 0, 0, true, Origin{MissingAtStart, None, None}},
+		{290, 1, 0, 1, 1, false, Origin{Lent, None, 0}},
+	})
+	expectEqual(t, report.Places, []Place{{InTray, 0}, {InTray, 1}})
+}
+
 func TestAnEmptyRoomGivesAnEmptyReport(t *testing.T) {
 	expectEqual(t, mustPlan(t, Room{}), &Report{})
 }

@@ -1,0 +1,56 @@
+// Decides when a tray borrows a missing tool, and which tray lends it.
+
+part of planner
+
+type Request { from: SlotId, into_slot: Int }
+
+// A tray borrows only for a booking, and not before its deadline for assembly. Until then a spare
+// may turn up, and no other tray has to be opened.
+fn Planner.borrowing_time(self, tray: Int) -> Int? {
+  if not @setup.policy.may_borrow { return none }
+  @deadlines[try @needs[tray]].assembly
+}
+
+// Prefers the tray that's needed last, and then the one that has the least work to lose.
+fn Planner.find_lender(self, borrower: Int, tool: Int, requested: [Request]) -> SlotId? {
+  offers = @slots_of[tool].filter(id => {
+    @may_lend(id.tray, borrower)
+      and @stock.trays[id.tray].slots[id.slot] is :holds(_)
+      and requested.all(request => request.from != id)
+  })
+
+  offers.max_by(id => (@turn_of(id.tray), -Int(@stock.trays[id.tray].stage), -id.tray))
+}
+
+// Tools only go to a tray that's needed sooner, so two trays can't pass one back and forth.
+fn Planner.may_lend(self, lender: Int, borrower: Int) -> Bool {
+  tray = @stock.trays[lender]
+  if not tray.can_lend() or @turn_of(lender) <= @turn_of(borrower) { return false }
+
+  // Opening a tray that there's no time to process again would be sure to make it late.
+  booking = @needs[lender] else return true
+  tray.stage == :washed or @stock.now < @deadlines[booking].wash
+}
+
+fn Planner.borrow(edit self, lender: Int, borrower: Int, requests: [Request]) {
+  booking = @needs[borrower] else panic("a tray borrows only for a booking")
+  opened = @stock.trays[lender].stage != :washed
+  var loans = List<Loan>()
+  for request in requests {
+    Request { from, into_slot } = request
+    :holds(instrument) = @stock.trays[lender].slots[from.slot] else panic("the lender has the tool")
+    :empty(origin) = @stock.trays[borrower].slots[into_slot] else panic("the borrower lacks it")
+    loans.push(Loan { borrowing: @report.borrowings.size, from_slot: from.slot, into_slot })
+    @report.borrowings.push(Borrowing {
+      at: @stock.now,
+      instrument,
+      lender,
+      borrower,
+      booking,
+      opened,
+      origin,
+    })
+  }
+
+  @stock.lend(lender, borrower, loans)
+}

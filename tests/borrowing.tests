@@ -1,0 +1,114 @@
+import ./rooms { add_instrument, add_tray, book, damage, history, issues, room_short_of_a_clamp }
+import /src/report { Borrowing }
+import /src/room { Room }
+import /trays { plan }
+
+// Returns the minute, the lender and the borrower of each borrowing.
+fn borrowings(room: Room) -> List<(Int, Int, Int)> {
+  plan(room).borrowings.map(each => (each.at, each.lender, each.borrower))
+}
+
+test "a sterile tray is opened at the borrower's deadline, and goes back to be washed" {
+  var room = room_short_of_a_clamp()
+  add_tray(edit room, "knee", :sterile)
+  report = plan(room)
+  expect report.borrowings == [
+    Borrowing {
+      at: 130,
+      instrument: 1,
+      lender: 1,
+      borrower: 0,
+      booking: 0,
+      opened: true,
+      origin: :start,
+    },
+  ]
+  expect issues(report) == [(0, 0, 200)]
+  expect history(report, 1) == "ready 0, dirty 130, washing 130, washed 160"
+}
+
+test "nothing is borrowed if the policy forbids it, or no booking needs the tray" {
+  var room = room_short_of_a_clamp()
+  add_tray(edit room, "knee", :sterile)
+  expect borrowings(Room { ..room, bookings: [] }).is_empty()
+  room.policy.may_borrow = false
+  expect borrowings(room).is_empty()
+}
+
+test "a repair that's done by the deadline saves opening a tray" {
+  var room = room_short_of_a_clamp()
+  add_tray(edit room, "knee", :sterile)
+  add_tray(edit room, "hand", :sterile)
+  book(edit room, "hand", 0)
+  damage(edit room, "clamp", 70)
+  expect borrowings(room).is_empty() and issues(plan(room)).has((0, 0, 200))
+}
+
+test "the lender is the tray that's needed last" {
+  var room = room_short_of_a_clamp()
+  add_tray(edit room, "knee", :sterile)
+  add_tray(edit room, "hand", :sterile)
+  book(edit room, "knee", 900)
+  expect borrowings(room)[0] == (130, 2, 0)
+  book(edit room, "hand", 800)
+  expect borrowings(room)[0] == (130, 1, 0)
+}
+
+test "a tray that's open already lends before a sealed one, and isn't washed again" {
+  var room = room_short_of_a_clamp()
+  add_tray(edit room, "knee", :sterile)
+  add_tray(edit room, "knee", :washed, without: ["drill"])
+  report = plan(room)
+  expect report.borrowings.map(each => (each.lender, each.opened)) == [(2, false)]
+  expect history(report, 2) == "washed 0"
+}
+
+test "a tray isn't opened unless there's time to process it again" {
+  var room = room_short_of_a_clamp()
+  add_tray(edit room, "knee", :sterile)
+  book(edit room, "knee", 231)
+  expect borrowings(room)[0] == (130, 1, 0)
+
+  // It now lends only when it has been used and washed.
+  room.bookings[1].needed_at = 230
+  expect borrowings(room) == [(320, 1, 0)] and issues(plan(room)) == [(1, 1, 230), (0, 0, 390)]
+}
+
+test "one opening can lend two tools, together with a spare" {
+  var room = room_short_of_a_clamp()
+  room.bookings = []
+  add_tray(edit room, "hand", :washed, without: ["clamp", "hook"])
+  room.recipes[1].tools = ["hook", "clamp", "hook"]
+  add_tray(edit room, "knee", :sterile)
+  add_instrument(edit room, "hook")
+  book(edit room, "hand", 200)
+  expect borrowings(room) == [(130, 2, 1), (130, 2, 1)] and issues(plan(room)) == [(0, 1, 200)]
+}
+
+test "no tray is opened for a borrower that would still be incomplete" {
+  var room = room_short_of_a_clamp()
+  room.instruments = []
+  add_tray(edit room, "knee", :sterile)
+  expect borrowings(room).is_empty()
+}
+
+test "two trays that are needed in the same minute don't pass a tool back and forth" {
+  var room = room_short_of_a_clamp()
+  add_tray(edit room, "knee", :washed, without: ["drill"])
+  book(edit room, "knee", 200)
+  room.recipes[1].tools = ["clamp", "saw"]
+  expect borrowings(room) == [(130, 1, 0), (290, 0, 1), (290, 0, 1)]
+}
+
+test "one missing clamp leaves each tray incomplete in turn" {
+  var room = room_short_of_a_clamp()
+  add_tray(edit room, "knee", :sterile)
+  add_tray(edit room, "hand", :sterile)
+  book(edit room, "hand", 0, minutes: 150)
+  book(edit room, "knee", 325)
+  book(edit room, "hand", 600)
+
+  // The knee tray's deadline is 255, but the hand tray is too hot to open until 260.
+  expect borrowings(room) == [(130, 1, 0), (260, 2, 1), (530, 0, 2)]
+  expect plan(room).borrowings.map(each => each.origin) == [:start, :lent(0), :lent(1)]
+}
