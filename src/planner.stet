@@ -4,7 +4,7 @@ part needs, machines, bench, borrowing
 
 import ./crew { Crew }
 import ./loading { Batch, Candidate, Reason }
-import ./report { Assembly, Borrowing, Issue, Load, Report }
+import ./report { Assembly, Borrowing, Issue, Load, Recall, Report }
 import ./roster { Deadlines, Roster }
 import ./setup { Recipe, Setup }
 import ./spares { Spares }
@@ -22,7 +22,8 @@ type Planner {
   unfilled: List<Deque<Int>>,  // For each recipe, the bookings that have no tray yet, in turn.
   needs: List<Int?>,           // For each tray, the booking that's counting on it.
   out: Map<Int, Int> = Map(),  // The booking of each tray that's in use.
-  machines_free_at: List<Int>,
+  machines: List<MachineState>,
+  unread_tests: List<UnreadTest> = [],
   alarm: Int? = none,  // When to reconsider the work that's being held back.
   report: Report = Report {},
 }
@@ -69,7 +70,7 @@ fn Planner.new(take setup: Setup) -> Planner {
     stock,
     crew: Crew.new(setup.shifts),
     needs: List<Int?>.filled(setup.trays.size, none),
-    machines_free_at: List.filled(setup.machines.size, 0),
+    machines: List.filled(setup.machines.size, MachineState {}),
     setup,
   }
 }
@@ -78,6 +79,7 @@ fn Planner.new(take setup: Setup) -> Planner {
 fn Planner.work(edit self) {
   @finish_stages()
   while @spares.next_repaired(@stock.now) is some(instrument) { @stock.finish_repair(instrument) }
+  @read_tests()
   @issue_trays()
 
   @alarm = none
@@ -121,7 +123,7 @@ fn Planner.issue_trays(edit self) {
       tray = shelf.min_by(tray => @stock.trays[tray].since) else break
       @stock.issue(tray, @setup.bookings[booking].minutes)
       @out[tray] = booking
-      @report.issues.push(Issue { booking, tray, at: now })
+      @report.issues.push(Issue { booking, tray, at: now, load: @stock.trays[tray].load })
       @unfilled[recipe].pop_front()
     }
   }
@@ -130,6 +132,7 @@ fn Planner.issue_trays(edit self) {
 fn Planner.next_event(self) -> Int? {
   var next = earliest(@alarm, earliest(@crew.next_arrival(), @spares.next_return()))
   for tray in @stock.trays { next = earliest(next, tray.busy_until()) }
+  for unread in @unread_tests { next = earliest(next, unread.at) }
   for bookings in @unfilled {
     needed_at = @setup.bookings[bookings.first() else continue].needed_at
     if needed_at > @stock.now { next = earliest(next, needed_at) }

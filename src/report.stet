@@ -11,6 +11,7 @@ pub data Report {
   assemblies: List<Assembly> = [],
   issues: List<Issue> = [],
   borrowings: List<Borrowing> = [],
+  recalls: List<Recall> = [],
   transfers: List<Transfer> = [],
   places: List<Place> = [],  // Where each instrument ends up.
 }
@@ -28,7 +29,8 @@ pub data Load {
 
 pub data Assembly { tray: Int, shift: Int, start: Int, end: Int }
 
-pub data Issue { booking: Int, tray: Int, at: Int }
+// `load` sterilized the tray. It's none for a tray that has been sterile since the plan began.
+pub data Issue { booking: Int, tray: Int, at: Int, load: Int? }
 
 // One instrument went from one tray to another, for good.
 pub data Borrowing {
@@ -40,3 +42,7 @@ pub data Borrowing {
   opened: Bool,    // The lender was sealed, so it went back to be washed.
   origin: Origin,  // Why the borrower lacked the tool, which may be an earlier borrowing.
 }
+
+// A load failed its test. `used_by` has the bookings that got one of its trays before that was
+// known.
+pub data Recall { at: Int, load: Int, trays: List<Int>, used_by: List<Int> }

@@ -9,6 +9,7 @@ pub data Room {
   instruments: List<Instrument> = [],
   shifts: List<Shift> = [],
   bookings: List<Booking> = [],
+  failed_tests: List<FailedTest> = [],
   policy: Policy = Policy {},
 }
 
@@ -53,6 +54,10 @@ pub data Booking {
 // One instrument is taken out of the tray when it comes back. It becomes a spare after its repair,
 // or is lost if it has none.
 pub data Damage { tool: Text, repair_minutes: Int? }
+
+// A sterilizer's cycles are counted from 1. The planner doesn't know that this one has failed until
+// its test is read, some minutes after it ends.
+pub data FailedTest { sterilizer: Text, cycle: Int, read_after_minutes: Int }
 
 // The defaults start each machine as soon as it has a tray, and never borrow.
 pub data Policy {

@@ -18,7 +18,12 @@ pub data Setup {
   policy: Policy,
 }
 
-pub data Machine { kind: MachineKind, capacity: Int, programs: List<Int> }
+pub data Machine {
+  kind: MachineKind,
+  capacity: Int,
+  programs: List<Int>,
+  failed_cycles: Map<Int, Int> = Map(),  // How long after each of these its test is read.
+}
 
 // How many minutes each step of processing takes.
 pub data Times { wash: Int, assembly: Int, sterilize: Int, cooling: Int }
@@ -56,7 +61,7 @@ pub fn Setup.new(room: Room) -> Setup {
   programs = positions("programs", room.programs.map(program => program.name))
   recipes = positions("recipes", room.recipes.map(recipe => recipe.name))
   trays = positions("trays", room.trays.map(tray => tray.name))
-  _ = positions("machines", room.machines.map(machine => machine.name))
+  machines = positions("machines", room.machines.map(machine => machine.name))
   _ = positions("instruments", room.instruments.map(instrument => instrument.name))
 
   var tools = Map<Text, Int>()
@@ -82,6 +87,7 @@ pub fn Setup.new(room: Room) -> Setup {
   setup.add_recipes(room, programs, tools)
   setup.add_trays(room, recipes, trays)
   setup.add_bookings(room, recipes, tools)
+  setup.add_failed_tests(room, machines)
   check_shifts(room.shifts)
   check_policy(room.policy)
   setup
@@ -176,6 +182,20 @@ fn Setup.add_bookings(edit self, room: Room, recipes: Map<Text, Int>, tools: Map
       needed_at: row.number("needed at", booking.needed_at, 0),
       minutes: row.number("minutes", booking.minutes, 1),
     })
+  }
+}
+
+fn Setup.add_failed_tests(edit self, room: Room, machines: Map<Text, Int>) {
+  for position, given in room.failed_tests {
+    row = Row { list: "failed tests", position }
+    edit machine = @machines[row.find("machine", given.sterilizer, machines)]
+    if machine.kind != :sterilizer {
+      fail row.invalid("\"{given.sterilizer}\" isn't a sterilizer")
+    }
+
+    cycle = row.number("cycle", given.cycle, 1)
+    if machine.failed_cycles.has(cycle) { fail row.invalid("cycle {cycle} is listed twice") }
+    machine.failed_cycles[cycle] = row.number("read after minutes", given.read_after_minutes, 0)
   }
 }
 

@@ -1,4 +1,4 @@
-import /tests/rooms { add_instrument, add_tray, book, damage, small_room }
+import /tests/rooms { add_instrument, add_tray, book, damage, fail_test, small_room }
 
 // Returns why a good room is refused after the change.
 fn refusal(change: fn(edit Room)) -> Text {
@@ -75,4 +75,17 @@ test "an operation can damage only what its tray holds" {
 
   expect refusal((edit r) => damage(edit r, "saw", -1))
     == "bookings[0]: repair minutes must be from 0 to 2147483647, but is -1"
+}
+
+test "a failed test names one cycle of a sterilizer" {
+  expect refusal((edit r) => fail_test(edit r, 0, 5))
+    == "failed tests[0]: cycle must be from 1 to 2147483647, but is 0"
+  expect refusal((edit r) => {
+    for minutes in [5, 6] { fail_test(edit r, 1, minutes) }
+  }) == "failed tests[1]: cycle 1 is listed twice"
+
+  expect refusal((edit r) => {
+    fail_test(edit r, 1, 5)
+    r.failed_tests[0].sterilizer = "washer"
+  }) == `failed tests[0]: "washer" isn't a sterilizer`
 }

@@ -43,6 +43,7 @@ pub data Tray {
   slots: List<Slot>,
   stage: Stage = :dirty,
   since: Int = 0,
+  load: Int? = none,     // The latest load that sterilized it, if that was during the plan.
   minutes_out: Int = 0,  // How long its latest operation keeps it.
 }
 
@@ -51,6 +52,7 @@ pub type Stock {
   pub readonly trays: List<Tray>,
   pub readonly places: List<Place>,  // Where each instrument is.
   instrument_tools: List<Int>,
+  failed_loads: Set<Int> = Set(),
   pub readonly moves: List<Move> = [],
   pub readonly transfers: List<Transfer> = [],
 }
@@ -83,6 +85,16 @@ pub type Stock {
     }
   }
 
+  // No tray from a load that has failed its test is on the shelf, or on its way there.
+  claim every tray in @trays {
+    if tray.stage is :sterilizing | :cooling | :ready and tray.load is some(load) {
+      not @failed_loads.has(load)
+    }
+  }
+  claim every pub method {
+    every load in old @failed_loads { @failed_loads.has(load) }
+  }
+
   // No instrument or tray appears or vanishes, and no tray skips or shortens a step.
   claim every pub method {
     @now >= old @now
@@ -110,6 +122,7 @@ spec fn may_follow(was: Tray, tray: Tray, now: Int) -> Bool {
 
   tray.tools == was.tools
     and tray.times == was.times
+    and (tray.load == was.load or (was.stage == :packed and tray.stage == :sterilizing))
     and (is_open or tray.slots == was.slots)
     and if tray.stage == was.stage {
       tray.since == was.since
@@ -177,9 +190,11 @@ pub fn Stock.assemble(edit self, tray: Int) {
   @enter(tray, :assembling)
 }
 
-pub fn Stock.sterilize(edit self, tray: Int) {
-  require @trays[tray].stage == :packed
+pub fn Stock.sterilize(edit self, tray: Int, load: Int) {
+  require @trays[tray].stage == :packed and not @failed_loads.has(load)
+  claim @trays[tray].stage == :sterilizing and @trays[tray].load == load
 
+  @trays[tray].load = load
   @enter(tray, :sterilizing)
 }
 
@@ -246,11 +261,37 @@ pub fn Stock.lend(edit self, lender: Int, borrower: Int, loans: [Loan]) {
   }
 }
 
+// Sends the unused trays of a failed load back to be washed, and returns them. A tray that has been
+// issued or opened since is going back anyway, and may already be in a later load.
+pub fn Stock.recall(edit self, load: Int) -> List<Int> {
+  claim @failed_loads.has(load)
+  claim every t in 0..@trays.size {
+    was = (old @trays)[t]
+    if was.load == load and was.stage is :sterilizing | :cooling | :ready {
+      @trays[t].stage == :dirty and result.has(t)
+    } else {
+      @trays[t] == was and not result.has(t)
+    }
+  }
+
+  var recalled = List<Int>()
+  for t in 0..@trays.size {
+    if @trays[t].load == load and @trays[t].stage is :sterilizing | :cooling | :ready {
+      @enter(t, :dirty)
+      recalled.push(t)
+    }
+  }
+
+  @failed_loads.add(load)
+  recalled
+}
+
 fn Stock.add_empty_tray(edit self, tools: [Int], times: Times) {
   @trays.push(Tray { tools, times, slots: List.filled(tools.size, Slot.empty(:start)) })
 }
 
 fn Stock.start_as(edit self, tray: Int, condition: Condition) {
+  require @trays[tray].load is none
   require condition != :sterile or @trays[tray].is_complete()
 
   @enter(tray, match condition {
@@ -261,6 +302,8 @@ fn Stock.start_as(edit self, tray: Int, condition: Condition) {
 }
 
 fn Stock.enter(edit self, tray: Int, stage: Stage) {
+  proved require stage is not (:sterilizing | :cooling | :ready)
+    or not (@trays[tray].load is some(load) and @failed_loads.has(load))
   proved require stage is :dirty | :washing | :washed or @trays[tray].is_complete()
 
   @trays[tray].stage = stage

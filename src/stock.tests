@@ -28,7 +28,7 @@ test "each step of a tray's round takes its full time" {
   expect stock.wait_for(0) == (30, :washed)
   stock.assemble(0)
   expect stock.wait_for(0) == (40, :packed)
-  stock.sterilize(0)
+  stock.sterilize(0, 0)
   expect stock.wait_for(0) == (80, :cooling)
   expect stock.wait_for(0) == (100, :ready)
   stock.issue(0, 7)

@@ -2,7 +2,7 @@
 
 import /src/report { Report }
 import /src/room {
-  Booking, Condition, Damage, Instrument, Machine, Program, Recipe, Room, Shift, Tray,
+  Booking, Condition, Damage, FailedTest, Instrument, Machine, Program, Recipe, Room, Shift, Tray,
 }
 
 // Has one washer, one sterilizer and one worker, but no trays. Processing a tray takes 30 minutes
@@ -60,6 +60,10 @@ pub fn book(edit room: Room, recipe: Str, needed_at: Int, minutes: Int = 60) {
 // Has the latest booking damage a tool.
 pub fn damage(edit room: Room, tool: Str, repair_minutes: Int?) {
   room.bookings[room.bookings.size - 1].damage.push(Damage { tool, repair_minutes })
+}
+
+pub fn fail_test(edit room: Room, cycle: Int, read_after_minutes: Int) {
+  room.failed_tests.push(FailedTest { sterilizer: "sterilizer", cycle, read_after_minutes })
 }
 
 // The hip tray is washed but has no clamp, and is needed at 200. Its deadline for assembly is 130.

@@ -9,6 +9,7 @@ type Report struct {
 	Assemblies []Assembly
 	Issues     []Issue
 	Borrowings []Borrowing
+	Recalls    []Recall
 	Transfers  []Transfer
 	Places     []Place // Where each instrument ends up.
 }
@@ -59,6 +60,7 @@ type Assembly struct {
 
 type Issue struct {
 	Booking, Tray, At int
+	Load              int // The load that sterilized it, or None if it has been sterile since the plan began.
 }
 
 // None stands for an index or a time that doesn't apply.
@@ -107,4 +109,11 @@ type Borrowing struct {
 	Booking          int    // The booking that was counting on the borrower.
 	Opened           bool   // The lender was sealed, so it went back to be washed.
 	Origin           Origin // Why the borrower lacked the tool.
+}
+
+// A Recall follows a failed test.
+type Recall struct {
+	At, Load int
+	Trays    []int // The unused trays, which went back to be washed.
+	UsedBy   []int // The bookings that got one of the load's trays before the test was read.
 }

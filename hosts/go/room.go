@@ -10,6 +10,7 @@ type Room struct {
 	Instruments []Instrument
 	Shifts      []Shift
 	Bookings    []Booking
+	FailedTests []FailedTest
 	Policy      Policy
 }
 
@@ -85,6 +86,13 @@ type Damage struct {
 	Tool          string
 	RepairMinutes int  // After this long, it becomes a spare.
 	Lost          bool // It never comes back, and RepairMinutes is ignored.
+}
+
+// A FailedTest makes one cycle of a sterilizer fail. The planner doesn't know until it's read.
+type FailedTest struct {
+	Sterilizer       string
+	Cycle            int // Each sterilizer's cycles are counted from 1.
+	ReadAfterMinutes int // From the end of the cycle.
 }
 
 // The zero Policy starts each machine as soon as it has a tray, and never borrows.

@@ -72,6 +72,7 @@ func (e *encoder) room(room Room) (out C.trays_Room) {
 	out.instruments.data, out.instruments.size = encodeAll(e, room.Instruments, e.instrument)
 	out.shifts.data, out.shifts.size = encodeAll(e, room.Shifts, e.shift)
 	out.bookings.data, out.bookings.size = encodeAll(e, room.Bookings, e.booking)
+	out.failed_tests.data, out.failed_tests.size = encodeAll(e, room.FailedTests, e.failedTest)
 	out.policy = C.trays_Policy{
 		fill_percent:     C.int64_t(room.Policy.FillPercent),
 		max_wait_minutes: C.int64_t(room.Policy.MaxWaitMinutes),
@@ -138,6 +139,14 @@ func (e *encoder) damage(d Damage) C.trays_Damage {
 	return C.trays_Damage{tool: e.text(d.Tool), repair_minutes: repair}
 }
 
+func (e *encoder) failedTest(f FailedTest) C.trays_FailedTest {
+	return C.trays_FailedTest{
+		sterilizer:         e.text(f.Sterilizer),
+		cycle:              C.int64_t(f.Cycle),
+		read_after_minutes: C.int64_t(f.ReadAfterMinutes),
+	}
+}
+
 func (e *encoder) text(s string) C.trays_Text {
 	if s == "" {
 		return C.trays_Text{}
@@ -172,6 +181,7 @@ func decodeReport(r *C.trays_Report) *Report {
 		Assemblies: decodeAll(r.assemblies.data, r.assemblies.size, decodeAssembly),
 		Issues:     decodeAll(r.issues.data, r.issues.size, decodeIssue),
 		Borrowings: decodeAll(r.borrowings.data, r.borrowings.size, decodeBorrowing),
+		Recalls:    decodeAll(r.recalls.data, r.recalls.size, decodeRecall),
 		Transfers:  decodeAll(r.transfers.data, r.transfers.size, decodeTransfer),
 		Places:     decodeAll(r.places.data, r.places.size, decodePlace),
 	}
@@ -223,7 +233,7 @@ func decodeAssembly(a C.trays_Assembly) Assembly {
 }
 
 func decodeIssue(i C.trays_Issue) Issue {
-	return Issue{Booking: int(i.booking), Tray: int(i.tray), At: int(i.at)}
+	return Issue{Booking: int(i.booking), Tray: int(i.tray), At: int(i.at), Load: decodeOptional(i.load)}
 }
 
 func decodeBorrowing(b C.trays_Borrowing) Borrowing {
@@ -251,6 +261,10 @@ func decodeOrigin(o C.trays_Origin) Origin {
 	panic("trays: unknown kind of origin")
 }
 
+func decodeRecall(r C.trays_Recall) Recall {
+	return Recall{At: int(r.at), Load: int(r.load), Trays: decodeInts(r.trays), UsedBy: decodeInts(r.used_by)}
+}
+
 func decodeTransfer(t C.trays_Transfer) Transfer {
 	return Transfer{At: int(t.at), Instrument: int(t.instrument), To: decodePlace(t.to)}
 }
@@ -265,6 +279,13 @@ func decodePlace(p C.trays_Place) Place {
 
 func decodeText(t C.trays_Text) string {
 	return string(unsafe.Slice((*byte)(unsafe.Pointer(t.data)), t.size))
+}
+
+func decodeOptional(n C.trays_IntOrNone) int {
+	if !n.is_some {
+		return None
+	}
+	return int(n.value)
 }
 
 func decodeInts(list C.trays_IntList) []int {

@@ -49,7 +49,7 @@ func TestATrayGoesRound(t *testing.T) {
 	})
 	expectEqual(t, report.Loads, []Load{{0, 1, 60, 90, []int{0}, 2, Waited}, {1, 0, 137, 177, []int{0}, 2, Deadline}})
 	expectEqual(t, report.Assemblies, []Assembly{{0, 1, 90, 100}})
-	expectEqual(t, report.Issues, []Issue{{0, 0, 200}})
+	expectEqual(t, report.Issues, []Issue{{0, 0, 200, 1}})
 }
 
 func TestDamagedInstrumentsAreRepairedOrLost(t *testing.T) {
@@ -79,6 +79,12 @@ func TestABorrowingNamesTheOneBehindIt(t *testing.T) {
 		{290, 1, 0, 1, 1, false, Origin{Lent, None, 0}},
 	})
 	expectEqual(t, report.Places, []Place{{InTray, 0}, {InTray, 1}})
+}
+
+func TestAFailedTestRecallsItsLoad(t *testing.T) {
+	room := smallRoom()
+	room.FailedTests = []FailedTest{{"S", 1, 5}, {"S", 2, 100}}
+	expectEqual(t, mustPlan(t, room).Recalls, []Recall{{90, 1, []int{0}, nil}, {270, 3, nil, []int{0}}})
 }
 
 func TestAnEmptyRoomGivesAnEmptyReport(t *testing.T) {
