@@ -15,6 +15,7 @@ fn Planner.start_assembly(edit self) -> Bool {
     borrow_at = @borrowing_time(tray)
     supplies = @find_tools(tray, borrow_at is some(at) and at <= @stock.now) else {
       if borrow_at is some(at) and at > @stock.now { @alarm = earliest(@alarm, at) }
+      @note_shortages(tray)
       continue
     }
 
@@ -62,5 +63,13 @@ fn Planner.supply(edit self, tray: Int, supplies: Supplies) {
 
   for lender, requests in supplies.from_trays.group_by(request => request.from.tray) {
     @borrow(lender, tray, requests)
+  }
+}
+
+fn Planner.note_shortages(edit self, tray: Int) {
+  for slot, contents in @stock.trays[tray].slots {
+    :empty(origin) = contents else continue
+    tool = @setup.tool_names[@stock.trays[tray].tools[slot]]
+    @setbacks.note(@stock.now, tray, :lacked(Shortage { tool, origin }))
   }
 }

@@ -40,7 +40,9 @@ fn Planner.borrow(edit self, lender: Int, borrower: Int, requests: [Request]) {
     Request { from, into_slot } = request
     :holds(instrument) = @stock.trays[lender].slots[from.slot] else panic("the lender has the tool")
     :empty(origin) = @stock.trays[borrower].slots[into_slot] else panic("the borrower lacks it")
-    loans.push(Loan { borrowing: @report.borrowings.size, from_slot: from.slot, into_slot })
+    borrowing = @report.borrowings.size
+    if opened { @setbacks.note(@stock.now, lender, :opened(borrowing)) }
+    loans.push(Loan { borrowing, from_slot: from.slot, into_slot })
     @report.borrowings.push(Borrowing {
       at: @stock.now,
       instrument,

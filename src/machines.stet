@@ -80,6 +80,10 @@ fn Planner.read_tests(edit self) {
   while @unread_tests.find_where(unread => unread.at <= @stock.now) is some(position) {
     load = @unread_tests.remove(position).load
     trays = @stock.recall(load)
+    for tray in trays {
+      @setbacks.note(@stock.now, tray, :recalled(@report.recalls.size))
+    }
+
     used_by = @report.issues.filter(issue => issue.load == load).map(issue => issue.booking)
     @report.recalls.push(Recall { at: @stock.now, load, trays, used_by })
   }

@@ -4,11 +4,12 @@ part needs, machines, bench, borrowing
 
 import ./crew { Crew }
 import ./loading { Batch, Candidate, Reason }
-import ./report { Assembly, Borrowing, Issue, Load, Recall, Report }
+import ./report { Assembly, Borrowing, Issue, Load, Recall, Report, Shortage }
 import ./roster { Deadlines, Roster }
 import ./setup { Recipe, Setup }
 import ./spares { Spares }
 import ./stock { Loan, SlotId, Stage, Stock }
+import ./trace { SetbackLog }
 
 type Planner {
   setup: Setup,
@@ -25,6 +26,7 @@ type Planner {
   machines: List<MachineState>,
   unread_tests: List<UnreadTest> = [],
   alarm: Int? = none,  // When to reconsider the work that's being held back.
+  setbacks: SetbackLog,
   report: Report = Report {},
 }
 
@@ -55,7 +57,7 @@ fn Planner.new(take setup: Setup) -> Planner {
   }
 
   var unfilled = List.filled(setup.recipes.size, Deque<Int>())
-  for booking in List.filled_by(setup.bookings.size, i => i).sorted_by(i => setup.turn(i)) {
+  for booking in setup.bookings_in_turn() {
     unfilled[setup.bookings[booking].recipe].push_back(booking)
   }
 
@@ -71,6 +73,7 @@ fn Planner.new(take setup: Setup) -> Planner {
     crew: Crew.new(setup.shifts),
     needs: List<Int?>.filled(setup.trays.size, none),
     machines: List.filled(setup.machines.size, MachineState {}),
+    setbacks: SetbackLog.new(setup.trays.size),
     setup,
   }
 }
@@ -98,6 +101,7 @@ fn Planner.finish_stages(edit self) {
   for tray in 0..@stock.trays.size {
     // A tray that needs no cooling passes through two stages at once.
     while @stock.finish_stage(tray) is some(stage) {
+      if stage == :ready { @setbacks.reach_shelf(@stock.now, tray) }
       if stage == :dirty { @take_back(tray) }
     }
   }
@@ -124,6 +128,10 @@ fn Planner.issue_trays(edit self) {
       @stock.issue(tray, @setup.bookings[booking].minutes)
       @out[tray] = booking
       @report.issues.push(Issue { booking, tray, at: now, load: @stock.trays[tray].load })
+      if now > @setup.bookings[booking].needed_at {
+        @setbacks.note(now, tray, :issued_late(booking))
+      }
+
       @unfilled[recipe].pop_front()
     }
   }
@@ -142,7 +150,13 @@ fn Planner.next_event(self) -> Int? {
 }
 
 fn Planner.finish(self) -> Report {
-  Report { ..@report, moves: @stock.moves, transfers: @stock.transfers, places: @stock.places }
+  Report {
+    ..@report,
+    delays: trace.delays(@setup, @setbacks, @report.issues, @report.borrowings),
+    moves: @stock.moves,
+    transfers: @stock.transfers,
+    places: @stock.places,
+  }
 }
 
 fn Planner.recipe_of(self, tray: Int) -> read Recipe { @setup.recipes[@setup.trays[tray].recipe] }

@@ -1,12 +1,13 @@
 // What the caller gets back. A tray, machine, program, shift, booking or instrument is given by its
-// position in the Room's list, and a load or a borrowing by its position here. Events are in order
-// of time.
+// position in the Room's list, and a load, borrowing or recall by its position here. Events are in
+// order of time.
 
 import ./loading { Reason }
 import ./stock { Move, Origin, Place, Transfer }
 
 pub data Report {
-  moves: List<Move> = [],  // Every change of stage, beginning with each tray's stage at minute 0.
+  delays: List<Delay> = [],  // In the order that their trays were needed.
+  moves: List<Move> = [],    // Every change of stage, beginning with each tray's stage at minute 0.
   loads: List<Load> = [],
   assemblies: List<Assembly> = [],
   issues: List<Issue> = [],
@@ -15,6 +16,27 @@ pub data Report {
   transfers: List<Transfer> = [],
   places: List<Place> = [],  // Where each instrument ends up.
 }
+
+// A booking that got its tray late, or never.
+pub data Delay {
+  booking: Int,
+  issue: Issue?,
+  // What was keeping the recipe's trays off the shelf while it waited. If nothing was, they were
+  // all in use or in ordinary processing.
+  setbacks: List<Setback>,
+  // The borrowings behind those setbacks, and all that led to them, from first to last.
+  borrowings: List<Int>,
+}
+
+pub data Setback { at: Int, tray: Int, cause: Cause }
+
+pub type Cause =
+  | lacked(Shortage)  // Someone was free to assemble it, but a tool was missing.
+  | opened(Int)       // It was sealed until this borrowing.
+  | recalled(Int)     // It was sent back by this recall.
+  | issued_late(Int)  // It went out late for this booking, and so came back late.
+
+pub data Shortage { tool: Text, origin: Origin }
 
 // One cycle of a washer or a sterilizer. `used` is how much of its capacity the trays took.
 pub data Load {

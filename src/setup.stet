@@ -57,6 +57,10 @@ pub fn Machine.accepts(self, recipe: Recipe) -> Bool {
 // Bookings are served in order of time, and then in the order that they were listed.
 pub fn Setup.turn(self, booking: Int) -> (Int, Int) { (@bookings[booking].needed_at, booking) }
 
+pub fn Setup.bookings_in_turn(self) -> List<Int> {
+  List.filled_by(@bookings.size, booking => booking).sorted_by(booking => @turn(booking))
+}
+
 pub fn Setup.new(room: Room) -> Setup {
   programs = positions("programs", room.programs.map(program => program.name))
   recipes = positions("recipes", room.recipes.map(recipe => recipe.name))

@@ -1,10 +1,11 @@
 package trays
 
 // A Report says what happened, in order of time. A tray, machine, program, shift, booking or
-// instrument is an index into the Room's slice, and a load or a borrowing is an index into the
+// instrument is an index into the Room's slice, and a load, borrowing or recall is an index into the
 // Report's.
 type Report struct {
-	Moves      []Move // Every change of stage, beginning with each tray's stage at minute 0.
+	Delays     []Delay // In the order that their trays were needed.
+	Moves      []Move  // Every change of stage, beginning with each tray's stage at minute 0.
 	Loads      []Load
 	Assemblies []Assembly
 	Issues     []Issue
@@ -13,6 +14,47 @@ type Report struct {
 	Transfers  []Transfer
 	Places     []Place // Where each instrument ends up.
 }
+
+// A Delay is a booking that got its tray late, or never.
+type Delay struct {
+	Booking int
+	Issue   *Issue // Nil if it never got one.
+
+	// What was keeping the recipe's trays off the shelf while it waited. If nothing was, they were
+	// all in use or in ordinary processing.
+	Setbacks []Setback
+
+	// The borrowings behind those setbacks, and all that led to them, from first to last.
+	Borrowings []int
+}
+
+type Setback struct {
+	At, Tray int
+	Cause    Cause
+}
+
+// A Cause is a Lacked, an Opened, a Recalled or an IssuedLate.
+type Cause interface{ isCause() }
+
+// Lacked means that someone was free to assemble the tray, but a tool was missing.
+type Lacked struct {
+	Tool   string
+	Origin Origin
+}
+
+// Opened means that the tray was sealed until a borrowing.
+type Opened struct{ Borrowing int }
+
+// Recalled means that the tray's load failed its test.
+type Recalled struct{ Recall int }
+
+// IssuedLate means that the tray went out late for another booking, and so came back late.
+type IssuedLate struct{ Booking int }
+
+func (Lacked) isCause()     {}
+func (Opened) isCause()     {}
+func (Recalled) isCause()   {}
+func (IssuedLate) isCause() {}
 
 // A Stage is a part of a tray's round.
 type Stage string

@@ -176,6 +176,7 @@ func encodeAll[From, To any](e *encoder, items []From, encode func(From) To) (*T
 // decodeReport copies a report out of the library's memory.
 func decodeReport(r *C.trays_Report) *Report {
 	return &Report{
+		Delays:     decodeAll(r.delays.data, r.delays.size, decodeDelay),
 		Moves:      decodeAll(r.moves.data, r.moves.size, decodeMove),
 		Loads:      decodeAll(r.loads.data, r.loads.size, decodeLoad),
 		Assemblies: decodeAll(r.assemblies.data, r.assemblies.size, decodeAssembly),
@@ -210,6 +211,39 @@ var placeKinds = [...]PlaceKind{
 	C.trays_Place_spare:     Spare,
 	C.trays_Place_in_repair: InRepair,
 	C.trays_Place_lost:      Lost,
+}
+
+func decodeDelay(d C.trays_Delay) Delay {
+	delay := Delay{
+		Booking:    int(d.booking),
+		Setbacks:   decodeAll(d.setbacks.data, d.setbacks.size, decodeSetback),
+		Borrowings: decodeInts(d.borrowings),
+	}
+	if d.issue.is_some {
+		issue := decodeIssue(d.issue.value)
+		delay.Issue = &issue
+	}
+	return delay
+}
+
+func decodeSetback(s C.trays_Setback) Setback {
+	return Setback{At: int(s.at), Tray: int(s.tray), Cause: decodeCause(s.cause)}
+}
+
+func decodeCause(c C.trays_Cause) Cause {
+	payload := unsafe.Pointer(&c.anon0)
+	switch c.kind {
+	case C.trays_Cause_lacked:
+		shortage := (*C.trays_Shortage)(payload)
+		return Lacked{Tool: decodeText(shortage.tool), Origin: decodeOrigin(shortage.origin)}
+	case C.trays_Cause_opened:
+		return Opened{Borrowing: int(*(*C.int64_t)(payload))}
+	case C.trays_Cause_recalled:
+		return Recalled{Recall: int(*(*C.int64_t)(payload))}
+	case C.trays_Cause_issued_late:
+		return IssuedLate{Booking: int(*(*C.int64_t)(payload))}
+	}
+	panic("trays: unknown kind of cause")
 }
 
 func decodeMove(m C.trays_Move) Move {

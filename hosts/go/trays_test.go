@@ -87,6 +87,21 @@ func TestAFailedTestRecallsItsLoad(t *testing.T) {
 	expectEqual(t, mustPlan(t, room).Recalls, []Recall{{90, 1, []int{0}, nil}, {270, 3, nil, []int{0}}})
 }
 
+func TestDelaysCarryTheirCauses(t *testing.T) {
+	room := roomShortOfAClamp()
+	room.Bookings[1].Damage = []Damage{{Tool: "clamp", Lost: true}}
+	room.Bookings = append(room.Bookings, Booking{"op 3", "knee", 500, 60, nil})
+	room.FailedTests = []FailedTest{{"S", 2, 0}}
+	expectEqual(t, mustPlan(t, room).Delays, []Delay{
+		{1, &Issue{1, 1, 440, 6}, []Setback{
+			{130, 1, Opened{0}}, {160, 1, Lacked{"clamp", Origin{Lent, None, 0}}}, {340, 1, Recalled{0}},
+		}, []int{0}},
+		{2, nil, []Setback{
+			{440, 1, IssuedLate{1}}, {530, 1, Lacked{"clamp", Origin{Damaged, 1, None}}},
+		}, []int{0}},
+	})
+}
+
 func TestAnEmptyRoomGivesAnEmptyReport(t *testing.T) {
 	expectEqual(t, mustPlan(t, Room{}), &Report{})
 }
