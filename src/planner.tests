@@ -1,0 +1,49 @@
+import ./room { Room, Shift }
+import /tests/random_rooms { random_room }
+
+test "skipping from event to event gives the same plan as looking every minute" {
+  set_time_limit(120s)
+  for seed in 0..300 {
+    setup = Setup.new(random_room(u32(seed)))
+    var planner = Planner.new(setup)
+    for minute in 0..2_500 {
+      planner.stock.advance(minute)
+      planner.work()
+    }
+
+    expect planner.finish() == run(setup)
+  }
+}
+
+test "the planner doesn't act on damage or a failed test before it's known" (seed: u32) {
+  room = random_room(seed)
+  var lucky = Room { ..room, failed_tests: [] }
+  for edit booking in lucky.bookings { booking.damage = [] }
+
+  report = run(Setup.new(room))
+  first_damage = report.transfers.first_where(each => each.to is :in_repair | :lost)?.at
+  known_at = earliest(first_damage, report.recalls.first()?.at) else Int.max_value()
+  expect report.moves.filter(move => move.at < known_at)
+    == run(Setup.new(lucky)).moves.filter(move => move.at < known_at)
+}
+
+test "with staff to spare and no tool lost, a booking is filled if a tray starts complete" (
+  seed: u32,
+) {
+  var room = random_room(seed)
+  room.shifts = [Shift { worker: "Ann", start: 0, end: 1_000_000 }]
+  for edit booking in room.bookings {
+    booking.damage.retain(each => each.repair_minutes is not none)
+  }
+
+  setup = Setup.new(room)
+
+  // An incomplete tray that's never needed can keep a spare, so only borrowing is sure to find it.
+  is_all_complete = setup.trays.all(tray => not tray.contents.has(none))
+  if not (is_all_complete or room.policy.may_borrow) { return }
+  for delay in run(setup).delays {
+    recipe = setup.bookings[delay.booking].recipe
+    expect delay.issue is not none
+      or not setup.trays.any(tray => tray.recipe == recipe and not tray.contents.has(none))
+  }
+}

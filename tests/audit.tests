@@ -1,0 +1,264 @@
+// Holds the reports of random rooms to the rules in NOTES.md. It reads only the room and the
+// report, and calls none of the planner's helpers, so that it doesn't share their mistakes.
+
+import ./random_rooms { random_room }
+import /src/report { Load, Report }
+import /src/room { MachineKind, Recipe, Room }
+import /src/stock { Place }
+import /trays { plan }
+
+type Audit { room: Room, report: Report }
+
+test "random rooms keep every rule" {
+  set_time_limit(120s)
+  var borrowings = 0, chains = 0, recalls = 0
+  for seed in 0..1_000 {
+    report = audit(u32(seed))
+    borrowings += report.borrowings.count(borrowing => borrowing.opened)
+    chains += report.delays.count(delay => delay.borrowings.size >= 2)
+    recalls += report.recalls.count(recall => not recall.trays.is_empty())
+  }
+
+  // The rooms are only worth auditing if these things happen in them.
+  expect borrowings > 100 and chains > 100 and recalls > 100
+}
+
+test "any other seed keeps them too" (seed: u32) { _ = audit(seed) }
+
+fn audit(seed: u32) -> Report {
+  room = random_room(seed)
+  each_rule = Audit { room, report: plan(room) }
+  each_rule.check_issues()
+  each_rule.check_instruments()
+  each_rule.check_recalls()
+  each_rule.check_loads()
+  each_rule.check_staff()
+  each_rule.check_delays()
+  each_rule.report
+}
+
+// Rules 1 and 2.
+fn Audit.check_issues(self) {
+  for position, issue in @report.issues {
+    booking = @room.bookings[issue.booking]
+    recipe = @recipe(issue.tray)
+    expect booking.recipe == recipe.name and issue.at >= booking.needed_at
+    expect @tools_in(issue.tray, issue.at).sorted() == recipe.tools.sorted()
+
+    // Everything that made it unsterile has to be followed by the whole process.
+    var soiled = List<Int>()
+    for earlier in @report.issues[..position] {
+      expect earlier.booking != issue.booking
+      if earlier.tray == issue.tray {
+        soiled.push(earlier.at + @room.bookings[earlier.booking].minutes)
+      }
+    }
+
+    condition = @room.trays[issue.tray].condition
+    if condition == :dirty { soiled.push(0) }
+    for recall in @report.recalls {
+      if recall.at <= issue.at and recall.trays.has(issue.tray) { soiled.push(recall.at) }
+    }
+
+    lendings = @report.borrowings.filter(each => each.lender == issue.tray and each.at <= issue.at)
+    for lending in lendings {
+      if lending.opened { soiled.push(lending.at) }
+    }
+
+    expect issue.load == @latest_load(:sterilizer, issue.tray, issue.at)
+    number = issue.load else {
+      expect condition == :sterile and soiled.is_empty() and lendings.is_empty()
+      continue
+    }
+
+    load = @report.loads[number]
+    assembly = @report.assemblies.last_where(
+      job => job.tray == issue.tray and job.start <= issue.at
+    ) else panic("it was never assembled")
+    expect assembly.end <= load.start and load.end + recipe.cooling_minutes <= issue.at
+    expect lendings.all(lending => lending.at <= assembly.start)
+    expect (@failure_known_at(number) else Int.max_value()) > issue.at
+    if soiled.max() is some(at) {
+      wash =
+        @report.loads[@latest_load(:washer, issue.tray, issue.at) else panic("it wasn't washed")]
+      expect at <= wash.start and wash.end <= assembly.start
+    }
+  }
+}
+
+// Rule 3, and that a lender counts as opened just when it was sealed.
+fn Audit.check_instruments(self) {
+  expect @report.places.size == @room.instruments.size
+  for instrument, place in @report.places {
+    expect tray_of(place) == @holder(instrument, Int.max_value())
+    if place is :in_tray(id) {
+      expect @report.places.count(other => other == place) == 1
+      expect @recipe(id.tray).tools[id.slot] == @room.instruments[instrument].tool
+    }
+  }
+
+  for borrowing in @report.borrowings {
+    expect @room.policy.may_borrow
+    expect @report.transfers.any(each => {
+      each.at == borrowing.at
+        and each.instrument == borrowing.instrument
+        and tray_of(each.to) == borrowing.borrower
+    })
+
+    expect @report.assemblies.any(
+      job => job.tray == borrowing.borrower and job.start == borrowing.at
+    )
+    expect borrowing.opened == @report.moves.any(move => {
+      move.tray == borrowing.lender and move.at == borrowing.at and move.stage == :dirty
+    }) or borrowing.at == 0
+
+    if borrowing.origin is :lent(earlier) {
+      cause = @report.borrowings[earlier]
+      expect cause.lender == borrowing.borrower and cause.at <= borrowing.at
+      expect @room.instruments[cause.instrument].tool
+        == @room.instruments[borrowing.instrument].tool
+    }
+  }
+}
+
+// Rule 4.
+fn Audit.check_recalls(self) {
+  for number, load in @report.loads {
+    recalls = @report.recalls.filter(recall => recall.load == number)
+    at = @failure_known_at(number) else {
+      expect recalls.is_empty()
+      continue
+    }
+
+    used = @report.issues.filter(issue => issue.load == number)
+    unused = load.trays.filter(tray => {
+      not used.any(issue => issue.tray == tray)
+        and not @report.borrowings.any(each => each.lender == tray and load.start < each.at < at)
+    })
+
+    expect recalls.size == 1 and recalls[0].at == at and recalls[0].trays == unused.sorted()
+    expect recalls[0].used_by == used.map(issue => issue.booking)
+  }
+}
+
+// Rule 5, and that neither a machine nor a tray is in two loads at once.
+fn Audit.check_loads(self) {
+  for number, load in @report.loads {
+    machine = @room.machines[load.machine]
+    program = @room.programs[load.program]
+    expect machine.programs.has(program.name) and load.end == load.start + program.minutes
+    expect load.used == load.trays.sum(tray => @recipe(tray).size)
+      and 0 < load.used <= machine.capacity
+    expect Set.of(load.trays).size == load.trays.size
+    for tray in load.trays {
+      recipe = @recipe(tray)
+      expect program.name
+        == if machine.kind == :washer { recipe.wash_program } else { recipe.sterilize_program }
+    }
+
+    for earlier in @report.loads[..number] {
+      is_shared = earlier.machine == load.machine or earlier.trays.any(tray => load.trays.has(tray))
+      expect not is_shared or earlier.end <= load.start
+    }
+  }
+}
+
+fn Audit.check_staff(self) {
+  for load in @report.loads {
+    expect @room.shifts.any(shift => shift.start <= load.start < shift.end)
+  }
+
+  for position, job in @report.assemblies {
+    shift = @room.shifts[job.shift]
+    expect shift.start <= job.start and job.end <= shift.end
+    expect job.end == job.start + @recipe(job.tray).assembly_minutes
+    expect @report.assemblies[..position].all(
+      other => other.shift != job.shift or other.end <= job.start
+    )
+  }
+}
+
+// Rule 6.
+fn Audit.check_delays(self) {
+  for position, booking in @room.bookings {
+    issue = @report.issues.filter(issue => issue.booking == position).first()
+    delays = @report.delays.filter(delay => delay.booking == position)
+    if issue?.at == booking.needed_at {
+      expect delays.is_empty()
+      continue
+    }
+
+    expect delays.size == 1 and delays[0].issue?.at == issue?.at
+    end = issue?.at else Int.max_value()
+    traced = delays[0].borrowings
+    expect traced.is_sorted() and Set.of(traced).size == traced.size
+    for number, borrowing in @report.borrowings {
+      if traced.has(number) {
+        expect borrowing.at < end
+        if borrowing.origin is :lent(earlier) { expect traced.has(earlier) }
+        continue
+      }
+
+      // Any other opening of this recipe's trays was put right in time, or came after the wait.
+      if borrowing.opened
+          and @recipe(borrowing.lender).name == booking.recipe
+          and borrowing.at < end {
+        expect @report.moves.any(move => {
+          move.tray == borrowing.lender
+            and move.stage == :ready
+            and borrowing.at < move.at <= booking.needed_at
+        })
+      }
+    }
+
+    // No tray sat on the shelf while it waited.
+    for tray, given in @room.trays {
+      if given.recipe != booking.recipe { continue }
+      moves = @report.moves.filter(move => move.tray == tray)
+      for i, move in moves {
+        left_at = moves.get(i + 1)?.at else Int.max_value()
+        expect move.stage != :ready or max(move.at, booking.needed_at) >= min(left_at, end)
+      }
+    }
+  }
+}
+
+fn Audit.recipe(self, tray: Int) -> Recipe {
+  @room.recipes.first_where(recipe => recipe.name == @room.trays[tray].recipe)
+    else panic("no recipe")
+}
+
+fn tray_of(place: Place) -> Int? {
+  if place is :in_tray(id) { id.tray } else { none }
+}
+
+// Returns the tray that holds an instrument at the end of a minute.
+fn Audit.holder(self, instrument: Int, at: Int) -> Int? {
+  latest = @report.transfers.last_where(each => each.instrument == instrument and each.at <= at)
+  if latest is some(transfer) { return tray_of(transfer.to) }
+  @room.trays.find_where(tray => @room.instruments[instrument].tray == tray.name)
+}
+
+fn Audit.tools_in(self, tray: Int, at: Int) -> List<Text> {
+  var tools = List<Text>()
+  for position, instrument in @room.instruments {
+    if @holder(position, at) == tray { tools.push(instrument.tool) }
+  }
+
+  tools
+}
+
+fn Audit.latest_load(self, kind: MachineKind, tray: Int, at: Int) -> Int? {
+  @report.loads.find_last_where(load => {
+    @room.machines[load.machine].kind == kind and load.start <= at and load.trays.has(tray)
+  })
+}
+
+fn Audit.failure_known_at(self, number: Int) -> Int? {
+  load = @report.loads[number]
+  cycle = @report.loads[..=number].count(each => each.machine == load.machine)
+  name = @room.machines[load.machine].name
+  failed =
+    try @room.failed_tests.first_where(each => each.sterilizer == name and each.cycle == cycle)
+  load.end + failed.read_after_minutes
+}

@@ -1,0 +1,85 @@
+// Small, crowded rooms with few tools and round times, so that shortages and ties are common.
+
+import random
+import ./rooms { add_instrument, add_tray, book, damage }
+import /src/room {
+  Condition, FailedTest, Machine, MachineKind, Policy, Program, Recipe, Room, Shift,
+}
+
+pub fn random_room(seed: u32) -> Room {
+  var rng = random.new(seed), room = Room {}
+  for name in ["a", "b"] {
+    room.programs.push(Program { name, minutes: 5 * rng.between(1, 4) })
+  }
+
+  for kind in MachineKind.all {
+    for i in 0..rng.between(1, 2) {
+      var machine = Machine {
+        name: "{kind.name} {i}",
+        kind,
+        capacity: rng.between(3, 6),
+        programs: ["a", "b"],
+      }
+
+      if i > 0 {
+        machine = Machine { ..machine, capacity: rng.between(1, 4), programs: ["b"] }
+      }
+
+      room.machines.push(machine)
+      for cycle in 1..20 {
+        if kind == :washer or not rng.chance(0.15) { continue }
+        read_after_minutes = 5 * rng.below(30)
+        room.failed_tests.push(FailedTest { sterilizer: machine.name, cycle, read_after_minutes })
+      }
+    }
+  }
+
+  for i in 0..rng.between(1, 4) { add_recipe(edit room, edit rng, "recipe {i}") }
+  for _ in 0..rng.below(3) { add_instrument(edit room, "tool {rng.below(3)}") }
+
+  for worker in ["Ann", "Bo"] {
+    var end = 0
+    for _ in 0..rng.below(6) {
+      start = end + 20 * rng.below(4)
+      end = start + 5 * rng.between(1, 50)
+      room.shifts.push(Shift { worker, start, end })
+    }
+  }
+
+  room.policy = Policy {
+    fill_percent: 25 * rng.below(5),
+    max_wait_minutes: 20 * rng.below(5),
+    margin_minutes: 3 * rng.below(4),
+    may_borrow: rng.chance(0.9),
+  }
+
+  room
+}
+
+fn add_recipe(edit room: Room, edit rng: random.Rng, name: Str) {
+  tools = List.filled_by(rng.below(4), _ => "tool {rng.below(3)}")
+  room.recipes.push(Recipe {
+    name,
+    tools,
+    size: rng.between(1, 3),
+    wash_program: room.programs[rng.below(2)].name,
+    assembly_minutes: 5 * rng.between(1, 2),
+    sterilize_program: room.programs[rng.below(2)].name,
+    cooling_minutes: 5 * rng.below(3),
+  })
+
+  for _ in 0..rng.below(4) {
+    condition = Condition.all[rng.below(3)]
+    missing = tools.filter(_ => condition != :sterile and rng.chance(0.2))
+    add_tray(edit room, name, condition, missing.map(tool => tool[..]))
+  }
+
+  for _ in 0..rng.below(9) {
+    book(edit room, name, 10 * rng.below(60), 5 * rng.between(1, 8))
+    for tool in tools {
+      if rng.chance(0.1) {
+        damage(edit room, tool, if rng.chance(0.3) { none } else { 20 * rng.below(15) })
+      }
+    }
+  }
+}
