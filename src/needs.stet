@@ -35,3 +35,18 @@ fn Planner.queue(self, stage: Stage, deadline_of: fn(Deadlines) -> Int) -> List<
 fn Planner.turn_of(self, tray: Int) -> (Int, Int) {
   if @needs[tray] is some(booking) { @setup.turn(booking) } else { (Int.max_value(), 0) }
 }
+
+// Gives up on a recipe once the room no longer owns enough instruments to make it. Otherwise its
+// trays would hold on to their other tools for bookings that can never be filled.
+fn Planner.drop_hopeless_bookings(edit self) {
+  var owned = List.filled(@setup.tool_names.size, 0)
+  for instrument, place in @stock.places {
+    if place != :lost { owned[@setup.instrument_tools[instrument]] += 1 }
+  }
+
+  for position, recipe in @setup.recipes {
+    if recipe.tools.any(tool => recipe.tools.count(each => each == tool) > owned[tool]) {
+      @unfilled[position].clear()
+    }
+  }
+}

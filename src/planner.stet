@@ -62,7 +62,7 @@ fn Planner.new(take setup: Setup) -> Planner {
   }
 
   stock = Stock.new(setup)
-  Planner {
+  var planner = Planner {
     roster,
     deadlines,
     trays_of,
@@ -76,6 +76,9 @@ fn Planner.new(take setup: Setup) -> Planner {
     setbacks: SetbackLog.new(setup.trays.size),
     setup,
   }
+
+  planner.drop_hopeless_bookings()
+  planner
 }
 
 // Does everything that's due in the current minute.
@@ -114,6 +117,8 @@ fn Planner.take_back(edit self, tray: Int) {
     instrument = @stock.remove_damaged(from, booking, damage.repair_minutes is not none)
     if damage.repair_minutes is some(minutes) {
       @spares.expect_back(instrument, @setup.instrument_tools[instrument], @stock.now + minutes)
+    } else {
+      @drop_hopeless_bookings()
     }
   }
 }

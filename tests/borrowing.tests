@@ -112,3 +112,19 @@ test "one missing clamp leaves each tray incomplete in turn" {
   expect borrowings(room) == [(130, 1, 0), (260, 2, 1), (530, 0, 2)]
   expect plan(room).borrowings.map(each => each.origin) == [:start, :lent(0), :lent(1)]
 }
+
+test "a tray that can never be completed lends, however early its booking is" {
+  var room = room_short_of_a_clamp()
+  add_tray(edit room, "knee", :washed, without: ["drill"])
+  book(edit room, "knee", 0)
+  expect borrowings(room) == [(130, 1, 0)]
+
+  // The same holds if its last drill is lost during the plan.
+  room = room_short_of_a_clamp()
+  add_tray(edit room, "knee", :sterile)
+  book(edit room, "knee", 0)
+  damage(edit room, "drill", none)
+  book(edit room, "knee", 100)
+  expect borrowings(room) == [(130, 1, 0)]
+  expect plan(room).delays.map(delay => delay.booking) == [2]
+}
