@@ -15,7 +15,10 @@ fn Planner.match_needs(edit self) {
 fn Planner.distance_from_shelf(self, position: Int) -> (Bool, Bool, Int, Int) {
   tray = @stock.trays[position]
   steps_left = Int(Stage.ready) - Int(tray.stage)
-  (tray.stage == :in_use, not tray.is_complete(), steps_left, tray.busy_until() else tray.since)
+
+  // Any later stage means that it's complete, and looking through every tray's slots is slow.
+  is_short = tray.stage is :dirty | :washing | :washed and not tray.is_complete()
+  (tray.stage == :in_use, is_short, steps_left, tray.busy_until() else tray.since)
 }
 
 // Returns the trays in a waiting stage, with the earliest deadline for the next step first.
