@@ -201,6 +201,13 @@ pub fn Stock.sterilize(edit self, tray: Int, load: Int) {
 pub fn Stock.issue(edit self, tray: Int, minutes: Int) {
   require @trays[tray].stage == :ready
 
+  // The theater gets every tool in the recipe, and never a tray from a load that's known to be bad.
+  claim every s in 0..@trays[tray].tools.size {
+    @trays[tray].slots[s] is :holds(i) and @instrument_tools[i] == @trays[tray].tools[s]
+  }
+
+  claim if @trays[tray].load is some(load) { not @failed_loads.has(load) }
+
   @trays[tray].minutes_out = minutes
   @enter(tray, :in_use)
 }

@@ -110,7 +110,7 @@ fn Audit.check_instruments(self) {
     )
     expect borrowing.opened == @report.moves.any(move => {
       move.tray == borrowing.lender and move.at == borrowing.at and move.stage == :dirty
-    }) or borrowing.at == 0
+    })
 
     if borrowing.origin is :lent(earlier) {
       cause = @report.borrowings[earlier]
