@@ -15,3 +15,26 @@
 4. A failed test recalls every unused tray from that load, and no other tray.
 5. A load holds only trays that need its program, and no more than fit in the machine.
 6. Every booking that doesn't get its tray on time is reported, with the borrowings behind the delay.
+
+## Other rules
+- A room is refused if a name is empty, repeated or unknown, if a number is out of range (at most
+  2,147,483,647), if a tray holds something that its recipe doesn't list, if a sterile tray is
+  incomplete, if no washer or no sterilizer can take a recipe, or if one worker's shifts overlap.
+- Bookings are filled in order of time, and then as listed, with the tray that's been on the shelf
+  longest. A tray isn't issued early, and doesn't expire.
+- A machine starts only while someone is at work, but loading takes none of their time. Unloading
+  and issuing need nobody. An assembly takes one worker, and has to fit within one shift.
+- A load that had to leave out a tray for lack of room counts as full enough.
+- A load starts early if that's what leaves time for another program's deadline on the same machine.
+- Only sterilizer loads are tested. A test is read before any tray is issued in the same minute.
+- The planner knows the schedule and the shifts, but not damage or failed tests before they happen.
+- A tray takes spares and borrows only when that completes it, and its assembly starts at once.
+- A tray lends only to one whose booking comes before its own, and only while it's washed, packed
+  or on the shelf. A sealed one isn't opened once its own deadline for washing has come.
+- A washed tray that's waiting for assembly is already open, so it lends without being washed again.
+- A borrowed instrument stays in its new tray, and a repaired one comes back as a clean spare.
+- If the room no longer owns enough instruments for a recipe, its trays lend as if they had no
+  bookings. Those bookings are reported as never filled.
+- The plan ends when nothing more can happen. A booking with no tray by then is reported as never
+  filled, so the shifts should run past the last booking.
+- A delay lists only the latest late issue of each tray, whose own delay leads to the earlier ones.
