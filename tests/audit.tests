@@ -2,6 +2,7 @@
 // report, and calls none of the planner's helpers, so that it doesn't share their mistakes.
 
 import ./random_rooms { random_room }
+import ./transfers { recipe_of, replay_transfers }
 import /src/report { Load, Report }
 import /src/room { MachineKind, Recipe, Room }
 import /src/stock { Place }
@@ -11,16 +12,18 @@ type Audit { room: Room, report: Report }
 
 test "random rooms keep every rule" {
   set_time_limit(120s)
-  var borrowings = 0, chains = 0, recalls = 0
+  var borrowings = 0, chains = 0, recalls = 0, losses = 0, repairs = 0
   for seed in 0..1_000 {
     report = audit(u32(seed))
     borrowings += report.borrowings.count(borrowing => borrowing.opened)
     chains += report.delays.count(delay => delay.borrowings.size >= 2)
     recalls += report.recalls.count(recall => not recall.trays.is_empty())
+    losses += report.places.count(place => place == :lost)
+    repairs += report.transfers.count(transfer => transfer.to == :spare)
   }
 
   // The rooms are only worth auditing if these things happen in them.
-  expect borrowings > 100 and chains > 100 and recalls > 100
+  expect borrowings > 100 and chains > 100 and recalls > 100 and losses > 100 and repairs > 100
 }
 
 test "any other seed keeps them too" (seed: u32) { _ = audit(seed) }
@@ -30,6 +33,7 @@ fn audit(seed: u32) -> Report {
   each_rule = Audit { room, report: plan(room) }
   each_rule.check_issues()
   each_rule.check_instruments()
+  _ = replay_transfers(room, each_rule.report)
   each_rule.check_recalls()
   each_rule.check_loads()
   each_rule.check_staff()
@@ -223,10 +227,7 @@ fn Audit.check_delays(self) {
   }
 }
 
-fn Audit.recipe(self, tray: Int) -> Recipe {
-  @room.recipes.first_where(recipe => recipe.name == @room.trays[tray].recipe)
-    else panic("no recipe")
-}
+fn Audit.recipe(self, tray: Int) -> Recipe { recipe_of(@room, tray) }
 
 fn tray_of(place: Place) -> Int? {
   if place is :in_tray(id) { id.tray } else { none }
