@@ -2,6 +2,7 @@
 // report, and calls none of the planner's helpers, so that it doesn't share their mistakes.
 
 import ./random_rooms { random_room }
+import ./traces { check_traces }
 import ./transfers { recipe_of, replay_transfers }
 import /src/report { Load, Report }
 import /src/room { MachineKind, Recipe, Room }
@@ -13,17 +14,27 @@ type Audit { room: Room, report: Report }
 test "random rooms keep every rule" {
   set_time_limit(120s)
   var borrowings = 0, chains = 0, recalls = 0, losses = 0, repairs = 0
-  for seed in 0..1_000 {
+  var washed_lenders = 0, inherited = 0
+  for seed in 0..5_000 {
     report = audit(u32(seed))
     borrowings += report.borrowings.count(borrowing => borrowing.opened)
     chains += report.delays.count(delay => delay.borrowings.size >= 2)
     recalls += report.recalls.count(recall => not recall.trays.is_empty())
     losses += report.places.count(place => place == :lost)
     repairs += report.transfers.count(transfer => transfer.to == :spare)
+    for delay in report.delays {
+      if delay.borrowings.any(number => not report.borrowings[number].opened) {
+        washed_lenders += 1
+      }
+
+      is_knock_on = delay.setbacks.all(setback => setback.cause is :issued_late(_))
+      if is_knock_on and not delay.borrowings.is_empty() { inherited += 1 }
+    }
   }
 
   // The rooms are only worth auditing if these things happen in them.
   expect borrowings > 100 and chains > 100 and recalls > 100 and losses > 100 and repairs > 100
+  expect washed_lenders > 100 and inherited > 25
 }
 
 test "any other seed keeps them too" (seed: u32) { _ = audit(seed) }
@@ -33,11 +44,12 @@ fn audit(seed: u32) -> Report {
   each_rule = Audit { room, report: plan(room) }
   each_rule.check_issues()
   each_rule.check_instruments()
-  _ = replay_transfers(room, each_rule.report)
   each_rule.check_recalls()
   each_rule.check_loads()
   each_rule.check_staff()
   each_rule.check_delays()
+  gaps = replay_transfers(room, each_rule.report)
+  check_traces(room, each_rule.report, gaps)
   each_rule.report
 }
 
@@ -182,7 +194,7 @@ fn Audit.check_staff(self) {
   }
 }
 
-// Rule 6.
+// Rule 6, by what must never be left out. traces.tests checks exactly what each delay lists.
 fn Audit.check_delays(self) {
   for position, booking in @room.bookings {
     issue = @report.issues.filter(issue => issue.booking == position).first()

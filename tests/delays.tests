@@ -96,3 +96,24 @@ test "a recall is blamed" {
   book(edit room, "hip", 100)
   expect plan(room).delays[0].setbacks == [Setback { at: 80, tray: 0, cause: :recalled(0) }]
 }
+
+test "a borrowing isn't blamed once its lender has been back on the shelf" {
+  var room = room_with_an_opened_knee_tray()
+
+  // The knee tray is back at 1,300, just in time for the first of these.
+  book(edit room, "knee", 1_300)
+  book(edit room, "knee", 1_300)
+  expect plan(room).issues[1].at == 1_300
+  expect delays(room) == "2 at 1460 []" and plan(room).delays[0].setbacks.is_empty()
+}
+
+test "a borrowing from a washed tray is blamed if that tray then waits for the tool" {
+  var room = room_short_of_a_clamp()
+  room.shifts[0].start = 130
+  room.bookings[0].minutes = 1_000
+  add_tray(edit room, "knee", :washed)
+  book(edit room, "knee", 500)
+  expect not plan(room).borrowings[0].opened and delays(room) == "1 at 1300 [0]"
+  expect plan(room).delays[0].setbacks
+    == [Setback { at: 140, tray: 1, cause: :lacked(Shortage { tool: "clamp", origin: :lent(0) }) }]
+}

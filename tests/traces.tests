@@ -1,0 +1,147 @@
+// The part of the audit that checks rule 6. It works out each delay's setbacks and borrowings again
+// from the rest of the report, in the slowest and plainest way.
+
+import ./transfers { Gap, recipe_of }
+import /src/report { Cause, Issue, Report, Setback, Shortage }
+import /src/room { Room }
+
+type Model { room: Room, report: Report, setbacks: List<Setback> = [] }
+
+pub fn check_traces(room: Room, report: Report, gaps: [Gap]) {
+  var model = Model { room, report }
+  model.add_recorded_setbacks()
+  model.add_shortages(gaps)
+
+  late = List
+    .filled_by(room.bookings.size, booking => booking)
+    .filter(booking => model.issue_of(booking)?.at != room.bookings[booking].needed_at)
+    .sorted_by(booking => room.bookings[booking].needed_at)
+  expect report.delays.map(delay => delay.booking) == late
+
+  // The model follows every late issue, so this also shows that listing only some loses nothing.
+  var blamed = Map<Int, List<Int>>()
+  for delay in report.delays {
+    expect delay.issue == model.issue_of(delay.booking)
+    setbacks = model.setbacks_of(delay.booking)
+    listed = setbacks.filter(setback => not is_superseded(setback, setbacks))
+    expect delay.setbacks.size == listed.size and listed.all(each => delay.setbacks.has(each))
+    expect delay.setbacks.map(setback => setback.at).is_sorted()
+
+    blamed[delay.booking] = model.borrowings_behind(setbacks, blamed)
+    expect delay.borrowings == blamed[delay.booking]
+  }
+}
+
+// Each opening, recall and late issue sets a tray back.
+fn Model.add_recorded_setbacks(edit self) {
+  for number, borrowing in @report.borrowings {
+    if borrowing.opened {
+      @setbacks.push(Setback { at: borrowing.at, tray: borrowing.lender, cause: :opened(number) })
+    }
+  }
+
+  for number, recall in @report.recalls {
+    for tray in recall.trays {
+      @setbacks.push(Setback { at: recall.at, tray, cause: :recalled(number) })
+    }
+  }
+
+  for issue in @report.issues {
+    if issue.at > @room.bookings[issue.booking].needed_at {
+      @setbacks.push(Setback { at: issue.at, tray: issue.tray, cause: :issued_late(issue.booking) })
+    }
+  }
+}
+
+// An empty slot is a setback from the first minute in which its tray waited and someone was left
+// idle. It may start sooner, in a minute when the last free worker took another tray. Whether that
+// tray was less urgent isn't in the report, so there the model takes the report's word.
+fn Model.add_shortages(edit self, gaps: [Gap]) {
+  listed = @report.delays.flat_map(delay => delay.setbacks)
+  for gap in gaps {
+    tray = gap.slot.tray
+    tool = recipe_of(@room, tray).tools[gap.slot.slot]
+    cause = Cause.lacked(Shortage { tool, origin: gap.origin })
+    if @setbacks.any(each => each.tray == tray and each.cause == cause) { continue }
+
+    reported = listed.first_where(each => each.tray == tray and each.cause == cause)?.at
+    for at in @waiting_minutes(gap) {
+      was_passed_over = at == reported and @is_anyone_free(tray, at, at - 1)
+      if was_passed_over or @is_anyone_free(tray, at, at) {
+        @setbacks.push(Setback { at, tray, cause })
+        break
+      }
+    }
+  }
+}
+
+// Returns the minutes at whose end a tray was washed and still had a gap, leaving out those in
+// which nothing moved and nobody came to work.
+fn Model.waiting_minutes(self, gap: Gap) -> List<Int> {
+  moves = @report.moves.filter(move => move.tray == gap.slot.tray)
+  minutes = @report.moves.map(move => move.at) + @room.shifts.map(shift => shift.start)
+  minutes.sorted().filter(at => {
+    gap.from <= at < (gap.until else Int.max_value())
+      and moves.last_where(move => move.at <= at)?.stage == :washed
+  })
+}
+
+// Tests whether someone could assemble a tray at `at`, given the jobs that began by `begun_by`.
+fn Model.is_anyone_free(self, tray: Int, at: Int, begun_by: Int) -> Bool {
+  end = at + recipe_of(@room, tray).assembly_minutes
+  for position, shift in @room.shifts {
+    if shift.start > at or shift.end < end { continue }
+    jobs = @report.assemblies.filter(job => job.shift == position and job.start <= begun_by)
+    if jobs.all(job => job.end <= at) { return true }
+  }
+
+  false
+}
+
+fn Model.issue_of(self, booking: Int) -> Issue? {
+  @report.issues.first_where(issue => issue.booking == booking)
+}
+
+// A setback counts if it hit one of the recipe's trays before the booking was filled, and that tray
+// hadn't been back on the shelf by the time that the booking was due.
+fn Model.setbacks_of(self, position: Int) -> List<Setback> {
+  booking = @room.bookings[position]
+  filled_at = @issue_of(position)?.at else Int.max_value()
+  @setbacks.filter(setback => {
+    @room.trays[setback.tray].recipe == booking.recipe
+      and setback.at < filled_at
+      and not @report.moves.any(move => {
+        move.tray == setback.tray
+          and move.stage == :ready
+          and setback.at < move.at <= booking.needed_at
+      })
+  })
+}
+
+// A delay lists only the latest late issue of each tray.
+fn is_superseded(setback: Setback, setbacks: [Setback]) -> Bool {
+  setback.cause is :issued_late(_)
+    and setbacks.any(
+      later => later.tray == setback.tray
+        and later.at > setback.at
+        and later.cause is :issued_late(_)
+    )
+}
+
+// `blamed` has the borrowings behind each earlier delay.
+fn Model.borrowings_behind(self, setbacks: [Setback], blamed: Map<Int, List<Int>>) -> List<Int> {
+  var found = Set<Int>()
+  for setback in setbacks {
+    match setback.cause {
+      :opened(number) | :lacked(Shortage { origin: :lent(number), .. }) => found.add(number)
+      :issued_late(booking) => found.extend(blamed[booking])
+      :lacked(_) | :recalled(_) => {}
+    }
+  }
+
+  for number, borrowing in reverse @report.borrowings {
+    if found.has(number) and borrowing.origin is :lent(earlier) { found.add(earlier) }
+  }
+
+  found.keys().sorted()
+}
