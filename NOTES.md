@@ -38,3 +38,5 @@
 - The plan ends when nothing more can happen. A booking with no tray by then is reported as never
   filled, so the shifts should run past the last booking.
 - A delay lists only the latest late issue of each tray, whose own delay leads to the earlier ones.
+- A tray counts as waiting for a tool only if someone is free to assemble it, and there are too few
+  spares of that tool.

@@ -66,10 +66,17 @@ fn Planner.supply(edit self, tray: Int, supplies: Supplies) {
   }
 }
 
-fn Planner.note_shortages(edit self, tray: Int) {
-  for slot, contents in @stock.trays[tray].slots {
+// A tool that has enough spares isn't what the tray is waiting for, though it hasn't taken them
+// yet.
+fn Planner.note_shortages(edit self, position: Int) {
+  tray = @stock.trays[position]
+  for slot, contents in tray.slots {
     :empty(origin) = contents else continue
-    tool = @setup.tool_names[@stock.trays[tray].tools[slot]]
-    @setbacks.note(@stock.now, tray, :lacked(Shortage { tool, origin }))
+    tool = tray.tools[slot]
+    if tray.missing_count(tool) <= @spares.count(tool) { continue }
+    @setbacks.note(@stock.now, position, :lacked(Shortage {
+      tool: @setup.tool_names[tool],
+      origin,
+    }))
   }
 }

@@ -31,7 +31,7 @@ pub data Delay {
 pub data Setback { at: Int, tray: Int, cause: Cause }
 
 pub type Cause =
-  | lacked(Shortage)  // Someone was free to assemble it, but a tool was missing.
+  | lacked(Shortage)  // Someone was free to assemble it, but a missing tool had no spare.
   | opened(Int)       // It was sealed until this borrowing.
   | recalled(Int)     // It was sent back by this recall.
   | issued_late(Int)  // It went out late for this booking, and so came back late.

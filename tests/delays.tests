@@ -1,5 +1,5 @@
 import ./rooms {
-  add_instrument, add_tray, book, damage, fail_test, room_short_of_a_clamp, small_room,
+  add_instrument, add_tray, book, damage, fail_test, recipe, room_short_of_a_clamp, small_room,
 }
 import /src/report { Delay, Setback, Shortage }
 import /src/room { Room }
@@ -116,4 +116,27 @@ test "a borrowing from a washed tray is blamed if that tray then waits for the t
   expect not plan(room).borrowings[0].opened and delays(room) == "1 at 1300 [0]"
   expect plan(room).delays[0].setbacks
     == [Setback { at: 140, tray: 1, cause: :lacked(Shortage { tool: "clamp", origin: :lent(0) }) }]
+}
+
+test "a tray that's waiting for one tool isn't said to wait for another that has a spare" {
+  var room = room_short_of_a_clamp()
+  room.shifts[0].start = 130
+  room.bookings[0].minutes = 1_000
+  add_tray(edit room, "knee", :washed, without: ["drill"])
+  book(edit room, "knee", 500)
+
+  // The hip tray takes the knee tray's clamp at 130. Another is a spare from 135, and stays one.
+  add_tray(edit room, "hand", :sterile)
+  book(edit room, "hand", 0, minutes: 100)
+  damage(edit room, "clamp", 35)
+  damage(edit room, "hook", none)
+
+  // The only drill is out until 2,000.
+  room.recipes.push(recipe("skull", ["drill"]))
+  add_tray(edit room, "skull", :sterile)
+  book(edit room, "skull", 0, minutes: 2_000)
+
+  expect plan(room).borrowings[0].lender == 1 and delays(room) == "1 at 2100 []"
+  expect plan(room).delays[0].setbacks
+    == [Setback { at: 140, tray: 1, cause: :lacked(Shortage { tool: "drill", origin: :start }) }]
 }

@@ -53,19 +53,26 @@ fn Model.add_recorded_setbacks(edit self) {
   }
 }
 
-// An empty slot is a setback from the first minute in which its tray waited and someone was left
-// idle. It may start sooner, in a minute when the last free worker took another tray. Whether that
-// tray was less urgent isn't in the report, so there the model takes the report's word.
+// An empty slot is a setback from the first minute in which its tray waited, with too few spares of
+// that tool, and someone was left idle. It may start sooner, in a minute when the last free worker
+// took another tray. Whether that tray was less urgent isn't in the report, so there the model
+// takes the report's word.
 fn Model.add_shortages(edit self, gaps: [Gap]) {
   listed = @report.delays.flat_map(delay => delay.setbacks)
   for gap in gaps {
     tray = gap.slot.tray
-    tool = recipe_of(@room, tray).tools[gap.slot.slot]
+    tools = recipe_of(@room, tray).tools
+    tool = tools[gap.slot.slot]
     cause = Cause.lacked(Shortage { tool, origin: gap.origin })
     if @setbacks.any(each => each.tray == tray and each.cause == cause) { continue }
 
     reported = listed.first_where(each => each.tray == tray and each.cause == cause)?.at
     for at in @waiting_minutes(gap) {
+      missing = gaps.count(other => {
+        other.slot.tray == tray and tools[other.slot.slot] == tool and other.is_open(at)
+      })
+
+      if @spare_count(tool, at) >= missing { continue }
       was_passed_over = at == reported and @is_anyone_free(tray, at, at - 1)
       if was_passed_over or @is_anyone_free(tray, at, at) {
         @setbacks.push(Setback { at, tray, cause })
@@ -79,11 +86,28 @@ fn Model.add_shortages(edit self, gaps: [Gap]) {
 // which nothing moved and nobody came to work.
 fn Model.waiting_minutes(self, gap: Gap) -> List<Int> {
   moves = @report.moves.filter(move => move.tray == gap.slot.tray)
-  minutes = @report.moves.map(move => move.at) + @room.shifts.map(shift => shift.start)
-  minutes.sorted().filter(at => {
-    gap.from <= at < (gap.until else Int.max_value())
-      and moves.last_where(move => move.at <= at)?.stage == :washed
-  })
+  minutes = @report.moves.map(move => move.at)
+    + @report.transfers.map(transfer => transfer.at)
+    + @room.shifts.map(shift => shift.start)
+  minutes.sorted()
+    .filter(at => gap.is_open(at) and moves.last_where(move => move.at <= at)?.stage == :washed)
+}
+
+// Returns how many spares of a tool there are at the end of a minute.
+fn Model.spare_count(self, tool: Str, at: Int) -> Int {
+  var count = 0
+  for position, instrument in @room.instruments {
+    latest = @report.transfers.last_where(each => each.instrument == position and each.at <= at)
+    is_spare = if latest is some(transfer) {
+      transfer.to == :spare
+    } else {
+      instrument.tray is none
+    }
+
+    if is_spare and instrument.tool == tool { count += 1 }
+  }
+
+  count
 }
 
 // Tests whether someone could assemble a tray at `at`, given the jobs that began by `begun_by`.

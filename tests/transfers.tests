@@ -7,6 +7,9 @@ import /src/stock { Origin, Place, SlotId, Transfer }
 // A slot was empty from one minute until another, or for good.
 pub data Gap { slot: SlotId, origin: Origin, from: Int, until: Int? = none }
 
+// Tests whether the slot is still empty at the end of a minute.
+pub fn Gap.is_open(self, at: Int) -> Bool { @from <= at < (@until else Int.max_value()) }
+
 type Replay {
   places: List<Place> = [],
   gaps: List<Gap> = [],

@@ -36,7 +36,7 @@ type Setback struct {
 // A Cause is a Lacked, an Opened, a Recalled or an IssuedLate.
 type Cause interface{ isCause() }
 
-// Lacked means that someone was free to assemble the tray, but a tool was missing.
+// Lacked means that someone was free to assemble the tray, but a missing tool had no spare.
 type Lacked struct {
 	Tool   string
 	Origin Origin
