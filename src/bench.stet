@@ -5,6 +5,8 @@ part of planner
 // The empty slots of a tray, by where their tools will come from.
 type Supplies { from_spares: List<Int> = [], from_trays: List<Request> = [] }
 
+type MissingTool { tray: Int, tool: Int, origin: Origin }
+
 // Starts on the most urgent tray that someone can finish. Returns false if there's none.
 fn Planner.start_assembly(edit self) -> Bool {
   longest_job = @crew.longest_job()
@@ -66,17 +68,22 @@ fn Planner.supply(edit self, tray: Int, supplies: Supplies) {
   }
 }
 
-// A tool that has enough spares isn't what the tray is waiting for, though it hasn't taken them
-// yet.
+// A tray isn't waiting for a tool that has enough spares, though it hasn't taken them yet.
 fn Planner.note_shortages(edit self, position: Int) {
   tray = @stock.trays[position]
   for slot, contents in tray.slots {
     :empty(origin) = contents else continue
     tool = tray.tools[slot]
     if tray.missing_count(tool) <= @spares.count(tool) { continue }
-    @setbacks.note(@stock.now, position, :lacked(Shortage {
-      tool: @setup.tool_names[tool],
-      origin,
-    }))
+    @passed_over.add(MissingTool { tray: position, tool, origin })
+  }
+}
+
+// Ends a minute. A tray that was passed over and then found a lender after all hasn't waited.
+fn Planner.log_shortages(edit self) {
+  for missing in replace(edit @passed_over, Set()) {
+    MissingTool { tray, tool, origin } = missing
+    if @stock.trays[tray].stage != :washed { continue }
+    @setbacks.note(@stock.now, tray, :lacked(Shortage { tool: @setup.tool_names[tool], origin }))
   }
 }

@@ -8,7 +8,7 @@ import ./report { Assembly, Borrowing, Issue, Load, Recall, Report, Shortage }
 import ./roster { Deadlines, Roster }
 import ./setup { Recipe, Setup }
 import ./spares { Spares }
-import ./stock { Loan, SlotId, Stage, Stock }
+import ./stock { Loan, Origin, SlotId, Stage, Stock }
 import ./trace { SetbackLog }
 
 type Planner {
@@ -25,7 +25,8 @@ type Planner {
   out: Map<Int, Int> = Map(),  // The booking of each tray that's in use.
   machines: List<MachineState>,
   unread_tests: List<UnreadTest> = [],
-  alarm: Int? = none,  // When to reconsider the work that's being held back.
+  alarm: Int? = none,                     // When to reconsider the work that's being held back.
+  passed_over: Set<MissingTool> = Set(),  // What has held up an assembly in this minute.
   setbacks: SetbackLog,
   report: Report = Report {},
 }
@@ -96,8 +97,10 @@ fn Planner.work(edit self) {
   loop {
     @alarm = none
     @match_needs()
-    if not (@start_assembly() or @start_machine()) { return }
+    if not (@start_assembly() or @start_machine()) { break }
   }
+
+  @log_shortages()
 }
 
 fn Planner.finish_stages(edit self) {

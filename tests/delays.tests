@@ -2,7 +2,7 @@ import ./rooms {
   add_instrument, add_tray, book, damage, fail_test, recipe, room_short_of_a_clamp, small_room,
 }
 import /src/report { Delay, Setback, Shortage }
-import /src/room { Room }
+import /src/room { Room, Shift }
 import /trays { plan }
 
 // Returns each late booking, when it got its tray, and the borrowings behind that.
@@ -139,4 +139,27 @@ test "a tray that's waiting for one tool isn't said to wait for another that has
   expect plan(room).borrowings[0].lender == 1 and delays(room) == "1 at 2100 []"
   expect plan(room).delays[0].setbacks
     == [Setback { at: 140, tray: 1, cause: :lacked(Shortage { tool: "drill", origin: :start }) }]
+}
+
+test "a tray that finds a lender later in the same minute hasn't waited for the tool" {
+  var room = small_room()
+  room.policy.may_borrow = true
+  room.shifts[0].start = 130
+  room.shifts.push(Shift { worker: "Bo", start: 130, end: 10_000 })
+  room.recipes[0].tools = ["saw"]
+  room.recipes[0].cooling_minutes = 40
+  room.recipes.push(recipe("toe", ["clamp", "saw"]))
+  add_tray(edit room, "hip", :washed, without: ["saw"])
+  add_tray(edit room, "knee", :washed, without: ["clamp"])
+  add_tray(edit room, "toe", :washed)
+  add_tray(edit room, "toe", :dirty)
+  book(edit room, "hip", 210)
+  book(edit room, "knee", 200)
+  book(edit room, "toe", 205)
+
+  // The hip tray is tried first, but tray 2 is needed before it. Once tray 2 has lent its clamp to
+  // the knee tray, its booking counts on tray 3 instead, so it can lend its saw too.
+  report = plan(room)
+  expect report.borrowings.map(each => (each.at, each.borrower)) == [(130, 1), (130, 0)]
+  expect report.delays.any(delay => delay.booking == 0 and delay.setbacks.is_empty())
 }
