@@ -2,7 +2,7 @@
 // them through these methods, so the safety rules here hold whatever it decides.
 
 import ./room { Condition }
-import ./setup { Setup, Times }
+import ./setup { Recipe, Setup, Times }
 
 // The stages of a tray's round, in order. A dirty, washed or packed tray is waiting for the next
 // step, and a ready one is on the shelf.
@@ -158,27 +158,46 @@ pub fn Tray.busy_until(self) -> Int? {
 }
 
 pub fn Stock.new(setup: Setup) -> Stock {
+  // Each tray starts as it was given, and any other instrument is a spare.
+  claim result.now == 0 and result.instrument_tools == setup.instrument_tools
+  claim result.trays.size == setup.trays.size
+  claim every t, given in setup.trays {
+    starts_as(result.trays[t], setup.recipes[given.recipe], given.condition, given.contents)
+  }
+
+  claim every place in result.places { place is :in_tray(_) | :spare }
+
   var stock = Stock {
     trays: [],
     places: List.filled(setup.instrument_tools.size, Place.spare),
     instrument_tools: setup.instrument_tools,
   }
 
-  for tray in setup.trays {
-    recipe = setup.recipes[tray.recipe]
-    stock.add_empty_tray(recipe.tools, recipe.times)
-  }
-
-  for id, tray in setup.trays {
-    for slot, held in tray.contents {
-      if held is some(instrument) { stock.put(instrument, SlotId { tray: id, slot }) }
-    }
-
-    // allow(slow-guard): it looks at each tray once.
-    stock.start_as(id, tray.condition)
+  for given in setup.trays {
+    stock.add_tray(setup.recipes[given.recipe], given.condition, given.contents)
   }
 
   stock
+}
+
+spec fn starts_as(tray: Tray, recipe: Recipe, condition: Condition, contents: [Int?]) -> Bool {
+  is_in_condition = match condition {
+    :dirty => tray.stage == :dirty
+    :washed => tray.stage == :washed
+    :sterile => tray.stage == :ready
+  }
+
+  is_in_condition
+    and tray.since == 0
+    and tray.load is none
+    and tray.tools == recipe.tools
+    and tray.times == recipe.times
+    and tray.slots.size == contents.size
+    and every s, held in contents { tray.slots[s] == first_slot(held) }
+}
+
+spec fn first_slot(held: Int?) -> Slot {
+  if held is some(instrument) { :holds(instrument) } else { :empty(:start) }
 }
 
 pub fn Stock.advance(edit self, now: Int) {
@@ -302,8 +321,26 @@ pub fn Stock.recall(edit self, load: Int) -> List<Int> {
   recalled
 }
 
-fn Stock.add_empty_tray(edit self, tools: [Int], times: Times) {
-  @trays.push(Tray { tools, times, slots: List.filled(tools.size, Slot.empty(:start)) })
+fn Stock.add_tray(edit self, recipe: Recipe, condition: Condition, contents: [Int?]) {
+  require @now == 0 and contents.size == recipe.tools.size
+  claim @now == 0 and @instrument_tools == old @instrument_tools
+  claim @trays.size == old @trays.size + 1
+  claim every t in 0..old @trays.size { @trays[t] == (old @trays)[t] }
+  claim starts_as(@trays[old @trays.size], recipe, condition, contents)
+  claim every i, place in @places { place == (old @places)[i] or place is :in_tray(_) }
+
+  tray = @trays.size
+  slots = List.filled(contents.size, Slot.empty(:start))
+  @trays.push(Tray { tools: recipe.tools, times: recipe.times, slots })
+  for slot, held in contents {
+    invariant every s in 0..slot { @trays[tray].slots[s] == first_slot(contents[s]) }
+    invariant every s in slot..contents.size { @trays[tray].slots[s] == :empty(:start) }
+
+    if held is some(instrument) { @put(instrument, SlotId { tray, slot }) }
+  }
+
+  // allow(slow-guard): it looks at each tray once.
+  @start_as(tray, condition)
 }
 
 fn Stock.start_as(edit self, tray: Int, condition: Condition) {
