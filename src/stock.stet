@@ -103,10 +103,28 @@ pub type Stock {
       and every t in 0..@trays.size { may_follow((old @trays)[t], @trays[t], @now) }
   }
 
+  // A lost instrument never comes back, and a used one never gets into another tray unwashed.
+  claim every pub method {
+    every i in 0..@places.size { may_move((old @places)[i], @places[i], old @trays) }
+  }
+
+spec fn may_move(was: Place, place: Place, trays: [Tray]) -> Bool {
+  place == was or match was {
+    :lost => false
+    :in_repair => place == :spare
+    :spare => place is :in_tray(_)
+    :in_tray(from) => match place {
+      :in_tray(_) => trays[from.tray].stage is :washed | :packed | :ready
+      :in_repair | :lost => trays[from.tray].stage == :dirty
+      :spare => false
+    }
+  }
+}
+
 spec fn may_follow(was: Tray, tray: Tray, now: Int) -> Bool {
   elapsed = now - was.since
   is_in_order = match tray.stage {
-    :dirty => true
+    :dirty => was.stage != :in_use or elapsed >= was.minutes_out
     :washing => was.stage == :dirty
     :washed => was.stage == :washing and elapsed >= was.times.wash
     :assembling => was.stage == :washed
@@ -228,6 +246,7 @@ pub fn Stock.sterilize(edit self, tray: Int, load: Int) {
 
 pub fn Stock.issue(edit self, tray: Int, minutes: Int) {
   require @trays[tray].stage == :ready
+  claim @trays[tray].stage == :in_use and @trays[tray].minutes_out == minutes
 
   // The theater gets every tool in the recipe, and never a tray from a load that's known to be bad.
   claim every s in 0..@trays[tray].tools.size {
@@ -261,6 +280,10 @@ pub fn Stock.finish_stage(edit self, tray: Int) -> Stage? {
 // Takes the instrument that a booking damaged out of a dirty tray, and returns it.
 pub fn Stock.remove_damaged(edit self, from: SlotId, booking: Int, is_repairable: Bool) -> Int {
   require @trays[from.tray].stage == :dirty
+  claim (old @places)[result] == :in_tray(from)
+  claim @places[result] == if is_repairable { :in_repair } else { :lost }
+  claim @trays[from.tray].slots[from.slot] == :empty(:damaged(booking))
+  claim every i in 0..@places.size { i == result or @places[i] == (old @places)[i] }
 
   instrument = @take_out(from, :damaged(booking))
   @places[instrument] = if is_repairable { :in_repair } else { :lost }
@@ -270,6 +293,7 @@ pub fn Stock.remove_damaged(edit self, from: SlotId, booking: Int, is_repairable
 
 pub fn Stock.finish_repair(edit self, instrument: Int) {
   require @places[instrument] == :in_repair
+  claim @places[instrument] == :spare
 
   @places[instrument] = :spare
   @record_transfer(instrument)
@@ -288,12 +312,31 @@ pub fn Stock.lend(edit self, lender: Int, borrower: Int, loans: [Loan]) {
   require @trays[lender].can_lend() and @trays[borrower].stage == :washed and lender != borrower
   claim @trays[lender].stage == if (old @trays)[lender].stage == :washed { :washed } else { :dirty }
 
+  // Each instrument goes to the borrower, and the slot that it leaves remembers the borrowing.
+  claim every loan in loans {
+    is_lent(loan, (old @trays)[lender], @trays[lender], @trays[borrower])
+  }
+
   if @trays[lender].stage != :washed { @enter(lender, :dirty) }
-  for loan in loans {
+  for done, loan in loans {
+    invariant every s, slot in @trays[lender].slots {
+      slot is :empty(_) or slot == (old @trays)[lender].slots[s]
+    }
+
+    invariant every made in loans[..done] {
+      is_lent(made, (old @trays)[lender], @trays[lender], @trays[borrower])
+    }
+
     instrument = @take_out(SlotId { tray: lender, slot: loan.from_slot }, :lent(loan.borrowing))
     @put(instrument, SlotId { tray: borrower, slot: loan.into_slot })
     @record_transfer(instrument)
   }
+}
+
+spec fn is_lent(loan: Loan, was: Tray, lender: Tray, borrower: Tray) -> Bool {
+  was.slots.get(loan.from_slot) is some(:holds(instrument))
+    and borrower.slots.get(loan.into_slot) == :holds(instrument)
+    and lender.slots.get(loan.from_slot) == :empty(:lent(loan.borrowing))
 }
 
 // Sends the unused trays of a failed load back to be washed, and returns them. A tray that has been
