@@ -32,6 +32,9 @@ type Planner {
 }
 
 pub fn run(take setup: Setup) -> Report {
+  claim trace.are_all_late_listed(result.delays, setup, result.issues)
+  claim trace.are_all_traced(result.delays, result.borrowings)
+
   var planner = Planner.new(setup)
   loop {
     planner.work()
@@ -158,6 +161,9 @@ fn Planner.next_event(self) -> Int? {
 }
 
 fn Planner.finish(self) -> Report {
+  claim trace.are_all_late_listed(result.delays, @setup, result.issues)
+  claim trace.are_all_traced(result.delays, result.borrowings)
+
   Report {
     ..@report,
     delays: trace.delays(@setup, @setbacks, @report.issues, @report.borrowings),

@@ -58,6 +58,8 @@ pub fn Machine.accepts(self, recipe: Recipe) -> Bool {
 pub fn Setup.turn(self, booking: Int) -> (Int, Int) { (@bookings[booking].needed_at, booking) }
 
 pub fn Setup.bookings_in_turn(self) -> List<Int> {
+  claim every booking in 0..@bookings.size { result.has(booking) }
+
   List.filled_by(@bookings.size, booking => booking).sorted_by(booking => @turn(booking))
 }
 

@@ -33,13 +33,33 @@ pub fn delays(
   issues: [Issue],
   borrowings: [Borrowing],
 ) -> List<Delay> {
-  var logged = List.filled(setup.recipes.size, List<Entry>())
-  for entry in log.entries { logged[setup.trays[entry.setback.tray].recipe].push(entry) }
-  var windows = logged.map(entries => Window.new(entries))
+  // Without this, a ring of borrowings could each be listed for leading to the next.
+  require every number, borrowing in borrowings {
+    if borrowing.origin is :lent(earlier) { earlier < number }
+  }
 
+  claim are_all_late_listed(result, setup, issues)
+  claim every delay in result { has_its_setbacks(delay, setup, log.entries) }
+  claim are_all_traced(result, borrowings)
+
+  var windows = log.by_recipe(setup).map(entries => Window.new(entries))
   issue_of = Map.of(issues, issue => (issue.booking, issue))
   var tracer = Tracer { marks: Marks { seen_in: List.filled(borrowings.size, 0) } }
-  for booking in setup.bookings_in_turn() {
+  turns = setup.bookings_in_turn()
+  for done, booking in turns {
+    invariant windows.size == setup.recipes.size
+    invariant every recipe, window in windows {
+      window.entries == of_recipe(log.entries, setup, recipe)
+    }
+
+    invariant every b in turns[..done] {
+      is_on_time(b, setup, issues) or is_listed(b, tracer.delays)
+    }
+
+    invariant every delay in tracer.delays { is_late(delay, setup, issues) }
+    invariant every delay in tracer.delays { has_its_setbacks(delay, setup, log.entries) }
+    invariant every at, delay in tracer.delays { is_traced(delay, tracer.delays[..at], borrowings) }
+
     needed_at = setup.bookings[booking].needed_at
     issue: Issue? = issue_of.get(booking)
     if issue?.at == needed_at { continue }
@@ -49,6 +69,63 @@ pub fn delays(
   }
 
   take tracer.delays
+}
+
+// Each booking is either on time or has one delay, which gives the issue that it got, if any.
+pub spec fn are_all_late_listed(delays: [Delay], setup: Setup, issues: [Issue]) -> Bool {
+  is_none_missed = every booking in 0..setup.bookings.size {
+    is_on_time(booking, setup, issues) or is_listed(booking, delays)
+  }
+
+  is_none_missed
+    and delays.all_distinct(delay => delay.booking)
+    and every delay in delays { is_late(delay, setup, issues) }
+}
+
+spec fn is_on_time(booking: Int, setup: Setup, issues: [Issue]) -> Bool {
+  any issue in issues {
+    issue.booking == booking and issue.at == setup.bookings.get(booking)?.needed_at
+  }
+}
+
+spec fn is_listed(booking: Int, delays: [Delay]) -> Bool {
+  any delay in delays { delay.booking == booking }
+}
+
+spec fn is_late(delay: Delay, setup: Setup, issues: [Issue]) -> Bool {
+  setup.bookings.get(delay.booking) is some(booking)
+    and if delay.issue is some(issue) {
+      issues.has(issue) and issue.booking == delay.booking and issue.at != booking.needed_at
+    } else {
+      every issue in issues { issue.booking != delay.booking }
+    }
+}
+
+spec fn has_its_setbacks(delay: Delay, setup: Setup, entries: [Entry]) -> Bool {
+  booking = setup.bookings.get(delay.booking) else return false
+  end = delay.issue?.at else Int.max_value()
+  are_during(delay.setbacks, of_recipe(entries, setup, booking.recipe), booking.needed_at, end)
+}
+
+spec fn of_recipe(entries: [Entry], setup: Setup, recipe: Int) -> [Entry] {
+  entries.filter(entry => setup.trays.get(entry.setback.tray)?.recipe == recipe)
+}
+
+fn SetbackLog.by_recipe(self, setup: Setup) -> List<List<Entry>> {
+  claim result.size == setup.recipes.size
+  claim every recipe, entries in result { entries == of_recipe(@entries, setup, recipe) }
+
+  var groups = List.filled(setup.recipes.size, List<Entry>())
+  for done, entry in @entries {
+    invariant groups.size == setup.recipes.size
+    invariant every recipe, entries in groups {
+      entries == of_recipe(@entries[..done], setup, recipe)
+    }
+
+    groups[setup.trays[entry.setback.tray].recipe].push(entry)
+  }
+
+  groups
 }
 
 // One recipe's setbacks in order of time, and those among them that overlap the latest wait. Its
@@ -227,6 +304,10 @@ fn Marks.follow(edit self, leads: [Int], borrowings: [Borrowing]) -> List<Int> {
 
   found.sort()
   found
+}
+
+pub spec fn are_all_traced(delays: [Delay], borrowings: [Borrowing]) -> Bool {
+  every at, delay in delays { is_traced(delay, delays[..at], borrowings) }
 }
 
 // A delay lists the borrowings that its setbacks point to, those that led to them, and no others.
