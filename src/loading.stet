@@ -23,6 +23,11 @@ pub type Batch {
   claim @used == @trays.sum(tray => tray.size)
   claim @trays.is_empty() or @used <= @capacity
 
+// It was formed for this capacity, and from these trays alone.
+pub spec fn Batch.is_from(self, queue: [Candidate], capacity: Int) -> Bool {
+  @capacity == capacity and every tray in @trays { queue.has(tray) }
+}
+
 // `queue` has the trays that the machine accepts, with the most urgent first.
 pub fn decide(
   queue: [Candidate],
@@ -32,7 +37,8 @@ pub fn decide(
   roster: Roster,
   now: Int,
 ) -> Decision {
-  claim if result is :start(batch, _) { batch.capacity == capacity }
+  claim (result is :nothing_waiting) == queue.is_empty()
+  claim if result is :start(batch, _) { batch.is_from(queue, capacity) }
 
   batches = form_batches(queue, capacity)
   most_urgent = batches.first() else return :nothing_waiting
@@ -55,7 +61,8 @@ pub fn decide(
 
 // Forms one batch for each program, with the most urgent first.
 fn form_batches(queue: [Candidate], capacity: Int) -> List<Batch> {
-  claim every batch in result { batch.capacity == capacity }
+  claim result.is_empty() == queue.is_empty()
+  claim every batch in result { batch.is_from(queue, capacity) }
 
   var programs = List<Int>()
   for candidate in queue { programs.push_unique(candidate.program) }
@@ -64,7 +71,7 @@ fn form_batches(queue: [Candidate], capacity: Int) -> List<Batch> {
 
 // Takes each tray in turn if it still fits, so a small one may pass a large one.
 fn form_batch(queue: [Candidate], program: Int, capacity: Int) -> Batch {
-  claim result.program == program and result.capacity == capacity
+  claim result.program == program and result.is_from(queue, capacity)
 
   var batch = Batch { program, capacity }
   for candidate in queue { batch.offer(candidate) }

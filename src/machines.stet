@@ -7,6 +7,32 @@ type MachineState { free_at: Int = 0, cycles: Int = 0 }
 // A test that will turn out to have failed. One that passes changes nothing, so it isn't kept.
 type UnreadTest { at: Int, load: Int }
 
+// A load's trays all need its program, which its machine runs, and they fit in that machine.
+spec fn is_compatible(load: Load, setup: Setup) -> Bool {
+  machine = setup.machines.get(load.machine) else return false
+  machine.programs.has(load.program)
+    and load.used == load.trays.sum(tray => size_of(tray, setup))
+    and load.used <= machine.capacity
+    and every tray in load.trays { program_for(tray, machine.kind, setup) == load.program }
+}
+
+spec fn size_of(tray: Int, setup: Setup) -> Int {
+  given = setup.trays.get(tray) else return 0
+  setup.recipes.get(given.recipe)?.size else 0
+}
+
+spec fn program_for(tray: Int, kind: MachineKind, setup: Setup) -> Int? {
+  recipe = try setup.recipes.get((try setup.trays.get(tray)).recipe)
+  if kind == :sterilizer { recipe.sterilize_program } else { recipe.wash_program }
+}
+
+spec fn is_for_machine(candidate: Candidate, position: Int, setup: Setup) -> Bool {
+  machine = setup.machines.get(position) else return false
+  machine.programs.has(candidate.program)
+    and candidate.size == size_of(candidate.tray, setup)
+    and program_for(candidate.tray, machine.kind, setup) == candidate.program
+}
+
 // Starts the first idle machine that has a load worth starting. Returns false if there's none.
 fn Planner.start_machine(edit self) -> Bool {
   now = @stock.now
@@ -28,6 +54,8 @@ fn Planner.start_machine(edit self) -> Bool {
 }
 
 fn Planner.candidates(self, position: Int) -> List<Candidate> {
+  claim every candidate in result { is_for_machine(candidate, position, @setup) }
+
   machine = @setup.machines[position]
   stage: Stage = match machine.kind {
     :washer => :dirty
@@ -48,6 +76,10 @@ fn Planner.candidates(self, position: Int) -> List<Candidate> {
 }
 
 fn Planner.start_load(edit self, machine: Int, batch: Batch, reason: Reason) {
+  require not batch.trays.is_empty()
+  proved require @setup.machines.get(machine)?.capacity == batch.capacity
+  proved require every candidate in batch.trays { is_for_machine(candidate, machine, @setup) }
+
   load = @report.loads.size
   trays = batch.trays.map(candidate => candidate.tray)
   for tray in trays {

@@ -5,6 +5,7 @@ part needs, machines, bench, borrowing
 import ./crew { Crew }
 import ./loading { Batch, Candidate, Reason }
 import ./report { Assembly, Borrowing, Issue, Load, Recall, Report, Shortage }
+import ./room { MachineKind }
 import ./roster { Deadlines, Roster }
 import ./setup { Recipe, Setup }
 import ./spares { Spares }
@@ -30,8 +31,10 @@ type Planner {
   setbacks: SetbackLog,
   report: Report = Report {},
 }
+  claim every load in @report.loads { is_compatible(load, @setup) }
 
 pub fn run(take setup: Setup) -> Report {
+  claim every load in result.loads { is_compatible(load, setup) }
   claim trace.are_all_late_listed(result.delays, setup, result.issues)
   claim trace.are_all_traced(result.delays, result.borrowings)
 
@@ -161,6 +164,7 @@ fn Planner.next_event(self) -> Int? {
 }
 
 fn Planner.finish(self) -> Report {
+  claim result.loads == @report.loads
   claim trace.are_all_late_listed(result.delays, @setup, result.issues)
   claim trace.are_all_traced(result.delays, result.borrowings)
 
