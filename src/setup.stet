@@ -1,6 +1,8 @@
 // Checks a room, and replaces its names by positions. Each list keeps the order that the caller
 // gave it, so a position means the same thing in a Room, a Setup and a Report.
 
+part faithful
+
 import ./room { Condition, Invalid, MachineKind, Policy, Room, Shift }
 
 // About 4,000 years of minutes. Keeping inputs to 31 bits means that their sums can't overflow.
@@ -64,18 +66,14 @@ pub fn Setup.bookings_in_turn(self) -> List<Int> {
 }
 
 pub fn Setup.new(room: Room) -> Setup {
+  claim if succeeds { is_faithful(result, room) }
+
   programs = positions("programs", room.programs.map(program => program.name))
   recipes = positions("recipes", room.recipes.map(recipe => recipe.name))
   trays = positions("trays", room.trays.map(tray => tray.name))
   machines = positions("machines", room.machines.map(machine => machine.name))
   _ = positions("instruments", room.instruments.map(instrument => instrument.name))
-
-  var tools = Map<Text, Int>()
-  for recipe in room.recipes {
-    for tool in recipe.tools { _ = tools.get_or_insert(tool, tools.size) }
-  }
-
-  for instrument in room.instruments { _ = tools.get_or_insert(instrument.tool, tools.size) }
+  tools = number_tools(room)
 
   var setup = Setup {
     program_minutes: [],
@@ -99,7 +97,23 @@ pub fn Setup.new(room: Room) -> Setup {
   setup
 }
 
+fn number_tools(room: Room) -> Map<Text, Int> {
+  claim is_index(result, result.keys())
+
+  var tools = Map<Text, Int>()
+  for recipe in room.recipes {
+    for tool in recipe.tools { _ = tools.get_or_insert(tool, tools.size) }
+  }
+
+  for instrument in room.instruments { _ = tools.get_or_insert(instrument.tool, tools.size) }
+  tools
+}
+
 fn Setup.add_machines(edit self, room: Room, programs: Map<Text, Int>) {
+  proved require @program_minutes.is_empty() and @machines.is_empty()
+  proved require is_index(programs, room.programs.map(program => program.name))
+  claim if succeeds { has_machines(self, room) }
+
   for position, program in room.programs {
     row = Row { list: "programs", position }
     @program_minutes.push(row.number("minutes", program.minutes, 1))
@@ -116,7 +130,14 @@ fn Setup.add_machines(edit self, room: Room, programs: Map<Text, Int>) {
 }
 
 fn Setup.add_recipes(edit self, room: Room, programs: Map<Text, Int>, tools: Map<Text, Int>) {
+  proved require @recipes.is_empty() and has_machines(self, room) and is_index(tools, @tool_names)
+  proved require is_index(programs, room.programs.map(program => program.name))
+  claim if succeeds { has_recipes(self, room) }
+
   for position, given in room.recipes {
+    invariant @recipes.size == position
+    invariant every r, recipe in @recipes { is_recipe(recipe, r, room, @tool_names) }
+
     row = Row { list: "recipes", position }
     wash_program = row.find("program", given.wash_program, programs)
     sterilize_program = row.find("program", given.sterilize_program, programs)
@@ -145,6 +166,12 @@ fn Setup.add_recipes(edit self, room: Room, programs: Map<Text, Int>, tools: Map
 }
 
 fn Setup.add_trays(edit self, room: Room, recipes: Map<Text, Int>, trays: Map<Text, Int>) {
+  proved require @trays.is_empty() and is_index(trays, room.trays.map(tray => tray.name))
+  proved require is_index(recipes, room.recipes.map(recipe => recipe.name))
+  claim if succeeds {
+    has_trays(self, room) and are_placed(@trays, room, room.instruments.size)
+  }
+
   for position, tray in room.trays {
     recipe = Row { list: "trays", position }.find("recipe", tray.recipe, recipes)
     contents = List<Int?>.filled(@recipes[recipe].tools.size, none)
@@ -152,6 +179,8 @@ fn Setup.add_trays(edit self, room: Room, recipes: Map<Text, Int>, trays: Map<Te
   }
 
   for position, instrument in room.instruments {
+    invariant has_trays(self, room) and are_placed(@trays, room, position)
+
     name = instrument.tray else continue
     row = Row { list: "instruments", position }
     edit tray = @trays[row.find("tray", name, trays)]
@@ -170,11 +199,17 @@ fn Setup.add_trays(edit self, room: Room, recipes: Map<Text, Int>, trays: Map<Te
 }
 
 fn Setup.add_bookings(edit self, room: Room, recipes: Map<Text, Int>, tools: Map<Text, Int>) {
+  proved require @bookings.is_empty() and is_index(recipes, room.recipes.map(recipe => recipe.name))
+  claim if succeeds { has_bookings(self, room) }
+
   for position, booking in room.bookings {
     row = Row { list: "bookings", position }
     recipe = row.find("recipe", booking.recipe, recipes)
     var damage = List<Damage>()
-    for given in booking.damage {
+    for done, given in booking.damage {
+      invariant damage.map(each => each.repair_minutes)
+        == booking.damage[..done].map(each => each.repair_minutes)
+
       tool = row.find("tool", given.tool, tools)
       slot = free_slot(@recipes[recipe].tools, tool, slot => damage.all(each => each.slot != slot))
         else fail row.invalid("its tray has no \"{given.tool}\" left to damage")
@@ -192,7 +227,14 @@ fn Setup.add_bookings(edit self, room: Room, recipes: Map<Text, Int>, tools: Map
 }
 
 fn Setup.add_failed_tests(edit self, room: Room, machines: Map<Text, Int>) {
+  proved require has_machines(self, room)
+  proved require is_index(machines, room.machines.map(machine => machine.name))
+  claim has_machines(self, room)
+  claim if succeeds { has_failed_tests(@machines, room, room.failed_tests.size) }
+
   for position, given in room.failed_tests {
+    invariant has_machines(self, room) and has_failed_tests(@machines, room, position)
+
     row = Row { list: "failed tests", position }
     edit machine = @machines[row.find("machine", given.sterilizer, machines)]
     if machine.kind != :sterilizer {
@@ -236,6 +278,8 @@ fn free_slot(tools: [Int], tool: Int, is_free: fn(Int) -> Bool) -> Int? {
 }
 
 fn positions(list: Str, names: [Text]) -> Map<Text, Int> {
+  claim if succeeds { is_index(result, names) and names.all_distinct(name => name) }
+
   var found = Map<Text, Int>()
   for position, name in names {
     row = Row { list, position }
