@@ -9,7 +9,7 @@ import ./room { MachineKind }
 import ./roster { Deadlines, Roster }
 import ./setup { Recipe, Setup }
 import ./spares { Spares }
-import ./stock { Loan, Origin, SlotId, Stage, Stock }
+import ./stock { Loan, Origin, Place, SlotId, Stage, Stock }
 import ./trace { SetbackLog }
 
 type Planner {
@@ -33,10 +33,32 @@ type Planner {
 }
   claim every load in @report.loads { is_compatible(load, @setup) }
 
+  // The stock holds each tray to its own recipe's tools and times.
+  claim @stock.trays.size == @setup.trays.size
+    and @stock.places.size == @setup.instrument_tools.size
+  claim every t, given in @setup.trays {
+    @setup.recipes.get(given.recipe) is some(recipe)
+      and @stock.trays[t].tools == recipe.tools
+      and @stock.trays[t].times == recipe.times
+  }
+
+// What's proved of a finished report, by rules 3, 5 and 6 in NOTES.md.
+pub spec fn keeps_rules(report: Report, setup: Setup) -> Bool {
+  report.places.size == setup.instrument_tools.size
+    and is_no_slot_shared(report.places)
+    and report.loads.all(load => is_compatible(load, setup))
+    and trace.are_all_late_listed(report.delays, setup, report.issues)
+    and trace.are_all_traced(report.delays, report.borrowings)
+}
+
+spec fn is_no_slot_shared(places: [Place]) -> Bool {
+  every j in 0..places.size {
+    every i in 0..j { places[i] is not :in_tray(_) or places[i] != places[j] }
+  }
+}
+
 pub fn run(take setup: Setup) -> Report {
-  claim every load in result.loads { is_compatible(load, setup) }
-  claim trace.are_all_late_listed(result.delays, setup, result.issues)
-  claim trace.are_all_traced(result.delays, result.borrowings)
+  claim keeps_rules(result, setup)
 
   var planner = Planner.new(setup)
   loop {
@@ -164,9 +186,7 @@ fn Planner.next_event(self) -> Int? {
 }
 
 fn Planner.finish(self) -> Report {
-  claim result.loads == @report.loads
-  claim trace.are_all_late_listed(result.delays, @setup, result.issues)
-  claim trace.are_all_traced(result.delays, result.borrowings)
+  claim keeps_rules(result, @setup)
 
   Report {
     ..@report,
