@@ -6,7 +6,7 @@ import ./traces { check_traces }
 import ./transfers { recipe_of, replay_transfers }
 import /src/report { Load, Report }
 import /src/room { MachineKind, Recipe, Room }
-import /src/stock { Place }
+import /src/stock { Place, Stage }
 import /trays { plan }
 
 type Audit { room: Room, report: Report }
@@ -43,6 +43,8 @@ fn audit(seed: u32) -> Report {
   room = random_room(seed)
   each_rule = Audit { room, report: plan(room) }
   each_rule.check_issues()
+  each_rule.check_turns()
+  each_rule.check_moves()
   each_rule.check_instruments()
   each_rule.check_recalls()
   each_rule.check_loads()
@@ -100,6 +102,93 @@ fn Audit.check_issues(self) {
       expect at <= wash.start and wash.end <= assembly.start
     }
   }
+}
+
+// A recipe's bookings are filled in turn, each with the tray that has been on the shelf longest.
+fn Audit.check_turns(self) {
+  for position, issue in @report.issues {
+    booking = @room.bookings[issue.booking]
+    before = @report.issues[..position]
+    for number, other in @room.bookings {
+      if other.recipe == booking.recipe
+          and (other.needed_at, number) < (booking.needed_at, issue.booking) {
+        expect before.any(earlier => earlier.booking == number)
+      }
+    }
+
+    for tray, given in @room.trays {
+      is_taken = before.any(earlier => earlier.tray == tray and earlier.at == issue.at)
+      if given.recipe != booking.recipe or is_taken { continue }
+      if @shelved_at(tray, issue.at) is some(at) {
+        expect @shelved_at(issue.tray, issue.at) is some(chosen) and chosen <= at
+      }
+    }
+  }
+}
+
+// Returns when a tray reached the shelf, if it's there when the issues of a minute begin.
+fn Audit.shelved_at(self, tray: Int, at: Int) -> Int? {
+  if @report.recalls.any(recall => recall.at == at and recall.trays.has(tray)) { return none }
+  latest = try @report.moves.last_where(
+    move => move.tray == tray and (move.at < at or (move.at == at and move.stage == :ready))
+  )
+  if latest.stage == :ready { latest.at } else { none }
+}
+
+// The moves, which callers chart and the other checks read, are just those that the rest implies.
+fn Audit.check_moves(self) {
+  expect @report.moves.map(move => move.at).is_sorted()
+  for tray in 0..@room.trays.size {
+    moves = @report.moves.filter(move => move.tray == tray).map(move => (move.at, move.stage))
+    implied = @implied_moves(tray)
+    expect moves.size == implied.size and implied.all(move => moves.has(move))
+  }
+}
+
+fn Audit.implied_moves(self, tray: Int) -> List<(Int, Stage)> {
+  var moves = List<(Int, Stage)>()
+  moves.push(
+    (
+      0,
+      match @room.trays[tray].condition {
+        :dirty => Stage.dirty
+        :washed => Stage.washed
+        :sterile => Stage.ready
+      },
+    )
+  )
+
+  for number, load in @report.loads {
+    if not load.trays.has(tray) { continue }
+    if @room.machines[load.machine].kind == :washer {
+      moves.extend([(load.start, Stage.washing), (load.end, Stage.washed)])
+      continue
+    }
+
+    moves.extend([(load.start, Stage.sterilizing), (load.end, Stage.cooling)])
+    cool_at = load.end + @recipe(tray).cooling_minutes
+    if cool_at <= (@failure_known_at(number) else cool_at) { moves.push((cool_at, :ready)) }
+  }
+
+  for job in @report.assemblies.filter(job => job.tray == tray) {
+    moves.extend([(job.start, Stage.assembling), (job.end, Stage.packed)])
+  }
+
+  for issue in @report.issues.filter(issue => issue.tray == tray) {
+    back_at = issue.at + @room.bookings[issue.booking].minutes
+    moves.extend([(issue.at, Stage.in_use), (back_at, Stage.dirty)])
+  }
+
+  for recall in @report.recalls {
+    if recall.trays.has(tray) { moves.push((recall.at, :dirty)) }
+  }
+
+  // One opening may lend several tools.
+  for borrowing in @report.borrowings {
+    if borrowing.lender == tray and borrowing.opened { moves.push_unique((borrowing.at, :dirty)) }
+  }
+
+  moves
 }
 
 // Rule 3, and that a lender counts as opened just when it was sealed.
@@ -166,6 +255,7 @@ fn Audit.check_loads(self) {
     expect load.used == load.trays.sum(tray => @recipe(tray).size)
       and 0 < load.used <= machine.capacity
     expect Set.of(load.trays).size == load.trays.size
+    @check_reason(load)
     for tray in load.trays {
       recipe = @recipe(tray)
       expect program.name
@@ -176,6 +266,29 @@ fn Audit.check_loads(self) {
       is_shared = earlier.machine == load.machine or earlier.trays.any(tray => load.trays.has(tray))
       expect not is_shared or earlier.end <= load.start
     }
+  }
+}
+
+// A machine that's said to be full enough, or to have waited, really is or has.
+fn Audit.check_reason(self, load: Load) {
+  machine = @room.machines[load.machine]
+  stage: Stage = if machine.kind == :washer { :dirty } else { :packed }
+  arrivals = @report.moves.filter(move => move.stage == stage and move.at <= load.start)
+  match load.reason {
+    :full_enough => {
+      is_too_big = arrivals.any(move => {
+        not load.trays.has(move.tray) and load.used + @recipe(move.tray).size > machine.capacity
+      })
+
+      expect is_too_big or load.used * 100 >= machine.capacity * @room.policy.fill_percent
+    }
+    :waited => expect load.trays.any(tray => {
+      arrivals.last_where(move => move.tray == tray) is some(move)
+        and move.at + @room.policy.max_wait_minutes <= load.start
+    })
+    :deadline => expect load.trays.any(
+      tray => @room.bookings.any(booking => booking.recipe == @room.trays[tray].recipe)
+    )
   }
 }
 
