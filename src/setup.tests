@@ -45,6 +45,33 @@ test "numbers have to be in range" {
   expect refusal((edit r) => r.recipes[0].cooling_minutes = 0) == "accepted"
 }
 
+// Checks that a number is accepted at `low`, and refused by name just outside its range.
+fn expect_range(what: Str, low: Int, set: fn(edit Room, Int)) {
+  expect refusal((edit r) => set(edit r, low)) == "accepted"
+  for number in [low - 1, max_number + 1] {
+    expect refusal((edit r) => set(edit r, number))
+      == "{what} must be from {low} to 2147483647, but is {number}"
+  }
+}
+
+// A negative size would make room in a machine, and a negative time would cut a step short.
+test "every number has both of its limits" {
+  expect_range("programs[1]: minutes", 1, (edit r, n) => r.programs[1].minutes = n)
+  expect_range("machines[1]: capacity", 1, (edit r, n) => r.machines[1].capacity = n)
+  expect_range("recipes[1]: size", 1, (edit r, n) => r.recipes[1].size = n)
+  expect_range("recipes[1]: assembly minutes", 1, (edit r, n) => r.recipes[1].assembly_minutes = n)
+  expect_range("recipes[1]: cooling minutes", 0, (edit r, n) => r.recipes[1].cooling_minutes = n)
+  expect_range("shifts[0]: start", 0, (edit r, n) => r.shifts[0].start = n)
+  expect_range("shifts[0]: end", 1, (edit r, n) => r.shifts[0].end = n)
+  expect_range("bookings[0]: needed at", 0, (edit r, n) => r.bookings[0].needed_at = n)
+  expect_range("bookings[0]: minutes", 1, (edit r, n) => r.bookings[0].minutes = n)
+  expect_range("bookings[0]: repair minutes", 0, (edit r, n) => damage(edit r, "saw", n))
+  expect_range("failed tests[0]: cycle", 1, (edit r, n) => fail_test(edit r, n, 5))
+  expect_range("failed tests[0]: read after minutes", 0, (edit r, n) => fail_test(edit r, 1, n))
+  expect_range("policy[0]: max wait minutes", 0, (edit r, n) => r.policy.max_wait_minutes = n)
+  expect_range("policy[0]: margin minutes", 0, (edit r, n) => r.policy.margin_minutes = n)
+}
+
 test "a tray holds only what its recipe lists, and all of that if it's sterile" {
   expect refusal((edit r) => add_instrument(edit r, "saw", "hip 0"))
     == `instruments[2]: tray "hip 0" has no place left for "saw"`

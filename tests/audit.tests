@@ -1,7 +1,7 @@
 // Holds the reports of random rooms to the rules in NOTES.md. It reads only the room and the
 // report, and calls none of the planner's helpers, so that it doesn't share their mistakes.
 
-import ./random_rooms { random_room }
+import ./random_rooms { extreme_room, random_room }
 import ./traces { check_traces }
 import ./transfers { recipe_of, replay_transfers }
 import /src/report { Load, Report }
@@ -16,7 +16,7 @@ test "random rooms keep every rule" {
   var borrowings = 0, chains = 0, recalls = 0, losses = 0, repairs = 0
   var washed_lenders = 0, inherited = 0
   for seed in 0..5_000 {
-    report = audit(u32(seed))
+    report = audit(random_room(u32(seed)))
     borrowings += report.borrowings.count(borrowing => borrowing.opened)
     chains += report.delays.count(delay => delay.borrowings.size >= 2)
     recalls += report.recalls.count(recall => not recall.trays.is_empty())
@@ -37,10 +37,13 @@ test "random rooms keep every rule" {
   expect washed_lenders > 100 and inherited > 25
 }
 
-test "any other seed keeps them too" (seed: u32) { _ = audit(seed) }
+test "any other seed keeps them too" (seed: u32) { _ = audit(random_room(seed)) }
 
-fn audit(seed: u32) -> Report {
-  room = random_room(seed)
+test "rooms with numbers as large as are allowed keep them too" {
+  for seed in 0..500 { _ = audit(extreme_room(u32(seed))) }
+}
+
+fn audit(room: Room) -> Report {
   each_rule = Audit { room, report: plan(room) }
   each_rule.check_issues()
   each_rule.check_turns()

@@ -5,6 +5,7 @@ import ./rooms { add_instrument, add_tray, book, damage }
 import /src/room {
   Condition, FailedTest, Machine, MachineKind, Policy, Program, Recipe, Room, Shift,
 }
+import /src/setup { max_number }
 
 pub fn random_room(seed: u32) -> Room {
   var rng = random.new(seed), room = Room {}
@@ -54,6 +55,35 @@ pub fn random_room(seed: u32) -> Room {
   }
 
   room
+}
+
+// A random room in which about one number in six is at its upper limit.
+pub fn extreme_room(seed: u32) -> Room {
+  var rng = random.new(~seed), room = random_room(seed)
+  for edit program in room.programs { sometimes_max(edit rng, edit program.minutes) }
+  for edit machine in room.machines { sometimes_max(edit rng, edit machine.capacity) }
+  for edit failed in room.failed_tests { sometimes_max(edit rng, edit failed.read_after_minutes) }
+  for edit recipe in room.recipes {
+    sometimes_max(edit rng, edit recipe.assembly_minutes)
+    sometimes_max(edit rng, edit recipe.cooling_minutes)
+  }
+
+  for edit booking in room.bookings {
+    sometimes_max(edit rng, edit booking.needed_at)
+    sometimes_max(edit rng, edit booking.minutes)
+    for edit each in booking.damage {
+      if edit each.repair_minutes is some(minutes) { sometimes_max(edit rng, edit minutes) }
+    }
+  }
+
+  sometimes_max(edit rng, edit room.policy.max_wait_minutes)
+  sometimes_max(edit rng, edit room.policy.margin_minutes)
+  room.shifts.push(Shift { worker: "Cy", start: 0, end: max_number })
+  room
+}
+
+fn sometimes_max(edit rng: random.Rng, edit number: Int) {
+  if rng.below(6) == 0 { number = max_number }
 }
 
 fn add_recipe(edit room: Room, edit rng: random.Rng, name: Str) {
