@@ -1,6 +1,8 @@
-import ./rooms { add_instrument, add_tray, book, damage, history, issues, room_short_of_a_clamp }
+import ./rooms {
+  add_instrument, add_tray, book, damage, history, issues, recipe, room_short_of_a_clamp,
+}
 import /src/report { Borrowing }
-import /src/room { Room }
+import /src/room { Policy, Room }
 import /trays { plan }
 
 // Returns the minute, the lender and the borrower of each borrowing.
@@ -127,4 +129,46 @@ test "a tray that can never be completed lends, however early its booking is" {
   book(edit room, "knee", 100)
   expect borrowings(room) == [(130, 1, 0)]
   expect plan(room).delays.map(delay => delay.booking) == [2]
+}
+
+test "a recipe that lists a tool twice can never be completed with one" {
+  var room = room_short_of_a_clamp()
+  add_tray(edit room, "hand", :washed, without: ["hook"])
+  add_instrument(edit room, "hook")
+  book(edit room, "hand", 0)
+  expect borrowings(room) == [(130, 1, 0)]
+}
+
+test "a packed tray is opened like a sterile one, and only if there's time to process it again" {
+  var room = room_short_of_a_clamp()
+  room.policy = Policy { fill_percent: 100, max_wait_minutes: 1_000, may_borrow: true }
+  add_tray(edit room, "knee", :washed)
+  book(edit room, "knee", 231)
+  expect history(plan(room), 1).starts_with("washed 0, assembling 0, packed 10, dirty 130")
+
+  room.bookings[1].needed_at = 230
+  expect issues(plan(room))[0] == (1, 1, 230) and borrowings(room)[0].0 > 230
+}
+
+test "a tray doesn't lend to one that's needed in the same minute but listed later" {
+  var room = room_short_of_a_clamp()
+  add_tray(edit room, "knee", :washed, without: ["drill"])
+  book(edit room, "knee", 200)
+
+  // The only drill is out until 1,000.
+  room.recipes.push(recipe("skull", ["drill"]))
+  add_tray(edit room, "skull", :sterile)
+  book(edit room, "skull", 0, minutes: 1_000)
+  expect borrowings(room)[0] == (130, 1, 0)
+
+  room.bookings.swap(0, 1)
+  expect borrowings(room)[0] == (1_030, 2, 1)
+}
+
+test "a borrowing names the booking that's counting on the borrower" {
+  var room = room_short_of_a_clamp()
+  add_tray(edit room, "hip", :sterile)
+  add_tray(edit room, "knee", :sterile)
+  book(edit room, "hip", 210)
+  expect plan(room).borrowings.map(each => (each.at, each.booking)) == [(140, 1)]
 }

@@ -81,3 +81,25 @@ test "a partly empty machine waits for company, but not past a deadline" {
   expect report.loads[0].trays == [0, 1] and report.loads[0].start == 200
   expect report.loads[0].reason == :deadline and report.loads[0].used == 2
 }
+
+test "a booking counts on the tray that's nearest to the shelf, and not on one that's in use" {
+  var room = small_room()
+  room.policy = Policy { fill_percent: 100, max_wait_minutes: 1_000 }
+  add_tray(edit room, "hip", :dirty)
+  add_tray(edit room, "hip", :sterile)
+  book(edit room, "hip", 0, minutes: 1_000)
+  book(edit room, "hip", 300)
+  expect issues(plan(room)) == [(0, 1, 0), (1, 0, 300)]
+
+  add_tray(edit room, "hip", :washed)
+  expect issues(plan(room)) == [(0, 1, 0), (1, 2, 300)]
+}
+
+test "a tray that takes longer to cool is assembled before one that's needed a little sooner" {
+  var room = small_room()
+  room.recipes[1].cooling_minutes = 100
+  for recipe in ["hip", "knee"] { add_tray(edit room, recipe, :washed) }
+  book(edit room, "hip", 800)
+  book(edit room, "knee", 810)
+  expect plan(room).assemblies[0].tray == 1
+}
