@@ -74,6 +74,7 @@ func TestAMonthAtALargeHospital(t *testing.T) {
 			}
 			expectEqual(t, onTime+len(report.Delays), len(room.Bookings))
 			expectEqual(t, len(report.Delays) > len(room.Bookings)/10, name == "overloaded")
+			auditReport(t, room, report)
 		})
 	}
 }

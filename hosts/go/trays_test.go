@@ -52,6 +52,14 @@ func TestATrayGoesRound(t *testing.T) {
 	expectEqual(t, report.Issues, []Issue{{0, 0, 200, 1}})
 }
 
+func TestATrayStartsInItsCondition(t *testing.T) {
+	for condition, stage := range map[Condition]Stage{StartsDirty: Dirty, StartsWashed: Washed, StartsSterile: Ready} {
+		room := smallRoom()
+		room.Trays[0].Condition = condition
+		expectEqual(t, mustPlan(t, room).Moves[0], Move{0, 0, stage})
+	}
+}
+
 func TestDamagedInstrumentsAreRepairedOrLost(t *testing.T) {
 	room := smallRoom()
 	room.Bookings[0].Damage = []Damage{{Tool: "saw", RepairMinutes: 7}, {Tool: "clamp", Lost: true}}
