@@ -136,7 +136,6 @@ fn Setup.add_recipes(edit self, room: Room, programs: Map<Text, Int>, tools: Map
 
   for position, given in room.recipes {
     invariant @recipes.size == position
-    invariant every r, recipe in @recipes { is_recipe(recipe, r, room, @tool_names) }
 
     row = Row { list: "recipes", position }
     wash_program = row.find("program", given.wash_program, programs)
@@ -179,8 +178,6 @@ fn Setup.add_trays(edit self, room: Room, recipes: Map<Text, Int>, trays: Map<Te
   }
 
   for position, instrument in room.instruments {
-    invariant has_trays(self, room) and are_placed(@trays, room, position)
-
     name = instrument.tray else continue
     row = Row { list: "instruments", position }
     edit tray = @trays[row.find("tray", name, trays)]

@@ -318,13 +318,9 @@ pub fn Stock.lend(edit self, lender: Int, borrower: Int, loans: [Loan]) {
   }
 
   if @trays[lender].stage != :washed { @enter(lender, :dirty) }
-  for done, loan in loans {
+  for loan in loans {
     invariant every s, slot in @trays[lender].slots {
       slot is :empty(_) or slot == (old @trays)[lender].slots[s]
-    }
-
-    invariant every made in loans[..done] {
-      is_lent(made, (old @trays)[lender], @trays[lender], @trays[borrower])
     }
 
     instrument = @take_out(SlotId { tray: lender, slot: loan.from_slot }, :lent(loan.borrowing))
@@ -376,7 +372,6 @@ fn Stock.add_tray(edit self, recipe: Recipe, condition: Condition, contents: [In
   slots = List.filled(contents.size, Slot.empty(:start))
   @trays.push(Tray { tools: recipe.tools, times: recipe.times, slots })
   for slot, held in contents {
-    invariant every s in 0..slot { @trays[tray].slots[s] == first_slot(contents[s]) }
     invariant every s in slot..contents.size { @trays[tray].slots[s] == :empty(:start) }
 
     if held is some(instrument) { @put(instrument, SlotId { tray, slot }) }

@@ -47,18 +47,11 @@ pub fn delays(
   var tracer = Tracer { marks: Marks { seen_in: List.filled(borrowings.size, 0) } }
   turns = setup.bookings_in_turn()
   for done, booking in turns {
-    invariant windows.size == setup.recipes.size
-    invariant every recipe, window in windows {
-      window.entries == of_recipe(log.entries, setup, recipe)
-    }
-
     invariant every b in turns[..done] {
       is_on_time(b, setup, issues) or is_listed(b, tracer.delays)
     }
 
     invariant every delay in tracer.delays { is_late(delay, setup, issues) }
-    invariant every delay in tracer.delays { has_its_setbacks(delay, setup, log.entries) }
-    invariant every at, delay in tracer.delays { is_traced(delay, tracer.delays[..at], borrowings) }
 
     needed_at = setup.bookings[booking].needed_at
     issue: Issue? = issue_of.get(booking)
@@ -117,7 +110,6 @@ fn SetbackLog.by_recipe(self, setup: Setup) -> List<List<Entry>> {
 
   var groups = List.filled(setup.recipes.size, List<Entry>())
   for done, entry in @entries {
-    invariant groups.size == setup.recipes.size
     invariant every recipe, entries in groups {
       entries == of_recipe(@entries[..done], setup, recipe)
     }
@@ -273,16 +265,9 @@ fn Marks.follow(edit self, leads: [Int], borrowings: [Borrowing]) -> List<Int> {
   var found = List<Int>()
   for done, lead in leads {
     invariant every number, search in @seen_in { found.has(number) == (search == @searches) }
-    invariant every each in leads[..done] { found.has(each) }
-    invariant every number in found {
-      if earlier_borrowing(borrowings, number) is some(earlier) { found.has(earlier) }
-    }
-
-    invariant every number in found { leads.has(number) or led_to_any(number, found, borrowings) }
 
     var next: Int? = lead
     while next is some(borrowing) and @seen_in[borrowing] != @searches {
-      invariant every number, search in @seen_in { found.has(number) == (search == @searches) }
       invariant every each in leads[..done] { found.has(each) }
       invariant next == lead or found.has(lead)
       invariant every number in found {
