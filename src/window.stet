@@ -1,0 +1,89 @@
+// Picks out the setbacks that overlap a booking's wait.
+
+part of trace
+
+// One recipe's setbacks in order of time, and those among them that overlap the latest wait. Its
+// bookings are filled in turn, so both ends of a wait only move forward.
+type Window {
+  entries: List<Entry>,
+  seen: Int = 0,
+  start: Int = Int.min_value(),
+  end: Int = Int.min_value(),
+  current: List<Entry> = [],
+}
+  claim 0 <= @seen <= @entries.size
+  claim is_in_order(@entries)
+  claim every entry in @current { @entries[..@seen].has(entry) and entry.setback.at < @end }
+  claim every entry in @entries[..@seen] {
+    @current.has(entry) or not lasts_past(entry, @start) or is_superseded(entry, @entries, @end)
+  }
+
+fn Window.new(take entries: List<Entry>) -> Window {
+  require every i in 1..entries.size { entries[i - 1].setback.at <= entries[i].setback.at }
+  claim result.entries == entries
+
+  Window { entries }
+}
+
+// Returns the setbacks that overlap a wait.
+fn Window.slide_to(edit self, start: Int, end: Int) -> List<Setback> {
+  require start >= @start and end >= @end
+  claim @entries == old @entries
+  claim are_during(result, @entries, start, end)
+
+  @start = start
+  @end = end
+  while @entries.get(@seen) is some(next) and next.setback.at < end {
+    setback = next.setback
+
+    // A tray's latest late issue leads on to its earlier ones, so a long backlog needn't list all.
+    if setback.cause is :issued_late(_) {
+      @current.retain(
+        entry => entry.setback.tray != setback.tray or entry.setback.cause is not :issued_late(_)
+      )
+    }
+
+    @current.push(next)
+    @seen += 1
+  }
+
+  @current.retain(entry => (entry.until else Int.max_value()) > start)
+  @current.map(entry => entry.setback)
+}
+
+// The setbacks are those of the entries that overlap a wait, but for superseded late issues.
+spec fn are_during(setbacks: [Setback], entries: [Entry], start: Int, end: Int) -> Bool {
+  is_none_extra = every setback in setbacks {
+    any entry in entries { entry.setback == setback and overlaps(entry, start, end) }
+  }
+
+  is_none_extra and every entry in entries {
+    if overlaps(entry, start, end) {
+      setbacks.has(entry.setback) or is_superseded(entry, entries, end)
+    }
+  }
+}
+
+spec fn overlaps(entry: Entry, start: Int, end: Int) -> Bool {
+  entry.setback.at < end and lasts_past(entry, start)
+}
+
+spec fn lasts_past(entry: Entry, minute: Int) -> Bool {
+  minute < (entry.until else Int.max_value())
+}
+
+// It's a late issue, and its tray went out late again before `end`.
+spec fn is_superseded(entry: Entry, entries: [Entry], end: Int) -> Bool {
+  entry.setback.cause is :issued_late(_) and any other in entries {
+    other != entry
+      and other.setback.tray == entry.setback.tray
+      and other.setback.cause is :issued_late(_)
+      and entry.setback.at <= other.setback.at < end
+  }
+}
+
+spec fn is_in_order(entries: [Entry]) -> Bool {
+  every j in 0..entries.size {
+    every i in 0..j { entries[i].setback.at <= entries[j].setback.at }
+  }
+}
