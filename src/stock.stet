@@ -103,7 +103,7 @@ pub type Stock {
       and every t in 0..@trays.size { may_follow((old @trays)[t], @trays[t], @now) }
   }
 
-  // A lost instrument never comes back, and a used one never gets into another tray unwashed.
+  // A lost instrument never comes back, and one leaves a dirty tray only to be repaired or lost.
   claim every pub method {
     every i in 0..@places.size { may_move((old @places)[i], @places[i], old @trays) }
   }
@@ -141,6 +141,7 @@ spec fn may_follow(was: Tray, tray: Tray, now: Int) -> Bool {
   tray.tools == was.tools
     and tray.times == was.times
     and (tray.load == was.load or (was.stage == :packed and tray.stage == :sterilizing))
+    and (tray.minutes_out == was.minutes_out or was.stage == :ready)
     and (is_open or tray.slots == was.slots)
     and if tray.stage == was.stage {
       tray.since == was.since
