@@ -84,9 +84,18 @@ field. A month with 1,000 trays, 60,000 instruments and 9,000 bookings takes abo
 These are rules of thumb, and don't search for the best plan. NOTES.md has the finer rules.
 
 ## What's proved
-The planner can change trays and instruments only through src/stock.stet. These hold of that record,
-whatever the planner decides:
-- Every instrument is in exactly one place: one slot of one tray, the spares, repair, or lost.
+The proofs hold for every room, whenever `plan` returns a report. They stop at the Go package.
+
+**The room.** The planner works from the room that you gave: its programs' times, its machines, each
+recipe's tools, size, programs and times, each tray's condition and instruments, and each booking's
+recipe and times.
+
+**Trays and instruments** (rules 1 to 4 in NOTES.md). The planner changes them through
+src/stock.stet. These hold of that record, whatever the planner decides:
+- Each tray starts in the condition, and with the instruments, that it was given. Any other
+  instrument is a spare.
+- Every instrument is in exactly one place: one slot of one tray, the spares, repair, or lost. A
+  lost one never comes back, and one leaves a dirty tray only to be repaired or lost.
 - A tray is issued only from the shelf, with every tool in its recipe. From the stage that it
   starts in, it moves toward the shelf only a step at a time, and each step takes its full time,
   including cooling. The only way back is to the washers.
@@ -94,13 +103,32 @@ whatever the planner decides:
 - A recall sends back every unused tray of that load and changes no other tray. After that, no tray
   is on the shelf or issued on the strength of that load.
 
-It's also proved that the trays which are put together as a load share one program, and that their
-sizes add up to no more than the capacity.
+That the report's events match that record is only tested. So is the planner's asking for each
+recall, loss and repair when the room says.
+
+**Loads** (rule 5). The trays in each reported load all need its program, its machine runs that
+program, and their sizes add up to no more than the machine's capacity.
+
+**Delays** (rule 6).
+- Each booking has an issue in the minute that it's due, or else exactly one delay.
+- Of the setbacks that were logged for its recipe's trays, a delay lists those that overlap its wait
+  and no others. It may leave out a late issue of a tray that went out late again.
+- A delay lists the borrowings that its setbacks point to, including those behind a late issue, and
+  every borrowing that led to one of them. It lists no others.
+
+Logging the right setbacks, ending them when a tray reaches the shelf, and recording each
+borrowing's origin are only tested.
 
 **Checked on every call:** that the planner asks for no step out of turn, such as assembling an
-incomplete tray. If it did, `Plan` would return an error.
+incomplete tray, and that it hands over its setbacks, issues and borrowings in the order that
+tracing relies on. If it didn't, `Plan` would return an error.
 
-**Only tested:** checking the input and handing its recipes, times and sizes to the proved parts;
-reading each failed test at the right minute; deadlines, staffing, and the choice of loads and
-lenders; finding and tracing delays; writing the report; and the Go package. Besides examples, the
-reports of over 1,000 random rooms are audited against the rules in NOTES.md.
+**Also only tested:** which rooms are accepted; that planning ends without an error; which tool a
+booking damages; deadlines, staffing, and the choice of loads and lenders; and the Go package.
+
+Besides examples, the reports of over 5,000 random rooms are audited, and 500 of those rooms have
+numbers at their upper limits. The audit (tests/audit.tests) checks the six rules, replays every
+instrument's transfers against the bookings' damage, and works out each tray's moves and each
+delay's trace again. It can't tell which of two trays was more urgent, so when a tray that lacks a
+tool is passed over for another, it accepts a shortage from that minute but doesn't insist on one.
+A Go test checks that the records of a large hospital's month agree with each other.
