@@ -51,3 +51,30 @@ test "the last spare goes to the tray that's needed first" {
   book(edit room, "knee", 500)
   expect issues(plan(room)) == [(0, 1, 500)]
 }
+
+test "a tray that nobody has booked leaves the last spare for one that's still being washed" {
+  var room = small_room()
+  add_tray(edit room, "hip", :dirty, without: ["clamp"])
+  add_tray(edit room, "knee", :washed, without: ["clamp"])
+  add_instrument(edit room, "clamp")
+  book(edit room, "hip", 200)
+  expect issues(plan(room)) == [(0, 0, 200)]
+}
+
+test "a tray that's needed next week leaves a repaired tool for one that's needed today" {
+  var room = small_room()
+  add_tray(edit room, "hip", :sterile)
+  add_tray(edit room, "knee", :washed, without: ["clamp"])
+  book(edit room, "knee", 9_000)
+
+  // The hip tray is washed from 60 to 90. Its clamp is back at 70, and its saw at 120.
+  book(edit room, "hip", 0)
+  damage(edit room, "clamp", 10)
+  damage(edit room, "saw", 60)
+  book(edit room, "hip", 200)
+  expect issues(plan(room)) == [(1, 0, 0), (2, 0, 200)]
+
+  // Nor does it have to be opened to give the clamp back.
+  room.policy.may_borrow = true
+  expect plan(room).borrowings.all(borrowing => not borrowing.opened or borrowing.lender == 0)
+}
