@@ -38,9 +38,13 @@ test "with staff to spare and no tool lost, a booking is filled if a tray starts
 
   setup = Setup.new(room)
 
-  // An incomplete tray that's never needed can keep a spare, so only borrowing is sure to find it.
-  is_all_complete = setup.trays.all(tray => not tray.contents.has(none))
-  if not (is_all_complete or room.policy.may_borrow) { return }
+  // An incomplete tray that's booked may need a repaired tool first, and then only borrowing gets
+  // it back.
+  is_any_competing = setup.trays.any(tray => {
+    tray.contents.has(none) and setup.bookings.any(booking => booking.recipe == tray.recipe)
+  })
+
+  if is_any_competing and not room.policy.may_borrow { return }
   for delay in run(setup).delays {
     recipe = setup.bookings[delay.booking].recipe
     expect delay.issue is not none

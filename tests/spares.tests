@@ -1,5 +1,6 @@
+import ./random_rooms { random_room }
 import ./rooms { add_instrument, add_tray, book, damage, issues, small_room }
-import /src/room { Room }
+import /src/room { Machine, Policy, Recipe, Room, Shift }
 import /src/stock { SlotId, Transfer }
 import /trays { plan }
 
@@ -77,4 +78,37 @@ test "a tray that's needed next week leaves a repaired tool for one that's neede
   // Nor does it have to be opened to give the clamp back.
   room.policy.may_borrow = true
   expect plan(room).borrowings.all(borrowing => not borrowing.opened or borrowing.lender == 0)
+}
+
+// A random room that doesn't borrow, where no tray has to queue and nothing unforeseen happens.
+fn quiet_room(seed: u32) -> Room {
+  var room = Room { ..random_room(seed), shifts: [], failed_tests: [], policy: Policy {} }
+  for edit booking in room.bookings { booking.damage = [] }
+  machines = replace(edit room.machines, [])
+  for i in 0..=room.trays.size {
+    room.shifts.push(Shift { worker: "worker {i}", start: 0, end: 1_000_000 })
+    for machine in machines {
+      room.machines.push(Machine { ..machine, name: "{machine.name} {i}" })
+    }
+  }
+
+  room
+}
+
+fn unfilled(room: Room) -> List<Int> {
+  plan(room).delays.filter(delay => delay.issue is none).map(delay => delay.booking)
+}
+
+test "an empty tray that's needed much later, or never, costs no other booking its tray" {
+  for seed in 0..1_000 {
+    var room = quiet_room(u32(seed))
+    before = unfilled(room)
+    later = room.bookings.size
+    room.recipes.push(Recipe { ..room.recipes[0], name: "later", tools: ["tool 0"] })
+    add_tray(edit room, "later", :washed, without: ["tool 0"])
+    expect unfilled(room) == before
+
+    book(edit room, "later", 100_000)
+    expect unfilled(room).filter(booking => booking != later) == before
+  }
 }
