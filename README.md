@@ -75,8 +75,8 @@ field. A month with 1,000 trays, 60,000 instruments and 9,000 bookings takes abo
   tray a deadline for each step, with `MarginMinutes` allowed for queuing. The earliest goes first.
 - **Loads.** A machine starts when its load reaches `FillPercent`, when a tray reaches its deadline,
   or when one has waited `MaxWaitMinutes`.
-- **Borrowing.** An incomplete tray takes spares if it can. At its deadline for assembly it borrows
-  instead, from the tray that's needed last.
+- **Borrowing.** An incomplete tray takes spares, apart from those that a tray needed sooner lacks.
+  At its deadline for assembly it takes any spare, or borrows from the tray that's needed last.
 - **Traces.** A delay lists what kept any tray of its recipe off the shelf while it waited, and
   follows each borrowing back to the first missing tool. It doesn't say that the booking would have
   been on time without them, or blame a borrowing for only lengthening a queue.

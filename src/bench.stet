@@ -16,7 +16,10 @@ fn Planner.start_assembly(edit self) -> Bool {
 
     borrow_at = @borrowing_time(tray)
     supplies = @find_tools(tray, borrow_at is some(at) and at <= @stock.now) else {
-      if borrow_at is some(at) and at > @stock.now { @alarm = earliest(@alarm, at) }
+      for retry_at in [borrow_at, @gives_way_until(tray)] {
+        if retry_at is some(at) and at > @stock.now { @alarm = earliest(@alarm, at) }
+      }
+
       @note_shortages(tray)
       continue
     }
@@ -45,7 +48,8 @@ fn Planner.find_tools(self, position: Int, may_borrow: Bool) -> Supplies? {
   for slot, contents in tray.slots {
     if contents is :holds(_) { continue }
     tool = tray.tools[slot]
-    if found.from_spares.count(other => tray.tools[other] == tool) < @spares.count(tool) {
+    taken = found.from_spares.count(other => tray.tools[other] == tool)
+    if taken < @spares_for(position, tool) {
       found.from_spares.push(slot)
     } else if may_borrow {
       from = try @find_lender(position, tool, found.from_trays)
@@ -57,6 +61,29 @@ fn Planner.find_tools(self, position: Int, may_borrow: Bool) -> Supplies? {
 
   found
 }
+
+// Returns how many spares of a tool a tray may take. While it can afford to wait, it leaves enough
+// for trays that are needed sooner, which may still be in a washer or lack another tool.
+fn Planner.spares_for(self, tray: Int, tool: Int) -> Int {
+  on_rack = @spares.count(tool)
+  if on_rack == 0 or (@gives_way_until(tray) is some(at) and at <= @stock.now) { return on_rack }
+
+  turn = @turn_or_last(@short_booking(tray))
+  wanted_sooner = @slots_of[tool].count(id => {
+    @stock.trays[id.tray].slots[id.slot] is :empty(_)
+      and @turn_or_last(@short_booking(id.tray)) < turn
+  })
+
+  max(0, on_rack - wanted_sooner)
+}
+
+// Returns none if the tray can wait for good.
+fn Planner.gives_way_until(self, tray: Int) -> Int? {
+  @deadlines[try @short_booking(tray)].assembly
+}
+
+// Whichever of a recipe's short trays is completed first will fill this booking.
+fn Planner.short_booking(self, tray: Int) -> Int? { @short_for[@setup.trays[tray].recipe] }
 
 fn Planner.supply(edit self, tray: Int, supplies: Supplies) {
   for slot in supplies.from_spares {

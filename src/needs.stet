@@ -5,9 +5,10 @@ part of planner
 // Pairs each recipe's trays, nearest to the shelf first, with its unfilled bookings in turn.
 fn Planner.match_needs(edit self) {
   for recipe in 0..@trays_of.size {
-    for rank, tray in @trays_of[recipe].sorted_by(tray => @distance_from_shelf(tray)) {
-      @needs[tray] = @unfilled[recipe].get(rank)
-    }
+    ranked = @trays_of[recipe].sorted_by(tray => @distance_from_shelf(tray))
+    for rank, tray in ranked { @needs[tray] = @unfilled[recipe].get(rank) }
+    first_short = ranked.find_where(tray => @is_short(tray))
+    @short_for[recipe] = if first_short is some(rank) { @unfilled[recipe].get(rank) } else { none }
   }
 }
 
@@ -15,10 +16,14 @@ fn Planner.match_needs(edit self) {
 fn Planner.distance_from_shelf(self, position: Int) -> (Bool, Bool, Int, Int) {
   tray = @stock.trays[position]
   steps_left = Int(Stage.ready) - Int(tray.stage)
+  (tray.stage == :in_use, @is_short(position), steps_left, tray.busy_until() else tray.since)
+}
+
+fn Planner.is_short(self, position: Int) -> Bool {
+  tray = @stock.trays[position]
 
   // Any later stage means that it's complete, and looking through every tray's slots is slow.
-  is_short = tray.stage is :dirty | :washing | :washed and not tray.is_complete()
-  (tray.stage == :in_use, is_short, steps_left, tray.busy_until() else tray.since)
+  tray.stage is :dirty | :washing | :washed and not tray.is_complete()
 }
 
 // Returns the trays in a waiting stage, with the earliest deadline for the next step first.
@@ -35,8 +40,10 @@ fn Planner.queue(self, stage: Stage, deadline_of: fn(Deadlines) -> Int) -> List<
 }
 
 // Orders trays by when they're needed. One that no booking is counting on comes last.
-fn Planner.turn_of(self, tray: Int) -> (Int, Int) {
-  if @needs[tray] is some(booking) { @setup.turn(booking) } else { (Int.max_value(), 0) }
+fn Planner.turn_of(self, tray: Int) -> (Int, Int) { @turn_or_last(@needs[tray]) }
+
+fn Planner.turn_or_last(self, need: Int?) -> (Int, Int) {
+  if need is some(booking) { @setup.turn(booking) } else { (Int.max_value(), 0) }
 }
 
 // Gives up on a recipe once the room no longer owns enough instruments to make it. Otherwise its

@@ -1,5 +1,5 @@
 import ./random_rooms { random_room }
-import ./rooms { add_instrument, add_tray, book, damage, issues, small_room }
+import ./rooms { add_instrument, add_tray, book, damage, issues, recipe, small_room }
 import /src/room { Machine, Policy, Recipe, Room, Shift }
 import /src/stock { SlotId, Transfer }
 import /trays { plan }
@@ -78,6 +78,23 @@ test "a tray that's needed next week leaves a repaired tool for one that's neede
   // Nor does it have to be opened to give the clamp back.
   room.policy.may_borrow = true
   expect plan(room).borrowings.all(borrowing => not borrowing.opened or borrowing.lender == 0)
+}
+
+test "a tray gives way only until its deadline, and only by as many spares as are lacking" {
+  var room = small_room()
+  add_tray(edit room, "hip", :washed, without: ["clamp", "saw"])
+  add_tray(edit room, "knee", :washed, without: ["clamp"])
+  add_instrument(edit room, "clamp")
+  book(edit room, "hip", 200)
+  book(edit room, "knee", 500)
+
+  // The room owns a saw, but the hip tray may not borrow it.
+  room.recipes.push(recipe("toe", ["saw"]))
+  add_tray(edit room, "toe", :sterile)
+  expect plan(room).assemblies[0].start == 430 and issues(plan(room)) == [(1, 1, 500)]
+
+  add_instrument(edit room, "clamp")
+  expect plan(room).assemblies[0].start == 0 and issues(plan(room)) == [(1, 1, 500)]
 }
 
 // A random room that doesn't borrow, where no tray has to queue and nothing unforeseen happens.
