@@ -33,6 +33,10 @@ test "names have to be present, unique and known" {
     == `machines[1]: there's no program "x"`
 }
 
+test "a blank line in a recipe is refused, and isn't a tool that its trays will never have" {
+  expect refusal((edit r) => r.recipes[1].tools.push("")) == "recipes[1]: a tool has no name"
+}
+
 test "numbers have to be in range" {
   expect refusal((edit r) => r.programs[2].minutes = 0)
     == "programs[2]: minutes must be from 1 to 2147483647, but is 0"
