@@ -110,6 +110,16 @@ spec fn has_failed_tests(machines: [Machine], room: Room, count: Int) -> Bool {
   }
 }
 
+// Everything that records are matched by has a name, so a field left blank can't stand for a thing.
+spec fn is_all_named(room: Room) -> Bool {
+  room.programs.all(program => program.name != "")
+    and room.machines.all(machine => machine.name != "")
+    and room.recipes.all(recipe => recipe.name != "" and not recipe.tools.has(""))
+    and room.trays.all(tray => tray.name != "")
+    and room.instruments.all(instrument => instrument.name != "" and instrument.tool != "")
+    and room.shifts.all(shift => shift.worker != "")
+}
+
 // Each name stands for a position that has that name.
 spec fn is_index(index: Map<Text, Int>, names: [Text]) -> Bool {
   every name, position in index { names.get(position) == name }

@@ -67,6 +67,7 @@ pub fn Setup.bookings_in_turn(self) -> List<Int> {
 
 pub fn Setup.new(room: Room) -> Setup {
   claim if succeeds { is_faithful(result, room) }
+  claim if succeeds { is_all_named(room) }
 
   programs = positions("programs", room.programs.map(program => program.name))
   recipes = positions("recipes", room.recipes.map(recipe => recipe.name))
