@@ -74,6 +74,7 @@ pub fn Setup.new(room: Room) -> Setup {
   trays = positions("trays", room.trays.map(tray => tray.name))
   machines = positions("machines", room.machines.map(machine => machine.name))
   _ = positions("instruments", room.instruments.map(instrument => instrument.name))
+  check_shared_names(room)
   tools = number_tools(room)
 
   var setup = Setup {
@@ -96,6 +97,21 @@ pub fn Setup.new(room: Room) -> Setup {
   check_shifts(room.shifts)
   check_policy(room.policy)
   setup
+}
+
+// Tools and workers have no list of their own, so a blank name would quietly make a new one.
+fn check_shared_names(room: Room) {
+  if room.recipes.find_where(recipe => recipe.tools.has("")) is some(position) {
+    fail Row { list: "recipes", position }.invalid("a tool has no name")
+  }
+
+  if room.instruments.find_where(instrument => instrument.tool == "") is some(position) {
+    fail Row { list: "instruments", position }.invalid("its tool has no name")
+  }
+
+  if room.shifts.find_where(shift => shift.worker == "") is some(position) {
+    fail Row { list: "shifts", position }.invalid("its worker has no name")
+  }
 }
 
 fn number_tools(room: Room) -> Map<Text, Int> {
@@ -277,6 +293,7 @@ fn free_slot(tools: [Int], tool: Int, is_free: fn(Int) -> Bool) -> Int? {
 
 fn positions(list: Str, names: [Text]) -> Map<Text, Int> {
   claim if succeeds { is_index(result, names) and names.all_distinct(name => name) }
+  claim if succeeds { not names.has("") }
 
   var found = Map<Text, Int>()
   for position, name in names {

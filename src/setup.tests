@@ -37,6 +37,12 @@ test "a blank line in a recipe is refused, and isn't a tool that its trays will 
   expect refusal((edit r) => r.recipes[1].tools.push("")) == "recipes[1]: a tool has no name"
 }
 
+test "an instrument's tool and a shift's worker need a name, but an operation doesn't" {
+  expect refusal((edit r) => add_instrument(edit r, "")) == "instruments[2]: its tool has no name"
+  expect refusal((edit r) => r.shifts[0].worker = "") == "shifts[0]: its worker has no name"
+  expect refusal((edit r) => r.bookings[0].operation = "") == "accepted"
+}
+
 test "numbers have to be in range" {
   expect refusal((edit r) => r.programs[2].minutes = 0)
     == "programs[2]: minutes must be from 1 to 2147483647, but is 0"
