@@ -125,6 +125,13 @@ func TestAnInvalidRoomNamesItsRecord(t *testing.T) {
 	expectEqual(t, *invalid, InvalidError{"instruments", 1, `there's no tray "höft"`})
 }
 
+func TestANameInLatin1NamesItsRecord(t *testing.T) {
+	room := smallRoom()
+	room.Instruments[1].Name = "s\xe5g"
+	_, err := Plan(room)
+	expectEqual[error](t, err, &InvalidError{"instruments", 1, `"s\xe5g" isn't valid UTF-8`})
+}
+
 func TestMalformedValuesAreErrorsAndNotCrashes(t *testing.T) {
 	badText, badKind := smallRoom(), smallRoom()
 	badText.Bookings[0].Operation = "\xff"
