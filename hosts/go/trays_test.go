@@ -132,16 +132,50 @@ func TestANameInLatin1NamesItsRecord(t *testing.T) {
 	expectEqual[error](t, err, &InvalidError{"instruments", 1, `"s\xe5g" isn't valid UTF-8`})
 }
 
-func TestMalformedValuesAreErrorsAndNotCrashes(t *testing.T) {
-	badText, badKind := smallRoom(), smallRoom()
-	badText.Bookings[0].Operation = "\xff"
-	badKind.Machines[0].Kind = 7
-	for _, room := range []Room{badText, badKind} {
-		if _, err := Plan(room); err == nil {
-			t.Error("the room was accepted")
+// Go allows any bytes in a string and any number in a kind. This spoils each such field in turn.
+func TestEveryMalformedValueNamesItsRecord(t *testing.T) {
+	room := roomShortOfAClamp()
+	room.Bookings[1].Damage = []Damage{{Tool: "clamp"}}
+	room.FailedTests = []FailedTest{{"S", 1, 0}, {"S", 2, 0}}
+	lists := map[string]any{
+		"programs": room.Programs, "machines": room.Machines, "recipes": room.Recipes,
+		"trays": room.Trays, "instruments": room.Instruments, "shifts": room.Shifts,
+		"bookings": room.Bookings, "failed tests": room.FailedTests,
+	}
+	for list, records := range lists {
+		for position, record := range reflect.ValueOf(records).Seq2() {
+			spoilEach(record, func() {
+				_, err := Plan(room)
+				var invalid *InvalidError
+				if !errors.As(err, &invalid) || invalid.List != list || invalid.Position != int(position.Int()) {
+					t.Errorf("%s[%v]: got %v", list, position, err)
+				}
+			})
 		}
 	}
-	mustPlan(t, smallRoom())
+	mustPlan(t, room)
+}
+
+// spoilEach calls check once for each string and kind within a value, while that one is malformed.
+func spoilEach(value reflect.Value, check func()) {
+	switch value.Kind() {
+	case reflect.Struct:
+		for i := range value.NumField() {
+			spoilEach(value.Field(i), check)
+		}
+	case reflect.Slice:
+		for i := range value.Len() {
+			spoilEach(value.Index(i), check)
+		}
+	case reflect.String:
+		defer value.SetString(value.String())
+		value.SetString("\xff")
+		check()
+	case reflect.Uint8:
+		defer value.SetUint(value.Uint())
+		value.SetUint(7)
+		check()
+	}
 }
 
 func TestGoroutinesCanPlanOneRoomAtOnce(t *testing.T) {
