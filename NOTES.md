@@ -17,9 +17,9 @@
 6. Every booking that doesn't get its tray on time is reported, with the borrowings behind the delay.
 
 ## Other rules
-- A room is refused if a name is empty, repeated or unknown, if a number is out of range (at most
-  2,147,483,647), if a tray holds something that its recipe doesn't list, if a sterile tray is
-  incomplete, if no washer or no sterilizer can take a recipe, or if one worker's shifts overlap.
+- A room is refused if a name is empty, repeated, unknown or not UTF-8, if a number is out of range
+  (at most 2,147,483,647), if a tray holds something that its recipe doesn't list, if a sterile tray
+  is incomplete, if no washer or no sterilizer can take a recipe, or if one worker's shifts overlap.
   An operation's name is only a label, so it may be empty or repeated.
 - Bookings are filled in order of time, and then as listed, with the tray that's been on the shelf
   longest. A tray isn't issued early, and doesn't expire.

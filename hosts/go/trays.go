@@ -12,6 +12,7 @@ import (
 	_ "embed"
 	"fmt"
 	"runtime"
+	"unicode/utf8"
 	"unsafe"
 )
 
@@ -49,6 +50,9 @@ func Plan(room Room) (*Report, error) {
 	var in encoder
 	defer in.Unpin()
 	input := in.room(room)
+	if in.invalid != nil {
+		return nil, in.invalid
+	}
 
 	var result C.trays_ReportOrInvalid
 	if C.trays_try_plan(heap, &input, &result) != C.trays_RETURNED {
@@ -62,17 +66,29 @@ func Plan(room Room) (*Report, error) {
 }
 
 // An encoder lays a Room out as C structs, and pins their memory until Unpin is called.
-type encoder struct{ runtime.Pinner }
+type encoder struct {
+	runtime.Pinner
+	list     string // With position, the record that's being encoded.
+	position int
+	invalid  *InvalidError // The first record that had a value which the library can't take.
+}
+
+// The library would stop at such a value, but couldn't say which record it's in.
+func (e *encoder) refuse(format string, value any) {
+	if e.invalid == nil {
+		e.invalid = &InvalidError{e.list, e.position, fmt.Sprintf(format, value)}
+	}
+}
 
 func (e *encoder) room(room Room) (out C.trays_Room) {
-	out.programs.data, out.programs.size = encodeAll(e, room.Programs, e.program)
-	out.machines.data, out.machines.size = encodeAll(e, room.Machines, e.machine)
-	out.recipes.data, out.recipes.size = encodeAll(e, room.Recipes, e.recipe)
-	out.trays.data, out.trays.size = encodeAll(e, room.Trays, e.tray)
-	out.instruments.data, out.instruments.size = encodeAll(e, room.Instruments, e.instrument)
-	out.shifts.data, out.shifts.size = encodeAll(e, room.Shifts, e.shift)
-	out.bookings.data, out.bookings.size = encodeAll(e, room.Bookings, e.booking)
-	out.failed_tests.data, out.failed_tests.size = encodeAll(e, room.FailedTests, e.failedTest)
+	out.programs.data, out.programs.size = encodeRecords(e, "programs", room.Programs, e.program)
+	out.machines.data, out.machines.size = encodeRecords(e, "machines", room.Machines, e.machine)
+	out.recipes.data, out.recipes.size = encodeRecords(e, "recipes", room.Recipes, e.recipe)
+	out.trays.data, out.trays.size = encodeRecords(e, "trays", room.Trays, e.tray)
+	out.instruments.data, out.instruments.size = encodeRecords(e, "instruments", room.Instruments, e.instrument)
+	out.shifts.data, out.shifts.size = encodeRecords(e, "shifts", room.Shifts, e.shift)
+	out.bookings.data, out.bookings.size = encodeRecords(e, "bookings", room.Bookings, e.booking)
+	out.failed_tests.data, out.failed_tests.size = encodeRecords(e, "failed tests", room.FailedTests, e.failedTest)
 	out.policy = C.trays_Policy{
 		fill_percent:     C.int64_t(room.Policy.FillPercent),
 		max_wait_minutes: C.int64_t(room.Policy.MaxWaitMinutes),
@@ -87,6 +103,9 @@ func (e *encoder) program(p Program) C.trays_Program {
 }
 
 func (e *encoder) machine(m Machine) C.trays_Machine {
+	if m.Kind > Sterilizer {
+		e.refuse("there's no kind of machine %d", m.Kind)
+	}
 	return C.trays_Machine{
 		name:     e.text(m.Name),
 		kind:     C.trays_MachineKind(m.Kind),
@@ -108,6 +127,9 @@ func (e *encoder) recipe(r Recipe) C.trays_Recipe {
 }
 
 func (e *encoder) tray(t Tray) C.trays_Tray {
+	if t.Condition > StartsSterile {
+		e.refuse("there's no condition %d", t.Condition)
+	}
 	return C.trays_Tray{name: e.text(t.Name), recipe: e.text(t.Recipe), condition: C.trays_Condition(t.Condition)}
 }
 
@@ -151,6 +173,9 @@ func (e *encoder) text(s string) C.trays_Text {
 	if s == "" {
 		return C.trays_Text{}
 	}
+	if !utf8.ValidString(s) {
+		e.refuse("%q isn't valid UTF-8", s)
+	}
 	data := unsafe.StringData(s)
 	e.Pin(data)
 	return C.trays_Text{data: (*C.char)(unsafe.Pointer(data)), size: C.size_t(len(s))}
@@ -159,6 +184,14 @@ func (e *encoder) text(s string) C.trays_Text {
 func (e *encoder) texts(items []string) (out C.trays_TextList) {
 	out.data, out.size = encodeAll(e, items, e.text)
 	return out
+}
+
+func encodeRecords[From, To any](e *encoder, list string, records []From, encode func(From) To) (*To, C.size_t) {
+	e.list, e.position = list, -1
+	return encodeAll(e, records, func(record From) To {
+		e.position++
+		return encode(record)
+	})
 }
 
 func encodeAll[From, To any](e *encoder, items []From, encode func(From) To) (*To, C.size_t) {
