@@ -172,3 +172,11 @@ test "a borrowing names the booking that's counting on the borrower" {
   book(edit room, "hip", 210)
   expect plan(room).borrowings.map(each => (each.at, each.booking)) == [(140, 1)]
 }
+
+test "a booking counts on the tray that has been on the shelf longest, so the other one lends" {
+  var room = room_short_of_a_clamp()
+  add_tray(edit room, "knee", :washed)
+  add_tray(edit room, "knee", :sterile)
+  book(edit room, "knee", 900)
+  expect borrowings(room)[0] == (130, 1, 0)
+}

@@ -1,5 +1,5 @@
 import ./rooms { add_tray, book, history, issues, small_room }
-import /src/room { Policy, Room, Shift }
+import /src/room { Condition, Policy, Room, Shift }
 import /trays { plan }
 
 expect plan(Room {}).moves.is_empty()
@@ -102,4 +102,30 @@ test "a tray that takes longer to cool is assembled before one that's needed a l
   book(edit room, "hip", 800)
   book(edit room, "knee", 810)
   expect plan(room).assemblies[0].tray == 1
+}
+
+test "each machine goes by its own step's deadline" {
+  // Only one tray fits at a time. The knee tray is needed later, but takes longer to assemble.
+  for condition in [Condition.dirty, Condition.washed] {
+    var room = small_room()
+    room.policy = Policy { fill_percent: 100, max_wait_minutes: 1_000 }
+    for edit recipe in room.recipes { recipe.size = 3 }
+    room.recipes[1].assembly_minutes = 50
+    for recipe in ["hip", "knee"] { add_tray(edit room, recipe, condition) }
+    book(edit room, "hip", 800)
+    book(edit room, "knee", 810)
+    expect plan(room).loads[0].trays == if condition == :dirty { [1] } else { [0] }
+  }
+}
+
+test "a tie goes to the booking that's listed first, or else to the tray that has waited longest" {
+  var room = small_room()
+  room.shifts[0].start = 100
+  room.shifts.push(Shift { worker: "Bo", start: 0, end: 1 })
+  add_tray(edit room, "hip", :dirty)
+  add_tray(edit room, "knee", :washed)
+  expect plan(room).assemblies[0].tray == 1
+
+  for recipe in ["hip", "knee"] { book(edit room, recipe, 500) }
+  expect plan(room).assemblies[0].tray == 0
 }

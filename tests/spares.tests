@@ -45,6 +45,13 @@ test "a tray takes no spares until there are enough to complete it" {
   expect plan(room).assemblies.size == 1
 }
 
+test "the spare that has been on the rack longest is taken first" {
+  var room = room_with_damage(10)
+  add_instrument(edit room, "saw")
+  expect plan(room).transfers[2]
+    == Transfer { at: 90, instrument: 2, to: :in_tray(SlotId { tray: 0, slot: 1 }) }
+}
+
 test "the last spare goes to the tray that's needed first" {
   var room = small_room()
   for recipe in ["hip", "knee"] { add_tray(edit room, recipe, :washed, without: ["clamp"]) }
