@@ -110,6 +110,7 @@ recall, loss and repair when the room says.
 program, and their sizes add up to no more than the machine's capacity.
 
 **Delays** (rule 6).
+- Each issue gives a booking a tray of the recipe that it asked for, and isn't early.
 - Each booking has an issue in the minute that it's due, or else exactly one delay.
 - Of the setbacks that were logged for its recipe's trays, a delay lists those that overlap its wait
   and no others. It may leave out a late issue of a tray that went out late again.

@@ -33,6 +33,13 @@ type Planner {
   report: Report = Report {},
 }
   claim every load in @report.loads { is_compatible(load, @setup) }
+  claim every issue in @report.issues { is_as_booked(issue, @setup) }
+  claim every recipe, trays in @trays_of {
+    every tray in trays { @setup.trays.get(tray)?.recipe == recipe }
+  }
+  claim every recipe, bookings in @unfilled {
+    bookings.all(booking => @setup.bookings.get(booking)?.recipe == recipe)
+  }
 
   // The stock holds each tray to its own recipe's tools and times.
   claim @stock.trays.size == @setup.trays.size
@@ -48,8 +55,16 @@ pub spec fn keeps_rules(report: Report, setup: Setup) -> Bool {
   report.places.size == setup.instrument_tools.size
     and is_no_slot_shared(report.places)
     and report.loads.all(load => is_compatible(load, setup))
+    and report.issues.all(issue => is_as_booked(issue, setup))
     and trace.are_all_late_listed(report.delays, setup, report.issues)
     and trace.are_all_traced(report.delays, report.borrowings)
+}
+
+// An operation never gets the wrong kind of tray, nor gets one before it's due.
+spec fn is_as_booked(issue: Issue, setup: Setup) -> Bool {
+  setup.bookings.get(issue.booking) is some(booking)
+    and setup.trays.get(issue.tray)?.recipe == booking.recipe
+    and issue.at >= booking.needed_at
 }
 
 spec fn is_no_slot_shared(places: [Place]) -> Bool {
@@ -160,9 +175,23 @@ fn Planner.take_back(edit self, tray: Int) {
 fn Planner.issue_trays(edit self) {
   now = @stock.now
   for recipe in 0..@unfilled.size {
+    invariant every issue in @report.issues { is_as_booked(issue, @setup) }
+    invariant every each, bookings in @unfilled {
+      bookings.all(b => @setup.bookings.get(b)?.recipe == each)
+    }
+
     while @unfilled[recipe].first() is some(booking) and @setup.bookings[booking].needed_at <= now {
+      invariant every issue in @report.issues { is_as_booked(issue, @setup) }
+      invariant every each, bookings in @unfilled {
+        bookings.all(b => @setup.bookings.get(b)?.recipe == each)
+      }
+
       shelf = @trays_of[recipe].filter(tray => @stock.trays[tray].stage == :ready)
       tray = shelf.min_by(tray => @stock.trays[tray].since) else break
+      prove @trays_of[recipe].has(tray)
+      prove @setup.trays.get(tray)?.recipe == recipe
+      prove @unfilled[recipe][0] == booking
+      prove @setup.bookings[booking].recipe == recipe
       @stock.issue(tray, @setup.bookings[booking].minutes)
       @out[tray] = booking
       @report.issues.push(Issue { booking, tray, at: now, load: @stock.trays[tray].load })
@@ -170,7 +199,9 @@ fn Planner.issue_trays(edit self) {
         @setbacks.note(now, tray, :issued_late(booking))
       }
 
+      spec before = @unfilled[recipe]
       @unfilled[recipe].pop_front()
+      prove every i in 0..@unfilled[recipe].size { @unfilled[recipe][i] == before[i + 1] }
     }
   }
 }
