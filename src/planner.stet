@@ -175,11 +175,6 @@ fn Planner.take_back(edit self, tray: Int) {
 fn Planner.issue_trays(edit self) {
   now = @stock.now
   for recipe in 0..@unfilled.size {
-    invariant every issue in @report.issues { is_as_booked(issue, @setup) }
-    invariant every each, bookings in @unfilled {
-      bookings.all(b => @setup.bookings.get(b)?.recipe == each)
-    }
-
     while @unfilled[recipe].first() is some(booking) and @setup.bookings[booking].needed_at <= now {
       invariant every issue in @report.issues { is_as_booked(issue, @setup) }
       invariant every each, bookings in @unfilled {

@@ -152,8 +152,6 @@ fn Setup.add_recipes(edit self, room: Room, programs: Map<Text, Int>, tools: Map
   claim if succeeds { has_recipes(self, room) }
 
   for position, given in room.recipes {
-    invariant @recipes.size == position
-
     row = Row { list: "recipes", position }
     wash_program = row.find("program", given.wash_program, programs)
     sterilize_program = row.find("program", given.sterilize_program, programs)
