@@ -1,4 +1,4 @@
-import ./rooms { add_tray, book, history, issues, small_room }
+import ./rooms { add_instrument, add_tray, book, history, issues, small_room }
 import /src/room { Condition, Policy, Room, Shift }
 import /trays { plan }
 
@@ -128,4 +128,14 @@ test "a tie goes to the booking that's listed first, or else to the tray that ha
 
   for recipe in ["hip", "knee"] { book(edit room, recipe, 500) }
   expect plan(room).assemblies[0].tray == 0
+}
+
+test "a tray that a spare would complete is washed in time, though a stuck one is nearer the shelf" {
+  var room = small_room()
+  room.policy = Policy { fill_percent: 100, max_wait_minutes: 1_000 }
+  add_tray(edit room, "hip", :washed, without: ["clamp"])
+  add_tray(edit room, "hip", :dirty, without: ["saw"])
+  add_instrument(edit room, "saw")
+  book(edit room, "hip", 200)
+  expect issues(plan(room)) == [(0, 1, 200)]
 }
