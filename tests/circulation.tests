@@ -1,3 +1,4 @@
+import ./random_rooms { quiet_room }
 import ./rooms { add_instrument, add_tray, book, history, issues, small_room }
 import /src/room { Condition, Policy, Room, Shift }
 import /trays { plan }
@@ -138,4 +139,18 @@ test "a tray that a spare would complete is washed in time, though a stuck one i
   add_instrument(edit room, "saw")
   book(edit room, "hip", 200)
   expect issues(plan(room)) == [(0, 1, 200)]
+}
+
+fn late_bookings(room: Room) -> List<Int> { plan(room).delays.map(delay => delay.booking) }
+
+test "waiting for a full load makes no booking late, if nothing competes with it" {
+  set_time_limit(120s)
+  for seed in 0..5_000 {
+    var room = quiet_room(u32(seed))
+    recipe = room.recipes[0].name
+    room.bookings.retain(booking => booking.recipe == recipe)
+    for tool in copy room.recipes[0].tools.first_items(1) { add_instrument(edit room, tool) }
+    patient = Policy { fill_percent: 100, max_wait_minutes: 10_000 }
+    expect late_bookings(Room { ..room, policy: patient }) == late_bookings(room)
+  }
 }

@@ -82,6 +82,21 @@ pub fn extreme_room(seed: u32) -> Room {
   room
 }
 
+// A random room that doesn't borrow, where no tray has to queue and nothing unforeseen happens.
+pub fn quiet_room(seed: u32) -> Room {
+  var room = Room { ..random_room(seed), shifts: [], failed_tests: [], policy: Policy {} }
+  for edit booking in room.bookings { booking.damage = [] }
+  machines = replace(edit room.machines, [])
+  for i in 0..=room.trays.size {
+    room.shifts.push(Shift { worker: "worker {i}", start: 0, end: 1_000_000 })
+    for machine in machines {
+      room.machines.push(Machine { ..machine, name: "{machine.name} {i}" })
+    }
+  }
+
+  room
+}
+
 fn sometimes_max(edit rng: random.Rng, edit number: Int) {
   if rng.below(6) == 0 { number = max_number }
 }

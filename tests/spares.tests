@@ -1,6 +1,6 @@
-import ./random_rooms { random_room }
+import ./random_rooms { quiet_room }
 import ./rooms { add_instrument, add_tray, book, damage, issues, recipe, small_room }
-import /src/room { Machine, Policy, Recipe, Room, Shift }
+import /src/room { Recipe, Room }
 import /src/stock { SlotId, Transfer }
 import /trays { plan }
 
@@ -102,21 +102,6 @@ test "a tray gives way only until its deadline, and only by as many spares as ar
 
   add_instrument(edit room, "clamp")
   expect plan(room).assemblies[0].start == 0 and issues(plan(room)) == [(1, 1, 500)]
-}
-
-// A random room that doesn't borrow, where no tray has to queue and nothing unforeseen happens.
-fn quiet_room(seed: u32) -> Room {
-  var room = Room { ..random_room(seed), shifts: [], failed_tests: [], policy: Policy {} }
-  for edit booking in room.bookings { booking.damage = [] }
-  machines = replace(edit room.machines, [])
-  for i in 0..=room.trays.size {
-    room.shifts.push(Shift { worker: "worker {i}", start: 0, end: 1_000_000 })
-    for machine in machines {
-      room.machines.push(Machine { ..machine, name: "{machine.name} {i}" })
-    }
-  }
-
-  room
 }
 
 fn unfilled(room: Room) -> List<Int> {
