@@ -30,9 +30,9 @@
 - Only sterilizer loads are tested. A test is read before any tray is issued in the same minute.
 - The planner knows the schedule and the shifts, but not damage or failed tests before they happen.
 - A tray takes spares and borrows only when that completes it, and its assembly starts at once.
-- When trays compete for spares, all the incomplete trays of a recipe are as urgent as its first
-  booking that has no complete tray in the room, and give way until that booking's deadline for
-  assembly. If there's no such booking, they give way to every recipe that has one.
+- For washing, assembly and spares, all the incomplete trays of a recipe work to the deadlines of
+  its first booking that has no complete tray in the room. If there's no such booking, they leave
+  spares for every recipe that has one.
 - A tray lends only to one whose booking comes before its own, and only while it's washed, packed
   or on the shelf. A sealed one isn't opened once its own deadline for washing has come.
 - A washed tray that's waiting for assembly is already open, so it lends without being washed again.

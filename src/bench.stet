@@ -68,22 +68,16 @@ fn Planner.spares_for(self, tray: Int, tool: Int) -> Int {
   on_rack = @spares.count(tool)
   if on_rack == 0 or (@gives_way_until(tray) is some(at) and at <= @stock.now) { return on_rack }
 
-  turn = @turn_or_last(@short_booking(tray))
+  turn = @turn_or_last(@due_for[tray])
   wanted_sooner = @slots_of[tool].count(id => {
-    @stock.trays[id.tray].slots[id.slot] is :empty(_)
-      and @turn_or_last(@short_booking(id.tray)) < turn
+    @stock.trays[id.tray].slots[id.slot] is :empty(_) and @turn_or_last(@due_for[id.tray]) < turn
   })
 
   max(0, on_rack - wanted_sooner)
 }
 
 // Returns none if the tray can wait for good.
-fn Planner.gives_way_until(self, tray: Int) -> Int? {
-  @deadlines[try @short_booking(tray)].assembly
-}
-
-// Whichever of a recipe's short trays is completed first will fill this booking.
-fn Planner.short_booking(self, tray: Int) -> Int? { @short_for[@setup.trays[tray].recipe] }
+fn Planner.gives_way_until(self, tray: Int) -> Int? { @deadlines[try @due_for[tray]].assembly }
 
 fn Planner.supply(edit self, tray: Int, supplies: Supplies) {
   for slot in supplies.from_spares {

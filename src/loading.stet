@@ -3,7 +3,7 @@
 import ./room { Policy }
 import ./roster { Roster }
 
-// A tray that's waiting for the machine. It has no deadline if no booking is counting on it.
+// A tray that's waiting for the machine. It has no deadline if no booking needs it.
 pub data Candidate { tray: Int, program: Int, size: Int, since: Int, deadline: Int? }
 
 // Why a machine was started.

@@ -70,7 +70,7 @@ fn Planner.candidates(self, position: Int) -> List<Candidate> {
       program: recipe.program(machine.kind),
       size: recipe.size,
       since: @stock.trays[tray].since,
-      deadline: @needs[tray].map(booking => @deadlines[booking].of_machine(machine.kind)),
+      deadline: @due_for[tray].map(booking => @deadlines[booking].of_machine(machine.kind)),
     }
   })
 }

@@ -2,28 +2,37 @@
 
 part of planner
 
+// How far a tray is from the shelf. An incomplete tray may be stuck, so it comes after every
+// complete one that's in the room.
+type Distance { is_in_use: Bool, is_short: Bool, steps_left: Int, minute: Int, tray: Int }
+
+Distance is Ordered
+
 // Pairs each recipe's trays, nearest to the shelf first, with its unfilled bookings in turn.
 fn Planner.match_needs(edit self) {
   for recipe in 0..@trays_of.size {
-    ranked = @trays_of[recipe].sorted_by(tray => @distance_from_shelf(tray))
-    for rank, tray in ranked { @needs[tray] = @unfilled[recipe].get(rank) }
-    first_short = ranked.find_where(tray => @is_short(tray))
-    @short_for[recipe] = if first_short is some(rank) { @unfilled[recipe].get(rank) } else { none }
+    var ranked = @trays_of[recipe].map(tray => @distance_from_shelf(tray))
+    ranked.sort()
+
+    // Any short tray may be the next to be completed, so each is as urgent as the first.
+    first_short = ranked.find_where(each => each.is_short) else ranked.size
+    for rank, each in ranked {
+      @needs[each.tray] = @unfilled[recipe].get(rank)
+      @due_for[each.tray] = @unfilled[recipe].get(if each.is_short { first_short } else { rank })
+    }
   }
 }
 
-// An incomplete tray may be stuck, so it comes after every complete one that's in the room.
-fn Planner.distance_from_shelf(self, position: Int) -> (Bool, Bool, Int, Int) {
+fn Planner.distance_from_shelf(self, position: Int) -> Distance {
   tray = @stock.trays[position]
-  steps_left = Int(Stage.ready) - Int(tray.stage)
-  (tray.stage == :in_use, @is_short(position), steps_left, tray.busy_until() else tray.since)
-}
-
-fn Planner.is_short(self, position: Int) -> Bool {
-  tray = @stock.trays[position]
-
-  // Any later stage means that it's complete, and looking through every tray's slots is slow.
-  tray.stage is :dirty | :washing | :washed and not tray.is_complete()
+  Distance {
+    is_in_use: tray.stage == :in_use,
+    // Any later stage means that it's complete, and looking through every tray's slots is slow.
+    is_short: tray.stage is :dirty | :washing | :washed and not tray.is_complete(),
+    steps_left: Int(Stage.ready) - Int(tray.stage),
+    minute: tray.busy_until() else tray.since,
+    tray: position,
+  }
 }
 
 // Returns the trays in a waiting stage, with the earliest deadline for the next step first.
@@ -34,7 +43,7 @@ fn Planner.queue(self, stage: Stage, deadline_of: fn(Deadlines) -> Int) -> List<
   }
 
   waiting.sorted_by(tray => {
-    deadline = @needs[tray].map(booking => deadline_of(@deadlines[booking]))
+    deadline = @due_for[tray].map(booking => deadline_of(@deadlines[booking]))
     (deadline else Int.max_value(), @turn_of(tray), @stock.trays[tray].since)
   })
 }

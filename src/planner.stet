@@ -23,7 +23,7 @@ type Planner {
   crew: Crew,
   unfilled: List<Deque<Int>>,  // For each recipe, the bookings that have no tray yet, in turn.
   needs: List<Int?>,           // For each tray, the booking that's counting on it.
-  short_for: List<Int?>,       // For each recipe, the first booking that counts on a short tray.
+  due_for: List<Int?>,         // For each tray, the booking whose deadlines it works to.
   out: Map<Int, Int> = Map(),  // The booking of each tray that's in use.
   machines: List<MachineState>,
   unread_tests: List<UnreadTest> = [],
@@ -117,7 +117,7 @@ fn Planner.new(take setup: Setup) -> Planner {
     stock,
     crew: Crew.new(setup.shifts),
     needs: List<Int?>.filled(setup.trays.size, none),
-    short_for: List<Int?>.filled(setup.recipes.size, none),
+    due_for: List<Int?>.filled(setup.trays.size, none),
     machines: List.filled(setup.machines.size, MachineState {}),
     setbacks: SetbackLog.new(setup.trays.size),
     setup,
