@@ -7,6 +7,21 @@
   counts as used from the minute it's issued. A late tray stays out for the full booked time, and
   moves no other booking.
 - **How far back does an opened or recalled tray go?** Taken as all the way, to the washers.
+- **Should a delay blame a borrowing that only lengthened a queue?** Taken as no. A tray that's late
+  because an opened tray took the washer is reported with no borrowings. Blaming those would list
+  most of a busy day's borrowings under every delay.
+- **Should a delay leave out a borrowing that made no difference?** Taken as no. If a tray can never
+  be completed and so lends its clamp, its booking lists that borrowing. Leaving such ones out would
+  take planning again without each.
+- **Should a dirty tray be hurried because another recipe's tray wants to borrow from it?** Taken as
+  no, so a borrower can be up to `MaxWaitMinutes` later than it need be, even with idle washers.
+  Hurrying it would start more partly empty loads.
+- **Should a washed tray borrow when its recipe has a complete tray that's too dirty to be ready in
+  time?** Taken as no: the booking counts on the complete tray, and is late by up to one wash and
+  its queue. Borrowing would save it, but open another tray.
+- **May one worker's assembly run on from one shift into the next?** Taken as no. With a roster in
+  hourly rows, a 70-minute assembly never starts, and its bookings are never filled, with no setback
+  to say why. Shifts that touch could be joined instead, or such a room refused.
 
 ## Rules that must always hold
 1. A tray is issued only when it's complete, sterilized and cooled.

@@ -68,11 +68,13 @@ func main() {
 }
 ```
 Times are minutes from the start of the plan. hosts/go/room.go and hosts/go/report.go describe each
-field. A month with 1,000 trays, 60,000 instruments and 9,000 bookings takes about two seconds.
+field. A month with 1,000 trays, 60,000 instruments and 9,000 bookings takes two or three seconds.
+The time grows with the trays times the bookings, so four times that hospital takes 20 to 30.
 
 ## How it decides
-- **Deadlines.** Each booking counts on one tray. Working back from it through the shifts gives that
-  tray a deadline for each step, with `MarginMinutes` allowed for queuing. The earliest goes first.
+- **Deadlines.** Each booking counts on one tray, and on a complete one if it can. Working back from
+  it through the shifts gives that tray a deadline for each step, with `MarginMinutes` allowed for
+  queuing. The earliest goes first.
 - **Loads.** A machine starts when its load reaches `FillPercent`, when a tray reaches its deadline,
   or when one has waited `MaxWaitMinutes`.
 - **Borrowing.** An incomplete tray takes spares, apart from those that a tray needed sooner lacks.
@@ -88,7 +90,7 @@ The proofs hold for every room, whenever `plan` returns a report. They stop at t
 
 **The room.** The planner works from the room that you gave: its programs' times, its machines, each
 recipe's tools, size, programs and times, each tray's condition and instruments, and each booking's
-recipe and times.
+recipe and times. Every program, machine, recipe, tray, instrument, tool and worker has a name.
 
 **Trays and instruments** (rules 1 to 4 in NOTES.md). The planner changes them through
 src/stock.stet. These hold of that record, whatever the planner decides:
@@ -124,12 +126,15 @@ borrowing's origin are only tested.
 incomplete tray, and that it hands over its setbacks, issues and borrowings in the order that
 tracing relies on. If it didn't, `Plan` would return an error.
 
-**Also only tested:** which rooms are accepted; that planning ends without an error; which tool a
-booking damages; deadlines, staffing, and the choice of loads and lenders; and the Go package.
+**Also only tested:** that a good room is accepted; that planning ends without an error; that a
+booking is filled when it can be; which tool a booking damages; that a machine runs one load at a
+time; deadlines, staffing, and the choice of loads, spares and lenders; and the Go package.
 
 Besides examples, the reports of over 5,000 random rooms are audited, and 500 of those rooms have
 numbers at their upper limits. The audit (tests/audit.tests) checks the six rules, replays every
 instrument's transfers against the bookings' damage, and works out each tray's moves and each
 delay's trace again. It can't tell which of two trays was more urgent, so when a tray that lacks a
 tool is passed over for another, it accepts a shortage from that minute but doesn't insist on one.
-A Go test checks that the records of a large hospital's month agree with each other.
+Random rooms with no queues or borrowing check that waiting for a full load makes no booking late,
+and that a tray which is needed much later costs no booking its tray. A Go test checks that the
+records of a large hospital's month agree with each other.

@@ -20,8 +20,8 @@ type Delay struct {
 	Booking int
 	Issue   *Issue // Nil if it never got one.
 
-	// What was keeping the recipe's trays off the shelf while it waited. If nothing was, they were
-	// all in use or in ordinary processing.
+	// What was keeping the recipe's trays off the shelf while it waited. If there's none, any trays
+	// that it has were in use, in processing, or waiting for a machine or a worker.
 	Setbacks []Setback
 
 	// The borrowings behind those setbacks, and all that led to them, from first to last.

@@ -45,7 +45,7 @@ func (p plan) explain(out io.Writer, delay trays.Delay) {
 	fmt.Fprintf(out, "%s, due %s, %s\n", booking.Operation, clock(booking.NeededAt), outcome)
 
 	if len(delay.Setbacks) == 0 {
-		fmt.Fprintf(out, "  every %s tray was in use or in ordinary processing\n", booking.Recipe)
+		fmt.Fprintf(out, "  no %s tray was held up by a missing tool, an opening, a recall or a late issue\n", booking.Recipe)
 	}
 	for _, setback := range delay.Setbacks {
 		fmt.Fprintf(out, "  %s  %s %s\n", clock(setback.At), p.tray(setback.Tray), p.cause(setback.Cause))
