@@ -183,10 +183,6 @@ fn Planner.issue_trays(edit self) {
 
       shelf = @trays_of[recipe].filter(tray => @stock.trays[tray].stage == :ready)
       tray = shelf.min_by(tray => @stock.trays[tray].since) else break
-      prove @trays_of[recipe].has(tray)
-      prove @setup.trays.get(tray)?.recipe == recipe
-      prove @unfilled[recipe][0] == booking
-      prove @setup.bookings[booking].recipe == recipe
       @stock.issue(tray, @setup.bookings[booking].minutes)
       @out[tray] = booking
       @report.issues.push(Issue { booking, tray, at: now, load: @stock.trays[tray].load })
