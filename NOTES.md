@@ -1,21 +1,6 @@
 # Notes
 
 ## Open questions about the spec
-- **May a tray be issued before its load's test is read?** Taken as yes, since the spec recalls only
-  the *unused* trays of a load. A recall also names the bookings that had already used one.
-- **Does an operation wait for all of its trays?** Taken as no. Each booking is for one tray, which
-  counts as used from the minute it's issued. A late tray stays out for the full booked time, and
-  moves no other booking.
-- **How far back does an opened or recalled tray go?** Taken as all the way, to the washers.
-- **Should a delay blame a borrowing that only lengthened a queue?** Taken as no. A tray that's late
-  because an opened tray took the washer is reported with no borrowings. Blaming those would list
-  most of a busy day's borrowings under every delay.
-- **Should a delay leave out a borrowing that made no difference?** Taken as no. If a tray can never
-  be completed and so lends its clamp, its booking lists that borrowing. Leaving such ones out would
-  take planning again without each.
-- **Should a dirty tray be hurried because another recipe's tray wants to borrow from it?** Taken as
-  no, so a borrower can be up to `MaxWaitMinutes` later than it need be, even with idle washers.
-  Hurrying it would start more partly empty loads.
 - **Should a washed tray borrow when its recipe has a complete tray that's too dirty to be ready in
   time?** Taken as no: the booking counts on the complete tray, and is late by up to one wash and
   its queue. Borrowing would save it, but open another tray.
@@ -38,11 +23,17 @@
   An operation's name is only a label, so it may be empty or repeated.
 - Bookings are filled in order of time, and then as listed, with the tray that's been on the shelf
   longest. A tray isn't issued early, and doesn't expire.
+- Each booking is for one tray, and is filled on its own: an operation doesn't wait for its other
+  trays. A tray counts as used from the minute it's issued. A late one stays out for the full booked
+  time, and moves no other booking.
 - A machine starts only while someone is at work, but loading takes none of their time. Unloading
   and issuing need nobody. An assembly takes one worker, and has to fit within one shift.
 - A load that had to leave out a tray for lack of room counts as full enough.
 - A load starts early if that's what leaves time for another program's deadline on the same machine.
 - Only sterilizer loads are tested. A test is read before any tray is issued in the same minute.
+- A tray may be issued before its load's test is read. A recall names the bookings that had already
+  used one of its trays.
+- An opened or recalled tray goes all the way back, to the washers.
 - The planner knows the schedule and the shifts, but not damage or failed tests before they happen.
 - A tray takes spares and borrows only when that completes it, and its assembly starts at once.
 - For washing, assembly and spares, all the incomplete trays of a recipe work to the deadlines of
@@ -50,6 +41,8 @@
   spares for every recipe that has one.
 - A tray lends only to one whose booking comes before its own, and only while it's washed, packed
   or on the shelf. A sealed one isn't opened once its own deadline for washing has come.
+- A dirty tray isn't hurried so that it can lend, so a borrower can be up to `MaxWaitMinutes` later
+  than it need be, even with idle washers.
 - A washed tray that's waiting for assembly is already open, so it lends without being washed again.
 - A borrowed instrument stays in its new tray, and a repaired one comes back as a clean spare.
 - If the room no longer owns enough instruments for a recipe, its trays lend as if they had no
@@ -57,5 +50,7 @@
 - The plan ends when nothing more can happen. A booking with no tray by then is reported as never
   filled, so the shifts should run past the last booking.
 - A delay lists only the latest late issue of each tray, whose own delay leads to the earlier ones.
+- A delay doesn't list a borrowing that only lengthened a queue, and may list one that made no
+  difference.
 - A tray counts as waiting for a tool only if someone is free to assemble it, and there are too few
   spares of that tool.
