@@ -27,6 +27,15 @@ pub fn small_room() -> Room {
   }
 }
 
+// The same room, but it borrows, each recipe is one clamp, and Ann leaves at 1,000.
+pub fn clamp_room() -> Room {
+  var room = small_room()
+  for edit each in room.recipes { each.tools = ["clamp"] }
+  room.shifts[0].end = 1_000
+  room.policy.may_borrow = true
+  room
+}
+
 pub fn recipe(name: Str, tools: [Str]) -> Recipe {
   Recipe {
     name,
