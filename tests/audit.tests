@@ -2,6 +2,7 @@
 // report, and calls none of the planner's helpers, so that it doesn't share their mistakes.
 
 import ./random_rooms { extreme_room, random_room }
+import ./staff { home_at }
 import ./traces { check_traces }
 import ./transfers { recipe_of, replay_transfers }
 import /src/report { Load, Report }
@@ -302,10 +303,10 @@ fn Audit.check_staff(self) {
 
   for position, job in @report.assemblies {
     shift = @room.shifts[job.shift]
-    expect shift.start <= job.start and job.end <= shift.end
+    expect shift.start <= job.start < shift.end and job.end <= home_at(@room, shift)
     expect job.end == job.start + @recipe(job.tray).assembly_minutes
     expect @report.assemblies[..position].all(
-      other => other.shift != job.shift or other.end <= job.start
+      other => @room.shifts[other.shift].worker != shift.worker or other.end <= job.start
     )
   }
 }

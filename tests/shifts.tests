@@ -1,5 +1,7 @@
+import random
+import ./random_rooms { random_room }
 import ./rooms { add_tray, book, clamp_room, issues }
-import /src/report { Assembly }
+import /src/report { Assembly, Report }
 import /src/room { Policy, Room, Shift }
 import /trays { plan }
 
@@ -53,4 +55,36 @@ test "a worker stays busy into their next shift, and leaves only when the last o
   for _ in 0..4 { add_tray(edit room, "hip", :washed) }
   expect plan(room).assemblies.map(job => (job.shift, job.start))
     == [(1, 0), (0, 0), (0, 10), (3, 20)]
+}
+
+// Cuts each shift at random minutes, and lists the rows in any order.
+fn cut_up(shifts: [Shift], edit rng: random.Rng) -> List<Shift> {
+  var rows = List<Shift>()
+  for shift in shifts {
+    longest = [1, 10, 60][rng.below(3)]
+    var start = shift.start
+    while start < shift.end {
+      end = min(start + 1 + rng.below(longest), shift.end)
+      rows.push(Shift { ..shift, start, end })
+      start = end
+    }
+  }
+
+  rng.shuffle(edit rows)
+  rows
+}
+
+test "cutting shifts into touching rows changes only which shift an assembly reports" {
+  set_time_limit(120s)
+  for seed in 0..1_000 {
+    var rng = random.new(~u32(seed))
+    room = random_room(u32(seed))
+    rows = cut_up(room.shifts, edit rng)
+    whole = plan(room)
+    cut = plan(Room { ..room, shifts: rows })
+    expect cut.assemblies.map(job => (job.tray, job.start, job.end))
+      == whole.assemblies.map(job => (job.tray, job.start, job.end))
+    expect Report { ..cut, assemblies: [] } == Report { ..whole, assemblies: [] }
+    expect cut.assemblies.all(job => rows[job.shift].start <= job.start < rows[job.shift].end)
+  }
 }

@@ -1,6 +1,7 @@
 // The part of the audit that checks rule 6. It works out each delay's setbacks and borrowings again
 // from the rest of the report, in the slowest and plainest way.
 
+import ./staff
 import ./transfers { Gap, recipe_of }
 import /src/report { Cause, Issue, Report, Setback, Shortage }
 import /src/room { Room }
@@ -112,14 +113,8 @@ fn Model.spare_count(self, tool: Str, at: Int) -> Int {
 
 // Tests whether someone could assemble a tray at `at`, given the jobs that began by `begun_by`.
 fn Model.is_anyone_free(self, tray: Int, at: Int, begun_by: Int) -> Bool {
-  end = at + recipe_of(@room, tray).assembly_minutes
-  for position, shift in @room.shifts {
-    if shift.start > at or shift.end < end { continue }
-    jobs = @report.assemblies.filter(job => job.shift == position and job.start <= begun_by)
-    if jobs.all(job => job.end <= at) { return true }
-  }
-
-  false
+  begun = @report.assemblies.filter(job => job.start <= begun_by)
+  staff.is_anyone_free(@room, begun, at, recipe_of(@room, tray).assembly_minutes)
 }
 
 fn Model.issue_of(self, booking: Int) -> Issue? {
