@@ -4,9 +4,6 @@
 - **Should a washed tray borrow when its recipe has a complete tray that's too dirty to be ready in
   time?** Taken as no: the booking counts on the complete tray, and is late by up to one wash and
   its queue. Borrowing would save it, but open another tray.
-- **May one worker's assembly run on from one shift into the next?** Taken as no. With a roster in
-  hourly rows, a 70-minute assembly never starts, and its bookings are never filled, with no setback
-  to say why. Shifts that touch could be joined instead, or such a room refused.
 
 ## Rules that must always hold
 1. A tray is issued only when it's complete, sterilized and cooled.
@@ -15,6 +12,7 @@
 4. A failed test recalls every unused tray from that load, and no other tray.
 5. A load holds only trays that need its program, and no more than fit in the machine.
 6. Every booking that doesn't get its tray on time is reported, with the borrowings behind the delay.
+7. Cutting a shift into touching rows changes no time, load, borrowing or delay in the report.
 
 ## Other rules
 - A room is refused if a name is empty, repeated, unknown or not UTF-8, if a number is out of range
@@ -27,7 +25,10 @@
   trays. A tray counts as used from the minute it's issued. A late one stays out for the full booked
   time, and moves no other booking.
 - A machine starts only while someone is at work, but loading takes none of their time. Unloading
-  and issuing need nobody. An assembly takes one worker, and has to fit within one shift.
+  and issuing need nobody. An assembly takes one worker, and has to fit within one stretch of work.
+- One worker's shifts that touch, however they're listed, are one stretch of work: for fitting an
+  assembly, for deadlines, and for who is free and who leaves first. A gap of a minute splits a
+  stretch. An assembly reports the shift in which it starts.
 - A load that had to leave out a tray for lack of room counts as full enough.
 - A load starts early if that's what leaves time for another program's deadline on the same machine.
 - Only sterilizer loads are tested. A test is read before any tray is issued in the same minute.

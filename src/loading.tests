@@ -1,4 +1,4 @@
-import ./room { Shift }
+import ./stretch { Stretch }
 
 const steam = 0
 const plasma = 1
@@ -10,11 +10,8 @@ fn waiting(tray: Int, program: Int, size: Int, deadline: Int? = none) -> Candida
 // The machine holds 10, steam takes 40 minutes and plasma takes 50. Staff are away from 600 to 900.
 fn decision(queue: [Candidate], now: Int) -> Text {
   policy = Policy { fill_percent: 80, max_wait_minutes: 1_000 }
-  shifts = [
-    Shift { worker: "Ann", start: 0, end: 600 },
-    Shift { worker: "Bo", start: 900, end: 2_000 },
-  ]
-  match decide(queue, 10, [40, 50], policy, Roster.new(shifts), now) {
+  stretches = [Stretch { start: 0, end: 600 }, Stretch { start: 900, end: 2_000 }]
+  match decide(queue, 10, [40, 50], policy, Roster.new(stretches), now) {
     :start(batch, reason) => "{batch.trays.map(each => each.tray)} {reason.name}"
     :hold_until(at) => "hold until {at}"
     :nothing_waiting => "nothing"

@@ -85,7 +85,7 @@ pub fn run(take setup: Setup) -> Report {
 }
 
 fn Planner.new(take setup: Setup) -> Planner {
-  roster = Roster.new(setup.shifts)
+  roster = Roster.new(setup.stretches)
   deadlines = setup.bookings.map(booking => {
     times = setup.recipes[booking.recipe].times
     roster.deadlines(booking.needed_at, times, setup.policy.margin_minutes)
@@ -115,7 +115,7 @@ fn Planner.new(take setup: Setup) -> Planner {
     unfilled,
     spares: Spares.new(setup, stock.places),
     stock,
-    crew: Crew.new(setup.shifts),
+    crew: Crew.new(setup.stretches),
     needs: List<Int?>.filled(setup.trays.size, none),
     due_for: List<Int?>.filled(setup.trays.size, none),
     machines: List.filled(setup.machines.size, MachineState {}),

@@ -49,6 +49,7 @@ pub data Load {
   reason: Reason,
 }
 
+// `shift` is the one in which it starts. It may run on into that worker's next.
 pub data Assembly { tray: Int, shift: Int, start: Int, end: Int }
 
 // `load` sterilized the tray. It's none for a tray that has been sterile since the plan began.

@@ -39,7 +39,8 @@ pub data Tray { name: Text, recipe: Text, condition: Condition }
 // One physical instrument. It's a spare if it has no tray.
 pub data Instrument { name: Text, tool: Text, tray: Text? }
 
-// One person is at work from `start` until just before `end`.
+// One person is at work from `start` until just before `end`. Their shifts that touch are one
+// stretch of work.
 pub data Shift { worker: Text, start: Int, end: Int }
 
 // An operation needs one tray of a recipe, and returns it `minutes` after it's issued.

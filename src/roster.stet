@@ -1,11 +1,12 @@
 // Works backward through the shifts to find how late each step may start. A tray that's needed at
 // 7:30 may have to be sterilized the evening before, since nobody is there at night.
 
-import ./room { MachineKind, Shift }
+import ./room { MachineKind }
 import ./setup { Times }
+import ./stretch { Stretch }
 
-// The shifts are in order of their starts, and `reach[i]` is the latest end among the first i + 1.
-pub type Roster { shifts: List<Shift>, reach: List<Int> }
+// The stretches are in order of their starts. `reach[i]` is the latest end among the first i + 1.
+pub type Roster { stretches: List<Stretch>, reach: List<Int> }
 
 // The minute by which each step should start. It's 0, for at once, if no shift is early enough.
 pub data Deadlines { wash: Int, assembly: Int, sterilize: Int }
@@ -17,24 +18,24 @@ pub fn Deadlines.of_machine(self, kind: MachineKind) -> Int {
   }
 }
 
-pub fn Roster.new(given: [Shift]) -> Roster {
-  shifts = given.sorted_by(shift => shift.start)
+pub fn Roster.new(given: [Stretch]) -> Roster {
+  stretches = given.sorted_by(stretch => stretch.start)
   var reach = List<Int>(), latest = 0
-  for shift in shifts {
-    latest = max(latest, shift.end)
+  for stretch in stretches {
+    latest = max(latest, stretch.end)
     reach.push(latest)
   }
 
-  Roster { shifts, reach }
+  Roster { stretches, reach }
 }
 
 // Returns the last minute, up to `limit`, at which one worker can begin a job and finish it.
 pub fn Roster.latest_start(self, limit: Int, job_minutes: Int) -> Int? {
   var latest: Int? = none
-  for i in reverse 0..@shifts.partition_point(shift => shift.start <= limit) {
+  for i in reverse 0..@stretches.partition_point(stretch => stretch.start <= limit) {
     if latest is some(found) and found >= min(limit, @reach[i] - job_minutes) { break }
-    start = min(limit, @shifts[i].end - job_minutes)
-    if start >= @shifts[i].start { latest = max(start, latest else start) }
+    start = min(limit, @stretches[i].end - job_minutes)
+    if start >= @stretches[i].start { latest = max(start, latest else start) }
   }
 
   latest

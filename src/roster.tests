@@ -1,7 +1,7 @@
 const times = Times { wash: 30, assembly: 10, sterilize: 40, cooling: 20 }
 
 fn roster(spans: [(Int, Int)]) -> Roster {
-  Roster.new(spans.map(((start, end)) => Shift { worker: "Ann", start, end }))
+  Roster.new(spans.map(((start, end)) => Stretch { start, end }))
 }
 
 test "with someone always at work, each step ends a margin before the next one's deadline" {

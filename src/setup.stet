@@ -4,6 +4,7 @@
 part faithful
 
 import ./room { Condition, Invalid, MachineKind, Policy, Room, Shift }
+import ./stretch { Stretch }
 
 // About 4,000 years of minutes. Keeping inputs to 31 bits means that their sums can't overflow.
 pub const max_number = 2_147_483_647
@@ -15,7 +16,7 @@ pub data Setup {
   trays: List<Tray>,
   instrument_tools: List<Int>,
   tool_names: List<Text>,
-  shifts: List<Shift>,
+  stretches: List<Stretch>,
   bookings: List<Booking>,
   policy: Policy,
 }
@@ -84,7 +85,7 @@ pub fn Setup.new(room: Room) -> Setup {
     trays: [],
     instrument_tools: room.instruments.map(instrument => tools[instrument.tool]),
     tool_names: tools.keys(),
-    shifts: room.shifts,
+    stretches: stretch.join(room.shifts),
     bookings: [],
     policy: room.policy,
   }
@@ -259,7 +260,7 @@ fn Setup.add_failed_tests(edit self, room: Room, machines: Map<Text, Int>) {
   }
 }
 
-// The planner treats each shift as a pair of hands, so one worker's shifts mustn't overlap.
+// The planner treats each stretch as a pair of hands, so one worker's shifts mustn't overlap.
 fn check_shifts(shifts: [Shift]) {
   var busy_until = Map<Text, Int>()
   for position in List.filled_by(shifts.size, i => i).sorted_by(i => shifts[i].start) {

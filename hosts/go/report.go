@@ -95,6 +95,7 @@ type Load struct {
 	Reason           Reason
 }
 
+// An Assembly gives the Shift in which it starts. It may run on into that worker's next.
 type Assembly struct {
 	Tray, Shift int
 	Start, End  int

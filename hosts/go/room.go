@@ -66,7 +66,8 @@ type Instrument struct {
 	Tray string // Empty for a spare.
 }
 
-// A Shift has one person at work from Start until just before End.
+// A Shift has one person at work from Start until just before End. Their shifts that touch are one
+// stretch of work.
 type Shift struct {
 	Worker     string
 	Start, End int

@@ -3,6 +3,7 @@ package trays
 import (
 	"fmt"
 	"math/rand"
+	"reflect"
 	"testing"
 	"time"
 )
@@ -77,4 +78,22 @@ func TestAMonthAtALargeHospital(t *testing.T) {
 			auditReport(t, room, report)
 		})
 	}
+}
+
+func TestAMonthWithItsRosterInShortRows(t *testing.T) {
+	room := hospital(30, 6)
+	whole := mustPlan(t, room)
+
+	// Every assembly is longer than these rows.
+	shifts := room.Shifts
+	room.Shifts = nil
+	for _, shift := range shifts {
+		for start := shift.Start; start < shift.End; start += 10 {
+			room.Shifts = append(room.Shifts, Shift{shift.Worker, start, start + 10})
+		}
+	}
+	for i, job := range whole.Assemblies {
+		whole.Assemblies[i].Shift = job.Shift*48 + (job.Start-shifts[job.Shift].Start)/10
+	}
+	expectEqual(t, reflect.DeepEqual(mustPlan(t, room), whole), true)
 }
