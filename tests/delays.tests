@@ -1,5 +1,6 @@
 import ./rooms {
-  add_instrument, add_tray, book, damage, fail_test, recipe, room_short_of_a_clamp, small_room,
+  add_instrument, add_tray, book, clamp_room, damage, fail_test, recipe, room_short_of_a_clamp,
+  small_room,
 }
 import /src/report { Delay, Setback, Shortage }
 import /src/room { Room, Shift }
@@ -162,4 +163,20 @@ test "a tray that finds a lender later in the same minute hasn't waited for the 
   report = plan(room)
   expect report.borrowings.map(each => (each.at, each.borrower)) == [(130, 1), (130, 0)]
   expect report.delays.any(delay => delay.booking == 0 and delay.setbacks.is_empty())
+}
+
+test "a tray has waited for its tool even if the free worker then took another tray" {
+  var room = clamp_room()
+  room.policy.may_borrow = false
+  add_tray(edit room, "hip", :washed, without: ["clamp"])
+  add_tray(edit room, "knee", :washed)
+  add_tray(edit room, "hand", :sterile)
+  book(edit room, "hip", 70)
+  book(edit room, "hand", 0, minutes: 5)
+  damage(edit room, "clamp", 0)
+  report = plan(room)
+  expect report.assemblies.map(job => (job.tray, job.start))[..2] == [(1, 0), (0, 10)]
+  expect delays(room) == "0 at 110 []"
+  expect report.delays[0].setbacks
+    == [Setback { at: 0, tray: 0, cause: :lacked(Shortage { tool: "clamp", origin: :start }) }]
 }

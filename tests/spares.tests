@@ -1,5 +1,5 @@
 import ./random_rooms { quiet_room }
-import ./rooms { add_instrument, add_tray, book, damage, issues, recipe, small_room }
+import ./rooms { add_instrument, add_tray, book, clamp_room, damage, issues, recipe, small_room }
 import /src/room { Recipe, Room }
 import /src/stock { SlotId, Transfer }
 import /trays { plan }
@@ -102,6 +102,21 @@ test "a tray gives way only until its deadline, and only by as many spares as ar
 
   add_instrument(edit room, "clamp")
   expect plan(room).assemblies[0].start == 0 and issues(plan(room)) == [(1, 1, 500)]
+}
+
+test "an incomplete tray leaves the last spare if its recipe's bookings all have complete trays" {
+  var room = clamp_room()
+  room.policy.may_borrow = false
+  add_instrument(edit room, "clamp")
+  add_tray(edit room, "hip", :sterile)
+  add_tray(edit room, "hip", :washed, without: ["clamp"])
+  add_tray(edit room, "knee", :dirty, without: ["clamp"])
+  book(edit room, "hip", 100)
+  book(edit room, "knee", 300)
+  report = plan(room)
+  expect report.transfers
+    == [Transfer { at: 30, instrument: 0, to: :in_tray(SlotId { tray: 2, slot: 0 }) }]
+  expect report.delays.is_empty()
 }
 
 fn unfilled(room: Room) -> List<Int> {
