@@ -130,11 +130,13 @@ tracing relies on. If it didn't, `Plan` would return an error.
 booking is filled when it can be; which tool a booking damages; that a machine runs one load at a
 time; deadlines, staffing, and the choice of loads, spares and lenders; and the Go package.
 
-Besides examples, the reports of over 5,000 random rooms are audited, and 500 of those rooms have
-numbers at their upper limits. The audit (tests/audit.tests) checks the six rules, replays every
+Besides examples, the reports of over 8,000 random rooms are audited, and 500 of those rooms have
+numbers at their upper limits. The audit (tests/audit.tests) checks rules 1 to 6, replays every
 instrument's transfers against the bookings' damage, and works out each tray's moves and each
-delay's trace again. It can't tell which of two trays was more urgent, so when a tray that lacks a
-tool is passed over for another, it accepts a shortage from that minute but doesn't insist on one.
+delay's trace again. It also works out each tray's deadlines, and from those which tray is assembled
+next, which spares it takes, whether it may borrow, which trays were passed over for lack of a tool,
+and which go into each load. Another 1,000 rooms are planned with their shifts cut into short rows
+(rule 7).
 Random rooms with no queues or borrowing check that waiting for a full load makes no booking late,
 and that a tray which is needed much later costs no booking its tray. A Go test checks that the
 records of a large hospital's month agree with each other.

@@ -1,7 +1,8 @@
 // Holds the reports of random rooms to the rules in NOTES.md. It reads only the room and the
 // report, and calls none of the planner's helpers, so that it doesn't share their mistakes.
 
-import ./random_rooms { extreme_room, random_room }
+import ./decisions { check_decisions }
+import ./random_rooms { extreme_room, random_room, short_room }
 import ./staff { home_at }
 import ./traces { check_traces }
 import ./transfers { recipe_of, replay_transfers }
@@ -44,6 +45,11 @@ test "rooms with numbers as large as are allowed keep them too" {
   for seed in 0..500 { _ = audit(extreme_room(u32(seed))) }
 }
 
+test "rooms where a recipe has several incomplete trays keep them too" {
+  set_time_limit(120s)
+  for seed in 0..3_000 { _ = audit(short_room(u32(seed))) }
+}
+
 fn audit(room: Room) -> Report {
   each_rule = Audit { room, report: plan(room) }
   each_rule.check_issues()
@@ -55,7 +61,8 @@ fn audit(room: Room) -> Report {
   each_rule.check_staff()
   each_rule.check_delays()
   gaps = replay_transfers(room, each_rule.report)
-  check_traces(room, each_rule.report, gaps)
+  passed_over = check_decisions(room, each_rule.report, gaps)
+  check_traces(room, each_rule.report, gaps, passed_over)
   each_rule.report
 }
 

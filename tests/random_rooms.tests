@@ -82,6 +82,26 @@ pub fn extreme_room(seed: u32) -> Room {
   room
 }
 
+// A random room with more trays, many of them incomplete, and more bookings in its first two
+// hours. Half of these rooms are always staffed, so that fewer bookings are overdue.
+pub fn short_room(seed: u32) -> Room {
+  var rng = random.new(~seed), room = random_room(seed)
+  if rng.chance(0.5) {
+    room.shifts.push(Shift { worker: "Cy", start: 0, end: 1_000 })
+  }
+
+  for recipe in copy room.recipes {
+    for _ in 0..rng.below(5) {
+      condition: Condition = if rng.chance(0.5) { :dirty } else { :washed }
+      missing = recipe.tools.filter(_ => rng.chance(0.4))
+      add_tray(edit room, recipe.name, condition, missing.map(tool => tool[..]))
+      book(edit room, recipe.name, 5 * rng.below(24), 5 * rng.between(1, 8))
+    }
+  }
+
+  room
+}
+
 // A random room that doesn't borrow, where no tray has to queue and nothing unforeseen happens.
 pub fn quiet_room(seed: u32) -> Room {
   var room = Room { ..random_room(seed), shifts: [], failed_tests: [], policy: Policy {} }

@@ -22,3 +22,13 @@ pub fn is_anyone_free(room: Room, begun: [Assembly], at: Int, minutes: Int) -> B
       and begun.all(job => job.end <= at or room.shifts[job.shift].worker != shift.worker)
   })
 }
+
+// Returns the last minute, up to `limit`, at which someone could start a job and finish it.
+pub fn latest_start(room: Room, limit: Int, minutes: Int) -> Int? {
+  room.shifts
+    .filter_map(shift => {
+      start = min(limit, home_at(room, shift) - minutes)
+      if start >= shift.start { start } else { none }
+    })
+    .max()
+}

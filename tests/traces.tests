@@ -1,17 +1,17 @@
 // The part of the audit that checks rule 6. It works out each delay's setbacks and borrowings again
 // from the rest of the report, in the slowest and plainest way.
 
-import ./staff
+import ./staff { is_anyone_free }
 import ./transfers { Gap, recipe_of }
 import /src/report { Cause, Issue, Report, Setback, Shortage }
 import /src/room { Room }
 
 type Model { room: Room, report: Report, setbacks: List<Setback> = [] }
 
-pub fn check_traces(room: Room, report: Report, gaps: [Gap]) {
+pub fn check_traces(room: Room, report: Report, gaps: [Gap], passed_over: [Setback]) {
   var model = Model { room, report }
   model.add_recorded_setbacks()
-  model.add_shortages(gaps)
+  model.add_shortages(gaps, passed_over)
 
   late = List
     .filled_by(room.bookings.size, booking => booking)
@@ -55,11 +55,8 @@ fn Model.add_recorded_setbacks(edit self) {
 }
 
 // An empty slot is a setback from the first minute in which its tray waited, with too few spares of
-// that tool, and someone was left idle. It may start sooner, in a minute when the last free worker
-// took another tray. Whether that tray was less urgent isn't in the report, so there the model
-// takes the report's word.
-fn Model.add_shortages(edit self, gaps: [Gap]) {
-  listed = @report.delays.flat_map(delay => delay.setbacks)
+// that tool, and either someone was left idle or it was passed over for a less urgent tray.
+fn Model.add_shortages(edit self, gaps: [Gap], passed_over: [Setback]) {
   for gap in gaps {
     tray = gap.slot.tray
     tools = recipe_of(@room, tray).tools
@@ -67,16 +64,15 @@ fn Model.add_shortages(edit self, gaps: [Gap]) {
     cause = Cause.lacked(Shortage { tool, origin: gap.origin })
     if @setbacks.any(each => each.tray == tray and each.cause == cause) { continue }
 
-    reported = listed.first_where(each => each.tray == tray and each.cause == cause)?.at
     for at in @waiting_minutes(gap) {
       missing = gaps.count(other => {
         other.slot.tray == tray and tools[other.slot.slot] == tool and other.is_open(at)
       })
 
       if @spare_count(tool, at) >= missing { continue }
-      was_passed_over = at == reported and @is_anyone_free(tray, at, at - 1)
-      if was_passed_over or @is_anyone_free(tray, at, at) {
-        @setbacks.push(Setback { at, tray, cause })
+      setback = Setback { at, tray, cause }
+      if passed_over.has(setback) or @is_anyone_idle(tray, at) {
+        @setbacks.push(setback)
         break
       }
     }
@@ -111,10 +107,10 @@ fn Model.spare_count(self, tool: Str, at: Int) -> Int {
   count
 }
 
-// Tests whether someone could assemble a tray at `at`, given the jobs that began by `begun_by`.
-fn Model.is_anyone_free(self, tray: Int, at: Int, begun_by: Int) -> Bool {
-  begun = @report.assemblies.filter(job => job.start <= begun_by)
-  staff.is_anyone_free(@room, begun, at, recipe_of(@room, tray).assembly_minutes)
+// Tests whether someone could still assemble a tray at the end of a minute.
+fn Model.is_anyone_idle(self, tray: Int, at: Int) -> Bool {
+  begun = @report.assemblies.filter(job => job.start <= at)
+  is_anyone_free(@room, begun, at, recipe_of(@room, tray).assembly_minutes)
 }
 
 fn Model.issue_of(self, booking: Int) -> Issue? {

@@ -1,0 +1,327 @@
+// The part of the audit that knows which tray is more urgent. It goes through a report one start at
+// a time, and works out from the rules in NOTES.md which tray is assembled next, with what tools,
+// and which were passed over.
+
+import ./staff { is_anyone_free, latest_start }
+import ./transfers { Gap, recipe_of }
+import /src/report { Load, Report, Setback, Shortage }
+import /src/room { Machine, Recipe, Room }
+import /src/stock { Move, Stage }
+
+type Deadlines { wash: Int, assembly: Int, sterilize: Int }
+
+// The booking that's counting on a tray, and the one whose deadlines it works to.
+type Role { need: Int?, due: Int? }
+
+type Model {
+  room: Room,
+  report: Report,
+  gaps: List<Gap>,
+  recipes: List<Recipe>,       // For each tray.
+  deadlines: List<Deadlines>,  // For each booking.
+  now: Int = 0,
+  latest: List<Move>,  // For each tray.
+  roles: List<Role> = [],
+  spares: Set<Int> = Set(),
+  jobs_seen: Int = 0,
+  loads_seen: Int = 0,
+  borrowings_seen: Int = 0,
+  passed_over: List<Setback> = [],
+}
+
+// Returns what each tray lacked, whenever it was passed over.
+pub fn check_decisions(room: Room, report: Report, gaps: [Gap]) -> List<Setback> {
+  var model = Model {
+    room,
+    report,
+    gaps,
+    recipes: List.filled_by(room.trays.size, tray => recipe_of(room, tray)),
+    deadlines: List.filled_by(room.bookings.size, booking => {
+      deadlines(room, booking, room.policy.margin_minutes)
+    }),
+    latest: report.moves[..room.trays.size],
+  }
+
+  for position, instrument in room.instruments {
+    if instrument.tray is none { model.spares.add(position) }
+  }
+
+  for minute in model.minutes() {
+    model.advance(minute)
+    while model.check_next_start() {}
+  }
+
+  expect model.jobs_seen == report.assemblies.size and model.loads_seen == report.loads.size
+  model.passed_over
+}
+
+fn deadlines(room: Room, position: Int, margin: Int) -> Deadlines {
+  booking = room.bookings[position]
+  recipe = room.recipes.first_where(each => each.name == booking.recipe) else panic("no recipe")
+  cool_from = booking.needed_at - recipe.cooling_minutes
+  sterilize = deadline(room, cool_from - minutes_of(room, recipe.sterilize_program), 1, margin)
+  assembly = deadline(room, sterilize - recipe.assembly_minutes, recipe.assembly_minutes, margin)
+  wash = deadline(room, assembly - minutes_of(room, recipe.wash_program), 1, margin)
+  Deadlines { wash, assembly, sterilize }
+}
+
+fn deadline(room: Room, limit: Int, minutes: Int, margin: Int) -> Int {
+  last_chance = latest_start(room, limit, minutes) else return 0
+  latest_start(room, last_chance - margin, minutes) else 0
+}
+
+fn minutes_of(room: Room, program: Str) -> Int {
+  room.programs.first_where(each => each.name == program)?.minutes else panic("no program")
+}
+
+// Returns the minutes in which something happened, or might have had to.
+fn Model.minutes(self) -> List<Int> {
+  minutes = @report.moves.map(move => move.at)
+    + @report.transfers.map(transfer => transfer.at)
+    + @room.shifts.map(shift => shift.start)
+    + @deadlines.flat_map(each => [each.wash, each.assembly, each.sterilize][..])
+  Set.of(minutes).keys().sorted()
+}
+
+// Follows what happens by itself at the start of a minute.
+fn Model.advance(edit self, now: Int) {
+  @now = now
+  for move in @report.moves {
+    if move.at != now or move.stage is :washing | :assembling | :sterilizing { continue }
+    is_opening = move.stage == :dirty
+      and @report.borrowings.any(
+        each => each.at == now and each.lender == move.tray and each.opened
+      )
+    if not is_opening { @latest[move.tray] = move }
+  }
+
+  for transfer in @report.transfers {
+    if transfer.at == now and transfer.to == :spare { @spares.add(transfer.instrument) }
+  }
+}
+
+// Assemblies start before machines. Returns false if nothing more starts in this minute.
+fn Model.check_next_start(edit self) -> Bool {
+  if not @room.shifts.any(shift => shift.start <= @now < shift.end) { return false }
+  if not @latest.any(move => move.stage is :dirty | :washed | :packed) { return false }
+
+  @assign_roles()
+  for tray in @waiting(:washed) {
+    begun = @report.assemblies[..@jobs_seen]
+    if not is_anyone_free(@room, begun, @now, @recipes[tray].assembly_minutes) { continue }
+    if @recipes[tray].tools.all(tool => @can_supply(tray, tool)) {
+      @check_assembly(tray)
+      return true
+    }
+
+    for gap in @gaps_in(tray) {
+      tool = @recipes[tray].tools[gap.slot.slot]
+      if @missing(tray, tool) <= @spare_count(tool) { continue }
+      cause = Shortage { tool, origin: gap.origin }
+      @passed_over.push(Setback { at: @now, tray, cause: :lacked(cause) })
+    }
+  }
+
+  if @report.loads.get(@loads_seen) is some(load) and load.start == @now {
+    @check_load(load)
+    return true
+  }
+
+  // No idle machine holds back a tray whose deadline has come.
+  for position, machine in @room.machines {
+    if @report.loads[..@loads_seen].any(load => load.machine == position and load.end > @now) {
+      continue
+    }
+
+    expect @waiting_for(machine).all(tray => @deadline_of(tray) > @now)
+  }
+
+  false
+}
+
+// A recipe's bookings count on its complete trays, nearest to the shelf first, then on its
+// incomplete ones, and then on those that are in use.
+fn Model.assign_roles(edit self) {
+  @roles = List.filled(@room.trays.size, Role { need: none, due: none })
+  for recipe in @room.recipes {
+    bookings = @open_bookings(recipe)
+    trays = @trays()
+      .filter(tray => @recipes[tray].name == recipe.name)
+      .sorted_by(tray => (-Int(@latest[tray].stage), @latest[tray].at))
+    in_use = trays.filter(tray => @latest[tray].stage == :in_use).sorted_by(tray => @back_at(tray))
+    short = trays.filter(tray => not @gaps_in(tray).is_empty())
+    complete = trays.filter(tray => not in_use.has(tray) and not short.has(tray))
+    for rank, tray in complete + short + in_use {
+      @roles[tray] = Role { need: bookings.get(rank), due: bookings.get(rank) }
+    }
+
+    for tray in short { @roles[tray].due = bookings.get(complete.size) }
+  }
+}
+
+// Returns a recipe's bookings that have no tray yet, in turn, unless it can no longer be made.
+fn Model.open_bookings(self, recipe: Recipe) -> List<Int> {
+  for tool in recipe.tools {
+    lost = @report.transfers.count(each => {
+      each.at <= @now and each.to == :lost and @room.instruments[each.instrument].tool == tool
+    })
+
+    owned = @room.instruments.count(each => each.tool == tool) - lost
+    if owned < recipe.tools.count(each => each == tool) { return [] }
+  }
+
+  List
+    .filled_by(@room.bookings.size, booking => booking)
+    .filter(booking => {
+      @room.bookings[booking].recipe == recipe.name
+        and not @report.issues.any(issue => issue.booking == booking and issue.at <= @now)
+    })
+    .sorted_by(booking => @turn(booking))
+}
+
+fn Model.can_supply(self, tray: Int, tool: Str) -> Bool {
+  on_offer = @trays().filter(lender => @may_borrow(tray, lender)).sum(lender => {
+    @recipes[lender].tools.count(each => each == tool) - @missing(lender, tool)
+  })
+
+  @spares_taken(tray, tool) + on_offer >= @missing(tray, tool)
+}
+
+// Until its deadline, a tray leaves the spares that trays with earlier bookings lack.
+fn Model.spares_taken(self, tray: Int, tool: Str) -> Int {
+  sooner = @trays().filter(other => @turn(@roles[other].due) < @turn(@roles[tray].due))
+  left = if @now < @deadline_of(tray) { sooner.sum(other => @missing(other, tool)) } else { 0 }
+  (@spare_count(tool) - left).clamp(0, @missing(tray, tool))
+}
+
+fn Model.may_borrow(self, borrower: Int, lender: Int) -> Bool {
+  booking = @roles[borrower].need else return false
+  lenders_booking = @roles[lender].need
+  has_time = lenders_booking.map(each => @now < @deadlines[each].wash) else true
+  stage = @latest[lender].stage
+  @room.policy.may_borrow
+    and @now >= @deadlines[booking].assembly
+    and @turn(booking) < @turn(lenders_booking)
+    and (stage == :washed or (stage is :packed | :ready and has_time))
+}
+
+fn Model.check_assembly(edit self, tray: Int) {
+  job = @report.assemblies.get(@jobs_seen)
+  expect (job?.tray, job?.start) == (tray, @now)
+
+  fitted = @report.transfers
+    .filter(each => each.at == @now and each.to is :in_tray(into) and into.tray == tray)
+    .map(each => each.instrument)
+  for tool in @recipes[tray].tools {
+    expect fitted.count(each => @spares.has(each) and @room.instruments[each].tool == tool)
+      == @spares_taken(tray, tool)
+  }
+
+  borrowings = @report.borrowings.filter(each => each.at == @now and each.borrower == tray)
+  for each in borrowings {
+    expect each.booking == @roles[tray].need and @may_borrow(tray, each.lender)
+  }
+
+  for each in borrowings {
+    if each.opened { @enter(each.lender, :dirty) }
+  }
+
+  @spares.retain(instrument => not fitted.has(instrument))
+  @borrowings_seen += borrowings.size
+  @jobs_seen += 1
+  @enter(tray, :assembling)
+}
+
+// A load takes the most urgent trays that fit.
+fn Model.check_load(edit self, load: Load) {
+  machine = @room.machines[load.machine]
+  waiting = @waiting_for(machine)
+  var trays = List<Int>(), room_left = machine.capacity
+  for tray in waiting {
+    size = @recipes[tray].size
+    if @program_of(tray) == @room.programs[load.program].name and size <= room_left {
+      trays.push(tray)
+      room_left -= size
+    }
+  }
+
+  expect load.trays == trays
+
+  // Its deadline may be another program's, which it has to leave time for.
+  if load.reason == :deadline and waiting.all(tray => trays.has(tray)) {
+    expect @deadline_of(trays[0]) <= @now
+  }
+
+  for tray in trays {
+    @enter(tray, if machine.kind == :washer { :washing } else { :sterilizing })
+  }
+
+  @loads_seen += 1
+}
+
+// Returns the trays in a stage, with the most urgent first.
+fn Model.waiting(self, stage: Stage) -> List<Int> {
+  @trays()
+    .filter(tray => @latest[tray].stage == stage)
+    .sorted_by(tray => (@deadline_of(tray), @turn(@roles[tray].need), @latest[tray].at))
+}
+
+fn Model.waiting_for(self, machine: Machine) -> List<Int> {
+  @waiting(if machine.kind == :washer { :dirty } else { :packed }).filter(tray => {
+    @recipes[tray].size <= machine.capacity and machine.programs.has(@program_of(tray))
+  })
+}
+
+// Returns when a waiting tray should start its next step.
+fn Model.deadline_of(self, tray: Int) -> Int {
+  booking = @roles[tray].due else return Int.max_value()
+  match @latest[tray].stage {
+    :dirty => @deadlines[booking].wash
+    :washed => @deadlines[booking].assembly
+    else => @deadlines[booking].sterilize
+  }
+}
+
+fn Model.program_of(self, tray: Int) -> Str {
+  recipe = @recipes[tray]
+  if @latest[tray].stage == :dirty { recipe.wash_program } else { recipe.sterilize_program }
+}
+
+// Returns a tray's empty slots, partway through a minute.
+fn Model.gaps_in(self, tray: Int) -> List<Gap> {
+  @gaps.filter(gap => {
+    is_filled =
+      gap.until is some(at) and (at < @now or (at == @now and @latest[tray].stage == :assembling))
+    has_begun = if gap.origin is :lent(number) {
+      number < @borrowings_seen
+    } else {
+      gap.from <= @now
+    }
+
+    gap.slot.tray == tray and has_begun and not is_filled
+  })
+}
+
+fn Model.missing(self, tray: Int, tool: Str) -> Int {
+  @gaps_in(tray).count(gap => @recipes[tray].tools[gap.slot.slot] == tool)
+}
+
+fn Model.spare_count(self, tool: Str) -> Int {
+  @spares.count(instrument => @room.instruments[instrument].tool == tool)
+}
+
+fn Model.back_at(self, tray: Int) -> Int {
+  issue = @report.issues.last_where(each => each.tray == tray and each.at <= @now)
+    else panic("it was never issued")
+  issue.at + @room.bookings[issue.booking].minutes
+}
+
+fn Model.turn(self, booking: Int?) -> (Int, Int) {
+  booking.map(each => (@room.bookings[each].needed_at, each)) else (Int.max_value(), 0)
+}
+
+fn Model.trays(self) -> List<Int> { List.filled_by(@room.trays.size, tray => tray) }
+
+fn Model.enter(edit self, tray: Int, stage: Stage) {
+  @latest[tray] = Move { at: @now, tray, stage }
+}
