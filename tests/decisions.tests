@@ -2,7 +2,7 @@
 // a time, and works out from the rules in NOTES.md which tray is assembled next, with what tools,
 // and which were passed over.
 
-import ./staff { is_anyone_free, latest_start }
+import ./staff { earliest_start, is_anyone_free, latest_start }
 import ./transfers { Gap, recipe_of }
 import /src/report { Load, Report, Setback, Shortage }
 import /src/room { Machine, Recipe, Room }
@@ -10,7 +10,8 @@ import /src/stock { Move, Stage }
 
 type Deadlines { wash: Int, assembly: Int, sterilize: Int }
 
-// The booking that's counting on a tray, and the one whose deadlines it works to.
+// The booking that counts on a tray or that it stands in for, and the one whose deadlines it works
+// to.
 type Role { need: Int?, due: Int? }
 
 type Model {
@@ -80,6 +81,7 @@ fn Model.minutes(self) -> List<Int> {
     + @report.transfers.map(transfer => transfer.at)
     + @room.shifts.map(shift => shift.start)
     + @deadlines.flat_map(each => [each.wash, each.assembly, each.sterilize][..])
+    + List.filled_by(@room.bookings.size, booking => deadlines(@room, booking, 0).wash + 1)
   Set.of(minutes).keys().sorted()
 }
 
@@ -156,7 +158,28 @@ fn Model.assign_roles(edit self) {
     }
 
     for tray in short { @roles[tray].due = bookings.get(complete.size) }
+    if not @room.policy.may_borrow { continue }
+
+    missed = complete.filter_map(tray => {
+      booking = try @roles[tray].need
+      is_missed = @latest[tray].stage is :dirty | :washing
+        and (@soonest_ready(tray) else Int.max_value()) > @room.bookings[booking].needed_at
+      if is_missed { booking } else { none }
+    })
+
+    stand_ins = short.filter(tray => @latest[tray].stage == :washed).first_items(missed.size)
+    for i, tray in stand_ins { @roles[tray] = Role { need: missed[i], due: missed[i] } }
   }
+}
+
+// Works forward to when a tray that's dirty or in a washer could be on the shelf, with no queues.
+fn Model.soonest_ready(self, tray: Int) -> Int? {
+  recipe = @recipes[tray]
+  wash = if @latest[tray].stage == :dirty { @now } else { @latest[tray].at }
+  washed = wash + minutes_of(@room, recipe.wash_program)
+  assembly = try earliest_start(@room, washed, recipe.assembly_minutes)
+  sterilize = try earliest_start(@room, assembly + recipe.assembly_minutes, 1)
+  sterilize + minutes_of(@room, recipe.sterilize_program) + recipe.cooling_minutes
 }
 
 // Returns a recipe's bookings that have no tray yet, in turn, unless it can no longer be made.

@@ -32,3 +32,13 @@ pub fn latest_start(room: Room, limit: Int, minutes: Int) -> Int? {
     })
     .max()
 }
+
+// Returns the first minute, from `from` on, at which someone could start a job and finish it.
+pub fn earliest_start(room: Room, from: Int, minutes: Int) -> Int? {
+  room.shifts
+    .filter_map(shift => {
+      start = max(from, shift.start)
+      if start + minutes <= home_at(room, shift) { start } else { none }
+    })
+    .min()
+}

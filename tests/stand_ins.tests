@@ -1,3 +1,4 @@
+import ./random_rooms { quiet_room }
 import ./rooms { add_instrument, add_tray, book, clamp_room, history, issues }
 import /src/report { Borrowing }
 import /src/room { Policy, Program, Room, Shift }
@@ -129,4 +130,38 @@ test "a stand-in keeps its tools from a tray whose booking comes later" {
   add_tray(edit room, "hand", :washed, without: ["saw"])
   book(edit room, "hand", 100)
   expect borrowings(room)[0] == (20, 0, 0) and issues(plan(room))[0] == (0, 0, 90)
+}
+
+test "one more dirty tray makes no booking late, and nothing is borrowed if it can be in time" {
+  set_time_limit(120s)
+  var saved_by_borrowing = 0
+  for seed in 0..1_000 {
+    for needed_at in 10..80 by 5 {
+      var room = Room { ..quiet_room(u32(seed)), bookings: [] }
+      recipe = room.recipes[0]
+      book(edit room, recipe.name, needed_at)
+      add_tray(
+        edit room,
+        recipe.name,
+        :washed,
+        without: recipe.tools.first_items(1).map(tool => tool[..]),
+      )
+      room.policy.may_borrow = true
+      without_it = plan(room)
+
+      add_tray(edit room, recipe.name, :dirty)
+      with_it = plan(room)
+      expect with_it.delays.size <= without_it.delays.size
+      if with_it.borrowings.is_empty() { continue }
+
+      cycles = [recipe.wash_program, recipe.sterilize_program].sum(name => {
+        room.programs.first_where(program => program.name == name)?.minutes else panic("no program")
+      })
+
+      expect needed_at < cycles + recipe.assembly_minutes + recipe.cooling_minutes
+      if with_it.delays.is_empty() { saved_by_borrowing += 1 }
+    }
+  }
+
+  expect saved_by_borrowing > 100
 }
