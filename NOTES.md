@@ -1,9 +1,12 @@
 # Notes
 
 ## Open questions about the spec
-- **Should a washed tray borrow when its recipe has a complete tray that's too dirty to be ready in
-  time?** Taken as no: the booking counts on the complete tray, and is late by up to one wash and
-  its queue. Borrowing would save it, but open another tray.
+- **May a stand-in lend to a tray whose booking comes after the one that it stands in for?** Taken
+  as no, or it could lose the tools that it's there to use. So a stand-in that can't be completed
+  can keep a later tray waiting, until the complete tray is out of the washer.
+- **Should a tray stand in if it can't be in time either?** Taken as yes, since the rule asks only
+  about the complete tray. So a tray may be opened for a booking that's already overdue, even when
+  the complete tray is about to leave the washer.
 
 ## Rules that must always hold
 1. A tray is issued only when it's complete, sterilized and cooled.
@@ -13,6 +16,7 @@
 5. A load holds only trays that need its program, and no more than fit in the machine.
 6. Every booking that doesn't get its tray on time is reported, with the borrowings behind the delay.
 7. Cutting a shift into touching rows changes no time, load, borrowing or delay in the report.
+8. No tray borrows for a booking while the complete tray that it counts on could still be in time.
 
 ## Other rules
 - A room is refused if a name is empty, repeated, unknown or not UTF-8, if a number is out of range
@@ -39,7 +43,13 @@
 - A tray takes spares and borrows only when that completes it, and its assembly starts at once.
 - For washing, assembly and spares, all the incomplete trays of a recipe work to the deadlines of
   its first booking that has no complete tray in the room. If there's no such booking, they leave
-  spares for every recipe that has one.
+  spares for every recipe that has one. A stand-in works to its own booking's.
+- With borrowing on, a washed, incomplete tray stands in for a booking of its recipe whose complete
+  tray is dirty or in a washer, and can't be ready in time, given the shifts, even with no queue and
+  no margin. That booking is then its own, for deadlines, spares, borrowing and lending, and its
+  borrowings name it. The complete tray keeps its deadlines until the stand-in is completed.
+- One tray stands in for one booking. The earliest booking goes first, and gets the tray that has
+  been washed longest.
 - A tray lends only to one whose booking comes before its own, and only while it's washed, packed
   or on the shelf. A sealed one isn't opened once its own deadline for washing has come.
 - A dirty tray isn't hurried so that it can lend, so a borrower can be up to `MaxWaitMinutes` later

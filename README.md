@@ -79,6 +79,8 @@ The time grows with the trays times the bookings, so four times that hospital ta
   or when one has waited `MaxWaitMinutes`.
 - **Borrowing.** An incomplete tray takes spares, apart from those that a tray needed sooner lacks.
   At its deadline for assembly it takes any spare, or borrows from the tray that's needed last.
+- **Stand-ins.** With borrowing on, if a booking's complete tray has yet to be washed and can't be
+  in time, a washed, incomplete one takes spares and borrows for that booking.
 - **Traces.** A delay lists what kept any tray of its recipe off the shelf while it waited, and
   follows each borrowing back to the first missing tool. It doesn't say that the booking would have
   been on time without them, or blame a borrowing for only lengthening a queue.
@@ -128,15 +130,17 @@ tracing relies on. If it didn't, `Plan` would return an error.
 
 **Also only tested:** that a good room is accepted; that planning ends without an error; that a
 booking is filled when it can be; which tool a booking damages; that a machine runs one load at a
-time; deadlines, staffing, and the choice of loads, spares and lenders; and the Go package.
+time; deadlines, staffing, and the choice of loads, spares, stand-ins and lenders, including rules 7
+and 8; and the Go package.
 
 Besides examples, the reports of over 8,000 random rooms are audited, and 500 of those rooms have
 numbers at their upper limits. The audit (tests/audit.tests) checks rules 1 to 6, replays every
 instrument's transfers against the bookings' damage, and works out each tray's moves and each
 delay's trace again. It also works out each tray's deadlines, and from those which tray is assembled
-next, which spares it takes, whether it may borrow, which trays were passed over for lack of a tool,
-and which go into each load. Another 1,000 rooms are planned with their shifts cut into short rows
-(rule 7).
+next, which spares it takes, whether it may borrow (rule 8), which trays were passed over for lack of
+a tool, and which go into each load. Another 1,000 rooms are planned with their shifts cut into short
+rows (rule 7).
 Random rooms with no queues or borrowing check that waiting for a full load makes no booking late,
-and that a tray which is needed much later costs no booking its tray. A Go test checks that the
+and that a tray which is needed much later costs no booking its tray. With one booking and no queues,
+they check that one more dirty tray doesn't make it late. A Go test checks that the
 records of a large hospital's month agree with each other.

@@ -20,7 +20,44 @@ fn Planner.match_needs(edit self) {
       @needs[each.tray] = @unfilled[recipe].get(rank)
       @due_for[each.tray] = @unfilled[recipe].get(if each.is_short { first_short } else { rank })
     }
+
+    if @setup.policy.may_borrow {
+      @match_stand_ins(ranked[..first_short], ranked[first_short..])
+    }
   }
+}
+
+// Gives a washed, incomplete tray to each booking in turn whose complete tray can't be in time. The
+// complete tray keeps the booking too, since the stand-in may never get its tools.
+fn Planner.match_stand_ins(edit self, complete: [Distance], others: [Distance]) {
+  var taken = 0
+  for each in complete {
+    booking = @needs[each.tray] else return
+    stand_in = others.get(taken)?.tray else return
+    if @stock.trays[stand_in].stage != :washed { return }
+
+    if @is_too_late(each.tray, booking) {
+      @needs[stand_in] = booking
+      @due_for[stand_in] = booking
+      taken += 1
+    } else if @stock.trays[each.tray].stage == :dirty {
+      // It will be too late if it's still waiting then.
+      @alarm = earliest(@alarm, @last_wash[booking].map(at => at + 1))
+    }
+  }
+}
+
+// Tests whether a tray that's dirty or in a washer has missed its last chance for a booking.
+fn Planner.is_too_late(self, position: Int, booking: Int) -> Bool {
+  tray = @stock.trays[position]
+  wash_start = match tray.stage {
+    :dirty => @stock.now
+    :washing => tray.since
+    else => return false
+  }
+
+  last_chance = @last_wash[booking] else return true
+  wash_start > last_chance
 }
 
 fn Planner.distance_from_shelf(self, position: Int) -> Distance {

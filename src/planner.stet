@@ -16,14 +16,15 @@ type Planner {
   setup: Setup,
   roster: Roster,
   deadlines: List<Deadlines>,    // For each booking.
+  last_wash: List<Int?>,         // For each booking.
   trays_of: List<List<Int>>,     // For each recipe.
   slots_of: List<List<SlotId>>,  // For each tool, every slot that it belongs in.
   stock: Stock,
   spares: Spares,
   crew: Crew,
   unfilled: List<Deque<Int>>,  // For each recipe, the bookings that have no tray yet, in turn.
-  needs: List<Int?>,           // For each tray, the booking that's counting on it.
-  due_for: List<Int?>,         // For each tray, the booking whose deadlines it works to.
+  needs: List<Int?>,  // For each tray, the booking that counts on it or that it stands in for.
+  due_for: List<Int?>,  // For each tray, the booking whose deadlines it works to.
   out: Map<Int, Int> = Map(),  // The booking of each tray that's in use.
   machines: List<MachineState>,
   unread_tests: List<UnreadTest> = [],
@@ -91,6 +92,10 @@ fn Planner.new(take setup: Setup) -> Planner {
     roster.deadlines(booking.needed_at, times, setup.policy.margin_minutes)
   })
 
+  last_wash = setup.bookings.map(booking => {
+    roster.last_wash(booking.needed_at, setup.recipes[booking.recipe].times)
+  })
+
   var trays_of = List.filled(setup.recipes.size, List<Int>())
   for position, tray in setup.trays { trays_of[tray.recipe].push(position) }
 
@@ -110,6 +115,7 @@ fn Planner.new(take setup: Setup) -> Planner {
   var planner = Planner {
     roster,
     deadlines,
+    last_wash,
     trays_of,
     slots_of,
     unfilled,

@@ -1,17 +1,19 @@
 import ./room { Room, Shift }
-import /tests/random_rooms { random_room }
+import /tests/random_rooms { random_room, short_room }
 
 test "skipping from event to event gives the same plan as looking every minute" {
   set_time_limit(120s)
   for seed in 0..300 {
-    setup = Setup.new(random_room(u32(seed)))
-    var planner = Planner.new(setup)
-    for minute in 0..2_500 {
-      planner.stock.advance(minute)
-      planner.work()
-    }
+    for room in [random_room(u32(seed)), short_room(u32(seed))] {
+      setup = Setup.new(room)
+      var planner = Planner.new(setup)
+      for minute in 0..2_500 {
+        planner.stock.advance(minute)
+        planner.work()
+      }
 
-    expect planner.finish() == run(setup)
+      expect planner.finish() == run(setup)
+    }
   }
 }
 

@@ -61,7 +61,7 @@ pub data Borrowing {
   instrument: Int,
   lender: Int,
   borrower: Int,
-  booking: Int,    // The booking that was counting on the borrower.
+  booking: Int,    // The booking that counted on the borrower, or that it stood in for.
   opened: Bool,    // The lender was sealed, so it went back to be washed.
   origin: Origin,  // Why the borrower lacked the tool, which may be an earlier borrowing.
 }

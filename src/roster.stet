@@ -50,6 +50,14 @@ pub fn Roster.deadlines(self, needed_at: Int, times: Times, margin: Int) -> Dead
   Deadlines { wash: @deadline(assembly - times.wash, 1, margin), assembly, sterilize }
 }
 
+// Returns the last minute at which a wash can start for its tray to be ready in time, with no queue
+// and no margin. Unlike a deadline, it's none if no minute is early enough.
+pub fn Roster.last_wash(self, needed_at: Int, times: Times) -> Int? {
+  sterilize = try @latest_machine_start(needed_at - times.cooling - times.sterilize)
+  assembly = try @latest_start(sterilize - times.assembly, times.assembly)
+  @latest_machine_start(assembly - times.wash)
+}
+
 // The margin is counted back from a staffed minute, or a night would swallow it.
 fn Roster.deadline(self, limit: Int, job_minutes: Int, margin: Int) -> Int {
   last_chance = @latest_start(limit, job_minutes) else return 0

@@ -148,18 +148,18 @@ test "a tray that finds a lender later in the same minute hasn't waited for the 
   room.shifts[0].start = 130
   room.shifts.push(Shift { worker: "Bo", start: 130, end: 10_000 })
   room.recipes[0].tools = ["saw"]
-  room.recipes[0].cooling_minutes = 40
+  room.recipes[0].cooling_minutes = 70
   room.recipes.push(recipe("toe", ["clamp", "saw"]))
   add_tray(edit room, "hip", :washed, without: ["saw"])
   add_tray(edit room, "knee", :washed, without: ["clamp"])
   add_tray(edit room, "toe", :washed)
   add_tray(edit room, "toe", :dirty)
-  book(edit room, "hip", 210)
+  book(edit room, "hip", 240)
   book(edit room, "knee", 200)
-  book(edit room, "toe", 205)
+  book(edit room, "toe", 235)
 
   // The hip tray is tried first, but tray 2 is needed before it. Once tray 2 has lent its clamp to
-  // the knee tray, its booking counts on tray 3 instead, so it can lend its saw too.
+  // the knee tray, its booking counts on tray 3, which can be in time, so it can lend its saw too.
   report = plan(room)
   expect report.borrowings.map(each => (each.at, each.borrower)) == [(130, 1), (130, 0)]
   expect report.delays.any(delay => delay.booking == 0 and delay.setbacks.is_empty())

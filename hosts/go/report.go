@@ -149,7 +149,7 @@ type Origin struct {
 type Borrowing struct {
 	At, Instrument   int
 	Lender, Borrower int
-	Booking          int    // The booking that was counting on the borrower.
+	Booking          int    // The booking that counted on the borrower, or that it stood in for.
 	Opened           bool   // The lender was sealed, so it went back to be washed.
 	Origin           Origin // Why the borrower lacked the tool.
 }
