@@ -137,10 +137,11 @@ Besides examples, the reports of over 8,000 random rooms are audited, and 500 of
 numbers at their upper limits. The audit (tests/audit.tests) checks rules 1 to 6, replays every
 instrument's transfers against the bookings' damage, and works out each tray's moves and each
 delay's trace again. It also works out each tray's deadlines, and from those which tray is assembled
-next, which spares it takes, whether it may borrow (rule 8), which trays were passed over for lack of
-a tool, and which go into each load. Another 1,000 rooms are planned with their shifts cut into short
-rows (rule 7).
+next, which spares it takes, whether it may borrow (rule 8), which trays were passed over for lack
+of a tool, and which go into each load. Another 1,000 rooms are planned with their shifts cut into
+short rows (rule 7).
+
 Random rooms with no queues or borrowing check that waiting for a full load makes no booking late,
-and that a tray which is needed much later costs no booking its tray. With one booking and no queues,
-they check that one more dirty tray doesn't make it late. A Go test checks that the
-records of a large hospital's month agree with each other.
+and that a tray which is needed much later costs no booking its tray. With one booking and no
+queues, they check that one more dirty tray doesn't make it late. A Go test checks that the records
+of a large hospital's month agree with each other.

@@ -23,8 +23,8 @@ type Planner {
   spares: Spares,
   crew: Crew,
   unfilled: List<Deque<Int>>,  // For each recipe, the bookings that have no tray yet, in turn.
-  needs: List<Int?>,  // For each tray, the booking that counts on it or that it stands in for.
-  due_for: List<Int?>,  // For each tray, the booking whose deadlines it works to.
+  needs: List<Int?>,           // For each tray, the booking that counts on it or it stands in for.
+  due_for: List<Int?>,         // For each tray, the booking whose deadlines it works to.
   out: Map<Int, Int> = Map(),  // The booking of each tray that's in use.
   machines: List<MachineState>,
   unread_tests: List<UnreadTest> = [],

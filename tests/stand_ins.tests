@@ -65,7 +65,7 @@ fn room_with_a_busy_washer() -> Room {
   room
 }
 
-test "a tray stands in once a queue has cost the complete one its chance, and borrows at its deadline" {
+test "a tray stands in once a queue has made the complete one late, and borrows at its deadline" {
   room = room_with_a_busy_washer()
   expect plan(room).borrowings.map(each => (each.at, each.lender, each.borrower)) == [(60, 2, 0)]
   expect issues(plan(room)) == [(1, 1, 0), (0, 0, 130)]
