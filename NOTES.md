@@ -1,12 +1,12 @@
 # Notes
 
 ## Open questions about the spec
-- **May a stand-in lend to a tray whose booking comes after the one that it stands in for?** Taken
-  as no, or it could lose the tools that it's there to use. So a stand-in that can't be completed
-  can keep a later tray waiting, until the complete tray is out of the washer.
-- **Should a tray stand in if it can't be in time either?** Taken as yes, since the rule asks only
-  about the complete tray. So a tray may be opened for a booking that's already overdue, even when
-  the complete tray is about to leave the washer.
+- **Should a delay still list only the latest late issue of each tray?** That relied on the later
+  issue's delay leading to the earlier one, which it may not if its operation waited for something
+  else. Taken as: the earlier one is then listed too, since rule 6 needs the borrowings behind it.
+- **Should a cancelled operation list what came after its cancellation?** Taken as yes, as the
+  ticket is worded. It has the setbacks of the whole of that minute, even a late issue to the next
+  in its theatre, and all the borrowings of an operation that it waited for, even later ones.
 
 ## Rules that must always hold
 1. A tray is issued only when it's complete, sterilized and cooled.
@@ -17,17 +17,40 @@
 6. Every booking that doesn't get its tray on time is reported, with the borrowings behind the delay.
 7. Cutting a shift into touching rows changes no time, load, borrowing or delay in the report.
 8. No tray borrows for a booking while the complete tray that it counts on could still be in time.
+9. A listed operation gets all its trays in one minute, from its due time to its latest start, or
+   gets none.
+10. A theatre has one operation at a time, in turn, with its turnover between them.
+11. Every late or cancelled operation is reported, with the borrowings behind it.
 
 ## Other rules
 - A room is refused if a name is empty, repeated, unknown or not UTF-8, if a number is out of range
   (at most 2,147,483,647), if a tray holds something that its recipe doesn't list, if a sterile tray
   is incomplete, if no washer or no sterilizer can take a recipe, or if one worker's shifts overlap.
-  An operation's name is only a label, so it may be empty or repeated.
-- Bookings are filled in order of time, and then as listed, with the tray that's been on the shelf
-  longest. A tray isn't issued early, and doesn't expire.
-- Each booking is for one tray, and is filled on its own: an operation doesn't wait for its other
-  trays. A tray counts as used from the minute it's issued. A late one stays out for the full booked
-  time, and moves no other booking.
+- A listed operation's bookings are those labelled with its name. It's refused if it has none, if
+  they're due at different times, or if its latest start is before they're due.
+- Any other booking is a lone one, and is filled on its own. Its label may be empty or repeated.
+- Bookings take turns in order of time, and then as listed. Each gets the tray that's been on the
+  shelf longest. A tray isn't issued early, and doesn't expire.
+- An operation's bookings share the turn of the one listed first, for issuing, counting on trays,
+  spares and lending, so no tray lends to another for the same operation. Among themselves they go
+  as listed. Deadlines count back from the booked time, however late the operation is.
+- Each booking is for one tray, which counts as used from the minute it's issued. A late one stays
+  out for the full booked time.
+- An operation starts in the first minute that it's due, its theatre is free for it, and all its
+  trays are on the shelf. Until then it holds none: a recall reaches them, and whoever can start, in
+  turn, may take them.
+- A theatre is free for an operation once every earlier one there has started or been cancelled, the
+  last to start has returned all its trays, and that one's turnover has passed.
+- An operation that can't start by its latest start is cancelled in that minute, and never sooner,
+  even if it could never start. Its bookings are never filled, and count on no tray from then on. It
+  takes no turnover, so the next may start in the same minute.
+- In each minute that an operation is due and can't start, including that of its cancellation, it
+  waits for the operation that's using its theatre (turnover included), or else the earlier one
+  whose turn it is there, or else each recipe with too few trays on the shelf for it. That's judged
+  in its turn, so a tray that's taken or opened later in the minute is missed from the next.
+- Each booking of a late or cancelled operation has a delay, with the setbacks that overlap the
+  minutes spent waiting for its recipe. The operation's borrowings are those behind all these
+  setbacks, and those of each operation that it waited for. Each of its delays lists them all.
 - A machine starts only while someone is at work, but loading takes none of their time. Unloading
   and issuing need nobody. An assembly takes one worker, and has to fit within one stretch of work.
 - One worker's shifts that touch, however they're listed, are one stretch of work: for fitting an
@@ -50,6 +73,9 @@
   borrowings name it. The complete tray keeps its deadlines until the stand-in is completed.
 - One tray stands in for one booking. The earliest booking goes first, and gets the tray that has
   been washed longest.
+- A tray stands in even if it can't be in time either, so a tray may be opened for a booking that's
+  already overdue.
+- A stand-in doesn't lend to a tray whose booking comes later, even if it can't be completed itself.
 - A tray lends only to one whose booking comes before its own, and only while it's washed, packed
   or on the shelf. A sealed one isn't opened once its own deadline for washing has come.
 - A dirty tray isn't hurried so that it can lend, so a borrower can be up to `MaxWaitMinutes` later
@@ -60,7 +86,8 @@
   bookings. Those bookings are reported as never filled.
 - The plan ends when nothing more can happen. A booking with no tray by then is reported as never
   filled, so the shifts should run past the last booking.
-- A delay lists only the latest late issue of each tray, whose own delay leads to the earlier ones.
+- A delay leaves out a tray's late issue if it has a later one of that tray whose own delay leads to
+  it. With no listed operations, that leaves only the latest.
 - A delay doesn't list a borrowing that only lengthened a queue, and may list one that made no
   difference.
 - A tray counts as waiting for a tool only if someone is free to assemble it, and there are too few
