@@ -9,6 +9,7 @@ pub data Room {
   instruments: List<Instrument> = [],
   shifts: List<Shift> = [],
   bookings: List<Booking> = [],
+  operations: List<Operation> = [],
   failed_tests: List<FailedTest> = [],
   policy: Policy = Policy {},
 }
@@ -43,13 +44,22 @@ pub data Instrument { name: Text, tool: Text, tray: Text? }
 // stretch of work.
 pub data Shift { worker: Text, start: Int, end: Int }
 
-// An operation needs one tray of a recipe, and returns it `minutes` after it's issued.
+// An operation needs one tray of a recipe, and returns it `minutes` after it's issued. If that
+// operation isn't listed, this is a lone booking, which is filled on its own.
 pub data Booking {
   operation: Text,
   recipe: Text,
   needed_at: Int,
   minutes: Int,
   damage: List<Damage> = [],  // The planner doesn't know of this until the tray comes back.
+}
+
+// It waits for the trays of all the bookings that are labelled with its name, and for its theatre.
+pub data Operation {
+  name: Text,
+  latest_start: Int,  // It's cancelled in this minute if it can't start.
+  theatre: Text? = none,
+  turnover_minutes: Int = 0,  // How long its theatre needs once its last tray has come back.
 }
 
 // One instrument is taken out of the tray when it comes back. It becomes a spare after its repair,

@@ -18,6 +18,8 @@ pub data Setup {
   tool_names: List<Text>,
   stretches: List<Stretch>,
   bookings: List<Booking>,
+  operations: List<Operation>,
+  theatre_names: List<Text>,
   policy: Policy,
 }
 
@@ -42,7 +44,21 @@ pub data Recipe {
 // `contents` has the instrument in each of the recipe's slots, or none where it's missing.
 pub data Tray { recipe: Int, condition: Condition, contents: List<Int?> }
 
-pub data Booking { recipe: Int, needed_at: Int, minutes: Int, damage: List<Damage> }
+pub data Booking {
+  operation: Int?,  // It's none for a lone booking.
+  recipe: Int,
+  needed_at: Int,
+  minutes: Int,
+  damage: List<Damage>,
+}
+
+pub data Operation {
+  bookings: List<Int>,  // As listed. There's at least one.
+  needed_at: Int,
+  latest_start: Int,
+  theatre: Int?,
+  turnover_minutes: Int,
+}
 
 pub data Damage { slot: Int, repair_minutes: Int? }
 
@@ -74,9 +90,11 @@ pub fn Setup.new(room: Room) -> Setup {
   recipes = positions("recipes", room.recipes.map(recipe => recipe.name))
   trays = positions("trays", room.trays.map(tray => tray.name))
   machines = positions("machines", room.machines.map(machine => machine.name))
+  operations = positions("operations", room.operations.map(operation => operation.name))
   _ = positions("instruments", room.instruments.map(instrument => instrument.name))
   check_shared_names(room)
   tools = number_tools(room)
+  theatres = number_theatres(room)
 
   var setup = Setup {
     program_minutes: [],
@@ -87,20 +105,24 @@ pub fn Setup.new(room: Room) -> Setup {
     tool_names: tools.keys(),
     stretches: stretch.join(room.shifts),
     bookings: [],
+    operations: [],
+    theatre_names: theatres.keys(),
     policy: room.policy,
   }
 
   setup.add_machines(room, programs)
   setup.add_recipes(room, programs, tools)
   setup.add_trays(room, recipes, trays)
-  setup.add_bookings(room, recipes, tools)
+  setup.add_bookings(room, recipes, tools, operations)
+  setup.add_operations(room, theatres)
   setup.add_failed_tests(room, machines)
   check_shifts(room.shifts)
   check_policy(room.policy)
   setup
 }
 
-// Tools and workers have no list of their own, so a blank name would quietly make a new one.
+// Tools, workers and theatres have no list of their own, so a blank name would quietly make a new
+// one.
 fn check_shared_names(room: Room) {
   if room.recipes.find_where(recipe => recipe.tools.has("")) is some(position) {
     fail Row { list: "recipes", position }.invalid("a tool has no name")
@@ -112,6 +134,10 @@ fn check_shared_names(room: Room) {
 
   if room.shifts.find_where(shift => shift.worker == "") is some(position) {
     fail Row { list: "shifts", position }.invalid("its worker has no name")
+  }
+
+  if room.operations.find_where(operation => operation.theatre == "") is some(position) {
+    fail Row { list: "operations", position }.invalid("its theatre has no name")
   }
 }
 
@@ -125,6 +151,17 @@ fn number_tools(room: Room) -> Map<Text, Int> {
 
   for instrument in room.instruments { _ = tools.get_or_insert(instrument.tool, tools.size) }
   tools
+}
+
+fn number_theatres(room: Room) -> Map<Text, Int> {
+  claim is_index(result, result.keys())
+
+  var theatres = Map<Text, Int>()
+  for operation in room.operations {
+    if operation.theatre is some(name) { _ = theatres.get_or_insert(name, theatres.size) }
+  }
+
+  theatres
 }
 
 fn Setup.add_machines(edit self, room: Room, programs: Map<Text, Int>) {
@@ -211,7 +248,13 @@ fn Setup.add_trays(edit self, room: Room, recipes: Map<Text, Int>, trays: Map<Te
   }
 }
 
-fn Setup.add_bookings(edit self, room: Room, recipes: Map<Text, Int>, tools: Map<Text, Int>) {
+fn Setup.add_bookings(
+  edit self,
+  room: Room,
+  recipes: Map<Text, Int>,
+  tools: Map<Text, Int>,
+  operations: Map<Text, Int>,
+) {
   proved require @bookings.is_empty() and is_index(recipes, room.recipes.map(recipe => recipe.name))
   claim if succeeds { has_bookings(self, room) }
 
@@ -231,10 +274,41 @@ fn Setup.add_bookings(edit self, room: Room, recipes: Map<Text, Int>, tools: Map
     }
 
     @bookings.push(Booking {
+      operation: operations.get(booking.operation),
       recipe,
       damage,
       needed_at: row.number("needed at", booking.needed_at, 0),
       minutes: row.number("minutes", booking.minutes, 1),
+    })
+  }
+}
+
+fn Setup.add_operations(edit self, room: Room, theatres: Map<Text, Int>) {
+  var bookings_of = List.filled(room.operations.size, List<Int>())
+  for position, booking in @bookings {
+    if booking.operation is some(operation) { bookings_of[operation].push(position) }
+  }
+
+  for position, given in room.operations {
+    row = Row { list: "operations", position }
+    bookings = bookings_of[position]
+    first = bookings.first() else fail row.invalid("\"{given.name}\" has no bookings")
+    needed_at = @bookings[first].needed_at
+    if bookings.any(booking => @bookings[booking].needed_at != needed_at) {
+      fail row.invalid("the bookings of \"{given.name}\" are due at different times")
+    }
+
+    latest_start = row.number("latest start", given.latest_start, 0)
+    if latest_start < needed_at {
+      fail row.invalid("the latest start of \"{given.name}\" is before it's due, at {needed_at}")
+    }
+
+    @operations.push(Operation {
+      bookings,
+      needed_at,
+      latest_start,
+      theatre: given.theatre.map(name => theatres[name]),
+      turnover_minutes: row.number("turnover minutes", given.turnover_minutes, 0),
     })
   }
 }

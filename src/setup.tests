@@ -1,4 +1,4 @@
-import /tests/rooms { add_instrument, add_tray, book, damage, fail_test, small_room }
+import /tests/rooms { add_instrument, add_operation, add_tray, book, damage, fail_test, small_room }
 
 // Returns why a good room is refused after the change.
 fn refusal(change: fn(edit Room)) -> Text {
@@ -37,7 +37,7 @@ test "a blank line in a recipe is refused, and isn't a tool that its trays will 
   expect refusal((edit r) => r.recipes[1].tools.push("")) == "recipes[1]: a tool has no name"
 }
 
-test "an instrument's tool and a shift's worker need a name, but an operation doesn't" {
+test "an instrument's tool and a shift's worker need a name, but a booking's label doesn't" {
   expect refusal((edit r) => add_instrument(edit r, "")) == "instruments[2]: its tool has no name"
   expect refusal((edit r) => r.shifts[0].worker = "") == "shifts[0]: its worker has no name"
   expect refusal((edit r) => r.bookings[0].operation = "") == "accepted"
@@ -125,4 +125,48 @@ test "a failed test names one cycle of a sterilizer" {
     fail_test(edit r, 1, 5)
     r.failed_tests[0].sterilizer = "washer"
   }) == `failed tests[0]: "washer" isn't a sterilizer`
+}
+
+// The same, for a room that also lists A, which books two trays at 50.
+fn refusal_with_a(change: fn(edit Room)) -> Text {
+  refusal((edit r) => {
+    add_operation(edit r, "A", ["hip", "knee"], 50, latest_start: 50, theatre: "1")
+    change(edit r)
+  })
+}
+
+test "a listed operation needs a name of its own, and so does its theatre" {
+  expect refusal_with_a((edit _) => {}) == "accepted"
+  expect refusal_with_a((edit r) => add_operation(edit r, "", ["hip"], 0))
+    == "operations[1]: it has no name"
+  expect refusal_with_a((edit r) => add_operation(edit r, "A", ["hip"], 50))
+    == `operations[1]: "A" is listed twice`
+  expect refusal_with_a((edit r) => r.operations[0].theatre = "")
+    == "operations[0]: its theatre has no name"
+}
+
+test "a listed operation has bookings, which are due together and by its latest start" {
+  expect refusal_with_a((edit r) => add_operation(edit r, "B", [], 0))
+    == `operations[1]: "B" has no bookings`
+  expect refusal_with_a((edit r) => r.bookings[2].needed_at = 60)
+    == `operations[0]: the bookings of "A" are due at different times`
+  expect refusal_with_a((edit r) => r.operations[0].latest_start = 49)
+    == `operations[0]: the latest start of "A" is before it's due, at 50`
+}
+
+test "lone bookings with the same label may be due at different times" {
+  expect refusal_with_a((edit r) => {
+    r.bookings[2].needed_at = 60
+    r.operations = []
+  }) == "accepted"
+}
+
+test "a listed operation's numbers have both of their limits" {
+  expect_range("operations[0]: latest start", 0, (edit r, n) => {
+    add_operation(edit r, "A", ["hip"], 0, latest_start: n)
+  })
+
+  expect_range("operations[0]: turnover minutes", 0, (edit r, n) => {
+    add_operation(edit r, "A", ["hip"], 0, turnover_minutes: n)
+  })
 }

@@ -2,7 +2,8 @@
 
 import /src/report { Report }
 import /src/room {
-  Booking, Condition, Damage, FailedTest, Instrument, Machine, Program, Recipe, Room, Shift, Tray,
+  Booking, Condition, Damage, FailedTest, Instrument, Machine, Operation, Program, Recipe, Room,
+  Shift, Tray,
 }
 
 // Has one washer, one sterilizer and one worker, but no trays. Processing a tray takes 30 minutes
@@ -64,6 +65,22 @@ pub fn add_instrument(edit room: Room, tool: Str, tray: Text? = none) {
 
 pub fn book(edit room: Room, recipe: Str, needed_at: Int, minutes: Int = 60) {
   room.bookings.push(Booking { operation: "op {room.bookings.size}", recipe, needed_at, minutes })
+}
+
+// Lists an operation, and books a tray of each recipe for it.
+pub fn add_operation(
+  edit room: Room,
+  name: Str,
+  recipes: [Str],
+  needed_at: Int,
+  latest_start: Int = 1_000,
+  theatre: Text? = none,
+  turnover_minutes: Int = 0,
+) {
+  room.operations.push(Operation { name, latest_start, theatre, turnover_minutes })
+  for recipe in recipes {
+    room.bookings.push(Booking { operation: name, recipe, needed_at, minutes: 60 })
+  }
 }
 
 // Has the latest booking damage a tool.

@@ -10,6 +10,7 @@ type Room struct {
 	Instruments []Instrument
 	Shifts      []Shift
 	Bookings    []Booking
+	Operations  []Operation
 	FailedTests []FailedTest
 	Policy      Policy
 }
@@ -73,13 +74,23 @@ type Shift struct {
 	Start, End int
 }
 
-// A Booking needs one tray of a recipe, and returns it Minutes after it's issued.
+// A Booking needs one tray of a recipe, and returns it Minutes after it's issued. If its
+// Operation isn't listed in the Room, it's a lone booking, which is filled on its own.
 type Booking struct {
 	Operation string
 	Recipe    string
 	NeededAt  int
 	Minutes   int
 	Damage    []Damage // The planner doesn't know of this until the tray comes back.
+}
+
+// An Operation waits for the trays of all the bookings that are labelled with its Name, and for its
+// Theatre. Those bookings have to be due at the same time.
+type Operation struct {
+	Name            string
+	LatestStart     int    // It's cancelled in this minute if it can't start.
+	Theatre         string // Any name, or empty for none.
+	TurnoverMinutes int    // How long its theatre needs once its last tray has come back.
 }
 
 // Damage takes one instrument out of a tray when it comes back.

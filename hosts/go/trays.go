@@ -88,6 +88,7 @@ func (e *encoder) room(room Room) (out C.trays_Room) {
 	out.instruments.data, out.instruments.size = encodeRecords(e, "instruments", room.Instruments, e.instrument)
 	out.shifts.data, out.shifts.size = encodeRecords(e, "shifts", room.Shifts, e.shift)
 	out.bookings.data, out.bookings.size = encodeRecords(e, "bookings", room.Bookings, e.booking)
+	out.operations.data, out.operations.size = encodeRecords(e, "operations", room.Operations, e.operation)
 	out.failed_tests.data, out.failed_tests.size = encodeRecords(e, "failed tests", room.FailedTests, e.failedTest)
 	out.policy = C.trays_Policy{
 		fill_percent:     C.int64_t(room.Policy.FillPercent),
@@ -154,6 +155,15 @@ func (e *encoder) booking(b Booking) C.trays_Booking {
 	}
 	out.damage.data, out.damage.size = encodeAll(e, b.Damage, e.damage)
 	return out
+}
+
+func (e *encoder) operation(o Operation) C.trays_Operation {
+	return C.trays_Operation{
+		name:             e.text(o.Name),
+		latest_start:     C.int64_t(o.LatestStart),
+		theatre:          C.trays_TextOrNone{is_some: o.Theatre != "", value: e.text(o.Theatre)},
+		turnover_minutes: C.int64_t(o.TurnoverMinutes),
+	}
 }
 
 func (e *encoder) damage(d Damage) C.trays_Damage {

@@ -137,10 +137,11 @@ func TestEveryMalformedValueNamesItsRecord(t *testing.T) {
 	room := roomShortOfAClamp()
 	room.Bookings[1].Damage = []Damage{{Tool: "clamp"}}
 	room.FailedTests = []FailedTest{{"S", 1, 0}, {"S", 2, 0}}
+	room.Operations = []Operation{{"op 1", 1000, "", 0}, {"op 2", 1000, "1", 0}}
 	lists := map[string]any{
 		"programs": room.Programs, "machines": room.Machines, "recipes": room.Recipes,
 		"trays": room.Trays, "instruments": room.Instruments, "shifts": room.Shifts,
-		"bookings": room.Bookings, "failed tests": room.FailedTests,
+		"bookings": room.Bookings, "operations": room.Operations, "failed tests": room.FailedTests,
 	}
 	for list, records := range lists {
 		for position, record := range reflect.ValueOf(records).Seq2() {
