@@ -2,50 +2,82 @@
 
 part of trace
 
-// `delay_of` has each booking's position in `delays`.
-type Tracer { delays: List<Delay> = [], delay_of: Map<Int, Int> = Map(), marks: Marks }
-  claim every booking, at in @delay_of { 0 <= at < @delays.size and @delays[at].booking == booking }
-  claim every at, delay in @delays { @delay_of.get(delay.booking) == at }
-
-fn Tracer.add(edit self, take delay: Delay, borrowings: [Borrowing]) {
-  require not @delay_of.has(delay.booking)
-  claim @delays.size == old @delays.size + 1
-  claim every at, earlier in old @delays { @delays[at] == earlier }
-  claim @delays.last() is some(added)
-    and added.booking == delay.booking
-    and added.issue == delay.issue
-    and added.setbacks == delay.setbacks
-    and is_traced(added, old @delays, borrowings)
-
-  var leads = List<Int>()
-  for done, setback in delay.setbacks {
-    invariant every number: Int {
-      leads.has(number) == is_lead(number, delay.setbacks[..done], @delays)
-    }
-
-    leads.append(@leads(setback.cause))
+// Fills in each delay's borrowings. A late issue passes its booking's on to the delays that list
+// it, which may come in any order, so each borrowing is followed forward to all that it held up.
+pub fn add_borrowings(edit report: Report, setup: Setup) {
+  // Without this, a ring of borrowings could each be listed for leading to the next.
+  require every number, borrowing in report.borrowings {
+    if borrowing.origin is :lent(earlier) { earlier < number }
   }
 
-  found = @marks.follow(leads, borrowings)
-  @delay_of[delay.booking] = @delays.size
-  @delays.push(Delay { ..delay, borrowings: found })
+  claim are_all_traced(report)
+
+  links = Links.new(report, setup)
+  var leads = List.filled(setup.bookings.size, List<Int>())
+  var reached = Marks.new(setup.bookings.size)
+  for number, hit in links.hit {
+    for booking in reached.spread(hit, links.heirs) { leads[booking].push(number) }
+  }
+
+  var seen = Marks.new(report.borrowings.size)
+  for edit delay in report.delays {
+    delay.borrowings = seen.follow(leads[delay.booking], report.borrowings)
+  }
 }
 
-// Returns the borrowings that a cause points to.
-fn Tracer.leads(self, cause: Cause) -> List<Int> {
-  claim every number: Int { result.has(number) == points_to(cause, number, @delays) }
+type Links {
+  hit: List<List<Int>>,    // For each borrowing, the bookings with a setback that points to it.
+  heirs: List<List<Int>>,  // For each booking, those that take on its borrowings.
+}
 
+fn Links.new(report: Report, setup: Setup) -> Links {
+  var links = Links {
+    hit: List.filled(report.borrowings.size, List<Int>()),
+    heirs: List.filled(setup.bookings.size, List<Int>()),
+  }
+
+  for delay in report.delays {
+    for setback in delay.setbacks { links.add(delay.booking, setback.cause) }
+  }
+
+  links
+}
+
+fn Links.add(edit self, booking: Int, cause: Cause) {
   match cause {
-    :lacked(shortage) => if shortage.origin is :lent(borrowing) { [borrowing] } else { [] }
-    :opened(borrowing) => [borrowing]
-    :recalled(_) => []
-    :issued_late(booking) => @delays[@delay_of[booking]].borrowings
+    :lacked(shortage) => if shortage.origin is :lent(borrowing) { @hit[borrowing].push(booking) }
+    :opened(borrowing) => @hit[borrowing].push(booking)
+    :recalled(_) => {}
+    :issued_late(other) => @heirs[other].push(booking)
   }
 }
 
-// For each borrowing, `seen_in` has the latest search that reached it, which saves clearing a set.
+// For each item, `seen_in` has the latest search that reached it, which saves clearing a set.
 type Marks { searches: Int = 0, seen_in: List<Int> }
   claim every search in @seen_in { search <= @searches }
+
+fn Marks.new(count: Size) -> Marks { Marks { seen_in: List.filled(count, 0) } }
+
+// Returns the bookings that were hit, their heirs, the heirs of those, and so on.
+fn Marks.spread(edit self, hit: [Int], heirs: [List<Int>]) -> List<Int> {
+  @searches += 1
+  var found = List<Int>(), done = 0
+  @add_unseen(edit found, hit)
+  while found.get(done) is some(booking) {
+    @add_unseen(edit found, heirs[booking])
+    done += 1
+  }
+
+  found
+}
+
+fn Marks.add_unseen(edit self, edit found: List<Int>, items: [Int]) {
+  for item in items {
+    if @seen_in[item] == @searches { continue }
+    @seen_in[item] = @searches
+    found.push(item)
+  }
+}
 
 // Returns the leads and every borrowing before them, from first to last.
 fn Marks.follow(edit self, leads: [Int], borrowings: [Borrowing]) -> List<Int> {
@@ -87,31 +119,64 @@ fn Marks.follow(edit self, leads: [Int], borrowings: [Borrowing]) -> List<Int> {
   found
 }
 
-pub spec fn are_all_traced(delays: [Delay], borrowings: [Borrowing]) -> Bool {
-  every at, delay in delays { is_traced(delay, delays[..at], borrowings) }
-}
-
-// A delay lists the borrowings that its setbacks point to, those that led to them, and no others.
-spec fn is_traced(delay: Delay, earlier: [Delay], borrowings: [Borrowing]) -> Bool {
-  every number: Int {
-    delay.borrowings.has(number)
-      == (is_lead(number, delay.setbacks, earlier)
-        or led_to_any(number, delay.borrowings, borrowings))
+// `held_up` has, for each borrowing, the bookings that it leads to.
+pub spec fn are_all_traced(report: Report) -> Bool {
+  any held_up: List<List<Int>> {
+    held_up.size == report.borrowings.size
+      and (every number, bookings in held_up { is_spread(bookings, number, report) })
+      and every delay in report.delays {
+        is_traced(delay.borrowings, delay.booking, held_up, report.borrowings)
+      }
   }
 }
 
-spec fn is_lead(number: Int, setbacks: [Setback], earlier: [Delay]) -> Bool {
-  any setback in setbacks { points_to(setback.cause, number, earlier) }
+// It lists the borrowings that held the booking up, those that led to them, and no others.
+spec fn is_traced(
+  listed: [Int],
+  booking: Int,
+  held_up: [List<Int>],
+  borrowings: [Borrowing],
+) -> Bool {
+  every number: Int {
+    listed.has(number)
+      == (held_up.get(number) is some(bookings) and bookings.has(booking)
+        or led_to_any(number, listed, borrowings))
+  }
 }
 
-spec fn points_to(cause: Cause, number: Int, earlier: [Delay]) -> Bool {
+// A borrowing holds up the bookings that it hit, and their heirs. Each has to owe its place to an
+// earlier one, so that a ring of delays can't list a borrowing just because the next one does.
+spec fn is_spread(held_up: [Int], number: Int, report: Report) -> Bool {
+  is_none_missed = every booking: Int {
+    if is_reached(booking, number, held_up, report) { held_up.has(booking) }
+  }
+
+  is_none_missed
+    and every i, booking in held_up { is_reached(booking, number, held_up[..i], report) }
+}
+
+spec fn is_reached(booking: Int, number: Int, others: [Int], report: Report) -> Bool {
+  is_hit(booking, number, report) or any other in others { is_heir(booking, other, report) }
+}
+
+spec fn is_hit(booking: Int, number: Int, report: Report) -> Bool {
+  any delay in report.delays {
+    delay.booking == booking and any setback in delay.setbacks { points_to(setback.cause, number) }
+  }
+}
+
+spec fn is_heir(booking: Int, other: Int, report: Report) -> Bool {
+  any delay in report.delays {
+    delay.booking == booking
+      and any setback in delay.setbacks { setback.cause is :issued_late(late) and late == other }
+  }
+}
+
+spec fn points_to(cause: Cause, number: Int) -> Bool {
   match cause {
     :lacked(shortage) => shortage.origin is :lent(borrowing) and borrowing == number
     :opened(borrowing) => borrowing == number
-    :recalled(_) => false
-    :issued_late(booking) => any delay in earlier {
-      delay.booking == booking and delay.borrowings.has(number)
-    }
+    :recalled(_) | :issued_late(_) => false
   }
 }
 

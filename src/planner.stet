@@ -58,7 +58,7 @@ pub spec fn keeps_rules(report: Report, setup: Setup) -> Bool {
     and report.loads.all(load => is_compatible(load, setup))
     and report.issues.all(issue => is_as_booked(issue, setup))
     and trace.are_all_late_listed(report.delays, setup, report.issues)
-    and trace.are_all_traced(report.delays, report.borrowings)
+    and trace.are_all_traced(report)
 }
 
 // An operation never gets the wrong kind of tray, nor gets one before it's due.
@@ -218,13 +218,16 @@ fn Planner.next_event(self) -> Int? {
 fn Planner.finish(self) -> Report {
   claim keeps_rules(result, @setup)
 
-  Report {
+  var report = Report {
     ..@report,
-    delays: trace.delays(@setup, @setbacks, @report.issues, @report.borrowings),
+    delays: trace.delays(@setup, @setbacks, @report.issues),
     moves: @stock.moves,
     transfers: @stock.transfers,
     places: @stock.places,
   }
+
+  trace.add_borrowings(edit report, @setup)
+  report
 }
 
 fn Planner.recipe_of(self, tray: Int) -> read Recipe { @setup.recipes[@setup.trays[tray].recipe] }

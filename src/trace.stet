@@ -5,7 +5,7 @@
 
 part window, blame
 
-import ./report { Borrowing, Cause, Delay, Issue, Setback }
+import ./report { Borrowing, Cause, Delay, Issue, Report, Setback }
 import ./setup { Setup }
 
 // A setback counts until its tray is next on the shelf.
@@ -29,41 +29,29 @@ pub fn SetbackLog.reach_shelf(edit self, at: Int, tray: Int) {
   for entry in replace(edit @open[tray], []) { @entries[entry].until = at }
 }
 
-pub fn delays(
-  setup: Setup,
-  log: SetbackLog,
-  issues: [Issue],
-  borrowings: [Borrowing],
-) -> List<Delay> {
-  // Without this, a ring of borrowings could each be listed for leading to the next.
-  require every number, borrowing in borrowings {
-    if borrowing.origin is :lent(earlier) { earlier < number }
-  }
-
+// Leaves each delay's borrowings for `add_borrowings`.
+pub fn delays(setup: Setup, log: SetbackLog, issues: [Issue]) -> List<Delay> {
   claim are_all_late_listed(result, setup, issues)
   claim every delay in result { has_its_setbacks(delay, setup, log.entries) }
-  claim are_all_traced(result, borrowings)
 
   var windows = log.by_recipe(setup).map(entries => Window.new(entries))
   issue_of = Map.of(issues, issue => (issue.booking, issue))
-  var tracer = Tracer { marks: Marks { seen_in: List.filled(borrowings.size, 0) } }
+  var found = List<Delay>()
   turns = setup.bookings_in_turn()
   for done, booking in turns {
-    invariant every b in turns[..done] {
-      is_on_time(b, setup, issues) or is_listed(b, tracer.delays)
-    }
+    invariant every b in turns[..done] { is_on_time(b, setup, issues) or is_listed(b, found) }
 
-    invariant every delay in tracer.delays { is_late(delay, setup, issues) }
+    invariant every delay in found { is_late(delay, setup, issues) }
 
     needed_at = setup.bookings[booking].needed_at
     issue: Issue? = issue_of.get(booking)
     if issue?.at == needed_at { continue }
     end = issue?.at else Int.max_value()
     setbacks = windows[setup.bookings[booking].recipe].slide_to(needed_at, end)
-    tracer.add(Delay { booking, issue, setbacks, borrowings: [] }, borrowings)
+    found.push(Delay { booking, issue, setbacks, borrowings: [] })
   }
 
-  take tracer.delays
+  found
 }
 
 // Each booking is either on time or has one delay, which gives the issue that it got, if any.
