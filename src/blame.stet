@@ -2,15 +2,16 @@
 
 part of trace
 
-// Fills in each delay's borrowings. A late issue passes its booking's on to the delays that list
-// it, which may come in any order, so each borrowing is followed forward to all that it held up.
+// Fills in the borrowings of each delay and outcome. A late issue passes its booking's on to the
+// delays that list it, which may come in any order, so each borrowing is followed forward to all
+// that it held up. In this file, an operation's first booking stands for all of them.
 pub fn add_borrowings(edit report: Report, setup: Setup) {
   // Without this, a ring of borrowings could each be listed for leading to the next.
   require every number, borrowing in report.borrowings {
     if borrowing.origin is :lent(earlier) { earlier < number }
   }
 
-  claim are_all_traced(report)
+  claim are_all_traced(report, setup)
 
   links = Links.new(report, setup)
   var leads = List.filled(setup.bookings.size, List<Int>())
@@ -21,7 +22,11 @@ pub fn add_borrowings(edit report: Report, setup: Setup) {
 
   var seen = Marks.new(report.borrowings.size)
   for edit delay in report.delays {
-    delay.borrowings = seen.follow(leads[delay.booking], report.borrowings)
+    delay.borrowings = seen.follow(leads[setup.first_of(delay.booking)], report.borrowings)
+  }
+
+  for operation, given in setup.operations {
+    report.outcomes[operation].borrowings = seen.follow(leads[given.bookings[0]], report.borrowings)
   }
 }
 
@@ -37,18 +42,20 @@ fn Links.new(report: Report, setup: Setup) -> Links {
   }
 
   for delay in report.delays {
-    for setback in delay.setbacks { links.add(delay.booking, setback.cause) }
+    for setback in delay.setbacks {
+      links.add(setup.first_of(delay.booking), setback.cause, setup)
+    }
   }
 
   links
 }
 
-fn Links.add(edit self, booking: Int, cause: Cause) {
+fn Links.add(edit self, booking: Int, cause: Cause, setup: Setup) {
   match cause {
     :lacked(shortage) => if shortage.origin is :lent(borrowing) { @hit[borrowing].push(booking) }
     :opened(borrowing) => @hit[borrowing].push(booking)
     :recalled(_) => {}
-    :issued_late(other) => @heirs[other].push(booking)
+    :issued_late(other) => @heirs[setup.first_of(other)].push(booking)
   }
 }
 
@@ -120,12 +127,16 @@ fn Marks.follow(edit self, leads: [Int], borrowings: [Borrowing]) -> List<Int> {
 }
 
 // `held_up` has, for each borrowing, the bookings that it leads to.
-pub spec fn are_all_traced(report: Report) -> Bool {
+pub spec fn are_all_traced(report: Report, setup: Setup) -> Bool {
   any held_up: List<List<Int>> {
     held_up.size == report.borrowings.size
-      and (every number, bookings in held_up { is_spread(bookings, number, report) })
-      and every delay in report.delays {
-        is_traced(delay.borrowings, delay.booking, held_up, report.borrowings)
+      and (every number, bookings in held_up { is_spread(bookings, number, report, setup) })
+      and (every delay in report.delays {
+        is_traced(delay.borrowings, setup.first_of(delay.booking), held_up, report.borrowings)
+      })
+      and every operation, given in setup.operations {
+        report.outcomes.get(operation) is some(outcome)
+          and is_traced(outcome.borrowings, given.bookings[0], held_up, report.borrowings)
       }
   }
 }
@@ -146,29 +157,32 @@ spec fn is_traced(
 
 // A borrowing holds up the bookings that it hit, and their heirs. Each has to owe its place to an
 // earlier one, so that a ring of delays can't list a borrowing just because the next one does.
-spec fn is_spread(held_up: [Int], number: Int, report: Report) -> Bool {
+spec fn is_spread(held_up: [Int], number: Int, report: Report, setup: Setup) -> Bool {
   is_none_missed = every booking: Int {
-    if is_reached(booking, number, held_up, report) { held_up.has(booking) }
+    if is_reached(booking, number, held_up, report, setup) { held_up.has(booking) }
   }
 
   is_none_missed
-    and every i, booking in held_up { is_reached(booking, number, held_up[..i], report) }
+    and every i, booking in held_up { is_reached(booking, number, held_up[..i], report, setup) }
 }
 
-spec fn is_reached(booking: Int, number: Int, others: [Int], report: Report) -> Bool {
-  is_hit(booking, number, report) or any other in others { is_heir(booking, other, report) }
+spec fn is_reached(booking: Int, number: Int, others: [Int], report: Report, setup: Setup) -> Bool {
+  is_hit(booking, number, report, setup)
+    or any other in others { is_heir(booking, other, report, setup) }
 }
 
-spec fn is_hit(booking: Int, number: Int, report: Report) -> Bool {
+spec fn is_hit(booking: Int, number: Int, report: Report, setup: Setup) -> Bool {
   any delay in report.delays {
-    delay.booking == booking and any setback in delay.setbacks { points_to(setback.cause, number) }
+    setup.first_of(delay.booking) == booking
+      and any setback in delay.setbacks { points_to(setback.cause, number) }
   }
 }
 
-spec fn is_heir(booking: Int, other: Int, report: Report) -> Bool {
+spec fn is_heir(booking: Int, other: Int, report: Report, setup: Setup) -> Bool {
   any delay in report.delays {
-    delay.booking == booking
-      and any setback in delay.setbacks { setback.cause is :issued_late(late) and late == other }
+    setup.first_of(delay.booking) == booking and any setback in delay.setbacks {
+      setback.cause is :issued_late(late) and setup.first_of(late) == other
+    }
   }
 }
 

@@ -103,6 +103,7 @@ fn Planner.drop_hopeless_bookings(edit self) {
   for position, recipe in @setup.recipes {
     if recipe.tools.any(tool => recipe.tools.count(each => each == tool) > owned[tool]) {
       @unfilled[position].clear()
+      @lone[position].clear()
     }
   }
 }

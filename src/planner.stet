@@ -1,13 +1,14 @@
 // Runs the supply room from one event to the next, until nothing more can happen.
 
-part needs, machines, bench, borrowing
+part issuing, needs, machines, bench, borrowing
 
+import ./agenda { Agenda }
 import ./crew { Crew }
 import ./loading { Batch, Candidate, Reason }
-import ./report { Assembly, Borrowing, Issue, Load, Recall, Report, Shortage }
+import ./report { Assembly, Borrowing, Holdup, Issue, Load, Recall, Report, Shortage }
 import ./room { MachineKind }
 import ./roster { Deadlines, Roster }
-import ./setup { Recipe, Setup }
+import ./setup { Operation, Recipe, Setup }
 import ./spares { Spares }
 import ./stock { Loan, Origin, Place, SlotId, Stage, Stock }
 import ./trace { SetbackLog }
@@ -19,10 +20,13 @@ type Planner {
   last_wash: List<Int?>,         // For each booking.
   trays_of: List<List<Int>>,     // For each recipe.
   slots_of: List<List<SlotId>>,  // For each tool, every slot that it belongs in.
+  wants: List<List<Want>>,       // For each operation.
   stock: Stock,
   spares: Spares,
   crew: Crew,
+  agenda: Agenda,
   unfilled: List<Deque<Int>>,  // For each recipe, the bookings that have no tray yet, in turn.
+  lone: List<Deque<Int>>,      // For each recipe, those of them that belong to no operation.
   needs: List<Int?>,           // For each tray, the booking that counts on it or it stands in for.
   due_for: List<Int?>,         // For each tray, the booking whose deadlines it works to.
   out: Map<Int, Int> = Map(),  // The booking of each tray that's in use.
@@ -38,7 +42,7 @@ type Planner {
   claim every recipe, trays in @trays_of {
     every tray in trays { @setup.trays.get(tray)?.recipe == recipe }
   }
-  claim every recipe, bookings in @unfilled {
+  claim every recipe, bookings in @lone {
     bookings.all(booking => @setup.bookings.get(booking)?.recipe == recipe)
   }
 
@@ -58,7 +62,7 @@ pub spec fn keeps_rules(report: Report, setup: Setup) -> Bool {
     and report.loads.all(load => is_compatible(load, setup))
     and report.issues.all(issue => is_as_booked(issue, setup))
     and trace.are_all_late_listed(report.delays, setup, report.issues)
-    and trace.are_all_traced(report)
+    and trace.are_all_traced(report, setup)
 }
 
 // An operation never gets the wrong kind of tray, nor gets one before it's due.
@@ -118,10 +122,13 @@ fn Planner.new(take setup: Setup) -> Planner {
     last_wash,
     trays_of,
     slots_of,
+    wants: setup.operations.map(operation => wants_of(operation, setup)),
+    lone: unfilled.map(all => all.filter(booking => setup.bookings[booking].operation is none)),
     unfilled,
     spares: Spares.new(setup, stock.places),
     stock,
     crew: Crew.new(setup.stretches),
+    agenda: Agenda.new(setup.operations),
     needs: List<Int?>.filled(setup.trays.size, none),
     due_for: List<Int?>.filled(setup.trays.size, none),
     machines: List.filled(setup.machines.size, MachineState {}),
@@ -177,50 +184,28 @@ fn Planner.take_back(edit self, tray: Int) {
   }
 }
 
-// Gives each booking that's due the tray that has been on the shelf longest.
-fn Planner.issue_trays(edit self) {
-  now = @stock.now
-  for recipe in 0..@unfilled.size {
-    while @unfilled[recipe].first() is some(booking) and @setup.bookings[booking].needed_at <= now {
-      invariant every issue in @report.issues { is_as_booked(issue, @setup) }
-      invariant every each, bookings in @unfilled {
-        bookings.all(b => @setup.bookings.get(b)?.recipe == each)
-      }
-
-      shelf = @trays_of[recipe].filter(tray => @stock.trays[tray].stage == :ready)
-      tray = shelf.min_by(tray => @stock.trays[tray].since) else break
-      @stock.issue(tray, @setup.bookings[booking].minutes)
-      @out[tray] = booking
-      @report.issues.push(Issue { booking, tray, at: now, load: @stock.trays[tray].load })
-      if now > @setup.bookings[booking].needed_at {
-        @setbacks.note(now, tray, :issued_late(booking))
-      }
-
-      spec before = @unfilled[recipe]
-      @unfilled[recipe].pop_front()
-      prove every i in 0..@unfilled[recipe].size { @unfilled[recipe][i] == before[i + 1] }
-    }
-  }
-}
-
 fn Planner.next_event(self) -> Int? {
   var next = earliest(@alarm, earliest(@crew.next_arrival(), @spares.next_return()))
   for tray in @stock.trays { next = earliest(next, tray.busy_until()) }
   for unread in @unread_tests { next = earliest(next, unread.at) }
-  for bookings in @unfilled {
+  for bookings in @lone {
     needed_at = @setup.bookings[bookings.first() else continue].needed_at
     if needed_at > @stock.now { next = earliest(next, needed_at) }
   }
 
-  next
+  // A tray may have left the shelf after an operation's turn, which changes what it's waiting for.
+  if @stock.moves.last()?.at == @stock.now and @agenda.is_any_waiting() { return @stock.now + 1 }
+  earliest(next, @agenda.next_event())
 }
 
 fn Planner.finish(self) -> Report {
   claim keeps_rules(result, @setup)
 
+  outcomes = @agenda.finish()
   var report = Report {
     ..@report,
-    delays: trace.delays(@setup, @setbacks, @report.issues),
+    delays: trace.delays(@setup, @setbacks, @report.issues, outcomes),
+    outcomes,
     moves: @stock.moves,
     transfers: @stock.transfers,
     places: @stock.places,

@@ -1,13 +1,14 @@
-// What the caller gets back. A tray, machine, program, shift, booking or instrument is given by its
-// position in the Room's list, and a load, borrowing or recall by its position here. Events are in
-// order of time.
+// What the caller gets back. A tray, machine, program, shift, booking, operation, recipe or
+// instrument is given by its position in the Room's list, and a load, borrowing or recall by its
+// position here. Events are in order of time.
 
 import ./loading { Reason }
 import ./stock { Move, Origin, Place, Transfer }
 
 pub data Report {
   delays: List<Delay> = [],  // In the order that their trays were needed.
-  moves: List<Move> = [],    // Every change of stage, beginning with each tray's stage at minute 0.
+  outcomes: List<Outcome> = [],  // For each listed operation.
+  moves: List<Move> = [],  // Every change of stage, beginning with each tray's stage at minute 0.
   loads: List<Load> = [],
   assemblies: List<Assembly> = [],
   issues: List<Issue> = [],
@@ -21,12 +22,30 @@ pub data Report {
 pub data Delay {
   booking: Int,
   issue: Issue?,
-  // What was keeping the recipe's trays off the shelf while it waited. If there's none, any trays
-  // that it has were in use, in processing, or waiting for a machine or a worker.
+  // What was keeping the recipe's trays off the shelf while it waited for one. If there's none,
+  // it waited for something else, or any trays that it has were in use, in processing, or waiting
+  // for a machine or a worker.
   setbacks: List<Setback>,
-  // The borrowings behind those setbacks, and all that led to them, from first to last.
+  // The borrowings behind those setbacks, and all that led to them, from first to last. For a
+  // booking of a listed operation, they're all of that operation's.
   borrowings: List<Int>,
 }
+
+// When a listed operation started or was cancelled.
+pub data Outcome {
+  at: Int,
+  is_cancelled: Bool = false,
+  // Together they cover each minute that it was due and couldn't start, in order.
+  waits: List<Wait>,
+  // The borrowings behind its delays' setbacks, from first to last.
+  borrowings: List<Int> = [],
+}
+
+// An operation couldn't start from `start` until just before `end`.
+pub data Wait { start: Int, end: Int, holdup: Holdup }
+
+pub type Holdup =
+  | recipes(List<Int>)  // Each of these had too few trays on the shelf for it.
 
 pub data Setback { at: Int, tray: Int, cause: Cause }
 

@@ -53,12 +53,12 @@ pub data Booking {
 }
 
 pub data Operation {
-  bookings: List<Int>,  // As listed. There's at least one.
+  bookings: List<Int>,  // As listed.
   needed_at: Int,
   latest_start: Int,
   theatre: Int?,
   turnover_minutes: Int,
-}
+} where not bookings.is_empty()
 
 pub data Damage { slot: Int, repair_minutes: Int? }
 
@@ -73,8 +73,18 @@ pub fn Machine.accepts(self, recipe: Recipe) -> Bool {
   recipe.size <= @capacity and @programs.has(recipe.program(@kind))
 }
 
-// Bookings are served in order of time, and then in the order that they were listed.
-pub fn Setup.turn(self, booking: Int) -> (Int, Int) { (@bookings[booking].needed_at, booking) }
+// Bookings are served in order of time, and then in the order that they were listed. Those of one
+// operation share a turn.
+pub fn Setup.turn(self, booking: Int) -> (Int, Int) {
+  (@bookings[booking].needed_at, @first_of(booking))
+}
+
+pub fn Operation.turn(self) -> (Int, Int) { (@needed_at, @bookings[0]) }
+
+// Returns the first booking of the same operation, which stands for it. A lone one is its own.
+pub fn Setup.first_of(self, booking: Int) -> Int {
+  @operations[@bookings[booking].operation else return booking].bookings[0]
+}
 
 pub fn Setup.bookings_in_turn(self) -> List<Int> {
   claim every booking in 0..@bookings.size { result.has(booking) }

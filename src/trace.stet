@@ -5,8 +5,8 @@
 
 part window, blame
 
-import ./report { Borrowing, Cause, Delay, Issue, Report, Setback }
-import ./setup { Setup }
+import ./report { Borrowing, Cause, Delay, Issue, Outcome, Report, Setback }
+import ./setup { Booking, Setup }
 
 // A setback counts until its tray is next on the shelf.
 type Entry { setback: Setback, until: Int? = none }
@@ -30,9 +30,9 @@ pub fn SetbackLog.reach_shelf(edit self, at: Int, tray: Int) {
 }
 
 // Leaves each delay's borrowings for `add_borrowings`.
-pub fn delays(setup: Setup, log: SetbackLog, issues: [Issue]) -> List<Delay> {
+pub fn delays(setup: Setup, log: SetbackLog, issues: [Issue], outcomes: [Outcome]) -> List<Delay> {
   claim are_all_late_listed(result, setup, issues)
-  claim every delay in result { has_its_setbacks(delay, setup, log.entries) }
+  claim every delay in result { has_its_setbacks(delay, setup, log.entries, outcomes) }
 
   var windows = log.by_recipe(setup).map(entries => Window.new(entries))
   issue_of = Map.of(issues, issue => (issue.booking, issue))
@@ -43,15 +43,27 @@ pub fn delays(setup: Setup, log: SetbackLog, issues: [Issue]) -> List<Delay> {
 
     invariant every delay in found { is_late(delay, setup, issues) }
 
-    needed_at = setup.bookings[booking].needed_at
+    Booking { operation, recipe, needed_at, .. } = setup.bookings[booking]
     issue: Issue? = issue_of.get(booking)
     if issue?.at == needed_at { continue }
-    end = issue?.at else Int.max_value()
-    setbacks = windows[setup.bookings[booking].recipe].slide_to(needed_at, end)
+    setbacks = if operation is some(listed) {
+      setbacks_during(windows[recipe].entries, spans_waiting_for(recipe, outcomes[listed]))
+    } else {
+      windows[recipe].slide_to(needed_at, issue?.at else Int.max_value())
+    }
+
     found.push(Delay { booking, issue, setbacks, borrowings: [] })
   }
 
   found
+}
+
+fn spans_waiting_for(recipe: Int, outcome: Outcome) -> List<Span> {
+  outcome.waits
+    .filter(wait => match wait.holdup {
+      :recipes(recipes) => recipes.has(recipe)
+    })
+    .map(wait => Span { start: wait.start, end: wait.end })
 }
 
 // Each booking is either on time or has one delay, which gives the issue that it got, if any.
@@ -84,10 +96,15 @@ spec fn is_late(delay: Delay, setup: Setup, issues: [Issue]) -> Bool {
     }
 }
 
-spec fn has_its_setbacks(delay: Delay, setup: Setup, entries: [Entry]) -> Bool {
+spec fn has_its_setbacks(delay: Delay, setup: Setup, all: [Entry], outcomes: [Outcome]) -> Bool {
   booking = setup.bookings.get(delay.booking) else return false
-  end = delay.issue?.at else Int.max_value()
-  are_during(delay.setbacks, of_recipe(entries, setup, booking.recipe), booking.needed_at, end)
+  entries = of_recipe(all, setup, booking.recipe)
+  if booking.operation is some(operation) {
+    outcomes.get(operation) is some(outcome)
+      and are_during_any(delay.setbacks, entries, spans_waiting_for(booking.recipe, outcome))
+  } else {
+    are_during(delay.setbacks, entries, booking.needed_at, delay.issue?.at else Int.max_value())
+  }
 }
 
 spec fn of_recipe(entries: [Entry], setup: Setup, recipe: Int) -> [Entry] {

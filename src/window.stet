@@ -2,8 +2,11 @@
 
 part of trace
 
+// The minutes from `start` until just before `end`.
+type Span { start: Int, end: Int }
+
 // One recipe's setbacks in order of time, and those among them that overlap the latest wait. Its
-// bookings are filled in turn, so both ends of a wait only move forward.
+// lone bookings are filled in turn, so both ends of a wait only move forward.
 type Window {
   entries: List<Entry>,
   seen: Int = 0,
@@ -34,21 +37,56 @@ fn Window.slide_to(edit self, start: Int, end: Int) -> List<Setback> {
   @start = start
   @end = end
   while @entries.get(@seen) is some(next) and next.setback.at < end {
-    setback = next.setback
-
-    // A tray's latest late issue leads on to its earlier ones, so a long backlog needn't list all.
-    if setback.cause is :issued_late(_) {
-      @current.retain(
-        entry => entry.setback.tray != setback.tray or entry.setback.cause is not :issued_late(_)
-      )
-    }
-
-    @current.push(next)
+    add_latest(edit @current, next)
     @seen += 1
   }
 
   @current.retain(entry => (entry.until else Int.max_value()) > start)
   @current.map(entry => entry.setback)
+}
+
+// Returns the setbacks that overlap an operation's waits for a recipe. Those may have gaps and may
+// outlast a later booking's, so no window can slide to them.
+fn setbacks_during(entries: [Entry], spans: [Span]) -> List<Setback> {
+  claim are_during_any(result, entries, spans)
+
+  var found = List<Entry>()
+  for entry in entries {
+    if entry.overlaps_any(spans) { add_latest(edit found, entry) }
+  }
+
+  found.map(entry => entry.setback)
+}
+
+// A tray's latest late issue leads on to its earlier ones, so a long backlog needn't list all.
+fn add_latest(edit found: List<Entry>, next: Entry) {
+  if next.setback.cause is :issued_late(_) {
+    found.retain(
+      entry => entry.setback.tray != next.setback.tray or entry.setback.cause is not :issued_late(_)
+    )
+  }
+
+  found.push(next)
+}
+
+fn Entry.overlaps_any(self, spans: [Span]) -> Bool {
+  spans.any(span => @setback.at < span.end and span.start < (@until else Int.max_value()))
+}
+
+spec fn are_during_any(setbacks: [Setback], entries: [Entry], spans: [Span]) -> Bool {
+  is_none_extra = every setback in setbacks {
+    any entry in entries { entry.setback == setback and is_during(entry, spans) }
+  }
+
+  is_none_extra and every entry in entries {
+    if is_during(entry, spans) {
+      setbacks.has(entry.setback) or any span in spans { is_superseded(entry, entries, span.end) }
+    }
+  }
+}
+
+spec fn is_during(entry: Entry, spans: [Span]) -> Bool {
+  any span in spans { overlaps(entry, span.start, span.end) }
 }
 
 // The setbacks are those of the entries that overlap a wait, but for superseded late issues.

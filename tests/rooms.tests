@@ -5,6 +5,7 @@ import /src/room {
   Booking, Condition, Damage, FailedTest, Instrument, Machine, Operation, Program, Recipe, Room,
   Shift, Tray,
 }
+import /trays { plan }
 
 // Has one washer, one sterilizer and one worker, but no trays. Processing a tray takes 30 minutes
 // to wash, 10 to assemble, 40 to sterilize and 20 to cool, which is 100 in all.
@@ -33,6 +34,15 @@ pub fn clamp_room() -> Room {
   var room = small_room()
   for edit each in room.recipes { each.tools = ["clamp"] }
   room.shifts[0].end = 1_000
+  room.policy.may_borrow = true
+  room
+}
+
+// The same room, but it borrows, each recipe is one tool of its own, and Ann leaves at 2,000.
+pub fn one_tool_room() -> Room {
+  var room = small_room()
+  room.recipes = [recipe("hip", ["clamp"]), recipe("knee", ["saw"]), recipe("hand", ["hook"])]
+  room.shifts[0].end = 2_000
   room.policy.may_borrow = true
   room
 }
@@ -112,4 +122,25 @@ pub fn history(report: Report, tray: Int) -> Text {
     .filter(move => move.tray == tray)
     .map(move => "{move.stage.name} {move.at}")
     .join(", ")
+}
+
+// Plans a room, and returns each operation's outcome, borrowings and waits, as in
+// "B started at 90 [0], A 20..50, hip+knee 50..90".
+pub fn outcomes(room: Room) -> List<Text> {
+  var lines = List<Text>()
+  for position, outcome in plan(room).outcomes {
+    verb = if outcome.is_cancelled { "cancelled" } else { "started" }
+    var line = "{room.operations[position].name} {verb} at {outcome.at} {outcome.borrowings}"
+    for wait in outcome.waits {
+      names = match wait.holdup {
+        :recipes(recipes) => recipes.map(recipe => room.recipes[recipe].name).join("+")
+      }
+
+      line.add(", {names} {wait.start}..{wait.end}")
+    }
+
+    lines.push(line)
+  }
+
+  lines
 }

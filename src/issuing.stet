@@ -1,0 +1,89 @@
+// Hands out the trays on the shelf, to each lone booking and listed operation in turn.
+
+part of planner
+
+// How many trays of one recipe an operation books.
+type Want { recipe: Int, count: Int }
+
+fn wants_of(operation: Operation, setup: Setup) -> List<Want> {
+  var counts = Map<Int, Int>()
+  for booking in operation.bookings { counts.increment(setup.bookings[booking].recipe) }
+  counts.map((recipe, count) => Want { recipe, count })
+}
+
+fn Planner.issue_trays(edit self) {
+  @agenda.advance(@stock.now)
+  for operation in copy @agenda.waiting {
+    if @holdup(operation) is some(holdup) {
+      @hold_up(operation, holdup)
+    } else {
+      @start_operation(operation)
+    }
+  }
+
+  for recipe in 0..@lone.size { @fill_lone_bookings(recipe, @turn_or_last(none)) }
+}
+
+// Returns why an operation can't start, once the lone bookings ahead of it have had their turn.
+fn Planner.holdup(edit self, operation: Int) -> Holdup? {
+  var short = List<Int>()
+  for i in 0..@wants[operation].size {
+    Want { recipe, count } = @wants[operation][i]
+    @fill_lone_bookings(recipe, @setup.operations[operation].turn())
+    on_shelf = @trays_of[recipe].count(tray => @stock.trays[tray].stage == :ready)
+    if on_shelf < count { short.push(recipe) }
+  }
+
+  if short.is_empty() { none } else { :recipes(short) }
+}
+
+fn Planner.hold_up(edit self, operation: Int, take holdup: Holdup) {
+  @agenda.hold_up(operation, holdup)
+  if @agenda.outcomes[operation] is none { return }
+  for booking in copy @setup.operations[operation].bookings { @close(booking) }
+}
+
+fn Planner.start_operation(edit self, operation: Int) {
+  @agenda.start(operation)
+  for booking in copy @setup.operations[operation].bookings {
+    tray = @next_tray(@setup.bookings[booking].recipe) else panic("the trays were counted first")
+    @issue(booking, tray)
+  }
+}
+
+// Fills a recipe's lone bookings that are due, and whose turn comes before `limit`.
+fn Planner.fill_lone_bookings(edit self, recipe: Int, limit: (Int, Int)) {
+  while @lone[recipe].first() is some(booking)
+      and @setup.bookings[booking].needed_at <= @stock.now {
+    if @setup.turn(booking) >= limit { return }
+    tray = @next_tray(recipe) else return
+    @issue(booking, tray)
+    @lone[recipe].pop_front()
+  }
+}
+
+// Returns the tray that has been on the shelf longest.
+fn Planner.next_tray(self, recipe: Int) -> Int? {
+  shelf = @trays_of[recipe].filter(tray => @stock.trays[tray].stage == :ready)
+  shelf.min_by(tray => @stock.trays[tray].since)
+}
+
+fn Planner.issue(edit self, booking: Int, tray: Int) {
+  now = @stock.now
+  @stock.issue(tray, @setup.bookings[booking].minutes)
+  @out[tray] = booking
+  @report.issues.push(Issue { booking, tray, at: now, load: @stock.trays[tray].load })
+  if now > @setup.bookings[booking].needed_at { @setbacks.note(now, tray, :issued_late(booking)) }
+  @close(booking)
+}
+
+// Stops a booking from counting on a tray. A hopeless one has stopped already.
+fn Planner.close(edit self, booking: Int) {
+  edit bookings = @unfilled[@setup.bookings[booking].recipe]
+  for position in 0..bookings.size {
+    if bookings[position] == booking {
+      bookings.remove(position)
+      return
+    }
+  }
+}
