@@ -3,8 +3,9 @@
 part of trace
 
 // Fills in the borrowings of each delay and outcome. A late issue passes its booking's on to the
-// delays that list it, which may come in any order, so each borrowing is followed forward to all
-// that it held up. In this file, an operation's first booking stands for all of them.
+// delays that list it, and an operation passes its own to those that waited for it. Those may come
+// in any order, even in a ring, so each borrowing is followed forward to all that it held up. In
+// this file, an operation's first booking stands for all of them.
 pub fn add_borrowings(edit report: Report, setup: Setup) {
   // Without this, a ring of borrowings could each be listed for leading to the next.
   require every number, borrowing in report.borrowings {
@@ -44,6 +45,15 @@ fn Links.new(report: Report, setup: Setup) -> Links {
   for delay in report.delays {
     for setback in delay.setbacks {
       links.add(setup.first_of(delay.booking), setback.cause, setup)
+    }
+  }
+
+  for operation, outcome in report.outcomes {
+    heir = setup.operations[operation].bookings[0]
+    for wait in outcome.waits {
+      if wait.holdup is :operation(other) {
+        links.heirs[setup.operations[other].bookings[0]].push(heir)
+      }
     }
   }
 
@@ -167,8 +177,9 @@ spec fn is_spread(held_up: [Int], number: Int, report: Report, setup: Setup) -> 
 }
 
 spec fn is_reached(booking: Int, number: Int, others: [Int], report: Report, setup: Setup) -> Bool {
-  is_hit(booking, number, report, setup)
-    or any other in others { is_heir(booking, other, report, setup) }
+  is_hit(booking, number, report, setup) or any other in others {
+    follows_late_issue(booking, other, report, setup) or waited_for(booking, other, report, setup)
+  }
 }
 
 spec fn is_hit(booking: Int, number: Int, report: Report, setup: Setup) -> Bool {
@@ -178,12 +189,24 @@ spec fn is_hit(booking: Int, number: Int, report: Report, setup: Setup) -> Bool 
   }
 }
 
-spec fn is_heir(booking: Int, other: Int, report: Report, setup: Setup) -> Bool {
+spec fn follows_late_issue(booking: Int, other: Int, report: Report, setup: Setup) -> Bool {
   any delay in report.delays {
     setup.first_of(delay.booking) == booking and any setback in delay.setbacks {
       setback.cause is :issued_late(late) and setup.first_of(late) == other
     }
   }
+}
+
+spec fn waited_for(booking: Int, other: Int, report: Report, setup: Setup) -> Bool {
+  any operation, outcome in report.outcomes {
+    stands_for(booking, operation, setup) and any wait in outcome.waits {
+      wait.holdup is :operation(ahead) and stands_for(other, ahead, setup)
+    }
+  }
+}
+
+spec fn stands_for(booking: Int, operation: Int, setup: Setup) -> Bool {
+  setup.operations.get(operation) is some(given) and given.bookings[0] == booking
 }
 
 spec fn points_to(cause: Cause, number: Int) -> Bool {

@@ -26,6 +26,8 @@ fn Planner.issue_trays(edit self) {
 
 // Returns why an operation can't start, once the lone bookings ahead of it have had their turn.
 fn Planner.holdup(edit self, operation: Int) -> Holdup? {
+  if @agenda.in_the_way_of(operation) is some(other) { return :operation(other) }
+
   var short = List<Int>()
   for i in 0..@wants[operation].size {
     Want { recipe, count } = @wants[operation][i]

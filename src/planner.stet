@@ -128,7 +128,7 @@ fn Planner.new(take setup: Setup) -> Planner {
     spares: Spares.new(setup, stock.places),
     stock,
     crew: Crew.new(setup.stretches),
-    agenda: Agenda.new(setup.operations),
+    agenda: Agenda.new(setup.operations, setup.theatre_names.size),
     needs: List<Int?>.filled(setup.trays.size, none),
     due_for: List<Int?>.filled(setup.trays.size, none),
     machines: List.filled(setup.machines.size, MachineState {}),

@@ -37,7 +37,8 @@ pub data Outcome {
   is_cancelled: Bool = false,
   // Together they cover each minute that it was due and couldn't start, in order.
   waits: List<Wait>,
-  // The borrowings behind its delays' setbacks, from first to last.
+  // The borrowings behind its delays' setbacks, and those of each operation that it waited for,
+  // from first to last.
   borrowings: List<Int> = [],
 }
 
@@ -45,6 +46,7 @@ pub data Outcome {
 pub data Wait { start: Int, end: Int, holdup: Holdup }
 
 pub type Holdup =
+  | operation(Int)      // It was using the theatre, turnover included, or it was its turn there.
   | recipes(List<Int>)  // Each of these had too few trays on the shelf for it.
 
 pub data Setback { at: Int, tray: Int, cause: Cause }

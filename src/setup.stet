@@ -56,6 +56,7 @@ pub data Operation {
   bookings: List<Int>,  // As listed.
   needed_at: Int,
   latest_start: Int,
+  minutes: Int,  // Until its last tray comes back.
   theatre: Int?,
   turnover_minutes: Int,
 } where not bookings.is_empty()
@@ -317,6 +318,7 @@ fn Setup.add_operations(edit self, room: Room, theatres: Map<Text, Int>) {
       bookings,
       needed_at,
       latest_start,
+      minutes: bookings.map(booking => @bookings[booking].minutes).max() else panic("it has one"),
       theatre: given.theatre.map(name => theatres[name]),
       turnover_minutes: row.number("turnover minutes", given.turnover_minutes, 0),
     })

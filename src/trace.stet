@@ -60,9 +60,7 @@ pub fn delays(setup: Setup, log: SetbackLog, issues: [Issue], outcomes: [Outcome
 
 fn spans_waiting_for(recipe: Int, outcome: Outcome) -> List<Span> {
   outcome.waits
-    .filter(wait => match wait.holdup {
-      :recipes(recipes) => recipes.has(recipe)
-    })
+    .filter(wait => wait.holdup is :recipes(recipes) and recipes.has(recipe))
     .map(wait => Span { start: wait.start, end: wait.end })
 }
 

@@ -133,6 +133,7 @@ pub fn outcomes(room: Room) -> List<Text> {
     var line = "{room.operations[position].name} {verb} at {outcome.at} {outcome.borrowings}"
     for wait in outcome.waits {
       names = match wait.holdup {
+        :operation(other) => room.operations[other].name
         :recipes(recipes) => recipes.map(recipe => room.recipes[recipe].name).join("+")
       }
 
