@@ -75,8 +75,18 @@ fn Planner.issue(edit self, booking: Int, tray: Int) {
   @stock.issue(tray, @setup.bookings[booking].minutes)
   @out[tray] = booking
   @report.issues.push(Issue { booking, tray, at: now, load: @stock.trays[tray].load })
-  if now > @setup.bookings[booking].needed_at { @setbacks.note(now, tray, :issued_late(booking)) }
+  if now > @setup.bookings[booking].needed_at {
+    @setbacks.note(now, tray, :issued_late(booking), @time_waited(booking))
+  }
+
   @close(booking)
+}
+
+// Returns when a booking that has just been filled was waiting for its recipe.
+fn Planner.time_waited(self, booking: Int) -> List<Span> {
+  Booking { operation, recipe, needed_at, .. } = @setup.bookings[booking]
+  listed = operation else return [Span { start: needed_at, end: @stock.now }]
+  trace.spans_waiting_for(recipe, @agenda.outcomes[listed] else panic("it has started"))
 }
 
 // Stops a booking from counting on a tray. A hopeless one has stopped already.

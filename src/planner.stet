@@ -8,10 +8,10 @@ import ./loading { Batch, Candidate, Reason }
 import ./report { Assembly, Borrowing, Holdup, Issue, Load, Recall, Report, Shortage }
 import ./room { MachineKind }
 import ./roster { Deadlines, Roster }
-import ./setup { Operation, Recipe, Setup }
+import ./setup { Booking, Operation, Recipe, Setup }
 import ./spares { Spares }
 import ./stock { Loan, Origin, Place, SlotId, Stage, Stock }
-import ./trace { SetbackLog }
+import ./trace { SetbackLog, Span }
 
 type Planner {
   setup: Setup,

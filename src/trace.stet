@@ -9,7 +9,11 @@ import ./report { Borrowing, Cause, Delay, Issue, Outcome, Report, Setback }
 import ./setup { Booking, Setup }
 
 // A setback counts until its tray is next on the shelf.
-type Entry { setback: Setback, until: Int? = none }
+type Entry {
+  setback: Setback,
+  until: Int? = none,
+  waited: List<Span>,  // For a late issue, when its booking had been waiting for the recipe.
+}
 
 // `open` has each tray's entries that haven't ended.
 pub type SetbackLog { entries: List<Entry> = [], open: List<List<Int>> }
@@ -19,10 +23,10 @@ pub fn SetbackLog.new(tray_count: Size) -> SetbackLog {
 }
 
 // Adds a setback, unless the tray already has one with this cause.
-pub fn SetbackLog.note(edit self, at: Int, tray: Int, cause: Cause) {
+pub fn SetbackLog.note(edit self, at: Int, tray: Int, cause: Cause, take waited: List<Span> = []) {
   if @open[tray].any(entry => @entries[entry].setback.cause == cause) { return }
   @open[tray].push(@entries.size)
-  @entries.push(Entry { setback: Setback { at, tray, cause } })
+  @entries.push(Entry { setback: Setback { at, tray, cause }, waited })
 }
 
 pub fn SetbackLog.reach_shelf(edit self, at: Int, tray: Int) {
@@ -58,7 +62,7 @@ pub fn delays(setup: Setup, log: SetbackLog, issues: [Issue], outcomes: [Outcome
   found
 }
 
-fn spans_waiting_for(recipe: Int, outcome: Outcome) -> List<Span> {
+pub fn spans_waiting_for(recipe: Int, outcome: Outcome) -> List<Span> {
   outcome.waits
     .filter(wait => wait.holdup is :recipes(recipes) and recipes.has(recipe))
     .map(wait => Span { start: wait.start, end: wait.end })

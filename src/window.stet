@@ -3,7 +3,7 @@
 part of trace
 
 // The minutes from `start` until just before `end`.
-type Span { start: Int, end: Int }
+pub data Span { start: Int, end: Int }
 
 // One recipe's setbacks in order of time, and those among them that overlap the latest wait. Its
 // lone bookings are filled in turn, so both ends of a wait only move forward.
@@ -58,12 +58,15 @@ fn setbacks_during(entries: [Entry], spans: [Span]) -> List<Setback> {
   found.map(entry => entry.setback)
 }
 
-// A tray's latest late issue leads on to its earlier ones, so a long backlog needn't list all.
+// A late issue leads on to those that its own booking waited through, so a long backlog needn't
+// list all of a tray's. It doesn't lead to any while its operation was waiting for something else.
 fn add_latest(edit found: List<Entry>, next: Entry) {
   if next.setback.cause is :issued_late(_) {
-    found.retain(
-      entry => entry.setback.tray != next.setback.tray or entry.setback.cause is not :issued_late(_)
-    )
+    found.retain(entry => {
+      is_earlier_issue =
+        entry.setback.tray == next.setback.tray and entry.setback.cause is :issued_late(_)
+      not (is_earlier_issue and entry.overlaps_any(next.waited))
+    })
   }
 
   found.push(next)
@@ -110,13 +113,14 @@ spec fn lasts_past(entry: Entry, minute: Int) -> Bool {
   minute < (entry.until else Int.max_value())
 }
 
-// It's a late issue, and its tray went out late again before `end`.
+// It's a late issue, and its tray went out late again before `end`, for a booking that it held up.
 spec fn is_superseded(entry: Entry, entries: [Entry], end: Int) -> Bool {
   entry.setback.cause is :issued_late(_) and any other in entries {
     other != entry
       and other.setback.tray == entry.setback.tray
       and other.setback.cause is :issued_late(_)
       and entry.setback.at <= other.setback.at < end
+      and is_during(entry, other.waited)
   }
 }
 

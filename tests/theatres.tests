@@ -92,3 +92,21 @@ test "two operations can each take on the other's borrowings" {
     == ["A cancelled at 210 [0], knee+hand 200..211", "B started at 210 [0], A 205..210"]
   expect plan(room).delays[1].setbacks == [Setback { at: 210, tray: 2, cause: :issued_late(4) }]
 }
+
+test "a tray's earlier late issue is listed unless its later one leads there" {
+  var room = room_with_a_late_knee_tray()
+  book(edit room, "knee", 200)
+  add_operation(edit room, "A", ["hand"], 330, theatre: "1")
+  add_operation(edit room, "B", ["knee"], 340, theatre: "1")
+  book(edit room, "knee", 350)
+  first = Setback { at: 230, tray: 1, cause: :issued_late(1) }
+  second = Setback { at: 390, tray: 1, cause: :issued_late(3) }
+
+  // B waited only for its theatre, so the borrowing isn't behind its delay, but is behind the next.
+  expect plan(room).delays.map(delay => delay.borrowings) == [[0], [], [0]]
+  expect plan(room).delays[2].setbacks == [first, second]
+
+  room.operations[1].theatre = none
+  expect plan(room).delays.map(delay => delay.borrowings) == [[0], [0], [0]]
+  expect plan(room).delays[2].setbacks == [second]
+}
