@@ -1,10 +1,11 @@
 import ./room { Room, Shift }
-import /tests/random_rooms { random_room, short_room }
+import /tests/random_rooms { random_room, short_room, with_operations }
 
 test "skipping from event to event gives the same plan as looking every minute" {
   set_time_limit(120s)
   for seed in 0..300 {
-    for room in [random_room(u32(seed)), short_room(u32(seed))] {
+    rooms = [random_room(u32(seed)), short_room(u32(seed))]
+    for room in rooms.flat_map(each => [each, with_operations(each, u32(seed))][..]) {
       setup = Setup.new(room)
       var planner = Planner.new(setup)
       for minute in 0..2_500 {

@@ -2,10 +2,11 @@
 // report, and calls none of the planner's helpers, so that it doesn't share their mistakes.
 
 import ./decisions { check_decisions }
-import ./random_rooms { extreme_room, random_room, short_room }
+import ./random_rooms { extreme_room, random_room, short_room, with_operations }
 import ./staff { home_at }
 import ./traces { check_traces }
 import ./transfers { recipe_of, replay_transfers }
+import ./turns { check_operations, operation_of, shelved_at, turn_of }
 import /src/report { Load, Report }
 import /src/room { MachineKind, Recipe, Room }
 import /src/stock { Place, Stage }
@@ -50,6 +51,35 @@ test "rooms where a recipe has several incomplete trays keep them too" {
   for seed in 0..3_000 { _ = audit(short_room(u32(seed))) }
 }
 
+test "rooms that list operations keep them too" {
+  set_time_limit(120s)
+  var cancelled = 0, behind_another = 0, inherited = 0
+  for seed in 0..1_500 {
+    for room in [random_room(u32(seed)), short_room(u32(seed))] {
+      for outcome in audit(with_operations(room, u32(seed))).outcomes {
+        if outcome.is_cancelled { cancelled += 1 }
+        if outcome.waits.is_empty() { continue }
+        if outcome.waits.all(wait => wait.holdup is :operation(_)) {
+          behind_another += 1
+          if not outcome.borrowings.is_empty() { inherited += 1 }
+        }
+      }
+    }
+  }
+
+  expect cancelled > 1_000 and behind_another > 1_000 and inherited > 100
+}
+
+test "any other seed keeps them with operations too" (seed: u32) {
+  _ = audit(with_operations(random_room(seed), seed))
+}
+
+test "operations with numbers as large as are allowed keep them too" {
+  for seed in 0..300 {
+    _ = audit(with_operations(extreme_room(u32(seed)), u32(seed)))
+  }
+}
+
 fn audit(room: Room) -> Report {
   each_rule = Audit { room, report: plan(room) }
   each_rule.check_issues()
@@ -60,6 +90,7 @@ fn audit(room: Room) -> Report {
   each_rule.check_loads()
   each_rule.check_staff()
   each_rule.check_delays()
+  check_operations(room, each_rule.report)
   gaps = replay_transfers(room, each_rule.report)
   passed_over = check_decisions(room, each_rule.report, gaps)
   check_traces(room, each_rule.report, gaps, passed_over)
@@ -115,14 +146,16 @@ fn Audit.check_issues(self) {
   }
 }
 
-// A recipe's bookings are filled in turn, each with the tray that has been on the shelf longest.
+// No booking passes a lone one of its recipe, and each gets the tray that has been on the shelf
+// longest.
 fn Audit.check_turns(self) {
   for position, issue in @report.issues {
     booking = @room.bookings[issue.booking]
     before = @report.issues[..position]
     for number, other in @room.bookings {
       if other.recipe == booking.recipe
-          and (other.needed_at, number) < (booking.needed_at, issue.booking) {
+          and operation_of(@room, number) is none
+          and turn_of(@room, number) < turn_of(@room, issue.booking) {
         expect before.any(earlier => earlier.booking == number)
       }
     }
@@ -130,20 +163,11 @@ fn Audit.check_turns(self) {
     for tray, given in @room.trays {
       is_taken = before.any(earlier => earlier.tray == tray and earlier.at == issue.at)
       if given.recipe != booking.recipe or is_taken { continue }
-      if @shelved_at(tray, issue.at) is some(at) {
-        expect @shelved_at(issue.tray, issue.at) is some(chosen) and chosen <= at
+      if shelved_at(@report, tray, issue.at) is some(at) {
+        expect shelved_at(@report, issue.tray, issue.at) is some(chosen) and chosen <= at
       }
     }
   }
-}
-
-// Returns when a tray reached the shelf, if it's there when the issues of a minute begin.
-fn Audit.shelved_at(self, tray: Int, at: Int) -> Int? {
-  if @report.recalls.any(recall => recall.at == at and recall.trays.has(tray)) { return none }
-  latest = try @report.moves.last_where(
-    move => move.tray == tray and (move.at < at or (move.at == at and move.stage == :ready))
-  )
-  if latest.stage == :ready { latest.at } else { none }
 }
 
 // The moves, which callers chart and the other checks read, are just those that the rest implies.
@@ -332,6 +356,9 @@ fn Audit.check_delays(self) {
     end = issue?.at else Int.max_value()
     traced = delays[0].borrowings
     expect traced.is_sorted() and Set.of(traced).size == traced.size
+
+    // An operation doesn't wait for a recipe from start to end, so the rest is for lone bookings.
+    if operation_of(@room, position) is not none { continue }
     for number, borrowing in @report.borrowings {
       if traced.has(number) {
         expect borrowing.at < end

@@ -4,6 +4,7 @@
 
 import ./staff { earliest_start, is_anyone_free, latest_start }
 import ./transfers { Gap, recipe_of }
+import ./turns { operation_of, turn_of }
 import /src/report { Load, Report, Setback, Shortage }
 import /src/room { Machine, Recipe, Room }
 import /src/stock { Move, Stage }
@@ -20,6 +21,7 @@ type Model {
   gaps: List<Gap>,
   recipes: List<Recipe>,       // For each tray.
   deadlines: List<Deadlines>,  // For each booking.
+  turns: List<(Int, Int)>,     // For each booking.
   now: Int = 0,
   latest: List<Move>,  // For each tray.
   roles: List<Role> = [],
@@ -40,6 +42,7 @@ pub fn check_decisions(room: Room, report: Report, gaps: [Gap]) -> List<Setback>
     deadlines: List.filled_by(room.bookings.size, booking => {
       deadlines(room, booking, room.policy.margin_minutes)
     }),
+    turns: List.filled_by(room.bookings.size, booking => turn_of(room, booking)),
     latest: report.moves[..room.trays.size],
   }
 
@@ -80,6 +83,7 @@ fn Model.minutes(self) -> List<Int> {
   minutes = @report.moves.map(move => move.at)
     + @report.transfers.map(transfer => transfer.at)
     + @room.shifts.map(shift => shift.start)
+    + @room.operations.map(operation => operation.latest_start)
     + @deadlines.flat_map(each => [each.wash, each.assembly, each.sterilize][..])
     + List.filled_by(@room.bookings.size, booking => deadlines(@room, booking, 0).wash + 1)
   Set.of(minutes).keys().sorted()
@@ -182,7 +186,8 @@ fn Model.soonest_ready(self, tray: Int) -> Int? {
   sterilize + minutes_of(@room, recipe.sterilize_program) + recipe.cooling_minutes
 }
 
-// Returns a recipe's bookings that have no tray yet, in turn, unless it can no longer be made.
+// Returns a recipe's bookings that have no tray yet and aren't cancelled, in turn, unless it can no
+// longer be made.
 fn Model.open_bookings(self, recipe: Recipe) -> List<Int> {
   for tool in recipe.tools {
     lost = @report.transfers.count(each => {
@@ -198,6 +203,8 @@ fn Model.open_bookings(self, recipe: Recipe) -> List<Int> {
     .filter(booking => {
       @room.bookings[booking].recipe == recipe.name
         and not @report.issues.any(issue => issue.booking == booking and issue.at <= @now)
+        and not (operation_of(@room, booking) is some(listed)
+          and @room.operations[listed].latest_start <= @now)
     })
     .sorted_by(booking => @turn(booking))
 }
@@ -340,7 +347,7 @@ fn Model.back_at(self, tray: Int) -> Int {
 }
 
 fn Model.turn(self, booking: Int?) -> (Int, Int) {
-  booking.map(each => (@room.bookings[each].needed_at, each)) else (Int.max_value(), 0)
+  booking.map(each => @turns[each]) else (Int.max_value(), 0)
 }
 
 fn Model.trays(self) -> List<Int> { List.filled_by(@room.trays.size, tray => tray) }

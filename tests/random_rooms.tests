@@ -3,7 +3,8 @@
 import random
 import ./rooms { add_instrument, add_tray, book, damage }
 import /src/room {
-  Condition, FailedTest, Machine, MachineKind, Policy, Program, Recipe, Room, Shift,
+  Booking, Condition, FailedTest, Machine, MachineKind, Operation, Policy, Program, Recipe, Room,
+  Shift,
 }
 import /src/setup { max_number }
 
@@ -111,6 +112,39 @@ pub fn quiet_room(seed: u32) -> Room {
     room.shifts.push(Shift { worker: "worker {i}", start: 0, end: 1_000_000 })
     for machine in machines {
       room.machines.push(Machine { ..machine, name: "{machine.name} {i}" })
+    }
+  }
+
+  room
+}
+
+// Gathers most of a room's bookings into operations of up to three trays, in two theatres or none.
+// Their bookings are listed apart, and the operations in any order.
+pub fn with_operations(take room: Room, seed: u32) -> Room {
+  var rng = random.new(seed ^ 0x5555), left = List.filled_by(room.bookings.size, i => i)
+  rng.shuffle(edit left)
+  while left.pop() is some(first) {
+    if rng.chance(0.3) { continue }
+    Booking { operation, needed_at, .. } = copy room.bookings[first]
+    for _ in 0..rng.below(3) {
+      other = left.pop() else break
+      room.bookings[other] = Booking { ..room.bookings[other], operation, needed_at }
+    }
+
+    slack = [0, 10 * rng.below(6), 5 * rng.below(60), 1_000][rng.below(4)]
+    room.operations.push(Operation {
+      name: operation,
+      latest_start: min(needed_at + slack, max_number),
+      theatre: if rng.chance(0.3) { none } else { "theatre {rng.below(2)}" },
+      turnover_minutes: 5 * rng.below(4),
+    })
+  }
+
+  // A room that's staffed for ever has numbers at their limits, so its operations get some too.
+  if room.shifts.any(shift => shift.end == max_number) {
+    for edit operation in room.operations {
+      sometimes_max(edit rng, edit operation.latest_start)
+      sometimes_max(edit rng, edit operation.turnover_minutes)
     }
   }
 

@@ -3,6 +3,7 @@
 
 import ./staff { is_anyone_free }
 import ./transfers { Gap, recipe_of }
+import ./turns { bookings_of, fellows_of, operation_of, turn_of }
 import /src/report { Cause, Issue, Report, Setback, Shortage }
 import /src/room { Room }
 
@@ -16,20 +17,30 @@ pub fn check_traces(room: Room, report: Report, gaps: [Gap], passed_over: [Setba
   late = List
     .filled_by(room.bookings.size, booking => booking)
     .filter(booking => model.issue_of(booking)?.at != room.bookings[booking].needed_at)
-    .sorted_by(booking => room.bookings[booking].needed_at)
+    .sorted_by(booking => turn_of(room, booking))
   expect report.delays.map(delay => delay.booking) == late
 
-  // The model follows every late issue, so this also shows that listing only some loses nothing.
-  var blamed = Map<Int, List<Int>>()
+  var setbacks = List.filled(room.bookings.size, List<Setback>())
   for delay in report.delays {
     expect delay.issue == model.issue_of(delay.booking)
-    setbacks = model.setbacks_of(delay.booking)
-    listed = setbacks.filter(setback => not is_superseded(setback, setbacks))
+    all = model.setbacks.filter(setback => model.holds_up(setback, delay.booking))
+    listed = all.filter(setback => not model.is_superseded(setback, all))
     expect delay.setbacks.size == listed.size and listed.all(each => delay.setbacks.has(each))
     expect delay.setbacks.map(setback => setback.at).is_sorted()
+    setbacks[delay.booking] = all
+  }
 
-    blamed[delay.booking] = model.borrowings_behind(setbacks, blamed)
-    expect delay.borrowings == blamed[delay.booking]
+  // The model follows every late issue, so this also shows that listing only some loses nothing.
+  var blamed = List.filled(room.bookings.size, List<Int>())
+  loop {
+    next = List.filled_by(blamed.size, each => model.borrowings_behind(each, setbacks, blamed))
+    if next == blamed { break }
+    blamed = next
+  }
+
+  for delay in report.delays { expect delay.borrowings == blamed[delay.booking] }
+  for operation, outcome in report.outcomes {
+    expect outcome.borrowings == blamed[bookings_of(room, operation)[0]]
   }
 }
 
@@ -117,36 +128,54 @@ fn Model.issue_of(self, booking: Int) -> Issue? {
   @report.issues.first_where(issue => issue.booking == booking)
 }
 
-// A setback counts if it hit one of the recipe's trays before the booking was filled, and that tray
-// hadn't been back on the shelf by the time that the booking was due.
-fn Model.setbacks_of(self, position: Int) -> List<Setback> {
-  booking = @room.bookings[position]
-  filled_at = @issue_of(position)?.at else Int.max_value()
-  @setbacks.filter(setback => {
-    @room.trays[setback.tray].recipe == booking.recipe
-      and setback.at < filled_at
-      and not @report.moves.any(move => {
-        move.tray == setback.tray
-          and move.stage == :ready
-          and setback.at < move.at <= booking.needed_at
+// A setback counts if it hit one of the recipe's trays before a wait for that recipe ended, and
+// that tray hadn't been back on the shelf by the time that the wait began.
+fn Model.holds_up(self, setback: Setback, booking: Int) -> Bool {
+  @room.trays[setback.tray].recipe == @room.bookings[booking].recipe
+    and @waits_of(booking).any(((start, end)) => {
+      setback.at < end and not @report.moves.any(move => {
+        move.tray == setback.tray and move.stage == :ready and setback.at < move.at <= start
       })
+    })
+}
+
+// Returns the start and end of each of a booking's waits for its recipe.
+fn Model.waits_of(self, position: Int) -> List<(Int, Int)> {
+  booking = @room.bookings[position]
+  operation = operation_of(@room, position)
+    else return [(booking.needed_at, @issue_of(position)?.at else Int.max_value())]
+  @report.outcomes[operation].waits.filter_map(wait => {
+    :recipes(recipes) = wait.holdup else return none
+    if not recipes.any(recipe => @room.recipes[recipe].name == booking.recipe) { return none }
+    (wait.start, wait.end)
   })
 }
 
-// A delay lists only the latest late issue of each tray.
-fn is_superseded(setback: Setback, setbacks: [Setback]) -> Bool {
-  setback.cause is :issued_late(_)
-    and setbacks.any(
-      later => later.tray == setback.tray
-        and later.at > setback.at
-        and later.cause is :issued_late(_)
-    )
+// A delay lists only the latest late issue of each tray, and any that no later one leads to.
+fn Model.is_superseded(self, setback: Setback, setbacks: [Setback]) -> Bool {
+  setback.cause is :issued_late(_) and setbacks.any(later => {
+    later.tray == setback.tray
+      and later.at > setback.at
+      and later.cause is :issued_late(booking)
+      and (@room.operations.is_empty() or @holds_up(setback, booking))
+  })
 }
 
-// `blamed` has the borrowings behind each earlier delay.
-fn Model.borrowings_behind(self, setbacks: [Setback], blamed: Map<Int, List<Int>>) -> List<Int> {
+// For each booking, `setbacks` has its own, and `blamed` the borrowings that were found so far.
+fn Model.borrowings_behind(
+  self,
+  position: Int,
+  setbacks: [List<Setback>],
+  blamed: [List<Int>],
+) -> List<Int> {
   var found = Set<Int>()
-  for setback in setbacks {
+  if operation_of(@room, position) is some(operation) {
+    for wait in @report.outcomes[operation].waits {
+      if wait.holdup is :operation(other) { found.extend(blamed[bookings_of(@room, other)[0]]) }
+    }
+  }
+
+  for setback in fellows_of(@room, position).flat_map(each => setbacks[each]) {
     match setback.cause {
       :opened(number) | :lacked(Shortage { origin: :lent(number), .. }) => found.add(number)
       :issued_late(booking) => found.extend(blamed[booking])
