@@ -1,6 +1,7 @@
 package trays
 
 import (
+	"cmp"
 	"slices"
 	"testing"
 )
@@ -27,6 +28,7 @@ func auditReport(t *testing.T, room Room, report *Report) {
 	a.checkIssues()
 	a.checkInstruments()
 	a.checkDelays()
+	a.checkOutcomes()
 }
 
 func (a audit) expect(ok bool, record any) {
@@ -130,6 +132,47 @@ func (a audit) checkDelays() {
 			case IssuedLate:
 				a.expect(a.issues[cause.Booking].At == s.At && a.issues[cause.Booking].Tray == s.Tray, s)
 			}
+		}
+	}
+}
+
+func (a audit) checkOutcomes() {
+	a.expect(len(a.report.Outcomes) == len(a.room.Operations), len(a.report.Outcomes))
+	bookings := map[string][]int{}
+	for index, booking := range a.room.Bookings {
+		bookings[booking.Operation] = append(bookings[booking.Operation], index)
+	}
+	borrowings := map[int][]int{}
+	for _, delay := range a.report.Delays {
+		borrowings[delay.Booking] = delay.Borrowings
+	}
+
+	var started []int
+	for index, outcome := range a.report.Outcomes {
+		operation := a.room.Operations[index]
+		a.expect(outcome.At <= operation.LatestStart && (!outcome.Cancelled || outcome.At == operation.LatestStart), outcome)
+		for _, booking := range bookings[operation.Name] {
+			issue, filled := a.issues[booking]
+			a.expect(filled != outcome.Cancelled && (!filled || issue.At == outcome.At), outcome)
+			a.expect(slices.Equal(borrowings[booking], outcome.Borrowings), outcome)
+		}
+		for _, wait := range outcome.Waits {
+			a.expect((wait.Operation == None) == (len(wait.Recipes) > 0), wait)
+			a.expect(wait.Operation == None || a.room.Operations[wait.Operation].Theatre == operation.Theatre, wait)
+		}
+		if !outcome.Cancelled && operation.Theatre != "" {
+			started = append(started, index)
+		}
+	}
+
+	slices.SortFunc(started, func(x, y int) int { return cmp.Compare(a.report.Outcomes[x].At, a.report.Outcomes[y].At) })
+	freeAt := map[string]int{}
+	for _, index := range started {
+		operation, at := a.room.Operations[index], a.report.Outcomes[index].At
+		a.expect(freeAt[operation.Theatre] <= at, operation)
+		for _, booking := range bookings[operation.Name] {
+			end := at + a.room.Bookings[booking].Minutes + operation.TurnoverMinutes
+			freeAt[operation.Theatre] = max(freeAt[operation.Theatre], end)
 		}
 	}
 }

@@ -1,11 +1,12 @@
 package trays
 
-// A Report says what happened, in order of time. A tray, machine, program, shift, booking or
-// instrument is an index into the Room's slice, and a load, borrowing or recall is an index into the
-// Report's.
+// A Report says what happened, in order of time. A tray, machine, program, shift, booking,
+// operation, recipe or instrument is an index into the Room's slice, and a load, borrowing or recall
+// is an index into the Report's.
 type Report struct {
-	Delays     []Delay // In the order that their trays were needed.
-	Moves      []Move  // Every change of stage, beginning with each tray's stage at minute 0.
+	Delays     []Delay   // In the order that their trays were needed.
+	Outcomes   []Outcome // One for each of the Room's Operations.
+	Moves      []Move    // Every change of stage, beginning with each tray's stage at minute 0.
 	Loads      []Load
 	Assemblies []Assembly
 	Issues     []Issue
@@ -20,12 +21,34 @@ type Delay struct {
 	Booking int
 	Issue   *Issue // Nil if it never got one.
 
-	// What was keeping the recipe's trays off the shelf while it waited. If there's none, any trays
-	// that it has were in use, in processing, or waiting for a machine or a worker.
+	// What was keeping the recipe's trays off the shelf while it waited for one. If there's none,
+	// it waited for something else, or any trays that it has were in use, in processing, or waiting
+	// for a machine or a worker.
 	Setbacks []Setback
 
-	// The borrowings behind those setbacks, and all that led to them, from first to last.
+	// The borrowings behind those setbacks, and all that led to them, from first to last. For a
+	// booking of a listed operation, they're all of that operation's.
 	Borrowings []int
+}
+
+// An Outcome says when a listed operation started or was cancelled.
+type Outcome struct {
+	At        int
+	Cancelled bool
+
+	// Together they cover each minute that it was due and couldn't start, in order.
+	Waits []Wait
+
+	// The borrowings behind its delays' setbacks, and those of each operation that it waited for,
+	// from first to last.
+	Borrowings []int
+}
+
+// A Wait says why an operation couldn't start, from Start until just before End.
+type Wait struct {
+	Start, End int
+	Operation  int   // The one that was using the theatre or whose turn it was there, or None.
+	Recipes    []int // If that's None, those that had too few trays on the shelf for it.
 }
 
 type Setback struct {

@@ -80,6 +80,44 @@ func TestAMonthAtALargeHospital(t *testing.T) {
 	}
 }
 
+// listOperations gathers each `size` bookings into an operation, which may start up to `slack`
+// minutes late, and deals the operations out to the theatres, if there are any.
+func listOperations(room Room, size, theatres, slack int) Room {
+	for index := range room.Bookings {
+		booking := &room.Bookings[index]
+		booking.Operation = fmt.Sprint("op ", index/size)
+		booking.NeededAt = room.Bookings[index-index%size].NeededAt
+		if index%size == 0 {
+			operation := Operation{booking.Operation, booking.NeededAt + slack, "", 20}
+			if theatres > 0 {
+				operation.Theatre = fmt.Sprint("theatre ", index/size%theatres)
+			}
+			room.Operations = append(room.Operations, operation)
+		}
+	}
+	return room
+}
+
+func TestAMonthWithEveryOperationListed(t *testing.T) {
+	const year = 365 * 1440
+	for name, c := range map[string]struct{ machines, size, theatres, slack int }{
+		"well equipped":             {6, 3, 40, 240},
+		"too few theatres":          {6, 3, 8, year},
+		"overloaded, no cancelling": {2, 3, 0, year},
+	} {
+		t.Run(name, func(t *testing.T) {
+			t.Parallel()
+			room := listOperations(hospital(30, c.machines), c.size, c.theatres, c.slack)
+			started := time.Now()
+			report := mustPlan(t, room)
+			t.Logf("%v for %d issues, %d delays and %d borrowings",
+				time.Since(started), len(report.Issues), len(report.Delays), len(report.Borrowings))
+			expectEqual(t, len(report.Issues) > len(room.Bookings)/2, true)
+			auditReport(t, room, report)
+		})
+	}
+}
+
 func TestAMonthWithItsRosterInShortRows(t *testing.T) {
 	room := hospital(30, 6)
 	whole := mustPlan(t, room)

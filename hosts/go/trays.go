@@ -220,6 +220,7 @@ func encodeAll[From, To any](e *encoder, items []From, encode func(From) To) (*T
 func decodeReport(r *C.trays_Report) *Report {
 	return &Report{
 		Delays:     decodeAll(r.delays.data, r.delays.size, decodeDelay),
+		Outcomes:   decodeAll(r.outcomes.data, r.outcomes.size, decodeOutcome),
 		Moves:      decodeAll(r.moves.data, r.moves.size, decodeMove),
 		Loads:      decodeAll(r.loads.data, r.loads.size, decodeLoad),
 		Assemblies: decodeAll(r.assemblies.data, r.assemblies.size, decodeAssembly),
@@ -267,6 +268,26 @@ func decodeDelay(d C.trays_Delay) Delay {
 		delay.Issue = &issue
 	}
 	return delay
+}
+
+func decodeOutcome(o C.trays_Outcome) Outcome {
+	return Outcome{
+		At:         int(o.at),
+		Cancelled:  bool(o.is_cancelled),
+		Waits:      decodeAll(o.waits.data, o.waits.size, decodeWait),
+		Borrowings: decodeInts(o.borrowings),
+	}
+}
+
+func decodeWait(w C.trays_Wait) Wait {
+	payload := unsafe.Pointer(&w.holdup.anon0)
+	switch w.holdup.kind {
+	case C.trays_Holdup_operation:
+		return Wait{Start: int(w.start), End: int(w.end), Operation: int(*(*C.int64_t)(payload))}
+	case C.trays_Holdup_recipes:
+		return Wait{Start: int(w.start), End: int(w.end), Operation: None, Recipes: decodeInts(*(*C.trays_IntList)(payload))}
+	}
+	panic("trays: unknown kind of holdup")
 }
 
 func decodeSetback(s C.trays_Setback) Setback {

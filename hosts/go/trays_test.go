@@ -110,6 +110,17 @@ func TestDelaysCarryTheirCauses(t *testing.T) {
 	})
 }
 
+func TestOperationsWaitForTheirTraysAndTheirTheatre(t *testing.T) {
+	room := roomShortOfAClamp()
+	room.Bookings = append(room.Bookings, Booking{"op 3", "hip", 400, 60, nil})
+	room.Operations = []Operation{{"op 3", 440, "1", 0}, {"op 2", 1000, "1", 15}, {"op 1", 200, "", 0}}
+	expectEqual(t, mustPlan(t, room).Outcomes, []Outcome{
+		{440, true, []Wait{{400, 435, 1, nil}, {435, 441, None, []int{0}}}, []int{0, 1}},
+		{360, false, []Wait{{300, 360, None, []int{1}}}, []int{0}},
+		{200, false, nil, nil},
+	})
+}
+
 func TestAnEmptyRoomGivesAnEmptyReport(t *testing.T) {
 	expectEqual(t, mustPlan(t, Room{}), &Report{})
 }
