@@ -1,4 +1,5 @@
-// Planner plans an invented schedule with and without borrowing, and explains each late tray.
+// Planner plans an invented schedule with and without borrowing, and explains each late tray. It
+// then lists some of the operations in a theatre, and shows what each waited for.
 package main
 
 import (
@@ -6,12 +7,16 @@ import (
 	"io"
 	"log"
 	"os"
+	"strings"
 
 	"trays"
 )
 
 func main() {
 	if err := compare(os.Stdout, sampleRoom()); err != nil {
+		log.Fatal(err)
+	}
+	if err := showList(os.Stdout, sampleWithAList(), sampleTheatre); err != nil {
 		log.Fatal(err)
 	}
 }
@@ -26,6 +31,20 @@ func compare(out io.Writer, room trays.Room) error {
 		fmt.Fprintf(out, "== %s: %d of %d trays late\n\n", title, len(report.Delays), len(room.Bookings))
 		for _, delay := range report.Delays {
 			plan{room, report}.explain(out, delay)
+		}
+	}
+	return nil
+}
+
+func showList(out io.Writer, room trays.Room, theatre string) error {
+	report, err := trays.Plan(room)
+	if err != nil {
+		return err
+	}
+	fmt.Fprintf(out, "== With borrowing: the list for %s\n\n", theatre)
+	for index, operation := range room.Operations {
+		if operation.Theatre == theatre {
+			plan{room, report}.explainOutcome(out, operation.Name, report.Outcomes[index])
 		}
 	}
 	return nil
@@ -50,10 +69,37 @@ func (p plan) explain(out io.Writer, delay trays.Delay) {
 	for _, setback := range delay.Setbacks {
 		fmt.Fprintf(out, "  %s  %s %s\n", clock(setback.At), p.tray(setback.Tray), p.cause(setback.Cause))
 	}
-	if len(delay.Borrowings) > 0 {
+	p.listBorrowings(out, delay.Borrowings)
+}
+
+func (p plan) explainOutcome(out io.Writer, name string, outcome trays.Outcome) {
+	verb := "started"
+	if outcome.Cancelled {
+		verb = "was cancelled"
+	}
+	fmt.Fprintf(out, "%s %s %s\n", name, verb, clock(outcome.At))
+	for _, wait := range outcome.Waits {
+		fmt.Fprintf(out, "  %s  waited for %s\n", clock(wait.Start), p.awaited(wait))
+	}
+	p.listBorrowings(out, outcome.Borrowings)
+}
+
+func (p plan) awaited(wait trays.Wait) string {
+	if wait.Operation != trays.None {
+		return p.room.Operations[wait.Operation].Name
+	}
+	var names []string
+	for _, recipe := range wait.Recipes {
+		names = append(names, "a "+p.room.Recipes[recipe].Name+" tray")
+	}
+	return strings.Join(names, " and ")
+}
+
+func (p plan) listBorrowings(out io.Writer, borrowings []int) {
+	if len(borrowings) > 0 {
 		fmt.Fprintln(out, "  The borrowings behind it:")
 	}
-	for _, index := range delay.Borrowings {
+	for _, index := range borrowings {
 		b := p.report.Borrowings[index]
 		fmt.Fprintf(out, "    %s  %s took %s from %s, as its own was %s\n", clock(b.At),
 			p.tray(b.Borrower), p.room.Instruments[b.Instrument].Name, p.tray(b.Lender), p.origin(b.Origin))

@@ -38,4 +38,32 @@ func Example() {
 	//     Mon 14:30  hip tray 1 took bone clamp #8 from shoulder tray 1, as its own was damaged in hip A
 	//     Tue 07:45  shoulder tray 1 took bone clamp #8 from hip tray 1, as its own was lent to hip tray 1
 	//     Tue 11:15  hip tray 1 took bone clamp #5 from knee tray 1, as its own was lent to shoulder tray 1
+	//
+	// == With borrowing: the list for theatre 1
+	//
+	// shoulder A started Tue 09:45
+	//   Tue 09:00  waited for a shoulder tray
+	//   The borrowings behind it:
+	//     Mon 14:30  hip tray 1 took bone clamp #8 from shoulder tray 1, as its own was damaged in hip A
+	//
+	// hip C was cancelled Tue 12:30
+	//   Tue 11:00  waited for shoulder A
+	//   Tue 12:05  waited for a hip tray
+	//   The borrowings behind it:
+	//     Mon 14:30  hip tray 1 took bone clamp #8 from shoulder tray 1, as its own was damaged in hip A
+	//     Tue 07:45  shoulder tray 1 took bone clamp #8 from hip tray 1, as its own was lent to hip tray 1
+	//
+	// hernia D started Tue 12:30
+	//   Tue 11:30  waited for shoulder A
+	//   Tue 12:05  waited for hip C
+	//   The borrowings behind it:
+	//     Mon 14:30  hip tray 1 took bone clamp #8 from shoulder tray 1, as its own was damaged in hip A
+	//     Tue 07:45  shoulder tray 1 took bone clamp #8 from hip tray 1, as its own was lent to hip tray 1
+	//
+	// knee B started Tue 15:15
+	//   Tue 14:00  waited for a knee tray
+	//   The borrowings behind it:
+	//     Mon 14:30  hip tray 1 took bone clamp #8 from shoulder tray 1, as its own was damaged in hip A
+	//     Tue 07:45  shoulder tray 1 took bone clamp #8 from hip tray 1, as its own was lent to hip tray 1
+	//     Tue 11:15  hip tray 1 took bone clamp #5 from knee tray 1, as its own was lent to shoulder tray 1
 }

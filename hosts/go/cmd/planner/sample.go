@@ -74,3 +74,24 @@ func sampleRoom() trays.Room {
 	book("knee B", "knee", at(tuesday, 14, 0), 120)
 	return room
 }
+
+const sampleTheatre = "theatre 1"
+
+// sampleWithAList is the same schedule, with four of Tuesday's operations in one theatre.
+func sampleWithAList() trays.Room {
+	room := sampleRoom()
+	room.Bookings = append(room.Bookings,
+		trays.Booking{Operation: "shoulder A", Recipe: "general", NeededAt: at(tuesday, 9, 0), Minutes: 120},
+		trays.Booking{Operation: "hernia D", Recipe: "general", NeededAt: at(tuesday, 11, 30), Minutes: 60})
+
+	list := func(name string, latestStart int) {
+		room.Operations = append(room.Operations, trays.Operation{
+			Name: name, LatestStart: latestStart, Theatre: sampleTheatre, TurnoverMinutes: 20,
+		})
+	}
+	list("shoulder A", at(tuesday, 12, 0))
+	list("hip C", at(tuesday, 12, 30))
+	list("hernia D", at(tuesday, 15, 0))
+	list("knee B", at(tuesday, 17, 0))
+	return room
+}
