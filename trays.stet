@@ -1,7 +1,7 @@
 // Plans how surgical instrument trays circulate through a hospital's supply room.
 
 import ./src/planner
-import ./src/report { Report }
+import ./src/report { Issue, Report }
 import ./src/room { Invalid, Room }
 import ./src/setup { Setup, is_faithful }
 
@@ -21,5 +21,77 @@ export fn plan(room: Room) -> Report fails Invalid {
     }
   }
 
-  planner.run(Setup.new(room))
+  // A listed operation never has just some of its trays, and none comes after its latest start.
+  claim if succeeds {
+    every issue in result.issues {
+      every operation in room.operations {
+        if room.bookings.get(issue.booking)?.operation == operation.name {
+          issue.at <= operation.latest_start and every position, booking in room.bookings {
+            booking.operation != operation.name
+              or result.issues.any(other => other.booking == position and other.at == issue.at)
+          }
+        }
+      }
+    }
+  }
+
+  // No tray goes into a theatre that another operation has, or that's still being turned over.
+  claim if succeeds {
+    every first in result.issues {
+      every second in result.issues { not is_clash(first, second, room) }
+    }
+  }
+
+  setup = Setup.new(room)
+  spec checked = setup
+  report = planner.run(setup)
+  prove every first in report.issues {
+    every second in report.issues { not is_clash(first, second, room) }
+  } by {
+    never_clash(first, second, report, checked, room)
+  }
+
+  report
+}
+
+spec fn is_clash(first: Issue, second: Issue, room: Room) -> Bool {
+  booking = room.bookings.get(first.booking) else return false
+  other_booking = room.bookings.get(second.booking) else return false
+  any operation in room.operations {
+    any other in room.operations {
+      operation.name == booking.operation
+        and other.name == other_booking.operation
+        and other.name != operation.name
+        and operation.theatre is not none
+        and operation.theatre == other.theatre
+        and first.at <= second.at < first.at + booking.minutes + operation.turnover_minutes
+    }
+  }
+}
+
+proof fn never_clash(first: Issue, second: Issue, report: Report, setup: Setup, room: Room) {
+  require is_faithful(setup, room) and planner.keeps_rules(report, setup)
+  require report.issues.has(first) and report.issues.has(second)
+  claim not is_clash(first, second, room)
+
+  booking = room.bookings[first.booking]
+  other_booking = room.bookings[second.booking]
+  if room.operations.find_where(each => each.name == booking.operation) is some(a)
+      and room.operations.find_where(each => each.name == other_booking.operation) is some(b) {
+    prove setup.bookings[first.booking].operation == a
+      and setup.bookings[second.booking].operation == b
+    prove every o, each in room.operations { (each.name == booking.operation) == (o == a) }
+    prove every o, each in room.operations { (each.name == other_booking.operation) == (o == b) }
+    prove setup.operations[a].bookings.has(first.booking)
+      and setup.operations[b].bookings.has(second.booking)
+    prove not report.outcomes[a].is_cancelled and report.outcomes[a].at == first.at
+    prove not report.outcomes[b].is_cancelled and report.outcomes[b].at == second.at
+    prove a == b or setup.operations[a].bookings[0] != setup.operations[b].bookings[0]
+    prove booking.minutes <= setup.operations[a].minutes
+    prove if room.operations[a].theatre is not none
+        and room.operations[a].theatre == room.operations[b].theatre {
+      setup.operations[a].theatre is not none
+        and setup.operations[a].theatre == setup.operations[b].theatre
+    }
+  }
 }

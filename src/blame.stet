@@ -13,22 +13,87 @@ pub fn add_borrowings(edit report: Report, setup: Setup) {
   }
 
   claim are_all_traced(report, setup)
+  claim is_same_but_for_borrowings(report, old report)
 
   links = Links.new(report, setup)
-  var leads = List.filled(setup.bookings.size, List<Int>())
-  var reached = Marks.new(setup.bookings.size)
-  for number, hit in links.hit {
-    for booking in reached.spread(hit, links.heirs) { leads[booking].push(number) }
+  var held_up = List<List<Int>>(), reached = Marks.new(setup.bookings.size)
+  for done, hit in links.hit {
+    invariant held_up.size == done
+    invariant every number, bookings in held_up { is_spread(bookings, number, report, setup) }
+
+    found = reached.spread(hit, links.heirs)
+    proof follows_links(found, done, links, report, setup)
+    held_up.push(found)
   }
 
-  var seen = Marks.new(report.borrowings.size)
-  for edit delay in report.delays {
-    delay.borrowings = seen.follow(leads[setup.first_of(delay.booking)], report.borrowings)
+  behind = borrowings_behind(held_up, setup.bookings.size, report.borrowings)
+  spec was = report
+  for done in 0..report.delays.size {
+    invariant is_same_but_for_borrowings(report, was)
+    invariant every delay in report.delays[..done] {
+      behind.get(first_of(delay.booking, setup)) == delay.borrowings
+    }
+
+    report.delays[done].borrowings = behind[setup.first_of(report.delays[done].booking)]
   }
 
-  for operation, given in setup.operations {
-    report.outcomes[operation].borrowings = seen.follow(leads[given.bookings[0]], report.borrowings)
+  for done, given in setup.operations {
+    invariant is_same_but_for_borrowings(report, was)
+    invariant every o, each in setup.operations[..done] {
+      report.outcomes.get(o) is some(outcome) and behind.get(each.bookings[0]) == outcome.borrowings
+    }
+
+    report.outcomes[done].borrowings = behind[given.bookings[0]]
   }
+
+  prove every number, bookings in held_up { is_spread(bookings, number, report, setup) } by {
+    stays_spread(bookings, number, report, was, setup)
+  }
+
+  prove is_traced_by(held_up, report, setup)
+}
+
+// Returns each booking's borrowings, given the bookings that each borrowing held up.
+fn borrowings_behind(
+  held_up: [List<Int>],
+  booking_count: Size,
+  borrowings: [Borrowing],
+) -> List<List<Int>> {
+  claim every booking, listed in result { is_traced(listed, booking, held_up, borrowings) }
+
+  var leads = List.filled(booking_count, List<Int>())
+  for number, bookings in held_up {
+    invariant every booking, numbers in leads {
+      every n: Int {
+        numbers.has(n) == (0 <= n < number and held_up[n].has(booking))
+      }
+    }
+
+    for done, booking in bookings {
+      invariant every b, numbers in leads {
+        every n: Int {
+          numbers.has(n)
+            == if n == number {
+              bookings[..done].has(b)
+            } else {
+              0 <= n < number and held_up[n].has(b)
+            }
+        }
+      }
+
+      leads[booking].push(number)
+    }
+  }
+
+  var behind = List<List<Int>>(), seen = Marks.new(borrowings.size)
+  for done, numbers in leads {
+    invariant behind.size == done
+    invariant every booking, listed in behind { is_traced(listed, booking, held_up, borrowings) }
+
+    behind.push(seen.follow(numbers, borrowings))
+  }
+
+  behind
 }
 
 type Links {
@@ -37,35 +102,79 @@ type Links {
 }
 
 fn Links.new(report: Report, setup: Setup) -> Links {
-  var links = Links {
-    hit: List.filled(report.borrowings.size, List<Int>()),
-    heirs: List.filled(setup.bookings.size, List<Int>()),
-  }
+  claim are_links(result, report, setup)
 
-  for delay in report.delays {
-    for setback in delay.setbacks {
-      links.add(setup.first_of(delay.booking), setback.cause, setup)
+  var hits = List<Link>(), heirs = List<Link>()
+  for done, delay in report.delays {
+    invariant every link: Link {
+      hits.has(link) == is_hit(link.to, link.from, report.delays[..done], setup)
     }
-  }
 
-  for operation, outcome in report.outcomes {
-    heir = setup.operations[operation].bookings[0]
-    for wait in outcome.waits {
-      if wait.holdup is :operation(other) {
-        links.heirs[setup.operations[other].bookings[0]].push(heir)
+    invariant every link: Link {
+      heirs.has(link) == follows_late_issue(link.to, link.from, report.delays[..done], setup)
+    }
+
+    to = setup.first_of(delay.booking)
+    hits.append(delay.setbacks.filter_map(setback => Link {
+      from: try borrowing_in(setback.cause),
+      to,
+    }))
+
+    heirs.append(delay.setbacks.filter_map(setback => {
+      if setback.cause is :issued_late(late) {
+        Link { from: setup.first_of(late), to }
+      } else {
+        none
       }
-    }
+    }))
   }
 
-  links
+  for done, outcome in report.outcomes {
+    invariant every link: Link {
+      heirs.has(link) == is_heir(link.to, link.from, report.delays, report.outcomes[..done], setup)
+    }
+
+    to = setup.operations[done].bookings[0]
+    heirs.append(outcome.waits.filter_map(wait => {
+      if wait.holdup is :operation(ahead) {
+        Link { from: setup.operations[ahead].bookings[0], to }
+      } else {
+        none
+      }
+    }))
+  }
+
+  Links {
+    hit: by_source(hits, report.borrowings.size),
+    heirs: by_source(heirs, setup.bookings.size),
+  }
 }
 
-fn Links.add(edit self, booking: Int, cause: Cause, setup: Setup) {
+type Link { from: Int, to: Int }
+
+fn by_source(links: [Link], count: Size) -> List<List<Int>> {
+  claim result.size == count
+  claim every from, targets in result {
+    every to: Int { targets.has(to) == links.has(Link { from, to }) }
+  }
+
+  var groups = List.filled(count, List<Int>())
+  for done, link in links {
+    invariant every from, targets in groups {
+      every to: Int { targets.has(to) == links[..done].has(Link { from, to }) }
+    }
+
+    groups[link.from].push(link.to)
+  }
+
+  groups
+}
+
+fn borrowing_in(cause: Cause) -> Int? {
   match cause {
-    :lacked(shortage) => if shortage.origin is :lent(borrowing) { @hit[borrowing].push(booking) }
-    :opened(borrowing) => @hit[borrowing].push(booking)
-    :recalled(_) => {}
-    :issued_late(other) => @heirs[setup.first_of(other)].push(booking)
+    :lacked(shortage) => if shortage.origin is :lent(borrowing) { borrowing } else { none }
+    :opened(borrowing) => borrowing
+    :recalled(_) | :issued_late(_) => none
   }
 }
 
@@ -77,10 +186,20 @@ fn Marks.new(count: Size) -> Marks { Marks { seen_in: List.filled(count, 0) } }
 
 // Returns the bookings that were hit, their heirs, the heirs of those, and so on.
 fn Marks.spread(edit self, hit: [Int], heirs: [List<Int>]) -> List<Int> {
+  claim is_closure(result, hit, heirs)
+
   @searches += 1
   var found = List<Int>(), done = 0
   @add_unseen(edit found, hit)
   while found.get(done) is some(booking) {
+    invariant 0 <= done <= found.size and @has_seen(found)
+    invariant every each in hit { found.has(each) }
+    invariant every other in found[..done] {
+      heirs.get(other) is some(all) and every heir in all { found.has(heir) }
+    }
+
+    invariant every i, each in found { hit.has(each) or is_heir_of_any(each, found[..i], heirs) }
+
     @add_unseen(edit found, heirs[booking])
     done += 1
   }
@@ -89,7 +208,12 @@ fn Marks.spread(edit self, hit: [Int], heirs: [List<Int>]) -> List<Int> {
 }
 
 fn Marks.add_unseen(edit self, edit found: List<Int>, items: [Int]) {
-  for item in items {
+  proved require @has_seen(found)
+  claim @has_seen(found) and is_extended(found, old found, items)
+
+  for done, item in items {
+    invariant @has_seen(found) and is_extended(found, old found, items[..done])
+
     if @seen_in[item] == @searches { continue }
     @seen_in[item] = @searches
     found.push(item)
@@ -134,98 +258,4 @@ fn Marks.follow(edit self, leads: [Int], borrowings: [Borrowing]) -> List<Int> {
 
   found.sort()
   found
-}
-
-// `held_up` has, for each borrowing, the bookings that it leads to.
-pub spec fn are_all_traced(report: Report, setup: Setup) -> Bool {
-  any held_up: List<List<Int>> {
-    held_up.size == report.borrowings.size
-      and (every number, bookings in held_up { is_spread(bookings, number, report, setup) })
-      and (every delay in report.delays {
-        is_traced(delay.borrowings, setup.first_of(delay.booking), held_up, report.borrowings)
-      })
-      and every operation, given in setup.operations {
-        report.outcomes.get(operation) is some(outcome)
-          and is_traced(outcome.borrowings, given.bookings[0], held_up, report.borrowings)
-      }
-  }
-}
-
-// It lists the borrowings that held the booking up, those that led to them, and no others.
-spec fn is_traced(
-  listed: [Int],
-  booking: Int,
-  held_up: [List<Int>],
-  borrowings: [Borrowing],
-) -> Bool {
-  every number: Int {
-    listed.has(number)
-      == (held_up.get(number) is some(bookings) and bookings.has(booking)
-        or led_to_any(number, listed, borrowings))
-  }
-}
-
-// A borrowing holds up the bookings that it hit, and their heirs. Each has to owe its place to an
-// earlier one, so that a ring of delays can't list a borrowing just because the next one does.
-spec fn is_spread(held_up: [Int], number: Int, report: Report, setup: Setup) -> Bool {
-  is_none_missed = every booking: Int {
-    if is_reached(booking, number, held_up, report, setup) { held_up.has(booking) }
-  }
-
-  is_none_missed
-    and every i, booking in held_up { is_reached(booking, number, held_up[..i], report, setup) }
-}
-
-spec fn is_reached(booking: Int, number: Int, others: [Int], report: Report, setup: Setup) -> Bool {
-  is_hit(booking, number, report, setup) or any other in others {
-    follows_late_issue(booking, other, report, setup) or waited_for(booking, other, report, setup)
-  }
-}
-
-spec fn is_hit(booking: Int, number: Int, report: Report, setup: Setup) -> Bool {
-  any delay in report.delays {
-    setup.first_of(delay.booking) == booking
-      and any setback in delay.setbacks { points_to(setback.cause, number) }
-  }
-}
-
-spec fn follows_late_issue(booking: Int, other: Int, report: Report, setup: Setup) -> Bool {
-  any delay in report.delays {
-    setup.first_of(delay.booking) == booking and any setback in delay.setbacks {
-      setback.cause is :issued_late(late) and setup.first_of(late) == other
-    }
-  }
-}
-
-spec fn waited_for(booking: Int, other: Int, report: Report, setup: Setup) -> Bool {
-  any operation, outcome in report.outcomes {
-    stands_for(booking, operation, setup) and any wait in outcome.waits {
-      wait.holdup is :operation(ahead) and stands_for(other, ahead, setup)
-    }
-  }
-}
-
-spec fn stands_for(booking: Int, operation: Int, setup: Setup) -> Bool {
-  setup.operations.get(operation) is some(given) and given.bookings[0] == booking
-}
-
-spec fn points_to(cause: Cause, number: Int) -> Bool {
-  match cause {
-    :lacked(shortage) => shortage.origin is :lent(borrowing) and borrowing == number
-    :opened(borrowing) => borrowing == number
-    :recalled(_) | :issued_late(_) => false
-  }
-}
-
-spec fn led_to_any(number: Int, numbers: [Int], borrowings: [Borrowing]) -> Bool {
-  any later in numbers { earlier_borrowing(borrowings, later) == number }
-}
-
-// Returns the borrowing that took the tool which this one replaced.
-spec fn earlier_borrowing(borrowings: [Borrowing], number: Int) -> Int? {
-  if borrowings.get(number) is some(borrowing) and borrowing.origin is :lent(earlier) {
-    earlier
-  } else {
-    none
-  }
 }

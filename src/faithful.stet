@@ -9,6 +9,10 @@ pub spec fn is_faithful(setup: Setup, room: Room) -> Bool {
     and has_trays(setup, room)
     and has_instruments(setup, room)
     and has_bookings(setup, room)
+    and has_labels(setup.bookings, room)
+    and has_operations(setup, room)
+    and is_grouped(setup)
+    and setup.theatre_names.all_distinct(name => name)
     and has_failed_tests(setup.machines, room, room.failed_tests.size)
 }
 
@@ -100,6 +104,51 @@ spec fn is_booking(booking: Booking, position: Int, room: Room) -> Bool {
       == given.damage.map(each => each.repair_minutes)
 }
 
+// A booking belongs to a listed operation just when it's labelled with its name.
+spec fn has_labels(bookings: [Booking], room: Room) -> Bool {
+  every b, booking in bookings {
+    every o, given in room.operations {
+      (booking.operation == o) == (room.bookings.get(b)?.operation == given.name)
+    }
+  }
+}
+
+spec fn has_operations(setup: Setup, room: Room) -> Bool {
+  setup.operations.size == room.operations.size and every o, operation in setup.operations {
+    is_operation(operation, o, room, setup.theatre_names)
+  }
+}
+
+spec fn is_operation(operation: Operation, position: Int, room: Room, theatres: [Text]) -> Bool {
+  given = room.operations.get(position) else return false
+  operation.latest_start == given.latest_start
+    and operation.turnover_minutes == given.turnover_minutes
+    and if operation.theatre is some(theatre) {
+      given.theatre is some(name) and theatres.get(theatre) == name
+    } else {
+      given.theatre is none
+    }
+}
+
+// Each operation lists just the bookings that belong to it, in order. They're due when it is, and
+// none lasts longer.
+pub spec fn is_grouped(setup: Setup) -> Bool {
+  is_none_missed = every b, booking in setup.bookings {
+    if booking.operation is some(o) {
+      setup.operations.get(o) is some(operation) and operation.bookings.has(b)
+    }
+  }
+
+  is_none_missed and every o, operation in setup.operations {
+    operation.bookings.is_sorted() and every b in operation.bookings {
+      setup.bookings.get(b) is some(booking)
+        and booking.operation == o
+        and booking.needed_at == operation.needed_at
+        and booking.minutes <= operation.minutes
+    }
+  }
+}
+
 // Each of the first `count` failed tests is on its sterilizer's list.
 spec fn has_failed_tests(machines: [Machine], room: Room, count: Int) -> Bool {
   every f, given in room.failed_tests {
@@ -118,9 +167,15 @@ spec fn is_all_named(room: Room) -> Bool {
     and room.trays.all(tray => tray.name != "")
     and room.instruments.all(instrument => instrument.name != "" and instrument.tool != "")
     and room.shifts.all(shift => shift.worker != "")
+    and room.operations.all(operation => operation.name != "" and operation.theatre != "")
 }
 
 // Each name stands for a position that has that name.
 spec fn is_index(index: Map<Text, Int>, names: [Text]) -> Bool {
   every name, position in index { names.get(position) == name }
+}
+
+// The same, and every one of the names stands for its own position.
+spec fn is_numbering(index: Map<Text, Int>, names: [Text]) -> Bool {
+  is_index(index, names) and every position, name in names { index.get(name) == position }
 }

@@ -5,6 +5,28 @@ part of planner
 // How many trays of one recipe an operation books.
 type Want { recipe: Int, count: Int }
 
+// An operation that has started got every one of its trays in that minute. Any other has none.
+spec fn has_all_or_none(operation: Int, ended: Outcome?, issues: [Issue], setup: Setup) -> Bool {
+  given = setup.operations.get(operation) else return false
+  started_at = if ended is some(outcome) and not outcome.is_cancelled { outcome.at } else { none }
+  is_none_extra = every issue in issues {
+    if given.bookings.has(issue.booking) { started_at == issue.at }
+  }
+
+  is_none_extra and every booking in given.bookings {
+    started_at is none or any issue in issues { issue.booking == booking }
+  }
+}
+
+// No operation is partway through getting its trays.
+spec fn Planner.is_settled(self) -> Bool {
+  every o, ended in @agenda.outcomes { has_all_or_none(o, ended, @report.issues, @setup) }
+}
+
+spec fn is_lone(booking: Int, recipe: Int, setup: Setup) -> Bool {
+  setup.bookings.get(booking) is some(given) and given.recipe == recipe and given.operation is none
+}
+
 fn wants_of(operation: Operation, setup: Setup) -> List<Want> {
   var counts = Map<Int, Int>()
   for booking in operation.bookings { counts.increment(setup.bookings[booking].recipe) }
@@ -12,6 +34,9 @@ fn wants_of(operation: Operation, setup: Setup) -> List<Want> {
 }
 
 fn Planner.issue_trays(edit self) {
+  proved require @is_settled()
+  claim @is_settled()
+
   @agenda.advance(@stock.now)
   for operation in copy @agenda.waiting {
     if @holdup(operation) is some(holdup) {
@@ -26,6 +51,9 @@ fn Planner.issue_trays(edit self) {
 
 // Returns why an operation can't start, once the lone bookings ahead of it have had their turn.
 fn Planner.holdup(edit self, operation: Int) -> Holdup? {
+  proved require @is_settled()
+  claim @is_settled()
+
   if @agenda.in_the_way_of(operation) is some(other) { return :operation(other) }
 
   var short = List<Int>()
@@ -40,14 +68,34 @@ fn Planner.holdup(edit self, operation: Int) -> Holdup? {
 }
 
 fn Planner.hold_up(edit self, operation: Int, take holdup: Holdup) {
+  proved require @is_settled()
+  claim @is_settled()
+
   @agenda.hold_up(operation, holdup)
   if @agenda.outcomes[operation] is none { return }
   for booking in copy @setup.operations[operation].bookings { @close(booking) }
 }
 
 fn Planner.start_operation(edit self, operation: Int) {
+  proved require @is_settled() and @agenda.now == @stock.now
+  claim @is_settled() and @agenda.now == @stock.now
+
   @agenda.start(operation)
-  for booking in copy @setup.operations[operation].bookings {
+  bookings = copy @setup.operations[operation].bookings
+  for done, booking in bookings {
+    invariant @stock.now == @agenda.now
+    invariant every o, ended in @agenda.outcomes {
+      o == operation or has_all_or_none(o, ended, @report.issues, @setup)
+    }
+
+    invariant every issue in @report.issues {
+      if bookings.has(issue.booking) { issue.at == @stock.now }
+    }
+
+    invariant every b in bookings[..done] {
+      any issue in @report.issues { issue.booking == b }
+    }
+
     tray = @next_tray(@setup.bookings[booking].recipe) else panic("the trays were counted first")
     @issue(booking, tray)
   }
@@ -55,6 +103,9 @@ fn Planner.start_operation(edit self, operation: Int) {
 
 // Fills a recipe's lone bookings that are due, and whose turn comes before `limit`.
 fn Planner.fill_lone_bookings(edit self, recipe: Int, limit: (Int, Int)) {
+  proved require @is_settled()
+  claim @is_settled() and @stock.now == old @stock.now
+
   while @lone[recipe].first() is some(booking)
       and @setup.bookings[booking].needed_at <= @stock.now {
     if @setup.turn(booking) >= limit { return }
@@ -71,6 +122,15 @@ fn Planner.next_tray(self, recipe: Int) -> Int? {
 }
 
 fn Planner.issue(edit self, booking: Int, tray: Int) {
+  proved require @setup.bookings.get(booking) is some(given)
+    and @setup.trays.get(tray)?.recipe == given.recipe
+    and given.needed_at <= @stock.now
+  claim @stock.now == old @stock.now
+  claim @report.issues.last() is some(issue)
+    and issue.booking == booking
+    and issue.at == @stock.now
+    and @report.issues == old @report.issues + [issue]
+
   now = @stock.now
   @stock.issue(tray, @setup.bookings[booking].minutes)
   @out[tray] = booking

@@ -5,10 +5,10 @@ part issuing, needs, machines, bench, borrowing
 import ./agenda { Agenda }
 import ./crew { Crew }
 import ./loading { Batch, Candidate, Reason }
-import ./report { Assembly, Borrowing, Holdup, Issue, Load, Recall, Report, Shortage }
+import ./report { Assembly, Borrowing, Holdup, Issue, Load, Outcome, Recall, Report, Shortage }
 import ./room { MachineKind }
 import ./roster { Deadlines, Roster }
-import ./setup { Booking, Operation, Recipe, Setup }
+import ./setup { Booking, Operation, Recipe, Setup, is_grouped }
 import ./spares { Spares }
 import ./stock { Loan, Origin, Place, SlotId, Stage, Stock }
 import ./trace { SetbackLog, Span }
@@ -43,8 +43,9 @@ type Planner {
     every tray in trays { @setup.trays.get(tray)?.recipe == recipe }
   }
   claim every recipe, bookings in @lone {
-    bookings.all(booking => @setup.bookings.get(booking)?.recipe == recipe)
+    bookings.all(booking => is_lone(booking, recipe, @setup))
   }
+  claim is_grouped(@setup) and @agenda.operations == @setup.operations
 
   // The stock holds each tray to its own recipe's tools and times.
   claim @stock.trays.size == @setup.trays.size
@@ -55,12 +56,14 @@ type Planner {
       and @stock.trays[t].times == recipe.times
   }
 
-// What's proved of a finished report, by rules 3, 5 and 6 in NOTES.md.
+// What's proved of a finished report, by rules 3, 5, 6 and 9 to 11 in NOTES.md.
 pub spec fn keeps_rules(report: Report, setup: Setup) -> Bool {
   report.places.size == setup.instrument_tools.size
     and is_no_slot_shared(report.places)
     and report.loads.all(load => is_compatible(load, setup))
     and report.issues.all(issue => is_as_booked(issue, setup))
+    and agenda.is_in_order(report.outcomes, setup.operations)
+    and (every o, outcome in report.outcomes { has_all_or_none(o, outcome, report.issues, setup) })
     and trace.are_all_late_listed(report.delays, setup, report.issues)
     and trace.are_all_traced(report, setup)
 }
@@ -79,10 +82,13 @@ spec fn is_no_slot_shared(places: [Place]) -> Bool {
 }
 
 pub fn run(take setup: Setup) -> Report {
+  proved require is_grouped(setup)
   claim keeps_rules(result, setup)
 
   var planner = Planner.new(setup)
   loop {
+    invariant planner.is_settled()
+
     planner.work()
     next = planner.next_event() else return planner.finish()
     planner.stock.advance(next)
@@ -90,6 +96,9 @@ pub fn run(take setup: Setup) -> Report {
 }
 
 fn Planner.new(take setup: Setup) -> Planner {
+  proved require is_grouped(setup)
+  claim result.setup == setup and result.is_settled()
+
   roster = Roster.new(setup.stretches)
   deadlines = setup.bookings.map(booking => {
     times = setup.recipes[booking.recipe].times
@@ -111,8 +120,13 @@ fn Planner.new(take setup: Setup) -> Planner {
   }
 
   var unfilled = List.filled(setup.recipes.size, Deque<Int>())
+  var lone = List.filled(setup.recipes.size, Deque<Int>())
   for booking in setup.bookings_in_turn() {
-    unfilled[setup.bookings[booking].recipe].push_back(booking)
+    invariant every recipe, bookings in lone { bookings.all(b => is_lone(b, recipe, setup)) }
+
+    given = setup.bookings[booking]
+    unfilled[given.recipe].push_back(booking)
+    if given.operation is none { lone[given.recipe].push_back(booking) }
   }
 
   stock = Stock.new(setup)
@@ -123,8 +137,8 @@ fn Planner.new(take setup: Setup) -> Planner {
     trays_of,
     slots_of,
     wants: setup.operations.map(operation => wants_of(operation, setup)),
-    lone: unfilled.map(all => all.filter(booking => setup.bookings[booking].operation is none)),
     unfilled,
+    lone,
     spares: Spares.new(setup, stock.places),
     stock,
     crew: Crew.new(setup.stretches),
@@ -142,6 +156,9 @@ fn Planner.new(take setup: Setup) -> Planner {
 
 // Does everything that's due in the current minute.
 fn Planner.work(edit self) {
+  proved require @is_settled()
+  claim @is_settled()
+
   @finish_stages()
   while @spares.next_repaired(@stock.now) is some(instrument) { @stock.finish_repair(instrument) }
   @read_tests()
@@ -199,6 +216,7 @@ fn Planner.next_event(self) -> Int? {
 }
 
 fn Planner.finish(self) -> Report {
+  proved require @is_settled()
   claim keeps_rules(result, @setup)
 
   outcomes = @agenda.finish()

@@ -59,7 +59,7 @@ pub data Operation {
   minutes: Int,  // Until its last tray comes back.
   theatre: Int?,
   turnover_minutes: Int,
-} where not bookings.is_empty()
+} where not bookings.is_empty() and minutes >= 1 and turnover_minutes >= 0
 
 pub data Damage { slot: Int, repair_minutes: Int? }
 
@@ -89,6 +89,7 @@ pub fn Setup.first_of(self, booking: Int) -> Int {
 
 pub fn Setup.bookings_in_turn(self) -> List<Int> {
   claim every booking in 0..@bookings.size { result.has(booking) }
+  claim result.all_distinct(booking => booking)
 
   List.filled_by(@bookings.size, booking => booking).sorted_by(booking => @turn(booking))
 }
@@ -267,7 +268,8 @@ fn Setup.add_bookings(
   operations: Map<Text, Int>,
 ) {
   proved require @bookings.is_empty() and is_index(recipes, room.recipes.map(recipe => recipe.name))
-  claim if succeeds { has_bookings(self, room) }
+  proved require is_numbering(operations, room.operations.map(operation => operation.name))
+  claim if succeeds { has_bookings(self, room) and has_labels(@bookings, room) }
 
   for position, booking in room.bookings {
     row = Row { list: "bookings", position }
@@ -295,8 +297,19 @@ fn Setup.add_bookings(
 }
 
 fn Setup.add_operations(edit self, room: Room, theatres: Map<Text, Int>) {
+  proved require @operations.is_empty() and is_index(theatres, @theatre_names)
+  claim if succeeds { has_operations(self, room) and is_grouped(self) }
+
   var bookings_of = List.filled(room.operations.size, List<Int>())
   for position, booking in @bookings {
+    invariant every operation, bookings in bookings_of {
+      every b: Int {
+        bookings.has(b) == (0 <= b < position and @bookings[b].operation == operation)
+      }
+    }
+
+    invariant every bookings in bookings_of { bookings.is_sorted() }
+
     if booking.operation is some(operation) { bookings_of[operation].push(position) }
   }
 
@@ -378,7 +391,7 @@ fn free_slot(tools: [Int], tool: Int, is_free: fn(Int) -> Bool) -> Int? {
 
 fn positions(list: Str, names: [Text]) -> Map<Text, Int> {
   claim if succeeds { is_index(result, names) and names.all_distinct(name => name) }
-  claim if succeeds { not names.has("") }
+  claim if succeeds { not names.has("") and is_numbering(result, names) }
 
   var found = Map<Text, Int>()
   for position, name in names {

@@ -3,9 +3,9 @@
 // Any tray of a recipe can fill a booking, so a delay is traced through all of them. The tray that
 // finally came may be blameless, while another sits without a tool that it lent yesterday.
 
-part window, blame
+part window, blame, traced, blame_proofs
 
-import ./report { Borrowing, Cause, Delay, Issue, Outcome, Report, Setback }
+import ./report { Borrowing, Cause, Delay, Issue, Outcome, Report, Setback, Wait }
 import ./setup { Booking, Setup }
 
 // A setback counts until its tray is next on the shelf.
@@ -46,6 +46,8 @@ pub fn delays(setup: Setup, log: SetbackLog, issues: [Issue], outcomes: [Outcome
     invariant every b in turns[..done] { is_on_time(b, setup, issues) or is_listed(b, found) }
 
     invariant every delay in found { is_late(delay, setup, issues) }
+    invariant every delay in found { turns[..done].has(delay.booking) }
+    invariant found.all_distinct(delay => delay.booking)
 
     Booking { operation, recipe, needed_at, .. } = setup.bookings[booking]
     issue: Issue? = issue_of.get(booking)
@@ -63,9 +65,23 @@ pub fn delays(setup: Setup, log: SetbackLog, issues: [Issue], outcomes: [Outcome
 }
 
 pub fn spans_waiting_for(recipe: Int, outcome: Outcome) -> List<Span> {
+  claim every span in result {
+    any wait in outcome.waits {
+      is_wait_for(recipe, wait) and wait.start == span.start and wait.end == span.end
+    }
+  }
+
+  claim every wait in outcome.waits {
+    if is_wait_for(recipe, wait) { result.has(Span { start: wait.start, end: wait.end }) }
+  }
+
   outcome.waits
     .filter(wait => wait.holdup is :recipes(recipes) and recipes.has(recipe))
     .map(wait => Span { start: wait.start, end: wait.end })
+}
+
+spec fn is_wait_for(recipe: Int, wait: Wait) -> Bool {
+  wait.holdup is :recipes(recipes) and recipes.has(recipe)
 }
 
 // Each booking is either on time or has one delay, which gives the issue that it got, if any.

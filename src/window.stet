@@ -48,10 +48,18 @@ fn Window.slide_to(edit self, start: Int, end: Int) -> List<Setback> {
 // Returns the setbacks that overlap an operation's waits for a recipe. Those may have gaps and may
 // outlast a later booking's, so no window can slide to them.
 fn setbacks_during(entries: [Entry], spans: [Span]) -> List<Setback> {
+  proved require is_in_order(entries)
   claim are_during_any(result, entries, spans)
 
   var found = List<Entry>()
-  for entry in entries {
+  for done, entry in entries {
+    invariant every each in found { entries[..done].has(each) and is_during(each, spans) }
+    invariant every each in entries[..done] {
+      if is_during(each, spans) {
+        found.has(each) or any span in spans { is_superseded(each, entries, span.end) }
+      }
+    }
+
     if entry.overlaps_any(spans) { add_latest(edit found, entry) }
   }
 
