@@ -176,11 +176,7 @@ pub fn Agenda.hold_up(edit self, operation: Int, take holdup: Holdup) {
 fn Theatre.move_up(edit self, outcomes: [Outcome?]) {
   claim is_rest_of(@line, old @line, outcomes)
 
-  while @line.first() is some(first) and outcomes[first] is not none {
-    invariant is_rest_of(@line, old @line, outcomes)
-
-    @line.pop_front()
-  }
+  while @line.first() is some(first) and outcomes[first] is not none { @line.pop_front() }
 }
 
 // The line has lost only some from its front, and they all have outcomes.

@@ -21,15 +21,12 @@ pub fn add_borrowings(edit report: Report, setup: Setup) {
     invariant held_up.size == done
     invariant every number, bookings in held_up { is_spread(bookings, number, report, setup) }
 
-    found = reached.spread(hit, links.heirs)
-    proof follows_links(found, done, links, report, setup)
-    held_up.push(found)
+    held_up.push(reached.spread(hit, links.heirs))
   }
 
   behind = borrowings_behind(held_up, setup.bookings.size, report.borrowings)
   spec was = report
   for done in 0..report.delays.size {
-    invariant is_same_but_for_borrowings(report, was)
     invariant every delay in report.delays[..done] {
       behind.get(first_of(delay.booking, setup)) == delay.borrowings
     }
@@ -38,7 +35,6 @@ pub fn add_borrowings(edit report: Report, setup: Setup) {
   }
 
   for done, given in setup.operations {
-    invariant is_same_but_for_borrowings(report, was)
     invariant every o, each in setup.operations[..done] {
       report.outcomes.get(o) is some(outcome) and behind.get(each.bookings[0]) == outcome.borrowings
     }
@@ -63,12 +59,6 @@ fn borrowings_behind(
 
   var leads = List.filled(booking_count, List<Int>())
   for number, bookings in held_up {
-    invariant every booking, numbers in leads {
-      every n: Int {
-        numbers.has(n) == (0 <= n < number and held_up[n].has(booking))
-      }
-    }
-
     for done, booking in bookings {
       invariant every b, numbers in leads {
         every n: Int {
@@ -86,12 +76,7 @@ fn borrowings_behind(
   }
 
   var behind = List<List<Int>>(), seen = Marks.new(borrowings.size)
-  for done, numbers in leads {
-    invariant behind.size == done
-    invariant every booking, listed in behind { is_traced(listed, booking, held_up, borrowings) }
-
-    behind.push(seen.follow(numbers, borrowings))
-  }
+  for numbers in leads { behind.push(seen.follow(numbers, borrowings)) }
 
   behind
 }
@@ -159,13 +144,7 @@ fn by_source(links: [Link], count: Size) -> List<List<Int>> {
   }
 
   var groups = List.filled(count, List<Int>())
-  for done, link in links {
-    invariant every from, targets in groups {
-      every to: Int { targets.has(to) == links[..done].has(Link { from, to }) }
-    }
-
-    groups[link.from].push(link.to)
-  }
+  for link in links { groups[link.from].push(link.to) }
 
   groups
 }
@@ -192,12 +171,7 @@ fn Marks.spread(edit self, hit: [Int], heirs: [List<Int>]) -> List<Int> {
   var found = List<Int>(), done = 0
   @add_unseen(edit found, hit)
   while found.get(done) is some(booking) {
-    invariant 0 <= done <= found.size and @has_seen(found)
-    invariant every each in hit { found.has(each) }
-    invariant every other in found[..done] {
-      heirs.get(other) is some(all) and every heir in all { found.has(heir) }
-    }
-
+    // Each is here for a reason that came before it, which is what rules out a ring.
     invariant every i, each in found { hit.has(each) or is_heir_of_any(each, found[..i], heirs) }
 
     @add_unseen(edit found, heirs[booking])
@@ -211,9 +185,7 @@ fn Marks.add_unseen(edit self, edit found: List<Int>, items: [Int]) {
   proved require @has_seen(found)
   claim @has_seen(found) and is_extended(found, old found, items)
 
-  for done, item in items {
-    invariant @has_seen(found) and is_extended(found, old found, items[..done])
-
+  for item in items {
     if @seen_in[item] == @searches { continue }
     @seen_in[item] = @searches
     found.push(item)

@@ -53,19 +53,9 @@ spec fn is_extended(found: [Int], was: [Int], items: [Int]) -> Bool {
     and every item in items { found.has(item) }
 }
 
-proof fn follows_links(found: [Int], number: Int, links: Links, report: Report, setup: Setup) {
-  require are_links(links, report, setup) and 0 <= number < links.hit.size
-  require is_closure(found, links.hit[number], links.heirs)
-  claim is_spread(found, number, report, setup)
-}
-
 proof fn stays_spread(found: [Int], number: Int, report: Report, was: Report, setup: Setup) {
   require is_same_but_for_borrowings(report, was) and is_spread(found, number, was, setup)
   claim is_spread(found, number, report, setup)
-
-  prove every booking: Int {
-    is_hit(booking, number, report.delays, setup) == is_hit(booking, number, was.delays, setup)
-  }
 
   prove every booking: Int {
     every other: Int {

@@ -83,7 +83,6 @@ fn Planner.start_operation(edit self, operation: Int) {
   @agenda.start(operation)
   bookings = copy @setup.operations[operation].bookings
   for done, booking in bookings {
-    invariant @stock.now == @agenda.now
     invariant every o, ended in @agenda.outcomes {
       o == operation or has_all_or_none(o, ended, @report.issues, @setup)
     }

@@ -87,7 +87,8 @@ pub fn run(take setup: Setup) -> Report {
 
   var planner = Planner.new(setup)
   loop {
-    invariant planner.is_settled()
+    // The report is about the setup that was given, since planning never changes it.
+    invariant identical(planner.setup, old setup) and planner.is_settled()
 
     planner.work()
     next = planner.next_event() else return planner.finish()
@@ -97,7 +98,7 @@ pub fn run(take setup: Setup) -> Report {
 
 fn Planner.new(take setup: Setup) -> Planner {
   proved require is_grouped(setup)
-  claim result.setup == setup and result.is_settled()
+  claim identical(result.setup, setup) and result.is_settled()
 
   roster = Roster.new(setup.stretches)
   deadlines = setup.bookings.map(booking => {
