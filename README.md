@@ -3,8 +3,9 @@
 A library, called from Go, that circulates surgical instrument trays through washing, assembly and
 sterilizing. You give it recipes, trays, machines, shifts and a schedule. It forms compatible loads,
 decides whether to start a partly empty machine, borrows missing tools and recalls loads that fail a
-test. It returns the late trays, each traced through the borrowings behind it, and every event for
-your charts.
+test. An operation that you list waits for all its trays and for its theatre, or is cancelled. It
+returns the late trays and operations, each traced through the borrowings behind it, and every event
+for your charts.
 
 ## Run it
 It needs Go 1.24 and a C compiler.
@@ -22,6 +23,15 @@ knee B, due Tue 14:00, got knee tray 1 125 minutes late
     Mon 14:30  hip tray 1 took bone clamp #8 from shoulder tray 1, as its own was damaged in hip A
     Tue 07:45  shoulder tray 1 took bone clamp #8 from hip tray 1, as its own was lent to hip tray 1
     Tue 11:15  hip tray 1 took bone clamp #5 from knee tray 1, as its own was lent to shoulder tray 1
+```
+It then puts four of Tuesday's operations in one theatre, where the same clamp holds up the list:
+```text
+hip C was cancelled Tue 12:30
+  Tue 11:00  waited for shoulder A
+  Tue 12:05  waited for a hip tray
+  The borrowings behind it:
+    Mon 14:30  hip tray 1 took bone clamp #8 from shoulder tray 1, as its own was damaged in hip A
+    Tue 07:45  shoulder tray 1 took bone clamp #8 from hip tray 1, as its own was lent to hip tray 1
 ```
 
 ## Call it
@@ -67,9 +77,16 @@ func main() {
 	}
 }
 ```
+That booking is filled on its own. To have all the bookings labelled "hip A" go out together, list
+the operation. `report.Outcomes` then says when it started or was cancelled, what it waited for, and
+the borrowings behind that.
+```go
+room.Operations = []trays.Operation{{Name: "hip A", LatestStart: 240, Theatre: "1", TurnoverMinutes: 20}}
+```
 Times are minutes from the start of the plan. hosts/go/room.go and hosts/go/report.go describe each
 field. A month with 1,000 trays, 60,000 instruments and 9,000 bookings takes two or three seconds.
 The time grows with the trays times the bookings, so four times that hospital takes 20 to 30.
+Listing every operation adds little, unless thousands wait at once: the month then takes about five.
 
 ## How it decides
 - **Deadlines.** Each booking counts on one tray, and on a complete one if it can. Working back from
@@ -81,9 +98,12 @@ The time grows with the trays times the bookings, so four times that hospital ta
   At its deadline for assembly it takes any spare, or borrows from the tray that's needed last.
 - **Stand-ins.** With borrowing on, if a booking's complete tray has yet to be washed and can't be
   in time, a washed, incomplete one takes spares and borrows for that booking.
-- **Traces.** A delay lists what kept any tray of its recipe off the shelf while it waited, and
-  follows each borrowing back to the first missing tool. It doesn't say that the booking would have
-  been on time without them, or blame a borrowing for only lengthening a queue.
+- **Operations.** A listed operation starts once it's due, its theatre is free for it and all its
+  trays are on the shelf, and holds none of them until then. It's cancelled at its latest start.
+- **Traces.** A delay lists what kept any tray of its recipe off the shelf while it waited for one,
+  and follows each borrowing back to the first missing tool. An operation has the borrowings of all
+  its bookings, and of each operation that it waited for. A trace doesn't say that the booking would
+  have been on time without them, or blame a borrowing for only lengthening a queue.
 
 These are rules of thumb, and don't search for the best plan. NOTES.md has the finer rules.
 
@@ -91,8 +111,9 @@ These are rules of thumb, and don't search for the best plan. NOTES.md has the f
 The proofs hold for every room, whenever `plan` returns a report. They stop at the Go package.
 
 **The room.** The planner works from the room that you gave: its programs' times, its machines, each
-recipe's tools, size, programs and times, each tray's condition and instruments, and each booking's
-recipe and times. Every program, machine, recipe, tray, instrument, tool and worker has a name.
+recipe's tools, size, programs and times, each tray's condition and instruments, each booking's
+recipe and times, and each listed operation's bookings, latest start, theatre and turnover. Every
+program, machine, recipe, tray, instrument, tool, worker, listed operation and theatre has a name.
 
 **Trays and instruments** (rules 1 to 4 in NOTES.md). The planner changes them through
 src/stock.stet. These hold of that record, whatever the planner decides:
@@ -113,20 +134,32 @@ recall, loss and repair when the room says.
 **Loads** (rule 5). The trays in each reported load all need its program, its machine runs that
 program, and their sizes add up to no more than the machine's capacity.
 
-**Delays** (rule 6).
+**Operations** (rules 9 and 10).
+- Each listed operation has an outcome. Either it starts, from its due time to its latest start, and
+  all its bookings get their trays in that minute, or it's cancelled at its latest start and none do.
+- An operation starts only once each earlier one in its theatre has been cancelled, or has had the
+  time for its longest booking and its turnover.
+
+That an operation starts as soon as it can, and so isn't cancelled needlessly, is only tested. So is
+what it's said to have waited for.
+
+**Delays** (rules 6 and 11).
 - Each issue gives a booking a tray of the recipe that it asked for, and isn't early.
 - Each booking has an issue in the minute that it's due, or else exactly one delay.
 - Of the setbacks that were logged for its recipe's trays, a delay lists those that overlap its wait
-  and no others. It may leave out a late issue of a tray that went out late again.
+  and no others. For a listed operation, that's its reported waits for that recipe. It may leave out
+  a late issue of a tray that went out late again.
 - A delay lists the borrowings that its setbacks point to, including those behind a late issue, and
-  every borrowing that led to one of them. It lists no others.
+  every borrowing that led to one of them. A listed operation's outcome and each of its delays list
+  those of all its delays, and of each operation that it waited for. They list no others.
 
-Logging the right setbacks, ending them when a tray reaches the shelf, and recording each
-borrowing's origin are only tested.
+Logging the right setbacks, ending them when a tray reaches the shelf, recording each borrowing's
+origin, and that leaving out a late issue loses no borrowing are only tested.
 
 **Checked on every call:** that the planner asks for no step out of turn, such as assembling an
-incomplete tray, and that it hands over its setbacks, issues and borrowings in the order that
-tracing relies on. If it didn't, `Plan` would return an error.
+incomplete tray or starting an operation whose theatre isn't free, that every listed operation has
+started or been cancelled by the end, and that it hands over its setbacks, issues and borrowings in
+the order that tracing relies on. If it didn't, `Plan` would return an error.
 
 **Also only tested:** that a good room is accepted; that planning ends without an error; that a
 booking is filled when it can be; which tool a booking damages; that a machine runs one load at a
@@ -141,7 +174,10 @@ next, which spares it takes, whether it may borrow (rule 8), which trays were pa
 of a tool, and which go into each load. Another 1,000 rooms are planned with their shifts cut into
 short rows (rule 7).
 
+The same audit runs on 3,300 rooms that list operations. There it also checks rules 9 to 11, and
+decides again, minute by minute, who starts, who waits and for what, and who is cancelled.
+
 Random rooms with no queues or borrowing check that waiting for a full load makes no booking late,
 and that a tray which is needed much later costs no booking its tray. With one booking and no
 queues, they check that one more dirty tray doesn't make it late. A Go test checks that the records
-of a large hospital's month agree with each other.
+of a large hospital's month agree with each other, with and without every operation listed.
