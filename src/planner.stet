@@ -42,6 +42,9 @@ type Planner {
   claim every recipe, trays in @trays_of {
     every tray in trays { @setup.trays.get(tray)?.recipe == recipe }
   }
+  claim every recipe, bookings in @unfilled {
+    bookings.all(booking => @setup.bookings.get(booking)?.recipe == recipe)
+  }
   claim every recipe, bookings in @lone {
     bookings.all(booking => is_lone(booking, recipe, @setup))
   }
