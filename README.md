@@ -136,7 +136,8 @@ program, and their sizes add up to no more than the machine's capacity.
 
 **Operations** (rules 9 and 10).
 - Each listed operation has an outcome. Either it starts, from its due time to its latest start, and
-  all its bookings get their trays in that minute, or it's cancelled at its latest start and none do.
+  all its bookings get their trays in that minute, or it gets none and is cancelled at its latest
+  start.
 - An operation starts only once each earlier one in its theatre has been cancelled, or has had the
   time for its longest booking and its turnover.
 
