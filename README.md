@@ -86,7 +86,7 @@ room.Operations = []trays.Operation{{Name: "hip A", LatestStart: 240, Theatre: "
 Times are minutes from the start of the plan. hosts/go/room.go and hosts/go/report.go describe each
 field. A month with 1,000 trays, 60,000 instruments and 9,000 bookings takes two or three seconds.
 The time grows with the trays times the bookings, so four times that hospital takes 20 to 30.
-Listing every operation adds little, unless thousands wait at once: the month then takes about five.
+Listing every operation adds little, unless thousands wait at once, when the month takes up to 7.
 
 ## How it decides
 - **Deadlines.** Each booking counts on one tray, and on a complete one if it can. Working back from
