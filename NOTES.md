@@ -1,12 +1,11 @@
 # Notes
 
 ## Open questions about the spec
-- **Should a delay still list only the latest late issue of each tray?** That relied on the later
-  issue's delay leading to the earlier one, which it may not if its operation waited for something
-  else. Taken as: the earlier one is then listed too, since rule 6 needs the borrowings behind it.
-- **Should a cancelled operation list what came after its cancellation?** Taken as yes, as the
-  ticket is worded. It has the setbacks of the whole of that minute, even a late issue to the next
-  in its theatre, and all the borrowings of an operation that it waited for, even later ones.
+- **What if a load fails its test while an unopened tray from it is out?** The ticket sends that
+  tray to the shelf, but it isn't sterile. Taken as: rules 1 and 4 come first, so it's recalled in
+  the minute that it comes back.
+- **Should a recall name a booking whose tray comes back unopened?** Taken as no, since the tray
+  "hasn't been used", even if it was still out when the test was read.
 
 ## Rules that must always hold
 1. A tray is issued only when it's complete, sterilized and cooled.
@@ -21,11 +20,15 @@
    gets none.
 10. A theatre has one operation at a time, in turn, with its turnover between them.
 11. Every late or cancelled operation is reported, with the borrowings behind it.
+12. An unopened tray comes back with every instrument that it went out with.
+13. A tray that was opened in the theatre is never issued again until it has been washed, assembled,
+    sterilized and cooled.
 
 ## Other rules
 - A room is refused if a name is empty, repeated, unknown or not UTF-8, if a number is out of range
   (at most 2,147,483,647), if a tray holds something that its recipe doesn't list, if a sterile tray
   is incomplete, if no washer or no sterilizer can take a recipe, or if one worker's shifts overlap.
+- A booking is refused if it's marked unopened and also has damage.
 - A listed operation's bookings are those labelled with its name. It's refused if it has none, if
   they're due at different times, or if its latest start is before they're due.
 - Any other booking is a lone one, and is filled on its own. Its label may be empty or repeated.
@@ -34,8 +37,10 @@
 - An operation's bookings share the turn of the one listed first, for issuing, counting on trays,
   spares and lending, so no tray lends to another for the same operation. Among themselves they go
   as listed. Deadlines count back from the booked time, however late the operation is.
-- Each booking is for one tray, which counts as used from the minute it's issued. A late one stays
-  out for the full booked time.
+- Each booking is for one tray, which counts as used from the minute it's issued, unless it comes
+  back unopened. It stays out for the full booked time, even if it's late or unopened.
+- An unopened tray goes straight to the shelf, and may be issued or opened to lend in that minute.
+  Its time on the shelf counts from its return, and its next issue names the same load.
 - An operation starts in the first minute that it's due, its theatre is free for it, and all its
   trays are on the shelf. Until then it holds none: a recall reaches them, and whoever can start, in
   turn, may take them.
@@ -51,6 +56,8 @@
 - Each booking of a late or cancelled operation has a delay, with the setbacks that overlap the
   minutes spent waiting for its recipe. The operation's borrowings are those behind all these
   setbacks, and those of each operation that it waited for. Each of its delays lists them all.
+- A cancelled operation has the setbacks of the whole of its last minute, even a late issue to the
+  next in its theatre, and all the borrowings of an operation that it waited for, even later ones.
 - A machine starts only while someone is at work, but loading takes none of their time. Unloading
   and issuing need nobody. An assembly takes one worker, and has to fit within one stretch of work.
 - One worker's shifts that touch, however they're listed, are one stretch of work: for fitting an
@@ -61,8 +68,11 @@
 - Only sterilizer loads are tested. A test is read before any tray is issued in the same minute.
 - A tray may be issued before its load's test is read. A recall names the bookings that had already
   used one of its trays.
+- An unopened tray that's out when its load's test fails is recalled as it comes back, without
+  reaching the shelf. It's added to the end of that recall's trays, and is set back from its return.
 - An opened or recalled tray goes all the way back, to the washers.
-- The planner knows the schedule and the shifts, but not damage or failed tests before they happen.
+- The planner knows the schedule and the shifts, but not damage or failed tests before they happen,
+  nor that a tray is unopened before it comes back.
 - A tray takes spares and borrows only when that completes it, and its assembly starts at once.
 - For washing, assembly and spares, all the incomplete trays of a recipe work to the deadlines of
   its first booking that has no complete tray in the room. If there's no such booking, they leave
@@ -87,7 +97,8 @@
 - The plan ends when nothing more can happen. A booking with no tray by then is reported as never
   filled, so the shifts should run past the last booking.
 - A delay leaves out a tray's late issue if it has a later one of that tray whose own delay leads to
-  it. With no listed operations, that leaves only the latest.
+  it. With no listed operations, that leaves only the latest. If the later one doesn't lead there,
+  as when its operation waited only for something else, the earlier one is listed too.
 - A delay doesn't list a borrowing that only lengthened a queue, and may list one that made no
   difference.
 - A tray counts as waiting for a tool only if someone is free to assemble it, and there are too few
