@@ -99,6 +99,7 @@ spec fn is_booking(booking: Booking, position: Int, room: Room) -> Bool {
   given = room.bookings.get(position) else return false
   booking.needed_at == given.needed_at
     and booking.minutes == given.minutes
+    and booking.is_unopened == given.is_unopened
     and room.recipes.get(booking.recipe)?.name == given.recipe
     and booking.damage.map(each => each.repair_minutes)
       == given.damage.map(each => each.repair_minutes)

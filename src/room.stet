@@ -52,6 +52,7 @@ pub data Booking {
   needed_at: Int,
   minutes: Int,
   damage: List<Damage> = [],  // The planner doesn't know of this until the tray comes back.
+  is_unopened: Bool = false,  // Nor of this: the tray comes back sealed, and so with no damage.
 }
 
 // It waits for the trays of all the bookings that are labelled with its name, and for its theatre.

@@ -50,6 +50,7 @@ pub data Booking {
   needed_at: Int,
   minutes: Int,
   damage: List<Damage>,
+  is_unopened: Bool,
 }
 
 pub data Operation {
@@ -274,6 +275,10 @@ fn Setup.add_bookings(
   for position, booking in room.bookings {
     row = Row { list: "bookings", position }
     recipe = row.find("recipe", booking.recipe, recipes)
+    if booking.is_unopened and not booking.damage.is_empty() {
+      fail row.invalid("it's marked unopened but has damage")
+    }
+
     var damage = List<Damage>()
     for done, given in booking.damage {
       invariant damage.map(each => each.repair_minutes)
@@ -290,6 +295,7 @@ fn Setup.add_bookings(
       operation: operations.get(booking.operation),
       recipe,
       damage,
+      is_unopened: booking.is_unopened,
       needed_at: row.number("needed at", booking.needed_at, 0),
       minutes: row.number("minutes", booking.minutes, 1),
     })

@@ -1,4 +1,6 @@
-import /tests/rooms { add_instrument, add_operation, add_tray, book, damage, fail_test, small_room }
+import /tests/rooms {
+  add_instrument, add_operation, add_tray, book, damage, fail_test, leave_unopened, small_room,
+}
 
 // Returns why a good room is refused after the change.
 fn refusal(change: fn(edit Room)) -> Text {
@@ -112,6 +114,15 @@ test "an operation can damage only what its tray holds" {
 
   expect refusal((edit r) => damage(edit r, "saw", -1))
     == "bookings[0]: repair minutes must be from 0 to 2147483647, but is -1"
+}
+
+test "a booking that's marked unopened can't damage or lose a tool" {
+  expect refusal((edit r) => leave_unopened(edit r)) == "accepted"
+  expect refusal((edit r) => {
+    book(edit r, "hip", 0)
+    leave_unopened(edit r)
+    damage(edit r, "clamp", each(none, 0, 30))
+  }) == "bookings[1]: it's marked unopened but has damage"
 }
 
 test "a failed test names one cycle of a sterilizer" {

@@ -98,6 +98,9 @@ pub fn damage(edit room: Room, tool: Str, repair_minutes: Int?) {
   room.bookings[room.bookings.size - 1].damage.push(Damage { tool, repair_minutes })
 }
 
+// Has the latest booking's tray come back unopened.
+pub fn leave_unopened(edit room: Room) { room.bookings[room.bookings.size - 1].is_unopened = true }
+
 pub fn fail_test(edit room: Room, cycle: Int, read_after_minutes: Int) {
   room.failed_tests.push(FailedTest { sterilizer: "sterilizer", cycle, read_after_minutes })
 }
