@@ -131,7 +131,7 @@ fn Planner.issue(edit self, booking: Int, tray: Int) {
     and @report.issues == old @report.issues + [issue]
 
   now = @stock.now
-  @stock.issue(tray, @setup.bookings[booking].minutes)
+  @stock.issue(tray, @setup.bookings[booking].minutes, @setup.bookings[booking].is_unopened)
   @out[tray] = booking
   @report.issues.push(Issue { booking, tray, at: now, load: @stock.trays[tray].load })
   if now > @setup.bookings[booking].needed_at {

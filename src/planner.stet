@@ -187,13 +187,12 @@ fn Planner.finish_stages(edit self) {
     // A tray that needs no cooling passes through two stages at once.
     while @stock.finish_stage(tray) is some(stage) {
       if stage == :ready { @setbacks.reach_shelf(@stock.now, tray) }
-      if stage == :dirty { @take_back(tray) }
+      if @out.swap_remove(tray) is some(booking) { @take_back(tray, booking) }
     }
   }
 }
 
-fn Planner.take_back(edit self, tray: Int) {
-  booking = @out.swap_remove(tray) else panic("the tray was issued")
+fn Planner.take_back(edit self, tray: Int, booking: Int) {
   for damage in copy @setup.bookings[booking].damage {
     from = SlotId { tray, slot: damage.slot }
     instrument = @stock.remove_damaged(from, booking, damage.repair_minutes is not none)

@@ -43,8 +43,9 @@ pub data Tray {
   slots: List<Slot>,
   stage: Stage = :dirty,
   since: Int = 0,
-  load: Int? = none,     // The latest load that sterilized it, if that was during the plan.
-  minutes_out: Int = 0,  // How long its latest operation keeps it.
+  load: Int? = none,          // The latest load that sterilized it, if that was during the plan.
+  minutes_out: Int = 0,       // How long its latest operation keeps it.
+  is_unopened: Bool = false,  // Whether that operation sends it back sealed.
 }
 
 pub type Stock {
@@ -123,6 +124,7 @@ spec fn may_move(was: Place, place: Place, trays: [Tray]) -> Bool {
 
 spec fn may_follow(was: Tray, tray: Tray, now: Int) -> Bool {
   elapsed = now - was.since
+  is_back_sealed = was.stage == :in_use and was.is_unopened and elapsed >= was.minutes_out
   is_in_order = match tray.stage {
     :dirty => was.stage != :in_use or elapsed >= was.minutes_out
     :washing => was.stage == :dirty
@@ -131,7 +133,7 @@ spec fn may_follow(was: Tray, tray: Tray, now: Int) -> Bool {
     :packed => was.stage == :assembling and elapsed >= was.times.assembly
     :sterilizing => was.stage == :packed
     :cooling => was.stage == :sterilizing and elapsed >= was.times.sterilize
-    :ready => was.stage == :cooling and elapsed >= was.times.cooling
+    :ready => (was.stage == :cooling and elapsed >= was.times.cooling) or is_back_sealed
     :in_use => was.stage == :ready
   }
 
@@ -142,6 +144,7 @@ spec fn may_follow(was: Tray, tray: Tray, now: Int) -> Bool {
     and tray.times == was.times
     and (tray.load == was.load or (was.stage == :packed and tray.stage == :sterilizing))
     and (tray.minutes_out == was.minutes_out or was.stage == :ready)
+    and (tray.is_unopened == was.is_unopened or was.stage == :ready)
     and (is_open or tray.slots == was.slots)
     and if tray.stage == was.stage {
       tray.since == was.since
@@ -245,9 +248,10 @@ pub fn Stock.sterilize(edit self, tray: Int, load: Int) {
   @enter(tray, :sterilizing)
 }
 
-pub fn Stock.issue(edit self, tray: Int, minutes: Int) {
+pub fn Stock.issue(edit self, tray: Int, minutes: Int, is_unopened: Bool) {
   require @trays[tray].stage == :ready
   claim @trays[tray].stage == :in_use and @trays[tray].minutes_out == minutes
+  claim @trays[tray].is_unopened == is_unopened
 
   // The theater gets every tool in the recipe, and never a tray from a load that's known to be bad.
   claim every s in 0..@trays[tray].tools.size {
@@ -257,6 +261,7 @@ pub fn Stock.issue(edit self, tray: Int, minutes: Int) {
   claim if @trays[tray].load is some(load) { not @failed_loads.has(load) }
 
   @trays[tray].minutes_out = minutes
+  @trays[tray].is_unopened = is_unopened
   @enter(tray, :in_use)
 }
 
@@ -270,7 +275,11 @@ pub fn Stock.finish_stage(edit self, tray: Int) -> Stage? {
     :assembling => :packed
     :sterilizing => :cooling
     :cooling => :ready
-    :in_use => :dirty
+    :in_use => if @trays[tray].is_unopened and not @is_from_failed_load(tray) {
+      :ready
+    } else {
+      :dirty
+    }
     :dirty | :washed | :packed | :ready => panic("a waiting tray isn't busy")
   }
 
@@ -337,7 +346,8 @@ spec fn is_lent(loan: Loan, was: Tray, lender: Tray, borrower: Tray) -> Bool {
 }
 
 // Sends the unused trays of a failed load back to be washed, and returns them. A tray that has been
-// issued or opened since is going back anyway, and may already be in a later load.
+// opened since is going back anyway, and may already be in a later load. One that's in use comes
+// back dirty, even if it's unopened.
 pub fn Stock.recall(edit self, load: Int) -> List<Int> {
   claim @failed_loads.has(load)
   claim every t in 0..@trays.size {
@@ -393,9 +403,12 @@ fn Stock.start_as(edit self, tray: Int, condition: Condition) {
   })
 }
 
+fn Stock.is_from_failed_load(self, tray: Int) -> Bool {
+  @trays[tray].load is some(load) and @failed_loads.has(load)
+}
+
 fn Stock.enter(edit self, tray: Int, stage: Stage) {
-  proved require stage is not (:sterilizing | :cooling | :ready)
-    or not (@trays[tray].load is some(load) and @failed_loads.has(load))
+  proved require stage is not (:sterilizing | :cooling | :ready) or not @is_from_failed_load(tray)
   proved require stage is :dirty | :washing | :washed or @trays[tray].is_complete()
 
   @trays[tray].stage = stage

@@ -31,7 +31,7 @@ test "each step of a tray's round takes its full time" {
   stock.sterilize(0, 0)
   expect stock.wait_for(0) == (80, :cooling)
   expect stock.wait_for(0) == (100, :ready)
-  stock.issue(0, 7)
+  stock.issue(0, 7, is_unopened: false)
   expect stock.wait_for(0) == (107, :dirty)
   expect stock.moves.map(move => move.stage) == Stage.all[..] + [Stage.dirty]
 }
