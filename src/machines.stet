@@ -116,7 +116,18 @@ fn Planner.read_tests(edit self) {
       @setbacks.note(@stock.now, tray, :recalled(@report.recalls.size))
     }
 
-    used_by = @report.issues.filter(issue => issue.load == load).map(issue => issue.booking)
+    // No decision reads this, so it can already leave out an unopened tray that isn't back yet.
+    used_by = @report.issues
+      .filter(issue => issue.load == load and not @setup.bookings[issue.booking].is_unopened)
+      .map(issue => issue.booking)
     @report.recalls.push(Recall { at: @stock.now, load, trays, used_by })
   }
+}
+
+// Records that a recall has caught up with an unopened tray, which was out when the test was read.
+fn Planner.add_to_recall(edit self, tray: Int) {
+  number = @report.recalls.find_last_where(recall => recall.load == @stock.trays[tray].load)
+    else panic("an unopened tray comes back dirty only from a failed load")
+  @report.recalls[number].trays.push(tray)
+  @setbacks.note(@stock.now, tray, :recalled(number))
 }

@@ -193,6 +193,10 @@ fn Planner.finish_stages(edit self) {
 }
 
 fn Planner.take_back(edit self, tray: Int, booking: Int) {
+  if @setup.bookings[booking].is_unopened and @stock.trays[tray].stage == :dirty {
+    @add_to_recall(tray)
+  }
+
   for damage in copy @setup.bookings[booking].damage {
     from = SlotId { tray, slot: damage.slot }
     instrument = @stock.remove_damaged(from, booking, damage.repair_minutes is not none)

@@ -87,6 +87,7 @@ pub data Borrowing {
   origin: Origin,  // Why the borrower lacked the tool, which may be an earlier borrowing.
 }
 
-// A load failed its test. `used_by` has the bookings that got one of its trays before that was
-// known.
+// A load failed its test, and its unused `trays` went back to be washed. One that was out at the
+// time, and came back unopened, went on its return. `used_by` has the bookings that got one of its
+// trays before the failure was known, and opened it.
 pub data Recall { at: Int, load: Int, trays: List<Int>, used_by: List<Int> }

@@ -2,7 +2,7 @@ import ./rooms {
   add_operation, add_tray, book, fail_test, history, issues, leave_unopened, one_tool_room,
   outcomes,
 }
-import /src/report { Setback }
+import /src/report { Recall, Setback }
 import /src/room { Room }
 import /trays { plan }
 
@@ -107,8 +107,25 @@ fn room_whose_test_fails_at(minute: Int) -> Room {
   room
 }
 
-test "an unopened tray goes to the washers if its load failed while it was out" {
-  report = plan(room_whose_test_fails_at(each(101, 159)))
+test "an unopened tray is recalled as it comes back, if its load failed while it was out" {
+  read_at = each(101, 159)
+  report = plan(room_whose_test_fails_at(read_at))
   expect history(report, 0).contains("in_use 100, dirty 160, washing 160")
   expect report.issues.map(issue => (issue.at, issue.load)) == [(100, 1), (260, 3)]
+  expect report.recalls == [Recall { at: read_at, load: 1, trays: [0], used_by: [] }]
+  expect report.delays[0].setbacks == [Setback { at: 160, tray: 0, cause: :recalled(0) }]
+}
+
+test "an unopened tray that's back on the shelf is recalled like any other" {
+  read_at = each(160, 161, 200)
+  report = plan(room_whose_test_fails_at(read_at))
+  expect history(report, 0).contains("in_use 100, ready 160, dirty {read_at}, washing {read_at}")
+  expect report.recalls == [Recall { at: read_at, load: 1, trays: [0], used_by: [] }]
+  expect report.delays[0].setbacks == [Setback { at: read_at, tray: 0, cause: :recalled(0) }]
+}
+
+test "a recall names the booking that opened a tray, and not one that only had it on standby" {
+  read_at = each(201, 260, 900)
+  expect plan(room_whose_test_fails_at(read_at)).recalls
+    == [Recall { at: read_at, load: 1, trays: [], used_by: [1] }]
 }
