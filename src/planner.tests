@@ -1,10 +1,14 @@
 import ./room { Room, Shift }
-import /tests/random_rooms { random_room, short_room, with_operations }
+import /tests/random_rooms { random_room, short_room, with_operations, with_standby }
 
 test "skipping from event to event gives the same plan as looking every minute" {
   set_time_limit(120s)
   for seed in 0..300 {
-    rooms = [random_room(u32(seed)), short_room(u32(seed))]
+    rooms = [
+      random_room(u32(seed)),
+      short_room(u32(seed)),
+      with_standby(random_room(u32(seed)), u32(seed)),
+    ]
     for room in rooms.flat_map(each => [each, with_operations(each, u32(seed))][..]) {
       setup = Setup.new(room)
       var planner = Planner.new(setup)
@@ -28,6 +32,18 @@ test "the planner doesn't act on damage or a failed test before it's known" (see
   known_at = earliest(first_damage, report.recalls.first()?.at) else Int.max_value()
   expect report.moves.filter(move => move.at < known_at)
     == run(Setup.new(lucky)).moves.filter(move => move.at < known_at)
+}
+
+test "the planner doesn't act on a tray's being unopened before it comes back" (seed: u32) {
+  room = with_standby(with_operations(short_room(seed), seed), seed)
+  report = run(Setup.new(room))
+  for issue in report.issues.filter(issue => room.bookings[issue.booking].is_unopened) {
+    var opened = copy room
+    opened.bookings[issue.booking].is_unopened = false
+    back_at = issue.at + room.bookings[issue.booking].minutes
+    expect report.moves.filter(move => move.at < back_at)
+      == run(Setup.new(opened)).moves.filter(move => move.at < back_at)
+  }
 }
 
 test "with staff to spare and no tool lost, a booking is filled if a tray starts complete" (

@@ -2,9 +2,9 @@
 // report, and calls none of the planner's helpers, so that it doesn't share their mistakes.
 
 import ./decisions { check_decisions }
-import ./random_rooms { extreme_room, random_room, short_room, with_operations }
+import ./random_rooms { extreme_room, random_room, short_room, with_operations, with_standby }
 import ./staff { home_at }
-import ./traces { check_traces }
+import ./traces { check_traces, recalled_at }
 import ./transfers { recipe_of, replay_transfers }
 import ./turns { check_operations, operation_of, shelved_at, turn_of }
 import /src/report { Load, Report }
@@ -80,12 +80,50 @@ test "operations with numbers as large as are allowed keep them too" {
   }
 }
 
+test "rooms where trays come back unopened keep them too" {
+  set_time_limit(120s)
+  var reissued = 0, lent_at_once = 0, recalled_on_return = 0, recalled_after = 0
+  for seed in 0..1_000 {
+    rooms = [random_room(u32(seed)), short_room(u32(seed))]
+    for given in rooms.flat_map(each => [each, with_operations(each, u32(seed))][..]) {
+      room = with_standby(given, u32(seed))
+      report = audit(room)
+      for issue in report.issues.filter(issue => room.bookings[issue.booking].is_unopened) {
+        back_at = issue.at + room.bookings[issue.booking].minutes
+        reissued += report.issues.count(next => next.tray == issue.tray and next.at == back_at)
+        lent_at_once += report.borrowings.count(
+          each => each.lender == issue.tray and each.at == back_at
+        )
+        recall = report.recalls.first_where(each => each.load == issue.load) else continue
+        if not recall.trays.has(issue.tray) { continue }
+        if recall.at < back_at { recalled_on_return += 1 } else { recalled_after += 1 }
+      }
+    }
+  }
+
+  expect reissued > 1_000
+    and lent_at_once > 100
+    and recalled_on_return > 100
+    and recalled_after > 100
+}
+
+test "any other seed keeps them with unopened trays too" (seed: u32) {
+  room = with_standby(random_room(seed), seed)
+  _ = audit(room)
+  _ = audit(with_operations(room, seed))
+}
+
+test "unopened trays with numbers as large as are allowed keep them too" {
+  for seed in 0..300 { _ = audit(with_standby(extreme_room(u32(seed)), u32(seed))) }
+}
+
 fn audit(room: Room) -> Report {
   each_rule = Audit { room, report: plan(room) }
   each_rule.check_issues()
   each_rule.check_turns()
   each_rule.check_moves()
   each_rule.check_instruments()
+  each_rule.check_unopened()
   each_rule.check_recalls()
   each_rule.check_loads()
   each_rule.check_staff()
@@ -97,7 +135,7 @@ fn audit(room: Room) -> Report {
   each_rule.report
 }
 
-// Rules 1 and 2.
+// Rules 1, 2 and 13.
 fn Audit.check_issues(self) {
   for position, issue in @report.issues {
     booking = @room.bookings[issue.booking]
@@ -109,9 +147,10 @@ fn Audit.check_issues(self) {
     var soiled = List<Int>()
     for earlier in @report.issues[..position] {
       expect earlier.booking != issue.booking
-      if earlier.tray == issue.tray {
-        soiled.push(earlier.at + @room.bookings[earlier.booking].minutes)
-      }
+      if earlier.tray != issue.tray { continue }
+      back_at = earlier.at + @room.bookings[earlier.booking].minutes
+      expect back_at <= issue.at
+      if not @room.bookings[earlier.booking].is_unopened { soiled.push(back_at) }
     }
 
     condition = @room.trays[issue.tray].condition
@@ -211,11 +250,16 @@ fn Audit.implied_moves(self, tray: Int) -> List<(Int, Stage)> {
 
   for issue in @report.issues.filter(issue => issue.tray == tray) {
     back_at = issue.at + @room.bookings[issue.booking].minutes
-    moves.extend([(issue.at, Stage.in_use), (back_at, Stage.dirty)])
+    has_failed = issue.load is some(load) and @failure_known_at(load) is some(at) and at < back_at
+    is_sterile = @room.bookings[issue.booking].is_unopened and not has_failed
+    moves.extend([(issue.at, Stage.in_use), (back_at, if is_sterile { :ready } else { :dirty })])
   }
 
+  // A tray that's recalled as it comes back has had that move already.
   for recall in @report.recalls {
-    if recall.trays.has(tray) { moves.push((recall.at, :dirty)) }
+    if recall.trays.has(tray) and recalled_at(@room, @report, recall, tray) == recall.at {
+      moves.push((recall.at, :dirty))
+    }
   }
 
   // One opening may lend several tools.
@@ -261,6 +305,19 @@ fn Audit.check_instruments(self) {
   }
 }
 
+// Rule 12. An instrument may be lent in the minute that its tray comes back.
+fn Audit.check_unopened(self) {
+  for issue in @report.issues.filter(issue => @room.bookings[issue.booking].is_unopened) {
+    back_at = issue.at + @room.bookings[issue.booking].minutes
+    for instrument in 0..@room.instruments.size {
+      if @holder(instrument, issue.at) != issue.tray { continue }
+      expect @holder(instrument, back_at) == issue.tray or @report.borrowings.any(each => {
+        each.instrument == instrument and each.lender == issue.tray and each.at == back_at
+      })
+    }
+  }
+}
+
 // Rule 4.
 fn Audit.check_recalls(self) {
   for number, load in @report.loads {
@@ -270,13 +327,17 @@ fn Audit.check_recalls(self) {
       continue
     }
 
-    used = @report.issues.filter(issue => issue.load == number)
+    used = @report.issues.filter(
+      issue => issue.load == number and not @room.bookings[issue.booking].is_unopened
+    )
     unused = load.trays.filter(tray => {
       not used.any(issue => issue.tray == tray)
         and not @report.borrowings.any(each => each.lender == tray and load.start < each.at < at)
     })
 
-    expect recalls.size == 1 and recalls[0].at == at and recalls[0].trays == unused.sorted()
+    expect recalls.size == 1 and recalls[0].at == at
+    expect recalls[0].trays
+      == unused.sorted_by(tray => (recalled_at(@room, @report, recalls[0], tray), tray))
     expect recalls[0].used_by == used.map(issue => issue.booking)
   }
 }

@@ -151,6 +151,16 @@ pub fn with_operations(take room: Room, seed: u32) -> Room {
   room
 }
 
+// Marks about half of the bookings that damage nothing as coming back unopened.
+pub fn with_standby(take room: Room, seed: u32) -> Room {
+  var rng = random.new(seed ^ 0x3333)
+  for edit booking in room.bookings {
+    booking.is_unopened = booking.damage.is_empty() and rng.chance(0.5)
+  }
+
+  room
+}
+
 fn sometimes_max(edit rng: random.Rng, edit number: Int) {
   if rng.below(6) == 0 { number = max_number }
 }

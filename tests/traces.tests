@@ -4,7 +4,7 @@
 import ./staff { is_anyone_free }
 import ./transfers { Gap, recipe_of }
 import ./turns { bookings_of, fellows_of, operation_of, turn_of }
-import /src/report { Cause, Issue, Report, Setback, Shortage }
+import /src/report { Cause, Issue, Recall, Report, Setback, Shortage }
 import /src/room { Room }
 
 type Model { room: Room, report: Report, setbacks: List<Setback> = [] }
@@ -44,6 +44,13 @@ pub fn check_traces(room: Room, report: Report, gaps: [Gap], passed_over: [Setba
   }
 }
 
+// A recall reaches a tray at once, or as it comes back if it's out at the time.
+pub fn recalled_at(room: Room, report: Report, recall: Recall, tray: Int) -> Int {
+  issue = report.issues.last_where(each => each.tray == tray and each.at < recall.at)
+    else return recall.at
+  max(recall.at, issue.at + room.bookings[issue.booking].minutes)
+}
+
 // Each opening, recall and late issue sets a tray back.
 fn Model.add_recorded_setbacks(edit self) {
   for number, borrowing in @report.borrowings {
@@ -54,7 +61,8 @@ fn Model.add_recorded_setbacks(edit self) {
 
   for number, recall in @report.recalls {
     for tray in recall.trays {
-      @setbacks.push(Setback { at: recall.at, tray, cause: :recalled(number) })
+      at = recalled_at(@room, @report, recall, tray)
+      @setbacks.push(Setback { at, tray, cause: :recalled(number) })
     }
   }
 
