@@ -66,16 +66,35 @@ func (a audit) checkIssues() {
 		a.expect(a.moves[Move{issue.At, issue.Tray, InUse}], issue)
 		a.expect(a.room.Trays[issue.Tray].Recipe == a.room.Bookings[issue.Booking].Recipe, issue)
 		a.expect(issue.Load == None || slices.Contains(a.report.Loads[issue.Load].Trays, issue.Tray), issue)
+
+		booking, back := a.room.Bookings[issue.Booking], Dirty
+		backAt := issue.At + booking.Minutes
+		if booking.Unopened && !slices.ContainsFunc(a.report.Recalls, func(r Recall) bool { return r.Load == issue.Load && r.At < backAt }) {
+			back = Ready
+		}
+		a.expect(a.moves[Move{backAt, issue.Tray, back}], issue)
 	}
 	for _, recall := range a.report.Recalls {
 		for _, tray := range recall.Trays {
 			a.expect(slices.Contains(a.report.Loads[recall.Load].Trays, tray), recall)
-			a.expect(a.moves[Move{recall.At, tray, Dirty}], recall)
+			a.expect(a.moves[Move{a.recalledAt(recall, tray), tray, Dirty}], recall)
 		}
 		for _, booking := range recall.UsedBy {
 			a.expect(a.issues[booking].Load == recall.Load && a.issues[booking].At < recall.At, recall)
+			a.expect(!a.room.Bookings[booking].Unopened, recall)
 		}
 	}
+}
+
+// recalledAt returns when a recall reached a tray, which is on its return if it was out on standby.
+func (a audit) recalledAt(recall Recall, tray int) int {
+	at := recall.At
+	for _, issue := range a.report.Issues {
+		if booking := a.room.Bookings[issue.Booking]; booking.Unopened && issue.Tray == tray && issue.Load == recall.Load {
+			at = max(at, issue.At+booking.Minutes)
+		}
+	}
+	return at
 }
 
 func (a audit) checkInstruments() {
@@ -128,7 +147,7 @@ func (a audit) checkDelays() {
 				a.expect(slices.Contains(delay.Borrowings, cause.Borrowing), delay)
 			case Recalled:
 				recall := a.report.Recalls[cause.Recall]
-				a.expect(recall.At == s.At && slices.Contains(recall.Trays, s.Tray), s)
+				a.expect(a.recalledAt(recall, s.Tray) == s.At && slices.Contains(recall.Trays, s.Tray), s)
 			case IssuedLate:
 				a.expect(a.issues[cause.Booking].At == s.At && a.issues[cause.Booking].Tray == s.Tray, s)
 			}

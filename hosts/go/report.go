@@ -177,9 +177,10 @@ type Borrowing struct {
 	Origin           Origin // Why the borrower lacked the tool.
 }
 
-// A Recall follows a failed test.
+// A Recall follows a failed test. It reaches a tray that's out at the time as that tray comes back,
+// if it's unopened.
 type Recall struct {
 	At, Load int
 	Trays    []int // The unused trays, which went back to be washed.
-	UsedBy   []int // The bookings that got one of the load's trays before the test was read.
+	UsedBy   []int // The bookings that got one of the load's trays before the test was read, and opened it.
 }

@@ -82,6 +82,7 @@ type Booking struct {
 	NeededAt  int
 	Minutes   int
 	Damage    []Damage // The planner doesn't know of this until the tray comes back.
+	Unopened  bool     // Nor of this: the tray comes back sealed, and so with no Damage.
 }
 
 // An Operation waits for the trays of all the bookings that are labelled with its Name, and for its

@@ -47,7 +47,7 @@ func hospital(days, machines int) Room {
 		}
 		for range 300 {
 			recipe := room.Recipes[random.Intn(200)]
-			booking := Booking{"op", recipe.Name, morning + 60 + random.Intn(600), 60 + random.Intn(180), nil}
+			booking := Booking{"op", recipe.Name, morning + 60 + random.Intn(600), 60 + random.Intn(180), nil, false}
 			if random.Intn(10) == 0 {
 				booking.Damage = []Damage{{recipe.Tools[random.Intn(60)], 7 * 1440, random.Intn(10) == 0}}
 			}
@@ -116,6 +116,19 @@ func TestAMonthWithEveryOperationListed(t *testing.T) {
 			auditReport(t, room, report)
 		})
 	}
+}
+
+func TestAMonthWithATrayOnStandbyForEachOperation(t *testing.T) {
+	room := listOperations(hospital(30, 6), 3, 40, 240)
+	for index := 0; index < len(room.Bookings); index += 3 {
+		room.Bookings[index].Unopened = room.Bookings[index].Damage == nil
+	}
+	started := time.Now()
+	report := mustPlan(t, room)
+	t.Logf("%v for %d issues, %d delays and %d borrowings",
+		time.Since(started), len(report.Issues), len(report.Delays), len(report.Borrowings))
+	expectEqual(t, len(report.Issues) > len(room.Bookings)/2, true)
+	auditReport(t, room, report)
 }
 
 func TestAMonthWithItsRosterInShortRows(t *testing.T) {

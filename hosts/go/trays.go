@@ -148,10 +148,11 @@ func (e *encoder) shift(s Shift) C.trays_Shift {
 
 func (e *encoder) booking(b Booking) C.trays_Booking {
 	out := C.trays_Booking{
-		operation: e.text(b.Operation),
-		recipe:    e.text(b.Recipe),
-		needed_at: C.int64_t(b.NeededAt),
-		minutes:   C.int64_t(b.Minutes),
+		operation:   e.text(b.Operation),
+		recipe:      e.text(b.Recipe),
+		needed_at:   C.int64_t(b.NeededAt),
+		minutes:     C.int64_t(b.Minutes),
+		is_unopened: C.bool(b.Unopened),
 	}
 	out.damage.data, out.damage.size = encodeAll(e, b.Damage, e.damage)
 	return out

@@ -19,7 +19,7 @@ func smallRoom() Room {
 		Trays:       []Tray{{"hip 1", "hip", StartsDirty}},
 		Instruments: []Instrument{{"c1", "clamp", "hip 1"}, {"s1", "saw", "hip 1"}},
 		Shifts:      []Shift{{"Bo", 2000, 2001}, {"Ann", 5, 1000}},
-		Bookings:    []Booking{{"op", "hip", 200, 1900, nil}},
+		Bookings:    []Booking{{"op", "hip", 200, 1900, nil, false}},
 	}
 }
 
@@ -76,7 +76,7 @@ func roomShortOfAClamp() Room {
 	room.Policy.MayBorrow = true
 	room.Trays = append(room.Trays, Tray{"knee 1", "knee", StartsSterile})
 	room.Instruments = []Instrument{{"s1", "saw", "hip 1"}, {"c1", "clamp", "knee 1"}}
-	room.Bookings = []Booking{{"op 1", "hip", 200, 60, nil}, {"op 2", "knee", 300, 60, nil}}
+	room.Bookings = []Booking{{"op 1", "hip", 200, 60, nil, false}, {"op 2", "knee", 300, 60, nil, false}}
 	return room
 }
 
@@ -98,7 +98,7 @@ func TestAFailedTestRecallsItsLoad(t *testing.T) {
 func TestDelaysCarryTheirCauses(t *testing.T) {
 	room := roomShortOfAClamp()
 	room.Bookings[1].Damage = []Damage{{Tool: "clamp", Lost: true}}
-	room.Bookings = append(room.Bookings, Booking{"op 3", "knee", 500, 60, nil})
+	room.Bookings = append(room.Bookings, Booking{"op 3", "knee", 500, 60, nil, false})
 	room.FailedTests = []FailedTest{{"S", 2, 0}}
 	expectEqual(t, mustPlan(t, room).Delays, []Delay{
 		{1, &Issue{1, 1, 440, 6}, []Setback{
@@ -112,13 +112,36 @@ func TestDelaysCarryTheirCauses(t *testing.T) {
 
 func TestOperationsWaitForTheirTraysAndTheirTheatre(t *testing.T) {
 	room := roomShortOfAClamp()
-	room.Bookings = append(room.Bookings, Booking{"op 3", "hip", 400, 60, nil})
+	room.Bookings = append(room.Bookings, Booking{"op 3", "hip", 400, 60, nil, false})
 	room.Operations = []Operation{{"op 3", 440, "1", 0}, {"op 2", 1000, "1", 15}, {"op 1", 200, "", 0}}
 	expectEqual(t, mustPlan(t, room).Outcomes, []Outcome{
 		{440, true, []Wait{{400, 435, 1, nil}, {435, 441, None, []int{0}}}, []int{0, 1}},
 		{360, false, []Wait{{300, 360, None, []int{1}}}, []int{0}},
 		{200, false, nil, nil},
 	})
+}
+
+func TestAnUnopenedTrayGoesBackOnTheShelf(t *testing.T) {
+	room := smallRoom()
+	room.Bookings = []Booking{{"op 1", "hip", 200, 60, nil, true}, {"op 2", "hip", 260, 60, nil, false}}
+	report := mustPlan(t, room)
+	expectEqual(t, report.Moves[8:12], []Move{{200, 0, InUse}, {260, 0, Ready}, {260, 0, InUse}, {320, 0, Dirty}})
+	expectEqual(t, report.Issues, []Issue{{0, 0, 200, 1}, {1, 0, 260, 1}})
+
+	// Its load's test fails while it's out.
+	room.FailedTests = []FailedTest{{"S", 1, 145}}
+	report = mustPlan(t, room)
+	expectEqual(t, report.Recalls, []Recall{{230, 1, []int{0}, nil}})
+	expectEqual(t, report.Delays, []Delay{{1, &Issue{1, 0, 360, 3}, []Setback{{260, 0, Recalled{0}}}, nil}})
+}
+
+func TestAnUnopenedTrayCannotBeDamaged(t *testing.T) {
+	for _, damage := range []Damage{{Tool: "clamp", RepairMinutes: 30}, {Tool: "clamp", Lost: true}} {
+		room := smallRoom()
+		room.Bookings = append(room.Bookings, Booking{"op 2", "hip", 0, 60, []Damage{damage}, true})
+		_, err := Plan(room)
+		expectEqual[error](t, err, &InvalidError{"bookings", 1, "it's marked unopened but has damage"})
+	}
 }
 
 func TestAnEmptyRoomGivesAnEmptyReport(t *testing.T) {
