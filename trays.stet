@@ -44,6 +44,11 @@ export fn plan(room: Room) -> Report fails Invalid {
     }
   }
 
+  // No booking damages or loses an instrument of a tray that it never opened.
+  claim if succeeds {
+    every booking in room.bookings { not booking.is_unopened or booking.damage.is_empty() }
+  }
+
   setup = Setup.new(room)
   spec checked = setup
   report = planner.run(setup)

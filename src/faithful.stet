@@ -100,6 +100,7 @@ spec fn is_booking(booking: Booking, position: Int, room: Room) -> Bool {
   booking.needed_at == given.needed_at
     and booking.minutes == given.minutes
     and booking.is_unopened == given.is_unopened
+    and (not given.is_unopened or given.damage.is_empty())
     and room.recipes.get(booking.recipe)?.name == given.recipe
     and booking.damage.map(each => each.repair_minutes)
       == given.damage.map(each => each.repair_minutes)

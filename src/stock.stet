@@ -104,7 +104,8 @@ pub type Stock {
       and every t in 0..@trays.size { may_follow((old @trays)[t], @trays[t], @now) }
   }
 
-  // A lost instrument never comes back, and one leaves a dirty tray only to be repaired or lost.
+  // A lost instrument never comes back. One leaves a dirty tray only to be repaired or lost, and
+  // only if the tray wasn't unopened when it last came back.
   claim every pub method {
     every i in 0..@places.size { may_move((old @places)[i], @places[i], old @trays) }
   }
@@ -116,7 +117,7 @@ spec fn may_move(was: Place, place: Place, trays: [Tray]) -> Bool {
     :spare => place is :in_tray(_)
     :in_tray(from) => match place {
       :in_tray(_) => trays[from.tray].stage is :washed | :packed | :ready
-      :in_repair | :lost => trays[from.tray].stage == :dirty
+      :in_repair | :lost => trays[from.tray].stage == :dirty and not trays[from.tray].is_unopened
       :spare => false
     }
   }
@@ -138,6 +139,7 @@ spec fn may_follow(was: Tray, tray: Tray, now: Int) -> Bool {
   }
 
   // Whatever changes a tray's contents leaves it dirty, unless it was waiting to be assembled.
+  // Nothing changes them from its issue to its return.
   is_open = tray.stage == :dirty or (was.stage == :washed and tray.stage == :washed)
 
   tray.tools == was.tools
@@ -145,7 +147,7 @@ spec fn may_follow(was: Tray, tray: Tray, now: Int) -> Bool {
     and (tray.load == was.load or (was.stage == :packed and tray.stage == :sterilizing))
     and (tray.minutes_out == was.minutes_out or was.stage == :ready)
     and (tray.is_unopened == was.is_unopened or was.stage == :ready)
-    and (is_open or tray.slots == was.slots)
+    and ((is_open and was.stage != :in_use) or tray.slots == was.slots)
     and if tray.stage == was.stage {
       tray.since == was.since
     } else {
@@ -269,6 +271,13 @@ pub fn Stock.issue(edit self, tray: Int, minutes: Int, is_unopened: Bool) {
 pub fn Stock.finish_stage(edit self, tray: Int) -> Stage? {
   claim (result is not none) == ((old @trays)[tray].busy_until() is some(end) and end <= @now)
 
+  // An unopened tray is shelved as it comes back, unless its load is known to be bad.
+  spec was = (old @trays)[tray]
+  claim if was.stage == :in_use and result is not none {
+    is_bad = was.load is some(load) and @failed_loads.has(load)
+    @trays[tray].stage == if was.is_unopened and not is_bad { :ready } else { :dirty }
+  }
+
   if try @trays[tray].busy_until() > @now { return none }
   next: Stage = match @trays[tray].stage {
     :washing => :washed
@@ -289,7 +298,7 @@ pub fn Stock.finish_stage(edit self, tray: Int) -> Stage? {
 
 // Takes the instrument that a booking damaged out of a dirty tray, and returns it.
 pub fn Stock.remove_damaged(edit self, from: SlotId, booking: Int, is_repairable: Bool) -> Int {
-  require @trays[from.tray].stage == :dirty
+  require @trays[from.tray].stage == :dirty and not @trays[from.tray].is_unopened
   claim (old @places)[result] == :in_tray(from)
   claim @places[result] == if is_repairable { :in_repair } else { :lost }
   claim @trays[from.tray].slots[from.slot] == :empty(:damaged(booking))
