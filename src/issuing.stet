@@ -27,6 +27,21 @@ spec fn is_lone(booking: Int, recipe: Int, setup: Setup) -> Bool {
   setup.bookings.get(booking) is some(given) and given.recipe == recipe and given.operation is none
 }
 
+spec fn is_none_reused_early(issues: [Issue], setup: Setup) -> Bool {
+  every j in 0..issues.size {
+    every i in 0..j {
+      issues[i].tray != issues[j].tray or reusable_at(issues[i], setup) <= issues[j].at
+    }
+  }
+}
+
+// A tray is out for its booked time. Unless it's unopened, it then needs every step of processing.
+spec fn reusable_at(issue: Issue, setup: Setup) -> Int {
+  booking = setup.bookings.get(issue.booking) else return issue.at
+  recipe = setup.recipes.get(booking.recipe) else return issue.at
+  issue.at + booking.minutes + if booking.is_unopened { 0 } else { stock.whole_round(recipe.times) }
+}
+
 fn wants_of(operation: Operation, setup: Setup) -> List<Want> {
   var counts = Map<Int, Int>()
   for booking in operation.bookings { counts.increment(setup.bookings[booking].recipe) }

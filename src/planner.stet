@@ -59,12 +59,20 @@ type Planner {
       and @stock.trays[t].times == recipe.times
   }
 
-// What's proved of a finished report, by rules 3, 5, 6 and 9 to 11 in NOTES.md.
+  // A tray that was opened in the theatre can't be back on the shelf until it has gone all round.
+  claim every issue in @report.issues {
+    @stock.trays.get(issue.tray) is some(tray)
+      and reusable_at(issue, @setup) <= stock.soonest_ready(tray)
+  }
+  claim is_none_reused_early(@report.issues, @setup)
+
+// What's proved of a finished report, by rules 3, 5, 6, 9 to 11 and 13 in NOTES.md.
 pub spec fn keeps_rules(report: Report, setup: Setup) -> Bool {
   report.places.size == setup.instrument_tools.size
     and is_no_slot_shared(report.places)
     and report.loads.all(load => is_compatible(load, setup))
     and report.issues.all(issue => is_as_booked(issue, setup))
+    and is_none_reused_early(report.issues, setup)
     and agenda.is_in_order(report.outcomes, setup.operations)
     and (every o, outcome in report.outcomes { has_all_or_none(o, outcome, report.issues, setup) })
     and trace.are_all_late_listed(report.delays, setup, report.issues)

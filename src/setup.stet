@@ -32,6 +32,7 @@ pub data Machine {
 
 // How many minutes each step of processing takes.
 pub data Times { wash: Int, assembly: Int, sterilize: Int, cooling: Int }
+  where wash >= 0 and assembly >= 0 and sterilize >= 0 and cooling >= 0
 
 pub data Recipe {
   tools: List<Int>,  // The tool that belongs in each slot.

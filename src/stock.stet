@@ -59,6 +59,7 @@ pub type Stock {
 }
   claim @places.size == @instrument_tools.size
   claim every tray in @trays { tray.slots.size == tray.tools.size }
+  claim every tray in @trays { tray.since <= @now }
 
   // Every instrument is in exactly one place. It has one entry in `places`, and a slot holds it
   // just when that entry names the slot.
@@ -102,6 +103,11 @@ pub type Stock {
       and @instrument_tools == old @instrument_tools
       and @trays.size == old @trays.size
       and every t in 0..@trays.size { may_follow((old @trays)[t], @trays[t], @now) }
+  }
+
+  // Nothing brings forward the time when a tray could be on the shelf.
+  claim every pub method {
+    every t in 0..@trays.size { soonest_ready((old @trays)[t]) <= soonest_ready(@trays[t]) }
   }
 
   // A lost instrument never comes back. One leaves a dirty tray only to be repaired or lost, and
@@ -153,6 +159,23 @@ spec fn may_follow(was: Tray, tray: Tray, now: Int) -> Bool {
     } else {
       is_in_order and tray.since == now
     }
+}
+
+// When a tray would reach the shelf, if it never had to wait.
+pub spec fn soonest_ready(tray: Tray) -> Int {
+  times = tray.times
+  tray.since + match tray.stage {
+    :in_use => tray.minutes_out + if tray.is_unopened { 0 } else { whole_round(times) }
+    :dirty | :washing => whole_round(times)
+    :washed | :assembling => times.assembly + times.sterilize + times.cooling
+    :packed | :sterilizing => times.sterilize + times.cooling
+    :cooling => times.cooling
+    :ready => 0
+  }
+}
+
+pub spec fn whole_round(times: Times) -> Int {
+  times.wash + times.assembly + times.sterilize + times.cooling
 }
 
 pub fn Tray.is_complete(self) -> Bool { @slots.all(slot => slot is :holds(_)) }
@@ -251,7 +274,7 @@ pub fn Stock.sterilize(edit self, tray: Int, load: Int) {
 }
 
 pub fn Stock.issue(edit self, tray: Int, minutes: Int, is_unopened: Bool) {
-  require @trays[tray].stage == :ready
+  require @trays[tray].stage == :ready and minutes >= 0
   claim @trays[tray].stage == :in_use and @trays[tray].minutes_out == minutes
   claim @trays[tray].is_unopened == is_unopened
 
