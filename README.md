@@ -83,6 +83,11 @@ the borrowings behind that.
 ```go
 room.Operations = []trays.Operation{{Name: "hip A", LatestStart: 240, Theatre: "1", TurnoverMinutes: 20}}
 ```
+Mark a booking, lone or of a listed operation, if its tray is only on standby and comes back
+unopened. Such a booking can't have `Damage`.
+```go
+room.Bookings[0].Unopened = true
+```
 Times are minutes from the start of the plan. hosts/go/room.go and hosts/go/report.go describe each
 field. A month with 1,000 trays, 60,000 instruments and 9,000 bookings takes two or three seconds.
 The time grows with the trays times the bookings, so four times that hospital takes 20 to 30.
@@ -100,10 +105,16 @@ Listing every operation adds little, unless thousands wait at once, when the mon
   in time, a washed, incomplete one takes spares and borrows for that booking.
 - **Operations.** A listed operation starts once it's due, its theatre is free for it and all its
   trays are on the shelf, and holds none of them until then. It's cancelled at its latest start.
+- **Standby trays.** An unopened tray stays out for its booked time, and then goes straight to the
+  shelf. The planner doesn't know until it comes back. It hasn't been used, so a failed test recalls
+  it, on its return if it's out at the time, and doesn't name its booking.
 - **Traces.** A delay lists what kept any tray of its recipe off the shelf while it waited for one,
   and follows each borrowing back to the first missing tool. An operation has the borrowings of all
   its bookings, and of each operation that it waited for. A trace doesn't say that the booking would
-  have been on time without them, or blame a borrowing for only lengthening a queue.
+  have been on time without them, or blame a borrowing for only lengthening a queue. Nor does it
+  stop at a cancellation: a cancelled operation has all the borrowings of an operation that it
+  waited for, even later ones. Of a tray's late issues, a delay lists the latest, and any earlier
+  one that a later one doesn't lead to.
 
 These are rules of thumb, and don't search for the best plan. NOTES.md has the finer rules.
 
@@ -112,10 +123,11 @@ The proofs hold for every room, whenever `plan` returns a report. They stop at t
 
 **The room.** The planner works from the room that you gave: its programs' times, its machines, each
 recipe's tools, size, programs and times, each tray's condition and instruments, each booking's
-recipe and times, and each listed operation's bookings, latest start, theatre and turnover. Every
-program, machine, recipe, tray, instrument, tool, worker, listed operation and theatre has a name.
+recipe, times and whether it's unopened, and each listed operation's bookings, latest start, theatre
+and turnover. Every program, machine, recipe, tray, instrument, tool, worker, listed operation and
+theatre has a name. No unopened booking has damage.
 
-**Trays and instruments** (rules 1 to 4 in NOTES.md). The planner changes them through
+**Trays and instruments** (rules 1 to 4, 12 and 13 in NOTES.md). The planner changes them through
 src/stock.stet. These hold of that record, whatever the planner decides:
 - Each tray starts in the condition, and with the instruments, that it was given. Any other
   instrument is a spare.
@@ -123,13 +135,22 @@ src/stock.stet. These hold of that record, whatever the planner decides:
   lost one never comes back, and one leaves a dirty tray only to be repaired or lost.
 - A tray is issued only from the shelf, with every tool in its recipe. From the stage that it
   starts in, it moves toward the shelf only a step at a time, and each step takes its full time,
-  including cooling. The only way back is to the washers.
+  including cooling. Only an unopened tray skips them, as it comes back from its booking. The only
+  other way back is to the washers.
+- A tray comes back with every instrument that it went out with, and none is then taken from an
+  unopened one to be repaired or lost. An unopened tray goes to the shelf with the same load, unless
+  that load has failed its test. Any other comes back dirty.
 - Taking a tool from a sealed tray sends it back to be washed.
-- A recall sends back every unused tray of that load and changes no other tray. After that, no tray
-  is on the shelf or issued on the strength of that load.
+- A recall sends back every tray of that load that's still sealed in the supply room, and changes no
+  other tray. After that, no tray is on the shelf or issued on the strength of that load, even one
+  that was out and comes back unopened.
 
-That the report's events match that record is only tested. So is the planner's asking for each
-recall, loss and repair when the room says.
+In the report, two issues of a tray are at least the first's booked time apart. Unless that booking
+is unopened, they also leave the full time for washing, assembly, sterilizing and cooling.
+
+That the report's events otherwise match that record is only tested, including the trays and
+bookings that a recall lists. So is the planner's asking for each recall, loss, repair and unopened
+return when the room says.
 
 **Loads** (rule 5). The trays in each reported load all need its program, its machine runs that
 program, and their sizes add up to no more than the machine's capacity.
@@ -176,9 +197,12 @@ of a tool, and which go into each load. Another 1,000 rooms are planned with the
 short rows (rule 7).
 
 The same audit runs on 3,300 rooms that list operations. There it also checks rules 9 to 11, and
-decides again, minute by minute, who starts, who waits and for what, and who is cancelled.
+decides again, minute by minute, who starts, who waits and for what, and who is cancelled. It
+also runs on 4,300 rooms where trays come back unopened, and checks rules 12 and 13. Other random
+rooms check that marking a booking unopened changes no move before its tray comes back.
 
 Random rooms with no queues or borrowing check that waiting for a full load makes no booking late,
 and that a tray which is needed much later costs no booking its tray. With one booking and no
 queues, they check that one more dirty tray doesn't make it late. A Go test checks that the records
-of a large hospital's month agree with each other, with and without every operation listed.
+of a large hospital's month agree with each other, with and without every operation listed, and
+with trays on standby.
