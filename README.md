@@ -119,38 +119,40 @@ Listing every operation adds little, unless thousands wait at once, when the mon
 These are rules of thumb, and don't search for the best plan. NOTES.md has the finer rules.
 
 ## What's proved
-The proofs hold for every room, whenever `plan` returns a report. They stop at the Go package.
+The proofs hold for every room, whenever `plan` returns a report. They don't cover the Go package,
+which is only tested. The rules' numbers are those in NOTES.md.
 
 **The room.** The planner works from the room that you gave: its programs' times, its machines, each
 recipe's tools, size, programs and times, each tray's condition and instruments, each booking's
 recipe, times and whether it's unopened, and each listed operation's bookings, latest start, theatre
 and turnover. Every program, machine, recipe, tray, instrument, tool, worker, listed operation and
-theatre has a name. No unopened booking has damage.
+theatre has a name. No unopened booking has damage. Following your shifts and policy is only tested.
 
-**Trays and instruments** (rules 1 to 4, 12 and 13 in NOTES.md). The planner changes them through
-src/stock.stet. These hold of that record, whatever the planner decides:
+**Trays and instruments** (rules 1 to 4, 12 and 13). The planner keeps its own record of each tray
+and instrument (src/stock.stet). These hold of that record, whatever the planner decides:
 - Each tray starts in the condition, and with the instruments, that it was given. Any other
   instrument is a spare.
 - Every instrument is in exactly one place: one slot of one tray, the spares, repair, or lost. A
-  lost one never comes back, and one leaves a dirty tray only to be repaired or lost.
-- A tray is issued only from the shelf, with every tool in its recipe. From the stage that it
-  starts in, it moves toward the shelf only a step at a time, and each step takes its full time,
-  including cooling. Only an unopened tray skips them, as it comes back from its booking. The only
-  other way back is to the washers.
-- A tray comes back with every instrument that it went out with, and none is then taken from an
-  unopened one to be repaired or lost. An unopened tray goes to the shelf with the same load, unless
-  that load has failed its test. Any other comes back dirty.
+  lost one never comes back. One leaves a dirty tray only to be repaired or lost.
+- A tray is issued only from the shelf, with every tool in its recipe.
+- A dirty tray reaches the shelf only by being washed, assembled, sterilized and cooled, in that
+  order, and each for its full time. One that starts washed needs only the last three.
+- A tray comes back from its booking with every instrument that it went out with. An opened one
+  comes back dirty.
+- An unopened tray goes straight to the shelf, with the same load, unless that load has been
+  recalled. Either way, it has no instrument taken out for repair or lost.
 - Taking a tool from a sealed tray sends it back to be washed.
 - A recall sends back every tray of that load that's still sealed in the supply room, and changes no
-  other tray. After that, no tray is on the shelf or issued on the strength of that load, even one
-  that was out and comes back unopened.
+  other tray. No tray of that load is then shelved or issued until it has been processed again, even
+  one that was out and comes back unopened.
 
-In the report, two issues of a tray are at least the first's booked time apart. Unless that booking
-is unopened, they also leave the full time for washing, assembly, sterilizing and cooling.
+Two things about that record are only tested. One is that it's told what your room says, at the
+right time: **that a failed test leads to a recall of its load**, and that each loss, repair and
+unopened return happens. The other is that the report's events match it, including the trays and
+bookings that a recall lists.
 
-That the report's events otherwise match that record is only tested, including the trays and
-bookings that a recall lists. So is the planner's asking for each recall, loss, repair and unopened
-return when the room says.
+Of the report itself, it's proved that a tray isn't issued again until its booked time is over.
+Unless it was unopened, there's then also the full time to wash, assemble, sterilize and cool it.
 
 **Loads** (rule 5). The trays in each reported load all need its program, its machine runs that
 program, and their sizes add up to no more than the machine's capacity.
@@ -165,18 +167,20 @@ program, and their sizes add up to no more than the machine's capacity.
 That an operation starts as soon as it can, and so isn't cancelled needlessly, is only tested. So is
 what it's said to have waited for.
 
-**Delays** (rules 6 and 11).
+**Delays** (rules 6 and 11). A setback is something that kept a tray off the shelf: a missing tool,
+being opened to lend, a recall, or going out late.
 - Each issue gives a booking a tray of the recipe that it asked for, and isn't early.
 - Each booking has an issue in the minute that it's due, or else exactly one delay.
-- Of the setbacks that were logged for its recipe's trays, a delay lists those that overlap its wait
-  and no others. For a listed operation, that's its reported waits for that recipe. It may leave out
-  a late issue of a tray that went out late again.
-- A delay lists the borrowings that its setbacks point to, including those behind a late issue, and
-  every borrowing that led to one of them. A listed operation's outcome and each of its delays list
-  those of all its delays, and of each operation that it waited for. They list no others.
+- Of the setbacks that the planner noted for its recipe's trays, a delay lists those that overlap
+  its wait, and no others. For a listed operation, only its waits for that recipe count. If a tray
+  went out late more than once, the delay may leave out the earlier times.
+- A delay lists the borrowings behind its setbacks, including those that made a tray go out late,
+  and every borrowing that led to one of them. A listed operation and its delays share one list,
+  which also has the borrowings of each operation that it waited for. No others are listed.
 
-Logging the right setbacks, ending them when a tray reaches the shelf, recording each borrowing's
-origin, and that leaving out a late issue loses no borrowing are only tested.
+So a trace is only as good as what the planner noted, and that's only tested: which setbacks there
+were, when each ended, and why each borrower lacked its tool. So is the rule that leaving out an
+earlier late issue loses no borrowing.
 
 **Checked on every call:** that the planner asks for no step out of turn, such as assembling an
 incomplete tray or starting an operation whose theatre isn't free, that every listed operation has
@@ -184,9 +188,9 @@ started or been cancelled by the end, and that it hands over its setbacks, issue
 the order that tracing relies on. If it didn't, `Plan` would return an error.
 
 **Also only tested:** that a good room is accepted; that planning ends without an error; that a
-booking is filled when it can be; which tool a booking damages; that a machine runs one load at a
-time; deadlines, staffing, and the choice of loads, spares, stand-ins and lenders, including rules 7
-and 8; and the Go package.
+booking is filled when it can be, and only once; which tool a booking damages; that a machine runs
+one load at a time; and deadlines, staffing, and the choice of loads, spares, stand-ins and lenders,
+including rules 7 and 8.
 
 Besides examples, the reports of over 8,000 random rooms are audited, and 500 of those rooms have
 numbers at their upper limits. The audit (tests/audit.tests) checks rules 1 to 6, replays every
