@@ -1,0 +1,136 @@
+package trays
+
+import (
+	"fmt"
+	"math/rand"
+	"slices"
+	"syscall"
+	"testing"
+	"time"
+)
+
+// timeToPlan counts the processor's time, which a busy machine changes less than the clock's.
+func timeToPlan(t *testing.T, room Room) time.Duration {
+	used := func() time.Duration {
+		var usage syscall.Rusage
+		if err := syscall.Getrusage(syscall.RUSAGE_SELF, &usage); err != nil {
+			t.Fatal(err)
+		}
+		return time.Duration(usage.Utime.Nano() + usage.Stime.Nano())
+	}
+	before := used()
+	mustPlan(t, room)
+	return used() - before
+}
+
+// A yardstick is a room without extra trays, and how long it last took to plan.
+type yardstick struct {
+	room Room
+	took time.Duration
+}
+
+// expectWithin times both rooms again after a near miss, as the machine's speed may have changed.
+func (plain *yardstick) expectWithin(t *testing.T, times float64, room Room) {
+	t.Helper()
+	for try := 1; ; try++ {
+		if plain.took == 0 || try > 1 {
+			plain.took = timeToPlan(t, plain.room)
+		}
+		ratio := float64(timeToPlan(t, room)) / float64(plain.took)
+		t.Logf("%.1f times %v", ratio, plain.took)
+		if ratio <= times {
+			return
+		}
+		if try == 3 || ratio > 2*times {
+			t.Fatalf("it should take at most %v times as long", times)
+		}
+	}
+}
+
+func forceps(count int) []string { return slices.Repeat([]string{"forceps"}, count) }
+
+// addInstruments adds spares if the tray is "".
+func addInstruments(room *Room, tray string, tools []string) {
+	for _, tool := range tools {
+		room.Instruments = append(room.Instruments, Instrument{fmt.Sprint("#", len(room.Instruments)), tool, tray})
+	}
+}
+
+func addTray(room *Room, recipe string, condition Condition, tools []string) {
+	name := fmt.Sprint("tray ", len(room.Trays))
+	room.Trays = append(room.Trays, Tray{name, recipe, condition})
+	addInstruments(room, name, tools)
+}
+
+func addRecipe(room *Room, name string, tools []string) {
+	room.Recipes = append(room.Recipes, Recipe{name, tools, 1, "wash", 15, "steam", 40})
+}
+
+// hospitalWithForceps has 12 more instruments in each tray, all of one tool.
+func hospitalWithForceps(days int) Room {
+	room := hospital(days, 6)
+	for i := range room.Recipes {
+		room.Recipes[i].Tools = append(forceps(12), room.Recipes[i].Tools...)
+	}
+	for _, tray := range room.Trays {
+		addInstruments(&room, tray.Name, forceps(12))
+	}
+	return room
+}
+
+func monthWithRetiredTrays() Room {
+	room := hospitalWithForceps(30)
+	addRecipe(&room, "old", append(forceps(6), "drill"))
+	for range 100 {
+		addTray(&room, "old", StartsWashed, nil)
+	}
+	addInstruments(&room, "", forceps(20))
+	return room
+}
+
+func TestRetiredTraysAndAFewSparesAddLittleTime(t *testing.T) {
+	plain := yardstick{room: hospitalWithForceps(30)}
+	plain.expectWithin(t, 3, monthWithRetiredTrays())
+}
+
+// monthWithGaps draws 40 of each recipe's 60 tools from 10 common ones, leaves out some of the
+// trays' instruments, and has spares of each common tool.
+func monthWithGaps(recipes, percentMissing, spares int) Room {
+	random := rand.New(rand.NewSource(2))
+	room := hospital(30, 6)
+	room.Recipes, room.Trays, room.Instruments = room.Recipes[:recipes], nil, nil
+	for _, recipe := range room.Recipes {
+		for slot := range 40 {
+			recipe.Tools[slot] = fmt.Sprint("common ", random.Intn(10))
+		}
+	}
+	for n := range 1000 {
+		recipe, condition := room.Recipes[n%recipes], StartsSterile
+		tools := slices.DeleteFunc(slices.Clone(recipe.Tools), func(string) bool { return random.Intn(100) < percentMissing })
+		if len(tools) < len(recipe.Tools) {
+			condition = StartsWashed
+		}
+		addTray(&room, recipe.Name, condition, tools)
+	}
+	for n := range 10 {
+		addInstruments(&room, "", slices.Repeat([]string{fmt.Sprint("common ", n)}, spares))
+	}
+	for i := range room.Bookings {
+		recipe := room.Recipes[random.Intn(recipes)]
+		room.Bookings[i].Recipe = recipe.Name
+		for k := range room.Bookings[i].Damage {
+			room.Bookings[i].Damage[k].Tool = recipe.Tools[random.Intn(60)]
+		}
+	}
+	return room
+}
+
+// These have no exact target, but should take seconds.
+func TestAMonthWithMostOfItsTraysIncompleteTakesSeconds(t *testing.T) {
+	plain := yardstick{room: hospital(30, 6)}
+	plain.expectWithin(t, 10, monthWithGaps(40, 10, 600))
+
+	room := monthWithGaps(200, 5, 400)
+	room.Policy.MayBorrow = false
+	plain.expectWithin(t, 10, room)
+}
