@@ -134,3 +134,40 @@ func TestAMonthWithMostOfItsTraysIncompleteTakesSeconds(t *testing.T) {
 	room.Policy.MayBorrow = false
 	plain.expectWithin(t, 10, room)
 }
+
+func monthWithDrillsInRepair() Room {
+	room := hospitalWithForceps(30)
+	for n := range 5 {
+		name := fmt.Sprint("drill ", n)
+		tools := append(forceps(12), name)
+		addRecipe(&room, name, tools)
+		addTray(&room, name, StartsSterile, tools)
+		addTray(&room, name, StartsWashed, nil)
+		room.Bookings = append(room.Bookings, Booking{"", name, 500, 60, []Damage{{name, 28 * 1440, false}}, false},
+			Booking{"", name, 2000, 60, nil, false}, Booking{"", name, 3500, 60, nil, false})
+	}
+	return room
+}
+
+func TestDrillsInRepairAddLittleTime(t *testing.T) {
+	plain := yardstick{room: hospitalWithForceps(30)}
+	plain.expectWithin(t, 3, monthWithDrillsInRepair())
+}
+
+func monthWithEmptyTrays() Room {
+	room := hospital(30, 6)
+	for _, recipe := range room.Recipes[:100] {
+		addTray(&room, recipe.Name, StartsWashed, nil)
+	}
+	return room
+}
+
+func TestEmptyTraysAddLittleTime(t *testing.T) {
+	for _, mayBorrow := range []bool{true, false} {
+		t.Run(fmt.Sprint("borrowing ", mayBorrow), func(t *testing.T) {
+			plain, room := yardstick{room: hospital(30, 6)}, monthWithEmptyTrays()
+			plain.room.Policy.MayBorrow, room.Policy.MayBorrow = mayBorrow, mayBorrow
+			plain.expectWithin(t, 3, room)
+		})
+	}
+}
