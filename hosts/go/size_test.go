@@ -8,6 +8,8 @@ import (
 	"time"
 )
 
+const year = 365 * 1440
+
 // hospital has 1,000 trays of 60 instruments each, and 300 bookings a day. It has `machines`
 // washers, as many sterilizers, and twice as many workers on each of two shifts.
 func hospital(days, machines int) Room {
@@ -99,7 +101,6 @@ func listOperations(room Room, size, theatres, slack int) Room {
 }
 
 func TestAMonthWithEveryOperationListed(t *testing.T) {
-	const year = 365 * 1440
 	for name, c := range map[string]struct{ machines, size, theatres, slack int }{
 		"well equipped":             {6, 3, 40, 240},
 		"too few theatres":          {6, 3, 8, year},

@@ -171,3 +171,93 @@ func TestEmptyTraysAddLittleTime(t *testing.T) {
 		})
 	}
 }
+
+// Each of these keeps a drill from every tray that's booked after minute 0, for at least a year.
+var reasonsForNoDrill = []struct {
+	name  string
+	apply func(room *Room)
+}{
+	{"not owned", func(room *Room) {}},
+	{"lost", func(room *Room) { sendOut(room, "drill", 60, Damage{"drill", 0, true}) }},
+	{"in repair", func(room *Room) { sendOut(room, "drill", 60, Damage{"drill", year, false}) }},
+	{"in use", func(room *Room) { sendOut(room, "drill", year) }},
+	{"in a tray that's needed sooner", func(room *Room) { addStuckTray(room, []string{"drill"}) }},
+	{"left for a tray that's needed sooner", func(room *Room) {
+		addStuckTray(room, nil)
+		addInstruments(room, "", []string{"drill"})
+	}},
+}
+
+// sendOut adds a tray of one tool, which is issued at 0.
+func sendOut(room *Room, tool string, minutes int, damage ...Damage) {
+	addRecipe(room, tool, []string{tool})
+	addTray(room, tool, StartsSterile, []string{tool})
+	room.Bookings = append(room.Bookings, Booking{"", tool, 0, minutes, damage, false})
+}
+
+// addStuckTray adds a tray that's needed at 0, and calls for a drill and for a bit that's in use.
+func addStuckTray(room *Room, holds []string) {
+	sendOut(room, "bit", year)
+	addRecipe(room, "stuck", []string{"drill", "bit"})
+	addTray(room, "stuck", StartsWashed, holds)
+	room.Bookings = append(room.Bookings, Booking{"", "stuck", 0, 60, nil, false})
+}
+
+// An extraStock describes 100 washed trays, each of which lacks a drill.
+type extraStock struct {
+	recipes     int // Each is one of the hospital's, and then a drill.
+	lacks       int // How many of its other tools each tray lacks.
+	neededAt    int // Each tray has a booking for then, unless it's 0.
+	spares      int // Of each of the hospital's tools.
+	listedFirst bool
+}
+
+func (extra extraStock) addTo(room *Room) {
+	tools := map[string]bool{}
+	for n, recipe := range room.Recipes[:extra.recipes] {
+		addRecipe(room, fmt.Sprint("extra ", n), append(slices.Clone(recipe.Tools), "drill"))
+		for _, tool := range recipe.Tools {
+			if !tools[tool] {
+				addInstruments(room, "", slices.Repeat([]string{tool}, extra.spares))
+			}
+			tools[tool] = true
+		}
+	}
+	others := len(room.Trays)
+	for n := range 100 {
+		name := fmt.Sprint("extra ", n%extra.recipes)
+		addTray(room, name, StartsWashed, room.Recipes[n%extra.recipes].Tools[extra.lacks:])
+		if extra.neededAt > 0 {
+			room.Bookings = append(room.Bookings, Booking{"", name, extra.neededAt + n, 60, nil, false})
+		}
+	}
+	if extra.listedFirst {
+		room.Trays = slices.Concat(room.Trays[others:], room.Trays[:others])
+	}
+}
+
+// It plans five days, so that it can afford many kinds of stock: two that are costly, and one drawn.
+func TestIncompleteTraysAddLittleTimeWhateverKeepsThemSo(t *testing.T) {
+	const days = 5
+	random := rand.New(rand.NewSource(3))
+	draw := func(choices ...int) int { return choices[random.Intn(len(choices))] }
+	for _, mayBorrow := range []bool{true, false} {
+		plain := yardstick{room: hospitalWithForceps(days)}
+		plain.room.Policy.MayBorrow = mayBorrow
+		for _, reason := range reasonsForNoDrill {
+			for _, extra := range []extraStock{
+				{recipes: 100, lacks: 72, neededAt: 500, listedFirst: true},
+				{recipes: 100, lacks: 72, neededAt: days * 1440, spares: 20},
+				{draw(1, 10, 100), draw(0, 6, 72), draw(0, 500, days*1440), draw(0, 20), draw(0, 1) == 1},
+			} {
+				t.Run(fmt.Sprintf("%s, borrowing %v, %+v", reason.name, mayBorrow, extra), func(t *testing.T) {
+					room := hospitalWithForceps(days)
+					room.Policy.MayBorrow = mayBorrow
+					extra.addTo(&room)
+					reason.apply(&room)
+					plain.expectWithin(t, 3, room)
+				})
+			}
+		}
+	}
+}
