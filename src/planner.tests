@@ -22,6 +22,25 @@ test "skipping from event to event gives the same plan as looking every minute" 
   }
 }
 
+test "the stock's tally agrees with its slots throughout a plan" (seed: u32) {
+  var planner = Planner.new(Setup.new(short_room(seed)))
+  loop {
+    planner.work()
+    tally = planner.stock.tally
+    for position, tray in planner.stock.trays {
+      for tool in 0..planner.setup.tool_names.size {
+        missing = tray.missing_count(tool)
+        held = tray.tools.count(each => each == tool) - missing
+        expect tally.lacked_by[position].get(tool) == if missing > 0 { missing } else { none }
+        expect tally.lacking[tool].get(position) == if missing > 0 { missing } else { none }
+        expect tally.holding[tool].get(position) == if held > 0 { held } else { none }
+      }
+    }
+
+    planner.stock.advance(planner.next_event() else return)
+  }
+}
+
 test "the planner doesn't act on damage or a failed test before it's known" (seed: u32) {
   room = random_room(seed)
   var lucky = Room { ..room, failed_tests: [] }

@@ -3,6 +3,7 @@
 
 import ./room { Condition }
 import ./setup { Recipe, Setup, Times }
+import ./tally { Tally }
 
 // The stages of a tray's round, in order. A dirty, washed or packed tray is waiting for the next
 // step, and a ready one is on the shelf.
@@ -52,6 +53,7 @@ pub type Stock {
   pub readonly now: Int = 0,
   pub readonly trays: List<Tray>,
   pub readonly places: List<Place>,  // Where each instrument is.
+  pub readonly tally: Tally,
   instrument_tools: List<Int>,
   failed_loads: Set<Int> = Set(),
   pub readonly moves: List<Move> = [],
@@ -217,6 +219,7 @@ pub fn Stock.new(setup: Setup) -> Stock {
   var stock = Stock {
     trays: [],
     places: List.filled(setup.instrument_tools.size, Place.spare),
+    tally: Tally.new(setup.tool_names.size),
     instrument_tools: setup.instrument_tools,
   }
 
@@ -414,6 +417,7 @@ fn Stock.add_tray(edit self, recipe: Recipe, condition: Condition, contents: [In
   tray = @trays.size
   slots = List.filled(contents.size, Slot.empty(:start))
   @trays.push(Tray { tools: recipe.tools, times: recipe.times, slots })
+  @tally.add_empty_tray(recipe.tools)
   for slot, held in contents {
     invariant every s in slot..contents.size { @trays[tray].slots[s] == :empty(:start) }
 
@@ -454,6 +458,7 @@ fn Stock.put(edit self, instrument: Int, into: SlotId) {
 
   @trays[into.tray].slots[into.slot] = :holds(instrument)
   @places[instrument] = :in_tray(into)
+  @tally.put(into.tray, @instrument_tools[instrument])
 }
 
 // Leaves the instrument as a spare, for the caller to move on.
@@ -463,6 +468,7 @@ fn Stock.take_out(edit self, from: SlotId, origin: Origin) -> Int {
   :holds(instrument) = @trays[from.tray].slots[from.slot] else panic("the slot is already empty")
   @trays[from.tray].slots[from.slot] = :empty(origin)
   @places[instrument] = :spare
+  @tally.take_out(from.tray, @instrument_tools[instrument])
   instrument
 }
 
