@@ -15,7 +15,7 @@ fn Planner.start_assembly(edit self) -> Bool {
     if minutes > longest_job { continue }
 
     borrow_at = @borrowing_time(tray)
-    supplies = @find_tools(tray, borrow_at is some(at) and at <= @stock.now) else {
+    if not @can_complete(tray, borrow_at is some(at) and at <= @stock.now) {
       for retry_at in [borrow_at, @gives_way_until(tray)] {
         if retry_at is some(at) and at > @stock.now { @alarm = earliest(@alarm, at) }
       }
@@ -24,7 +24,7 @@ fn Planner.start_assembly(edit self) -> Bool {
       continue
     }
 
-    @supply(tray, supplies)
+    @supply(tray, @find_tools(tray))
 
     start = @stock.now
 
@@ -40,9 +40,26 @@ fn Planner.start_assembly(edit self) -> Bool {
   false
 }
 
-// Returns a way to fill every empty slot of a tray, if there is one. Filling only some would tie up
-// tools that could complete another tray.
-fn Planner.find_tools(self, position: Int, may_borrow: Bool) -> Supplies? {
+// Filling only some of a tray's empty slots would tie up tools that could complete another tray.
+fn Planner.can_complete(self, tray: Int, may_borrow: Bool) -> Bool {
+  @stock.tally.lacked_by[tray].all((tool, count) => @can_get(tray, tool, count, may_borrow))
+}
+
+// Counts only as far as it has to, since a common tool may have a thousand lenders.
+fn Planner.can_get(self, tray: Int, tool: Int, count: Int, may_borrow: Bool) -> Bool {
+  var wanted = count
+  if may_borrow {
+    for lender, held in @stock.tally.holding[tool] {
+      if @may_lend(lender, tray) { wanted -= held }
+      if wanted <= 0 { return true }
+    }
+  }
+
+  wanted <= @spares.count(tool) and wanted <= @spares_for(tray, tool)
+}
+
+// Chooses how to fill every empty slot of a tray that can be completed.
+fn Planner.find_tools(self, position: Int) -> Supplies {
   tray = @stock.trays[position]
   var found = Supplies {}
   for slot, contents in tray.slots {
@@ -51,11 +68,9 @@ fn Planner.find_tools(self, position: Int, may_borrow: Bool) -> Supplies? {
     taken = found.from_spares.count(other => tray.tools[other] == tool)
     if taken < @spares_for(position, tool) {
       found.from_spares.push(slot)
-    } else if may_borrow {
-      from = try @find_lender(position, tool, found.from_trays)
-      found.from_trays.push(Request { from, into_slot: slot })
     } else {
-      return none
+      from = @find_lender(position, tool, found.from_trays) else panic("lenders were counted first")
+      found.from_trays.push(Request { from, into_slot: slot })
     }
   }
 
@@ -65,15 +80,16 @@ fn Planner.find_tools(self, position: Int, may_borrow: Bool) -> Supplies? {
 // Returns how many spares of a tool a tray may take. While it can afford to wait, it leaves enough
 // for trays that are needed sooner, which may still be in a washer or lack another tool.
 fn Planner.spares_for(self, tray: Int, tool: Int) -> Int {
-  on_rack = @spares.count(tool)
-  if on_rack == 0 or (@gives_way_until(tray) is some(at) and at <= @stock.now) { return on_rack }
+  var left = @spares.count(tool)
+  if @gives_way_until(tray) is some(at) and at <= @stock.now { return left }
 
   turn = @turn_or_last(@due_for[tray])
-  wanted_sooner = @slots_of[tool].count(id => {
-    @stock.trays[id.tray].slots[id.slot] is :empty(_) and @turn_or_last(@due_for[id.tray]) < turn
-  })
+  for other, count in @stock.tally.lacking[tool] {
+    if @turn_or_last(@due_for[other]) < turn { left -= count }
+    if left <= 0 { return 0 }
+  }
 
-  max(0, on_rack - wanted_sooner)
+  left
 }
 
 // Returns none if the tray can wait for good.
