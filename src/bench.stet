@@ -41,8 +41,23 @@ fn Planner.start_assembly(edit self) -> Bool {
 }
 
 // Filling only some of a tray's empty slots would tie up tools that could complete another tray.
-fn Planner.can_complete(self, tray: Int, may_borrow: Bool) -> Bool {
-  @stock.tally.lacked_by[tray].all((tool, count) => @can_get(tray, tool, count, may_borrow))
+fn Planner.can_complete(edit self, tray: Int, may_borrow: Bool) -> Bool {
+  lacks = @stock.tally.lacked_by[tray]
+
+  // The tool that stopped it last time usually still does, which saves counting the others.
+  if @stuck_on[tray] is some(tool)
+      and lacks.get(tool) is some(count)
+      and not @can_get(tray, tool, count, may_borrow) {
+    return false
+  }
+
+  for tool, count in lacks {
+    if @can_get(tray, tool, count, may_borrow) { continue }
+    @stuck_on[tray] = tool
+    return false
+  }
+
+  true
 }
 
 // Counts only as far as it has to, since a common tool may have a thousand lenders.
@@ -107,14 +122,22 @@ fn Planner.supply(edit self, tray: Int, supplies: Supplies) {
 
 // A tray isn't waiting for a tool that has enough spares, though it hasn't taken them yet.
 fn Planner.note_shortages(edit self, position: Int) {
+  if @unnoted[position].all((tool, count) => count <= @spares.count(tool)) { return }
+
   tray = @stock.trays[position]
   for slot, contents in tray.slots {
     :empty(origin) = contents else continue
     tool = tray.tools[slot]
-    if tray.missing_count(tool) <= @spares.count(tool) { continue }
-    @passed_over.add(MissingTool { tray: position, tool, origin })
+    if @unnoted[position].get(tool) is some(count) and count > @spares.count(tool) {
+      @passed_over.add(MissingTool { tray: position, tool, origin })
+    }
   }
+
+  @unnoted[position].retain((tool, count) => count <= @spares.count(tool))
 }
+
+// A shortage is noted once, so this has to follow whatever takes a tool out of a tray.
+fn Planner.reset_shortages(edit self, tray: Int) { @unnoted[tray] = @stock.tally.lacked_by[tray] }
 
 // Ends a minute. A tray that was passed over and then found a lender after all hasn't waited.
 fn Planner.log_shortages(edit self) {

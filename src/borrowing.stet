@@ -55,4 +55,5 @@ fn Planner.borrow(edit self, lender: Int, borrower: Int, requests: [Request]) {
   }
 
   @stock.lend(lender, borrower, loans)
+  @reset_shortages(lender)
 }

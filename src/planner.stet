@@ -34,6 +34,8 @@ type Planner {
   unread_tests: List<UnreadTest> = [],
   alarm: Int? = none,                     // When to reconsider the work that's being held back.
   passed_over: Set<MissingTool> = Set(),  // What has held up an assembly in this minute.
+  unnoted: List<Map<Int, Int>>,           // For each tray, what it lacks but hasn't waited for yet.
+  stuck_on: List<Int?>,                   // For each tray, the tool that it last couldn't get.
   setbacks: SetbackLog,
   report: Report = Report {},
 }
@@ -152,6 +154,8 @@ fn Planner.new(take setup: Setup) -> Planner {
     unfilled,
     lone,
     spares: Spares.new(setup, stock.places),
+    unnoted: stock.tally.lacked_by,
+    stuck_on: List<Int?>.filled(setup.trays.size, none),
     stock,
     crew: Crew.new(setup.stretches),
     agenda: Agenda.new(setup.operations, setup.theatre_names.size),
@@ -214,6 +218,8 @@ fn Planner.take_back(edit self, tray: Int, booking: Int) {
       @drop_hopeless_bookings()
     }
   }
+
+  @reset_shortages(tray)
 }
 
 fn Planner.next_event(self) -> Int? {

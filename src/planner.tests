@@ -29,8 +29,9 @@ test "the stock's tally agrees with its slots throughout a plan" (seed: u32) {
     tally = planner.stock.tally
     for position, tray in planner.stock.trays {
       for tool in 0..planner.setup.tool_names.size {
-        missing = tray.missing_count(tool)
-        held = tray.tools.count(each => each == tool) - missing
+        slots = List.filled_by(tray.tools.size, s => s).filter(s => tray.tools[s] == tool)
+        held = slots.count(slot => tray.slots[slot] is :holds(_))
+        missing = slots.size - held
         expect tally.lacked_by[position].get(tool) == if missing > 0 { missing } else { none }
         expect tally.lacking[tool].get(position) == if missing > 0 { missing } else { none }
         expect tally.holding[tool].get(position) == if held > 0 { held } else { none }

@@ -182,15 +182,6 @@ pub spec fn whole_round(times: Times) -> Int {
 
 pub fn Tray.is_complete(self) -> Bool { @slots.all(slot => slot is :holds(_)) }
 
-pub fn Tray.missing_count(self, tool: Int) -> Int {
-  var count = 0
-  for slot, contents in @slots {
-    if contents is :empty(_) and @tools[slot] == tool { count += 1 }
-  }
-
-  count
-}
-
 // Its instruments are clean and within reach: not in a machine, a worker's hands or a hot pack.
 pub fn Tray.can_lend(self) -> Bool { @stage is :washed | :packed | :ready }
 
