@@ -1,14 +1,10 @@
 import ./rooms {
-  add_instrument, add_tray, book, damage, history, issues, recipe, room_short_of_a_clamp,
+  add_instrument, add_tray, book, borrowings, damage, history, issues, recipe,
+  room_short_of_a_clamp,
 }
 import /src/report { Borrowing }
 import /src/room { Policy, Room }
 import /trays { plan }
-
-// Returns the minute, the lender and the borrower of each borrowing.
-fn borrowings(room: Room) -> List<(Int, Int, Int)> {
-  plan(room).borrowings.map(each => (each.at, each.lender, each.borrower))
-}
 
 test "a sterile tray is opened at the borrower's deadline, and goes back to be washed" {
   var room = room_short_of_a_clamp()

@@ -114,9 +114,23 @@ pub fn room_short_of_a_clamp() -> Room {
   room
 }
 
+// Hip tray 0 is washed but has no clamp, and knee tray 1 is sterile, with the only one.
+pub fn room_with_one_clamp() -> Room {
+  var room = clamp_room()
+  room.shifts[0].end = 20_000
+  add_tray(edit room, "hip", :washed, without: ["clamp"])
+  add_tray(edit room, "knee", :sterile)
+  room
+}
+
 // Returns the booking, the tray and the minute of each issue.
 pub fn issues(report: Report) -> List<(Int, Int, Int)> {
   report.issues.map(issue => (issue.booking, issue.tray, issue.at))
+}
+
+// Returns the minute, the lender and the borrower of each borrowing.
+pub fn borrowings(room: Room) -> List<(Int, Int, Int)> {
+  plan(room).borrowings.map(each => (each.at, each.lender, each.borrower))
 }
 
 // Returns the stages that a tray went through, as in "dirty 0, washing 5".
