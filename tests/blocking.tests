@@ -1,7 +1,9 @@
 // A sealed tray lends to an operation that's ahead of its own in the theatre.
 
+import ./random_rooms { short_room, with_operations }
 import ./rooms { add_operation, borrowings, outcomes, room_with_one_clamp }
-import /src/room { Room }
+import /src/room { Operation, Room, Shift }
+import /trays { plan }
 
 // A books hip at 200 in theatre 1, and B books knee.
 fn two_operations(b_due_at: Int = 220, b_theatre: Text? = "1") -> Room {
@@ -42,4 +44,44 @@ test "it's opened only while the borrower could be ready by its latest start" {
   room.operations[0].latest_start = 219
   expect borrowings(room).is_empty()
   expect outcomes(room) == ["A cancelled at 219 [], hip 200..220", "B started at 220 []"]
+}
+
+// Cy never leaves, no tool is lost, and trays may borrow.
+fn patient_room(seed: u32) -> Room {
+  var room = short_room(seed)
+  room.shifts = [Shift { worker: "Cy", start: 0, end: 1_000_000 }]
+  room.policy.may_borrow = true
+  for edit booking in room.bookings {
+    booking.damage.retain(each => each.repair_minutes is not none)
+  }
+
+  room
+}
+
+fn can_be_made(room: Room, name: Str) -> Bool {
+  tools = room.recipes.first_where(recipe => recipe.name == name)?.tools else panic("no recipe")
+  room.trays.any(tray => tray.recipe == name) and tools.all(tool => {
+    tools.count(each => each == tool) <= room.instruments.count(each => each.tool == tool)
+  })
+}
+
+test "with time to spare, a theatre gets through its list if the room has each tray and its tools" {
+  for seed in 0..1_000 {
+    var room = patient_room(u32(seed))
+    room.bookings = room.bookings.filter(booking => can_be_made(room, booking.recipe))
+    room.operations = room.bookings.map(booking => {
+      Operation { name: booking.operation, latest_start: 100_000, theatre: "1" }
+    })
+
+    expect plan(room).outcomes.all(outcome => outcome.at < 50_000)
+  }
+}
+
+// Rule 14. Operations that can never start keep their trays wanted for as long as they wait.
+test "no tool is passed back and forth while operations wait" {
+  for seed in 0..1_000 {
+    var room = with_operations(patient_room(u32(seed)), u32(seed))
+    for edit operation in room.operations { operation.latest_start = 100_000 }
+    expect plan(room).moves.all(move => move.at < 50_000 or 100_000 <= move.at < 150_000)
+  }
 }

@@ -176,11 +176,16 @@ fn Model.assign_roles(edit self) {
   }
 }
 
-// Works forward to when a tray that's dirty or in a washer could be on the shelf, with no queues.
+// Works forward to when a tray that has yet to be assembled could be on the shelf, with no queues.
 fn Model.soonest_ready(self, tray: Int) -> Int? {
   recipe = @recipes[tray]
   wash = if @latest[tray].stage == :dirty { @now } else { @latest[tray].at }
-  washed = wash + minutes_of(@room, recipe.wash_program)
+  washed = if @latest[tray].stage == :washed {
+    @now
+  } else {
+    wash + minutes_of(@room, recipe.wash_program)
+  }
+
   assembly = try earliest_start(@room, washed, recipe.assembly_minutes)
   sterilize = try earliest_start(@room, assembly + recipe.assembly_minutes, 1)
   sterilize + minutes_of(@room, recipe.sterilize_program) + recipe.cooling_minutes
@@ -226,13 +231,24 @@ fn Model.spares_taken(self, tray: Int, tool: Str) -> Int {
 
 fn Model.may_borrow(self, borrower: Int, lender: Int) -> Bool {
   booking = @roles[borrower].need else return false
-  lenders_booking = @roles[lender].need
-  has_time = lenders_booking.map(each => @now < @deadlines[each].wash) else true
   stage = @latest[lender].stage
   @room.policy.may_borrow
     and @now >= @deadlines[booking].assembly
-    and @turn(booking) < @turn(lenders_booking)
-    and (stage == :washed or (stage is :packed | :ready and has_time))
+    and @turn(booking) < @turn(@roles[lender].need)
+    and (stage == :washed or (stage is :packed | :ready and @may_open(lender, borrower, booking)))
+}
+
+// After its own deadline for washing, a tray is opened only for an operation in its own theatre,
+// which the borrower could still be ready for.
+fn Model.may_open(self, lender: Int, borrower: Int, booking: Int) -> Bool {
+  own = @roles[lender].need else return true
+  if @now < @deadlines[own].wash { return true }
+
+  first = @room.operations[operation_of(@room, booking) else return false]
+  second = @room.operations[operation_of(@room, own) else return false]
+  first.theatre is not none
+    and first.theatre == second.theatre
+    and (@soonest_ready(borrower) else Int.max_value()) <= first.latest_start
 }
 
 fn Model.check_assembly(edit self, tray: Int) {
