@@ -1,11 +1,7 @@
 # Notes
 
 ## Open questions about the spec
-- **What if a load fails its test while an unopened tray from it is out?** The ticket sends that
-  tray to the shelf, but it isn't sterile. Taken as: rules 1 and 4 come first, so it's recalled in
-  the minute that it comes back.
-- **Should a recall name a booking whose tray comes back unopened?** Taken as no, since the tray
-  "hasn't been used", even if it was still out when the test was read.
+None.
 
 ## Rules that must always hold
 1. A tray is issued only when it's complete, sterilized and cooled.
@@ -67,7 +63,8 @@
 - A load starts early if that's what leaves time for another program's deadline on the same machine.
 - Only sterilizer loads are tested. A test is read before any tray is issued in the same minute.
 - A tray may be issued before its load's test is read. A recall names the bookings that had already
-  used one of its trays.
+  used one of its trays, but not one whose tray comes back unopened, even if it was still out when
+  the test was read.
 - An unopened tray that's out when its load's test fails is recalled as it comes back, without
   reaching the shelf. It's added to the end of that recall's trays, and is set back from its return.
 - An opened or recalled tray goes all the way back, to the washers.
