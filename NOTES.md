@@ -19,6 +19,7 @@ None.
 12. An unopened tray comes back with every instrument that it went out with.
 13. A tray that was opened in the theatre is never issued again until it has been washed, assembled,
     sterilized and cooled.
+14. Planning always ends: no two trays pass a tool back and forth for good.
 
 ## Other rules
 - A room is refused if a name is empty, repeated, unknown or not UTF-8, if a number is out of range
@@ -84,7 +85,10 @@ None.
   already overdue.
 - A stand-in doesn't lend to a tray whose booking comes later, even if it can't be completed itself.
 - A tray lends only to one whose booking comes before its own, and only while it's washed, packed
-  or on the shelf. A sealed one isn't opened once its own deadline for washing has come.
+  or on the shelf.
+- A sealed tray isn't opened once its own deadline for washing has come, unless its operation comes
+  after the borrower's in the same theatre. Then it's opened for as long as the borrower could be
+  ready by its own operation's latest start, given the shifts, with no queue and no margin.
 - A dirty tray isn't hurried so that it can lend, so a borrower can be up to `MaxWaitMinutes` later
   than it need be, even with idle washers.
 - A washed tray that's waiting for assembly is already open, so it lends without being washed again.

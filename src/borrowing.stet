@@ -27,9 +27,21 @@ fn Planner.may_lend(self, lender: Int, borrower: Int) -> Bool {
   tray = @stock.trays[lender]
   if not tray.can_lend() or @turn_of(lender) <= @turn_of(borrower) { return false }
 
-  // Opening a tray that there's no time to process again would be sure to make it late.
   booking = @needs[lender] else return true
-  tray.stage == :washed or @stock.now < @deadlines[booking].wash
+  tray.stage == :washed or @stock.now < @sealed_from(booking, borrower)
+}
+
+// Returns when a booking's tray may no longer be opened for a borrower that's needed sooner.
+fn Planner.sealed_from(self, booking: Int, borrower: Int) -> Int {
+  // Opening a tray that there's no time to process again would be sure to make it late.
+  wash = @deadlines[booking].wash
+
+  // But it's of no use until an operation that's ahead in its theatre has started or is cancelled.
+  ahead = @needs[borrower] else panic("a tray borrows only for a booking")
+  theatre = @setup.theatre_of(booking) else return wash
+  if @setup.theatre_of(ahead) != theatre { return wash }
+  last_chance = @last_assembly[ahead] else return wash
+  max(wash, last_chance + 1)
 }
 
 fn Planner.borrow(edit self, lender: Int, borrower: Int, requests: [Request]) {

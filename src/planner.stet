@@ -18,6 +18,7 @@ type Planner {
   roster: Roster,
   deadlines: List<Deadlines>,    // For each booking.
   last_wash: List<Int?>,         // For each booking.
+  last_assembly: List<Int?>,     // For each listed booking, by its operation's latest start.
   trays_of: List<List<Int>>,     // For each recipe.
   slots_of: List<List<SlotId>>,  // For each tool, every slot that it belongs in.
   wants: List<List<Want>>,       // For each operation.
@@ -123,6 +124,11 @@ fn Planner.new(take setup: Setup) -> Planner {
     roster.last_wash(booking.needed_at, setup.recipes[booking.recipe].times)
   })
 
+  last_assembly = setup.bookings.map(booking => {
+    latest_start = setup.operations[try booking.operation].latest_start
+    roster.last_assembly(latest_start, setup.recipes[booking.recipe].times)
+  })
+
   var trays_of = List.filled(setup.recipes.size, List<Int>())
   for position, tray in setup.trays { trays_of[tray.recipe].push(position) }
 
@@ -148,6 +154,7 @@ fn Planner.new(take setup: Setup) -> Planner {
     roster,
     deadlines,
     last_wash,
+    last_assembly,
     trays_of,
     slots_of,
     wants: setup.operations.map(operation => wants_of(operation, setup)),

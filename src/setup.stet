@@ -89,6 +89,10 @@ pub fn Setup.first_of(self, booking: Int) -> Int {
   @operations[@bookings[booking].operation else return booking].bookings[0]
 }
 
+pub fn Setup.theatre_of(self, booking: Int) -> Int? {
+  @operations[try @bookings[booking].operation].theatre
+}
+
 pub fn Setup.bookings_in_turn(self) -> List<Int> {
   claim every booking in 0..@bookings.size { result.has(booking) }
   claim result.all_distinct(booking => booking)

@@ -46,6 +46,18 @@ test "it's opened only while the borrower could be ready by its latest start" {
   expect outcomes(room) == ["A cancelled at 219 [], hip 200..220", "B started at 220 []"]
 }
 
+test "whether the borrower could be ready goes by the shifts, and not by the margin" {
+  var room = two_operations()
+  room.operations[0].latest_start = 220
+  room.policy.margin_minutes = 30
+  room.shifts = [Shift { worker: "Ann", start: 150, end: 161 }]
+  expect borrowings(room) == [(150, 1, 0)] and plan(room).issues[0].at == 220
+
+  // Nobody would be there to start its sterilizer.
+  room.shifts[0].end = 160
+  expect borrowings(room).is_empty()
+}
+
 // Cy never leaves, no tool is lost, and trays may borrow.
 fn patient_room(seed: u32) -> Room {
   var room = short_room(seed)
