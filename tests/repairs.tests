@@ -1,0 +1,34 @@
+// A tray that can't be made until a repair is done lends as if it had no bookings.
+
+import ./rooms { add_tray, book, borrowings, clamp_room, damage, issues }
+import /src/room { Room }
+import /trays { plan }
+
+// The hip tray comes back at 60 without its saw, and is needed again at 200. The knee tray has no
+// clamp, and is needed at 400.
+fn room_with_a_saw_in_repair(repair_minutes: Int) -> Room {
+  var room = clamp_room()
+  room.shifts[0].end = 20_000
+  room.recipes[0].tools = ["clamp", "saw"]
+  add_tray(edit room, "hip", :sterile)
+  add_tray(edit room, "knee", :washed, without: ["clamp"])
+  book(edit room, "hip", 0)
+  damage(edit room, "saw", repair_minutes)
+  book(edit room, "hip", 200)
+  book(edit room, "knee", 400)
+  room
+}
+
+test "a tray that's waiting for a repair lends to a later booking, and is filled after it" {
+  room = room_with_a_saw_in_repair(10_080)
+  expect borrowings(room) == [(330, 0, 1), (10_140, 1, 0)]
+
+  report = plan(room)
+  expect issues(report) == [(0, 0, 0), (2, 1, 400), (1, 0, 10_210)]
+  expect report.borrowings.map(each => each.opened) == [false, true]
+  expect report.delays.map(delay => (delay.booking, delay.borrowings)) == [(1, [0])]
+}
+
+test "once the repair is done, it keeps its tools for its own booking" {
+  expect issues(plan(room_with_a_saw_in_repair(200))) == [(0, 0, 0), (1, 0, 330), (2, 1, 490)]
+}
