@@ -7,7 +7,7 @@ import ./transfers { Gap, recipe_of }
 import ./turns { operation_of, turn_of }
 import /src/report { Load, Report, Setback, Shortage }
 import /src/room { Machine, Recipe, Room }
-import /src/stock { Move, Stage }
+import /src/stock { Move, Place, Stage }
 
 type Deadlines { wash: Int, assembly: Int, sterilize: Int }
 
@@ -194,14 +194,7 @@ fn Model.soonest_ready(self, tray: Int) -> Int? {
 // Returns a recipe's bookings that have no tray yet and aren't cancelled, in turn, unless it can no
 // longer be made.
 fn Model.open_bookings(self, recipe: Recipe) -> List<Int> {
-  for tool in recipe.tools {
-    lost = @report.transfers.count(each => {
-      each.at <= @now and each.to == :lost and @room.instruments[each.instrument].tool == tool
-    })
-
-    owned = @room.instruments.count(each => each.tool == tool) - lost
-    if owned < recipe.tools.count(each => each == tool) { return [] }
-  }
+  if not @has_enough(recipe, [:lost]) { return [] }
 
   List
     .filled_by(@room.bookings.size, booking => booking)
@@ -214,11 +207,22 @@ fn Model.open_bookings(self, recipe: Recipe) -> List<Int> {
     .sorted_by(booking => @turn(booking))
 }
 
-fn Model.can_supply(self, tray: Int, tool: Str) -> Bool {
-  on_offer = @trays().filter(lender => @may_borrow(tray, lender)).sum(lender => {
-    @recipes[lender].tools.count(each => each == tool) - @missing(lender, tool)
-  })
+// Tests whether a recipe could be made once, without the instruments that are in some places.
+fn Model.has_enough(self, recipe: Recipe, left_out: [Place]) -> Bool {
+  recipe.tools.all(tool => {
+    var count = 0
+    for number, instrument in @room.instruments {
+      if instrument.tool != tool { continue }
+      latest = @report.transfers.last_where(each => each.instrument == number and each.at <= @now)
+      if not (latest is some(transfer) and left_out.has(transfer.to)) { count += 1 }
+    }
 
+    count >= recipe.tools.count(each => each == tool)
+  })
+}
+
+fn Model.can_supply(self, tray: Int, tool: Str) -> Bool {
+  on_offer = @trays().filter(lender => @may_borrow(tray, lender)).sum(lender => @held(lender, tool))
   @spares_taken(tray, tool) + on_offer >= @missing(tray, tool)
 }
 
@@ -234,8 +238,13 @@ fn Model.may_borrow(self, borrower: Int, lender: Int) -> Bool {
   stage = @latest[lender].stage
   @room.policy.may_borrow
     and @now >= @deadlines[booking].assembly
-    and @turn(booking) < @turn(@roles[lender].need)
+    and @turn(booking) < @turn_to_lend(lender)
     and (stage == :washed or (stage is :packed | :ready and @may_open(lender, borrower, booking)))
+}
+
+// Rule 15. A tray counts as having no booking while the room is short of a tool for its recipe.
+fn Model.turn_to_lend(self, tray: Int) -> (Int, Int) {
+  @turn(if @has_enough(@recipes[tray], [:lost, :in_repair]) { @roles[tray].need } else { none })
 }
 
 // After its own deadline for washing, a tray is opened only for an operation in its own theatre,
@@ -266,6 +275,15 @@ fn Model.check_assembly(edit self, tray: Int) {
   borrowings = @report.borrowings.filter(each => each.at == @now and each.borrower == tray)
   for each in borrowings {
     expect each.booking == @roles[tray].need and @may_borrow(tray, each.lender)
+
+    // Any tray that's needed later has given all that it had.
+    tool = @room.instruments[each.instrument].tool
+    for other in @trays().filter(other => @may_borrow(tray, other)) {
+      if @turn_to_lend(other) <= @turn_to_lend(each.lender) { continue }
+      expect @held(other, tool) == borrowings.count(
+        loan => loan.lender == other and @room.instruments[loan.instrument].tool == tool
+      )
+    }
   }
 
   for each in borrowings {
@@ -350,6 +368,10 @@ fn Model.gaps_in(self, tray: Int) -> List<Gap> {
 
 fn Model.missing(self, tray: Int, tool: Str) -> Int {
   @gaps_in(tray).count(gap => @recipes[tray].tools[gap.slot.slot] == tool)
+}
+
+fn Model.held(self, tray: Int, tool: Str) -> Int {
+  @recipes[tray].tools.count(each => each == tool) - @missing(tray, tool)
 }
 
 fn Model.spare_count(self, tool: Str) -> Int {

@@ -1,7 +1,8 @@
 // A tray that can't be made until a repair is done lends as if it had no bookings.
 
+import ./random_rooms { quiet_room }
 import ./rooms { add_tray, book, borrowings, clamp_room, damage, issues }
-import /src/room { Room }
+import /src/room { Recipe, Room }
 import /trays { plan }
 
 // The hip tray comes back at 60 without its saw, and is needed again at 200. The knee tray has no
@@ -31,4 +32,27 @@ test "a tray that's waiting for a repair lends to a later booking, and is filled
 
 test "once the repair is done, it keeps its tools for its own booking" {
   expect issues(plan(room_with_a_saw_in_repair(200))) == [(0, 0, 0), (1, 0, 330), (2, 1, 490)]
+}
+
+// Rule 15. There are no spares, as a booking that's only waiting keeps its turn for those.
+test "until a repair is done, the other bookings fare just as if the tool had been lost" {
+  var lent = 0
+  for seed in 0..1_000 {
+    var lost = quiet_room(u32(seed))
+    lost.policy.may_borrow = true
+    lost.instruments.retain(instrument => instrument.tray is not none)
+    tools: List<Text> = ["tool 0", "tool 1", "tool 2", "saw"]
+    lost.recipes.push(Recipe { ..lost.recipes[0], name: "sawing", tools })
+    add_tray(edit lost, "sawing", :sterile)
+    book(edit lost, "sawing", 10)
+    book(edit lost, "sawing", 0, minutes: 1)
+
+    var repaired = copy lost
+    damage(edit lost, "saw", none)
+    damage(edit repaired, "saw", 100_000)
+    expect issues(plan(repaired)).filter(issue => issue.2 < 100_000) == issues(plan(lost))
+    lent += borrowings(lost).count(each => each.1 == lost.trays.size - 1)
+  }
+
+  expect lent > 100
 }
