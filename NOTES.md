@@ -20,6 +20,8 @@ None.
 13. A tray that was opened in the theatre is never issued again until it has been washed, assembled,
     sterilized and cooled.
 14. Planning always ends: no two trays pass a tool back and forth for good.
+15. A tray that can't be made until a repair is done keeps no tool from a tray that's due to borrow
+    it.
 
 ## Other rules
 - A room is refused if a name is empty, repeated, unknown or not UTF-8, if a number is out of range
@@ -95,6 +97,9 @@ None.
 - A borrowed instrument stays in its new tray, and a repaired one comes back as a clean spare.
 - If the room no longer owns enough instruments for a recipe, its trays lend as if they had no
   bookings. Those bookings are reported as never filled.
+- While repairs leave the room too few instruments to make a recipe even once, its trays lend in the
+  same way, even within one operation. Its bookings keep their turns, for deadlines and spares too,
+  and are filled once they can be.
 - The plan ends when nothing more can happen. A booking with no tray by then is reported as never
   filled, so the shifts should run past the last booking.
 - A delay leaves out a tray's late issue if it has a later one of that tray whose own delay leads to

@@ -19,13 +19,20 @@ fn Planner.find_lender(self, borrower: Int, tool: Int, requested: [Request]) -> 
       and requested.all(request => request.from != id)
   })
 
-  offers.max_by(id => (@turn_of(id.tray), -Int(@stock.trays[id.tray].stage), -id.tray))
+  offers.max_by(id => (@turn_to_lend(id.tray), -Int(@stock.trays[id.tray].stage), -id.tray))
 }
 
-// Tools only go to a tray that's needed sooner, so two trays can't pass one back and forth.
+// A tray that can't be made until a repair is done lends as if it had no booking.
+fn Planner.turn_to_lend(self, tray: Int) -> (Int, Int) {
+  @turn_or_last(if @scarce[@setup.trays[tray].recipe].is_empty() { @needs[tray] } else { none })
+}
+
+// Tools only go to a tray that's needed sooner, or from one that can't be completed and so can't
+// borrow, so two trays can't pass one back and forth.
 fn Planner.may_lend(self, lender: Int, borrower: Int) -> Bool {
   tray = @stock.trays[lender]
-  if not tray.can_lend() or @turn_of(lender) <= @turn_of(borrower) { return false }
+  if lender == borrower or not tray.can_lend() { return false }
+  if @turn_to_lend(lender) <= @turn_of(borrower) { return false }
 
   booking = @needs[lender] else return true
   tray.stage == :washed or @stock.now < @sealed_from(booking, borrower)

@@ -107,3 +107,15 @@ fn Planner.drop_hopeless_bookings(edit self) {
     }
   }
 }
+
+// Finds the recipes that the room now has too few of a tool for, after one has left or come back.
+fn Planner.recount(edit self, tool: Int) {
+  in_room = @spares.count(tool) + @stock.tally.holding[tool].values().sum()
+  for position, recipe in @setup.recipes {
+    if recipe.tools.count(each => each == tool) > in_room {
+      @scarce[position].add(tool)
+    } else {
+      @scarce[position].swap_remove(tool)
+    }
+  }
+}

@@ -28,6 +28,7 @@ type Planner {
   agenda: Agenda,
   unfilled: List<Deque<Int>>,  // For each recipe, the bookings that have no tray yet, in turn.
   lone: List<Deque<Int>>,      // For each recipe, those of them that belong to no operation.
+  scarce: List<Set<Int>>,      // For each recipe, the tools that damage has left too few of.
   needs: List<Int?>,           // For each tray, the booking that counts on it or it stands in for.
   due_for: List<Int?>,         // For each tray, the booking whose deadlines it works to.
   out: Map<Int, Int> = Map(),  // The booking of each tray that's in use.
@@ -160,6 +161,7 @@ fn Planner.new(take setup: Setup) -> Planner {
     wants: setup.operations.map(operation => wants_of(operation, setup)),
     unfilled,
     lone,
+    scarce: List.filled(setup.recipes.size, Set<Int>()),
     spares: Spares.new(setup, stock.places),
     unnoted: stock.tally.lacked_by,
     stuck_on: List<Int?>.filled(setup.trays.size, none),
@@ -183,7 +185,11 @@ fn Planner.work(edit self) {
   claim @is_settled()
 
   @finish_stages()
-  while @spares.next_repaired(@stock.now) is some(instrument) { @stock.finish_repair(instrument) }
+  while @spares.next_repaired(@stock.now) is some(instrument) {
+    @stock.finish_repair(instrument)
+    @recount(@setup.instrument_tools[instrument])
+  }
+
   @read_tests()
   @issue_trays()
 
@@ -219,8 +225,10 @@ fn Planner.take_back(edit self, tray: Int, booking: Int) {
   for damage in copy @setup.bookings[booking].damage {
     from = SlotId { tray, slot: damage.slot }
     instrument = @stock.remove_damaged(from, booking, damage.repair_minutes is not none)
+    tool = @setup.instrument_tools[instrument]
+    @recount(tool)
     if damage.repair_minutes is some(minutes) {
-      @spares.expect_back(instrument, @setup.instrument_tools[instrument], @stock.now + minutes)
+      @spares.expect_back(instrument, tool, @stock.now + minutes)
     } else {
       @drop_hopeless_bookings()
     }

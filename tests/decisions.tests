@@ -237,6 +237,7 @@ fn Model.may_borrow(self, borrower: Int, lender: Int) -> Bool {
   booking = @roles[borrower].need else return false
   stage = @latest[lender].stage
   @room.policy.may_borrow
+    and lender != borrower
     and @now >= @deadlines[booking].assembly
     and @turn(booking) < @turn_to_lend(lender)
     and (stage == :washed or (stage is :packed | :ready and @may_open(lender, borrower, booking)))

@@ -1,7 +1,7 @@
 // A tray that can't be made until a repair is done lends as if it had no bookings.
 
 import ./random_rooms { quiet_room }
-import ./rooms { add_tray, book, borrowings, clamp_room, damage, issues }
+import ./rooms { add_instrument, add_tray, book, borrowings, clamp_room, damage, issues }
 import /src/room { Recipe, Room }
 import /trays { plan }
 
@@ -32,6 +32,31 @@ test "a tray that's waiting for a repair lends to a later booking, and is filled
 
 test "once the repair is done, it keeps its tools for its own booking" {
   expect issues(plan(room_with_a_saw_in_repair(200))) == [(0, 0, 0), (1, 0, 330), (2, 1, 490)]
+}
+
+test "it lends before a sealed tray is opened, even one that nobody has booked" {
+  var room = room_with_a_saw_in_repair(10_080)
+  add_tray(edit room, "hand", :sterile)
+  expect borrowings(room)[0] == (330, 0, 1)
+}
+
+test "a loss can be what makes a recipe wait for a repair" {
+  var room = room_with_a_saw_in_repair(10_080)
+  room.recipes[2].tools = ["saw"]
+  add_tray(edit room, "hand", :sterile)
+  book(edit room, "hand", 0, minutes: 350)
+
+  // While the room has another saw, the hip tray keeps its clamp.
+  expect borrowings(room)[0] == (380, 2, 0)
+  damage(edit room, "saw", none)
+  expect borrowings(room)[0] == (350, 0, 1)
+}
+
+test "a tray with one of its two saws in repair doesn't borrow the other from itself" {
+  var room = room_with_a_saw_in_repair(10_080)
+  room.recipes[0].tools.push("saw")
+  add_instrument(edit room, "saw", "hip 0")
+  expect borrowings(room) == [(330, 0, 1), (10_140, 1, 0)]
 }
 
 // Rule 15. There are no spares, as a booking that's only waiting keeps its turn for those.
