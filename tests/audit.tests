@@ -382,10 +382,20 @@ fn Audit.check_reason(self, load: Load) {
       arrivals.last_where(move => move.tray == tray) is some(move)
         and move.at + @room.policy.max_wait_minutes <= load.start
     })
-    :deadline => expect load.trays.any(
-      tray => @room.bookings.any(booking => booking.recipe == @room.trays[tray].recipe)
-    )
+    :deadline => expect load.trays.any(tray => {
+      @is_booked(@recipe(tray)) or (machine.kind == :washer and @could_lend(tray, load.start))
+    })
   }
+}
+
+fn Audit.is_booked(self, recipe: Recipe) -> Bool {
+  @room.bookings.any(booking => booking.recipe == recipe.name)
+}
+
+fn Audit.could_lend(self, tray: Int, at: Int) -> Bool {
+  @room.policy.may_borrow and @tools_in(tray, at).any(tool => {
+    @room.recipes.any(recipe => recipe.tools.has(tool) and @is_booked(recipe))
+  })
 }
 
 fn Audit.check_staff(self) {

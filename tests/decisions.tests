@@ -86,6 +86,10 @@ fn Model.minutes(self) -> List<Int> {
     + @room.operations.map(operation => operation.latest_start)
     + @deadlines.flat_map(each => [each.wash, each.assembly, each.sterilize][..])
     + List.filled_by(@room.bookings.size, booking => deadlines(@room, booking, 0).wash + 1)
+    + @room.programs.flat_map(program => {
+      List.filled_by(@room.bookings.size, booking => @wash_for(booking, program.name))
+    })
+
   Set.of(minutes).keys().sorted()
 }
 
@@ -222,8 +226,14 @@ fn Model.has_enough(self, recipe: Recipe, left_out: [Place]) -> Bool {
 }
 
 fn Model.can_supply(self, tray: Int, tool: Str) -> Bool {
-  on_offer = @trays().filter(lender => @may_borrow(tray, lender)).sum(lender => @held(lender, tool))
+  on_offer = if @due_to_borrow(tray) is some(booking) { @on_offer(tray, booking, tool) } else { 0 }
   @spares_taken(tray, tool) + on_offer >= @missing(tray, tool)
+}
+
+fn Model.on_offer(self, borrower: Int, booking: Int, tool: Str) -> Int {
+  @trays()
+    .filter(lender => @is_lender(lender, borrower, booking))
+    .sum(lender => @held(lender, tool))
 }
 
 // Until its deadline, a tray leaves the spares that trays with earlier bookings lack.
@@ -234,11 +244,18 @@ fn Model.spares_taken(self, tray: Int, tool: Str) -> Int {
 }
 
 fn Model.may_borrow(self, borrower: Int, lender: Int) -> Bool {
-  booking = @roles[borrower].need else return false
+  @due_to_borrow(borrower) is some(booking) and @is_lender(lender, borrower, booking)
+}
+
+// Returns the booking that a tray may borrow for by now.
+fn Model.due_to_borrow(self, tray: Int) -> Int? {
+  booking = try @roles[tray].need
+  if @room.policy.may_borrow and @now >= @deadlines[booking].assembly { booking } else { none }
+}
+
+fn Model.is_lender(self, lender: Int, borrower: Int, booking: Int) -> Bool {
   stage = @latest[lender].stage
-  @room.policy.may_borrow
-    and lender != borrower
-    and @now >= @deadlines[booking].assembly
+  lender != borrower
     and @turn(booking) < @turn_to_lend(lender)
     and (stage == :washed or (stage is :packed | :ready and @may_open(lender, borrower, booking)))
 }
@@ -339,12 +356,40 @@ fn Model.waiting_for(self, machine: Machine) -> List<Int> {
 
 // Returns when a waiting tray should start its next step.
 fn Model.deadline_of(self, tray: Int) -> Int {
-  booking = @roles[tray].due else return Int.max_value()
+  own = @roles[tray].due.map(booking => @deadlines[booking])
   match @latest[tray].stage {
-    :dirty => @deadlines[booking].wash
-    :washed => @deadlines[booking].assembly
-    else => @deadlines[booking].sterilize
+    :dirty => min(own?.wash else Int.max_value(), @deadline_to_lend(tray))
+    :washed => own?.assembly else Int.max_value()
+    else => own?.sterilize else Int.max_value()
   }
+}
+
+// A dirty tray has to be out of the washer in time for each washed tray that it could lend a tool,
+// and that has too few spares and lenders for that tool.
+fn Model.deadline_to_lend(self, dirty: Int) -> Int {
+  var soonest = Int.max_value()
+  for borrower in @trays() {
+    booking = @roles[borrower].need else continue
+    if not @room.policy.may_borrow or @latest[borrower].stage != :washed { continue }
+    is_wanted = @recipes[borrower].tools.any(tool => {
+      @missing(borrower, tool) > 0
+        and @held(dirty, tool) > 0
+        and @turn(booking) < @turn_to_lend(dirty)
+        and @missing(borrower, tool)
+          > @spares_taken(borrower, tool) + @on_offer(borrower, booking, tool)
+    })
+
+    if is_wanted {
+      soonest = min(soonest, @wash_for(booking, @recipes[dirty].wash_program))
+    }
+  }
+
+  soonest
+}
+
+// Returns the last start of a wash that ends by a booking's deadline for assembly.
+fn Model.wash_for(self, booking: Int, program: Str) -> Int {
+  latest_start(@room, @deadlines[booking].assembly - minutes_of(@room, program), 1) else 0
 }
 
 fn Model.program_of(self, tray: Int) -> Str {

@@ -1,6 +1,7 @@
 // A dirty tray is washed in time to lend to a tray that has no other way to get a tool.
 
-import ./rooms { add_tray, book, borrowings, issues, room_with_one_clamp }
+import random
+import ./rooms { add_instrument, add_tray, book, borrowings, damage, issues, room_with_one_clamp }
 import /src/loading { Reason }
 import /src/room { Policy, Room, Shift }
 import /trays { plan }
@@ -48,4 +49,29 @@ test "nor if borrowing is off" {
   var room = room_with_a_night()
   room.policy.may_borrow = false
   expect first_wash(room) == (440, :waited) and issues(plan(room)) == [(0, 1, 335)]
+}
+
+// The knee tray loses its drill, so that it waits with the clamp once it's washed. A complete one
+// may be in the sterilizer when it's wanted, which is a limit that README.md gives.
+test "a borrower is no later for holding its only lender's wash, whatever the shifts and policy" {
+  for seed in 0..2_000 {
+    var rng = random.new(u32(seed)), room = room_with_one_clamp()
+    room.recipes[1].tools.push("drill")
+    add_instrument(edit room, "drill", "knee 1")
+    book(edit room, "knee", 0, minutes: rng.between(1, 500))
+    damage(edit room, "drill", none)
+    book(edit room, "hip", rng.between(1, 1_000))
+
+    room.shifts = []
+    for _ in 0..5 {
+      start = (room.shifts.last()?.end else 0) + rng.below(200)
+      room.shifts.push(Shift { worker: "Ann", start, end: start + rng.between(1, 300) })
+    }
+
+    room.policy.margin_minutes = 10 * rng.below(3)
+    unheld = issues(plan(room))
+    room.policy.fill_percent = 75
+    room.policy.max_wait_minutes = rng.below(1_000)
+    expect issues(plan(room)) == unheld
+  }
 }
