@@ -1,7 +1,11 @@
 # Notes
 
 ## Open questions about the spec
-None.
+- **Does a tray have a spare "at present" while it's leaving that spare for one that's needed
+  sooner?** Taken as no, so a dirty lender is hurried for it. The sooner tray may take the spare
+  when it's too late to wash the lender.
+- **Is a lender hurried for a tray that also lacks a tool that it can't get?** Taken as yes, since
+  the ticket's rule is about one tool. It can start a partly empty washer for nothing.
 
 ## Rules that must always hold
 1. A tray is issued only when it's complete, sterilized and cooled.
@@ -91,8 +95,13 @@ None.
 - A sealed tray isn't opened once its own deadline for washing has come, unless its operation comes
   after the borrower's in the same theatre. Then it's opened for as long as the borrower could be
   ready by its own operation's latest start, given the shifts, with no queue and no margin.
-- A dirty tray isn't hurried so that it can lend, so a borrower can be up to `MaxWaitMinutes` later
-  than it need be, even with idle washers.
+- With borrowing on, a washed tray with a booking may lack a tool, and have too few spares and
+  lenders for it at present, whether or not it's due to borrow yet. Every dirty tray that could lend
+  it that tool once washed then has a deadline for washing: the last start, given the shifts and with
+  no further margin, that has it out by the borrower's deadline for assembly. If no start does, it's
+  due at once. It keeps its own deadline if that's sooner.
+- The deadline that a lender is hurried for is the one at which the borrower may borrow, which comes
+  from the booking that counts on that tray or that it stands in for.
 - A washed tray that's waiting for assembly is already open, so it lends without being washed again.
 - A borrowed instrument stays in its new tray, and a repaired one comes back as a clean spare.
 - If the room no longer owns enough instruments for a recipe, its trays lend as if they had no

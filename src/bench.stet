@@ -10,7 +10,7 @@ type MissingTool { tray: Int, tool: Int, origin: Origin }
 // Starts on the most urgent tray that someone can finish. Returns false if there's none.
 fn Planner.start_assembly(edit self) -> Bool {
   longest_job = @crew.longest_job()
-  for tray in @queue(:washed, deadlines => deadlines.assembly) {
+  for tray in @queue(:washed, tray => @gives_way_until(tray)) {
     minutes = @recipe_of(tray).times.assembly
     if minutes > longest_job { continue }
 
@@ -47,12 +47,12 @@ fn Planner.can_complete(edit self, tray: Int, may_borrow: Bool) -> Bool {
   // The tool that stopped it last time usually still does, which saves counting the others.
   if @stuck_on[tray] is some(tool)
       and lacks.get(tool) is some(count)
-      and not @can_get(tray, tool, count, may_borrow) {
+      and @supplied_until(tray, tool, count, may_borrow) is none {
     return false
   }
 
   for tool, count in lacks {
-    if @can_get(tray, tool, count, may_borrow) { continue }
+    if @supplied_until(tray, tool, count, may_borrow) is not none { continue }
     @stuck_on[tray] = tool
     return false
   }
@@ -60,17 +60,20 @@ fn Planner.can_complete(edit self, tray: Int, may_borrow: Bool) -> Bool {
   true
 }
 
-// Counts only as far as it has to, since a common tool may have a thousand lenders.
-fn Planner.can_get(self, tray: Int, tool: Int, count: Int, may_borrow: Bool) -> Bool {
-  var wanted = count
+// Returns none if a tray can't get enough of a tool, or else when the first of the lenders that
+// were counted stops lending. It counts only as far as it has to, as a tool may have a thousand
+// lenders.
+fn Planner.supplied_until(self, tray: Int, tool: Int, count: Int, may_borrow: Bool) -> Int? {
+  var wanted = count, until = Int.max_value()
   if may_borrow {
     for lender, held in @stock.tally.holding[tool] {
-      if @may_lend(lender, tray) { wanted -= held }
-      if wanted <= 0 { return true }
+      until = min(until, @lends_until(lender, tray) else continue)
+      wanted -= held
+      if wanted <= 0 { return until }
     }
   }
 
-  wanted <= @spares.count(tool) and wanted <= @spares_for(tray, tool)
+  if wanted <= @spares.count(tool) and wanted <= @spares_for(tray, tool) { until } else { none }
 }
 
 // Chooses how to fill every empty slot of a tray that can be completed.

@@ -14,7 +14,7 @@ fn Planner.borrowing_time(self, tray: Int) -> Int? {
 // Prefers the tray that's needed last, and then the one that has the least work to lose.
 fn Planner.find_lender(self, borrower: Int, tool: Int, requested: [Request]) -> SlotId? {
   offers = @slots_of[tool].filter(id => {
-    @may_lend(id.tray, borrower)
+    @lends_until(id.tray, borrower) is not none
       and @stock.trays[id.tray].slots[id.slot] is :holds(_)
       and requested.all(request => request.from != id)
   })
@@ -29,13 +29,18 @@ fn Planner.turn_to_lend(self, tray: Int) -> (Int, Int) {
 
 // Tools only go to a tray that's needed sooner, or from one that can't be completed and so can't
 // borrow, so two trays can't pass one back and forth.
-fn Planner.may_lend(self, lender: Int, borrower: Int) -> Bool {
-  tray = @stock.trays[lender]
-  if lender == borrower or not tray.can_lend() { return false }
-  if @turn_to_lend(lender) <= @turn_of(borrower) { return false }
+fn Planner.yields_to(self, lender: Int, borrower: Int) -> Bool {
+  lender != borrower and @turn_to_lend(lender) > @turn_of(borrower)
+}
 
-  booking = @needs[lender] else return true
-  tray.stage == :washed or @stock.now < @sealed_from(booking, borrower)
+// Returns the minute when it would stop lending if nothing else changed, or none if it may not now.
+fn Planner.lends_until(self, lender: Int, borrower: Int) -> Int? {
+  tray = @stock.trays[lender]
+  if not (tray.can_lend() and @yields_to(lender, borrower)) { return none }
+  if tray.stage == :washed { return Int.max_value() }
+
+  until = @sealed_from(@needs[lender] else return Int.max_value(), borrower)
+  if @stock.now < until { until } else { none }
 }
 
 // Returns when a booking's tray may no longer be opened for a borrower that's needed sooner.

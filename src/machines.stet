@@ -35,6 +35,9 @@ spec fn is_for_machine(candidate: Candidate, position: Int, setup: Setup) -> Boo
 
 // Starts the first idle machine that has a load worth starting. Returns false if there's none.
 fn Planner.start_machine(edit self) -> Bool {
+  @wash_to_lend.clear()
+  if @setup.policy.may_borrow and @is_any_washer_idle() { @hurry_lenders() }
+
   now = @stock.now
   for machine in 0..@setup.machines.size {
     if @machines[machine].free_at > now { continue }
@@ -53,6 +56,14 @@ fn Planner.start_machine(edit self) -> Bool {
   false
 }
 
+fn Planner.is_any_washer_idle(self) -> Bool {
+  for position, machine in @setup.machines {
+    if machine.kind == :washer and @machines[position].free_at <= @stock.now { return true }
+  }
+
+  false
+}
+
 fn Planner.candidates(self, position: Int) -> List<Candidate> {
   claim every candidate in result { is_for_machine(candidate, position, @setup) }
 
@@ -62,7 +73,7 @@ fn Planner.candidates(self, position: Int) -> List<Candidate> {
     :sterilizer => :packed
   }
 
-  @queue(stage, deadlines => deadlines.of_machine(machine.kind)).filter_map(tray => {
+  @queue(stage, tray => @load_deadline(tray, machine.kind)).filter_map(tray => {
     recipe = @recipe_of(tray)
     if not machine.accepts(recipe) { return none }
     Candidate {
@@ -70,9 +81,14 @@ fn Planner.candidates(self, position: Int) -> List<Candidate> {
       program: recipe.program(machine.kind),
       size: recipe.size,
       since: @stock.trays[tray].since,
-      deadline: @due_for[tray].map(booking => @deadlines[booking].of_machine(machine.kind)),
+      deadline: @load_deadline(tray, machine.kind),
     }
   })
+}
+
+fn Planner.load_deadline(self, tray: Int, kind: MachineKind) -> Int? {
+  own = @due_for[tray].map(booking => @deadlines[booking].of_machine(kind))
+  earliest(own, @wash_to_lend.get(tray))
 }
 
 fn Planner.start_load(edit self, machine: Int, batch: Batch, reason: Reason) {

@@ -73,16 +73,19 @@ fn Planner.distance_from_shelf(self, position: Int) -> Distance {
 }
 
 // Returns the trays in a waiting stage, with the earliest deadline for the next step first.
-fn Planner.queue(self, stage: Stage, deadline_of: fn(Deadlines) -> Int) -> List<Int> {
-  var waiting = List<Int>()
+fn Planner.queue(self, stage: Stage, deadline_of: fn(Int) -> Int?) -> List<Int> {
+  @trays_in(stage).sorted_by(tray => {
+    (deadline_of(tray) else Int.max_value(), @turn_of(tray), @stock.trays[tray].since)
+  })
+}
+
+fn Planner.trays_in(self, stage: Stage) -> List<Int> {
+  var found = List<Int>()
   for position, tray in @stock.trays {
-    if tray.stage == stage { waiting.push(position) }
+    if tray.stage == stage { found.push(position) }
   }
 
-  waiting.sorted_by(tray => {
-    deadline = @due_for[tray].map(booking => deadline_of(@deadlines[booking]))
-    (deadline else Int.max_value(), @turn_of(tray), @stock.trays[tray].since)
-  })
+  found
 }
 
 // Orders trays by when they're needed. One that no booking is counting on comes last.

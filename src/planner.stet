@@ -1,6 +1,6 @@
 // Runs the supply room from one event to the next, until nothing more can happen.
 
-part issuing, needs, machines, bench, borrowing
+part issuing, needs, machines, bench, borrowing, hurrying
 
 import ./agenda { Agenda }
 import ./crew { Crew }
@@ -31,6 +31,8 @@ type Planner {
   scarce: List<Set<Int>>,      // For each recipe, the tools that damage has left too few of.
   needs: List<Int?>,           // For each tray, the booking that counts on it or it stands in for.
   due_for: List<Int?>,         // For each tray, the booking whose deadlines it works to.
+  // The deadline of each dirty tray that's wanted as a lender.
+  wash_to_lend: Map<Int, Int> = Map(),
   out: Map<Int, Int> = Map(),  // The booking of each tray that's in use.
   machines: List<MachineState>,
   unread_tests: List<UnreadTest> = [],

@@ -1,7 +1,9 @@
 // A dirty tray is washed in time to lend to a tray that has no other way to get a tool.
 
 import random
-import ./rooms { add_instrument, add_tray, book, borrowings, damage, issues, room_with_one_clamp }
+import ./rooms {
+  add_instrument, add_tray, book, borrowings, damage, issues, recipe, room_with_one_clamp,
+}
 import /src/loading { Reason }
 import /src/room { Policy, Room, Shift }
 import /trays { plan }
@@ -49,6 +51,81 @@ test "nor if borrowing is off" {
   var room = room_with_a_night()
   room.policy.may_borrow = false
   expect first_wash(room) == (440, :waited) and issues(plan(room)) == [(0, 1, 335)]
+}
+
+test "it's hurried once that other tray may no longer be opened" {
+  var room = room_with_a_night()
+  add_tray(edit room, "hand", :sterile)
+  book(edit room, "hand", 1_900)
+  expect first_wash(room) == (440, :waited)
+
+  // The hand tray's deadline for washing is now 410, and nothing else happens in that minute.
+  room.bookings[2].needed_at = 510
+  expect first_wash(room) == (410, :deadline)
+}
+
+test "a spare saves hurrying it, unless that's left for a tray that's needed sooner" {
+  // The hip tray waits until 430 to borrow a saw.
+  var room = room_with_a_night()
+  room.recipes[0].tools.push("saw")
+  room.recipes[2].tools = ["saw"]
+  add_tray(edit room, "hand", :sterile)
+  add_instrument(edit room, "clamp")
+  expect first_wash(room) == (440, :waited)
+
+  // The toe tray is due at 490, and takes the spare at 420, when it may open the hand tray.
+  room.recipes.push(recipe("toe", ["clamp", "hook"]))
+  room.recipes[2].tools.push("hook")
+  add_instrument(edit room, "hook", "hand 2")
+  add_tray(edit room, "toe", :washed, without: ["clamp", "hook"])
+  book(edit room, "toe", 490)
+  expect first_wash(room) == (400, :deadline)
+}
+
+test "one lender isn't enough for a tray that lacks two of a tool" {
+  var room = room_with_a_night()
+  room.recipes[0].tools.push("clamp")
+  add_tray(edit room, "hand", :sterile)
+  expect first_wash(room) == (400, :deadline) and plan(room).delays.is_empty()
+}
+
+test "the margin comes off the borrower's deadline, and no more off the lender's" {
+  var room = room_with_a_night(knee_at: 320)
+  room.policy.margin_minutes = 5
+  expect first_wash(room) == (390, :deadline)
+}
+
+test "it keeps its own deadline if that's sooner" {
+  var room = room_with_a_night()
+  room.recipes[1].cooling_minutes = 30
+  book(edit room, "knee", 508)
+  expect first_wash(room) == (398, :deadline)
+}
+
+test "it's due at once if no start is early enough, but not if it's needed sooner itself" {
+  var room = Room { ..room_with_a_night(), bookings: [] }
+  room.trays[1].condition = :dirty
+  book(edit room, "hip", 80)
+  expect first_wash(room) == (0, :deadline)
+
+  room.recipes[0].cooling_minutes = 400
+  room.bookings[0].needed_at = 460
+  book(edit room, "knee", 450)
+  expect first_wash(room) == (45, :waited)
+}
+
+test "a tray that's waiting for a repair is hurried as if it had no booking" {
+  var room = Room { ..room_with_a_night(), bookings: [] }
+  room.shifts[0].end = 1_440
+  room.policy.max_wait_minutes = 500
+  room.recipes[1].tools.push("drill")
+  add_instrument(edit room, "drill", "knee 1")
+  book(edit room, "knee", 0)
+  damage(edit room, "drill", 10_000)
+  book(edit room, "knee", 450)
+  room.recipes[0].cooling_minutes = 150
+  book(edit room, "hip", 500)
+  expect first_wash(room) == (270, :deadline)
 }
 
 // The knee tray loses its drill, so that it waits with the clamp once it's washed. A complete one
