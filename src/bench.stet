@@ -47,12 +47,12 @@ fn Planner.can_complete(edit self, tray: Int, may_borrow: Bool) -> Bool {
   // The tool that stopped it last time usually still does, which saves counting the others.
   if @stuck_on[tray] is some(tool)
       and lacks.get(tool) is some(count)
-      and @supplied_until(tray, tool, count, may_borrow) is none {
+      and not @can_get(tray, tool, count, may_borrow) {
     return false
   }
 
   for tool, count in lacks {
-    if @supplied_until(tray, tool, count, may_borrow) is not none { continue }
+    if @can_get(tray, tool, count, may_borrow) { continue }
     @stuck_on[tray] = tool
     return false
   }
@@ -60,20 +60,13 @@ fn Planner.can_complete(edit self, tray: Int, may_borrow: Bool) -> Bool {
   true
 }
 
-// Returns none if a tray can't get enough of a tool, or else when the first of the lenders that
-// were counted stops lending. It counts only as far as it has to, as a tool may have a thousand
-// lenders.
-fn Planner.supplied_until(self, tray: Int, tool: Int, count: Int, may_borrow: Bool) -> Int? {
-  var wanted = count, until = Int.max_value()
-  if may_borrow {
-    for lender, held in @stock.tally.holding[tool] {
-      until = min(until, @lends_until(lender, tray) else continue)
-      wanted -= held
-      if wanted <= 0 { return until }
-    }
-  }
+fn Planner.can_get(self, tray: Int, tool: Int, count: Int, may_borrow: Bool) -> Bool {
+  on_offer = if may_borrow { @count_offers(tray, tool, count).held } else { 0 }
+  @has_spares(tray, tool, count - on_offer)
+}
 
-  if wanted <= @spares.count(tool) and wanted <= @spares_for(tray, tool) { until } else { none }
+fn Planner.has_spares(self, tray: Int, tool: Int, count: Int) -> Bool {
+  count <= 0 or (count <= @spares.count(tool) and count <= @spares_for(tray, tool))
 }
 
 // Chooses how to fill every empty slot of a tray that can be completed.

@@ -4,6 +4,13 @@ part of planner
 
 type Request { from: SlotId, into_slot: Int }
 
+// What was found by counting a tool's lenders.
+type Offers {
+  held: Int = 0,       // How many of the tool they have.
+  until: Int? = none,  // When the first of them stops lending.
+  first: Int? = none,  // Where the first was found among the tool's holders.
+}
+
 // A tray borrows only for a booking, and not before its deadline for assembly. Until then a spare
 // may turn up, and no other tray has to be opened.
 fn Planner.borrowing_time(self, tray: Int) -> Int? {
@@ -11,10 +18,27 @@ fn Planner.borrowing_time(self, tray: Int) -> Int? {
   @deadlines[try @needs[tray]].assembly
 }
 
+// Goes round a tool's holders from `start`, but only until it has found as many as are wanted,
+// since a common tool may have a thousand.
+fn Planner.count_offers(self, borrower: Int, tool: Int, wanted: Int, start: Int = 0) -> Offers {
+  holders = @stock.tally.holding[tool]
+  var offers = Offers {}
+  for step in start..start + holders.size {
+    at = if step < holders.size { step } else { step - holders.size }
+    if not @may_lend(holders.key_at(at), borrower) { continue }
+    offers.held += holders.value_at(at)
+    offers.until = earliest(offers.until, @stops_lending_at(holders.key_at(at), borrower))
+    offers.first = offers.first else at
+    if offers.held >= wanted { break }
+  }
+
+  offers
+}
+
 // Prefers the tray that's needed last, and then the one that has the least work to lose.
 fn Planner.find_lender(self, borrower: Int, tool: Int, requested: [Request]) -> SlotId? {
   offers = @slots_of[tool].filter(id => {
-    @lends_until(id.tray, borrower) is not none
+    @may_lend(id.tray, borrower)
       and @stock.trays[id.tray].slots[id.slot] is :holds(_)
       and requested.all(request => request.from != id)
   })
@@ -33,19 +57,18 @@ fn Planner.yields_to(self, lender: Int, borrower: Int) -> Bool {
   lender != borrower and @turn_to_lend(lender) > @turn_of(borrower)
 }
 
-// Returns the minute when it would stop lending if nothing else changed, or none if it may not now.
-fn Planner.lends_until(self, lender: Int, borrower: Int) -> Int? {
-  tray = @stock.trays[lender]
-  if not (tray.can_lend() and @yields_to(lender, borrower)) { return none }
-  if tray.stage == :washed { return Int.max_value() }
-
-  until = @sealed_from(@needs[lender] else return Int.max_value(), borrower)
-  if @stock.now < until { until } else { none }
+fn Planner.may_lend(self, lender: Int, borrower: Int) -> Bool {
+  @stock.trays[lender].can_lend()
+    and @yields_to(lender, borrower)
+    and @stock.now < (@stops_lending_at(lender, borrower) else Int.max_value())
 }
 
-// Returns when a booking's tray may no longer be opened for a borrower that's needed sooner.
-fn Planner.sealed_from(self, booking: Int, borrower: Int) -> Int {
+// Returns when a sealed tray may no longer be opened for a borrower that's needed sooner, if ever.
+fn Planner.stops_lending_at(self, lender: Int, borrower: Int) -> Int? {
+  if @stock.trays[lender].stage == :washed { return none }
+
   // Opening a tray that there's no time to process again would be sure to make it late.
+  booking = try @needs[lender]
   wash = @deadlines[booking].wash
 
   // But it's of no use until an operation that's ahead in its theatre has started or is cancelled.

@@ -4,28 +4,35 @@ part of planner
 
 // Gives each such tray a deadline for washing, in `wash_to_lend`.
 fn Planner.hurry_lenders(edit self) {
-  dirty = @trays_in(:dirty)
-  var tools = Set<Int>()
-  for tray in dirty {
-    for tool in @stock.trays[tray].tools {
-      if not @stock.tally.lacking[tool].is_empty() { tools.add(tool) }
+  var holders = Map<Int, List<Int>>()
+  for tray in @trays_in(:dirty) {
+    for slot, tool in @stock.trays[tray].tools {
+      if @stock.tally.lacking[tool].is_empty() or @stock.trays[tray].slots[slot] is :empty(_) {
+        continue
+      }
+
+      edit dirty = holders.get_or_insert(tool, [])
+      if dirty.last() != tray { dirty.push(tray) }
     }
   }
 
-  for tool in tools {
-    @hurry_for(tool, dirty.filter(tray => @stock.tally.holding[tool].has(tray)))
-  }
+  for tool, dirty in holders { @hurry_for(tool, dirty) }
 }
 
 fn Planner.hurry_for(edit self, tool: Int, dirty: [Int]) {
+  var start = 0
   for borrower, count in @stock.tally.lacking[tool] {
     if @stock.trays[borrower].stage != :washed { continue }
     borrow_at = @borrowing_time(borrower) else continue
     if not dirty.any(lender => @would_hurry(lender, borrower, borrow_at)) { continue }
 
+    // A tray that would lend to the last borrower is likely to lend to this one.
+    offers = @count_offers(borrower, tool, count, start)
+    start = offers.first else start
+
     // Time alone can take a lender away or free a spare, so the planner has to look again then.
-    if @supplied_until(borrower, tool, count, may_borrow: true) is some(at) {
-      if at < Int.max_value() { @alarm = earliest(@alarm, at) }
+    if @has_spares(borrower, tool, count - offers.held) {
+      @alarm = earliest(@alarm, offers.until)
       continue
     }
 

@@ -261,3 +261,12 @@ func TestIncompleteTraysAddLittleTimeWhateverKeepsThemSo(t *testing.T) {
 		}
 	}
 }
+
+// The extra trays come first among the holders of each common tool, but are mostly needed too soon
+// to lend to one another.
+func TestHalfEmptyTraysAddLittleTimeWhereMostToolsAreCommon(t *testing.T) {
+	plain, room := yardstick{room: monthWithGaps(200, 0, 0)}, monthWithGaps(200, 0, 0)
+	extraStock{recipes: 40, lacks: 20, neededAt: 500, listedFirst: true}.addTo(&room)
+	sendOut(&room, "drill", year)
+	plain.expectWithin(t, 3, room)
+}
