@@ -17,12 +17,12 @@ go run ./cmd/planner
 That plans an invented schedule with and without borrowing. One clamp is damaged on Monday, and
 borrowing another saves that evening's operation, but makes three trays late on Tuesday:
 ```text
-knee B, due Tue 14:00, got knee tray 1 125 minutes late
-  Tue 11:35  knee tray 1 waited for its bone clamp, which was lent to hip tray 1
+knee B, due Tue 14:00, got knee tray 1 30 minutes late
+  Tue 11:05  knee tray 1 waited for its bone clamp, which was lent to hip tray 1
   The borrowings behind it:
     Mon 14:30  hip tray 1 took bone clamp #8 from shoulder tray 1, as its own was damaged in hip A
     Tue 07:45  shoulder tray 1 took bone clamp #8 from hip tray 1, as its own was lent to hip tray 1
-    Tue 11:15  hip tray 1 took bone clamp #5 from knee tray 1, as its own was lent to shoulder tray 1
+    Tue 10:45  hip tray 1 took bone clamp #5 from knee tray 1, as its own was lent to shoulder tray 1
 ```
 It then puts four of Tuesday's operations in one theatre, where the same clamp holds up the list:
 ```text

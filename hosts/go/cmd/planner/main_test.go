@@ -26,18 +26,18 @@ func Example() {
 	//   The borrowings behind it:
 	//     Mon 14:30  hip tray 1 took bone clamp #8 from shoulder tray 1, as its own was damaged in hip A
 	//
-	// hip C, due Tue 11:00, got hip tray 1 135 minutes late
+	// hip C, due Tue 11:00, got hip tray 1 105 minutes late
 	//   Tue 08:05  hip tray 1 waited for its bone clamp, which was lent to shoulder tray 1
 	//   The borrowings behind it:
 	//     Mon 14:30  hip tray 1 took bone clamp #8 from shoulder tray 1, as its own was damaged in hip A
 	//     Tue 07:45  shoulder tray 1 took bone clamp #8 from hip tray 1, as its own was lent to hip tray 1
 	//
-	// knee B, due Tue 14:00, got knee tray 1 125 minutes late
-	//   Tue 11:35  knee tray 1 waited for its bone clamp, which was lent to hip tray 1
+	// knee B, due Tue 14:00, got knee tray 1 30 minutes late
+	//   Tue 11:05  knee tray 1 waited for its bone clamp, which was lent to hip tray 1
 	//   The borrowings behind it:
 	//     Mon 14:30  hip tray 1 took bone clamp #8 from shoulder tray 1, as its own was damaged in hip A
 	//     Tue 07:45  shoulder tray 1 took bone clamp #8 from hip tray 1, as its own was lent to hip tray 1
-	//     Tue 11:15  hip tray 1 took bone clamp #5 from knee tray 1, as its own was lent to shoulder tray 1
+	//     Tue 10:45  hip tray 1 took bone clamp #5 from knee tray 1, as its own was lent to shoulder tray 1
 	//
 	// == With borrowing: the list for theatre 1
 	//
@@ -60,10 +60,10 @@ func Example() {
 	//     Mon 14:30  hip tray 1 took bone clamp #8 from shoulder tray 1, as its own was damaged in hip A
 	//     Tue 07:45  shoulder tray 1 took bone clamp #8 from hip tray 1, as its own was lent to hip tray 1
 	//
-	// knee B started Tue 15:15
+	// knee B started Tue 14:30
 	//   Tue 14:00  waited for a knee tray
 	//   The borrowings behind it:
 	//     Mon 14:30  hip tray 1 took bone clamp #8 from shoulder tray 1, as its own was damaged in hip A
 	//     Tue 07:45  shoulder tray 1 took bone clamp #8 from hip tray 1, as its own was lent to hip tray 1
-	//     Tue 11:15  hip tray 1 took bone clamp #5 from knee tray 1, as its own was lent to shoulder tray 1
+	//     Tue 11:00  hip tray 1 took bone clamp #5 from knee tray 1, as its own was lent to shoulder tray 1
 }
