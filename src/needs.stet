@@ -64,8 +64,7 @@ fn Planner.distance_from_shelf(self, position: Int) -> Distance {
   tray = @stock.trays[position]
   Distance {
     is_in_use: tray.stage == :in_use,
-    // Any later stage means that it's complete, and looking through every tray's slots is slow.
-    is_short: tray.stage is :dirty | :washing | :washed and not tray.is_complete(),
+    is_short: not @stock.tally.lacked_by[position].is_empty(),
     steps_left: Int(Stage.ready) - Int(tray.stage),
     minute: tray.busy_until() else tray.since,
     tray: position,
