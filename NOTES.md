@@ -38,8 +38,9 @@
 - Bookings take turns in order of time, and then as listed. Each gets the tray that's been on the
   shelf longest. A tray isn't issued early, and doesn't expire.
 - An operation's bookings share the turn of the one listed first, for issuing, counting on trays,
-  spares and lending, so no tray lends to another for the same operation. Among themselves they go
-  as listed. Deadlines count back from the booked time, however late the operation is.
+  spares and lending, so no tray lends to another for the same operation, unless it's waiting for a
+  repair. Among themselves they go as listed. Deadlines count back from the booked time, however
+  late the operation is.
 - Each booking is for one tray, which counts as used from the minute it's issued, unless it comes
   back unopened. It stays out for the full booked time, even if it's late or unopened.
 - An unopened tray goes straight to the shelf, and may be issued or opened to lend in that minute.
@@ -97,9 +98,9 @@
   ready by its own operation's latest start, given the shifts, with no queue and no margin.
 - With borrowing on, a washed tray with a booking may lack a tool, and have too few spares and
   lenders for it at present, whether or not it's due to borrow yet. Every dirty tray that could lend
-  it that tool once washed then has a deadline for washing: the last start, given the shifts and with
-  no further margin, that has it out by the borrower's deadline for assembly. If no start does, it's
-  due at once. It keeps its own deadline if that's sooner.
+  it that tool once washed then has a deadline for washing: the last start, given the shifts and
+  with no further margin, that has it out by the borrower's deadline for assembly. If no start does,
+  it's due at once. It keeps its own deadline if that's sooner.
 - The deadline that a lender is hurried for is the one at which the borrower may borrow, which comes
   from the booking that counts on that tray or that it stands in for.
 - A washed tray that's waiting for assembly is already open, so it lends without being washed again.
@@ -107,8 +108,8 @@
 - If the room no longer owns enough instruments for a recipe, its trays lend as if they had no
   bookings. Those bookings are reported as never filled.
 - While repairs leave the room too few instruments to make a recipe even once, its trays lend in the
-  same way, even within one operation. Its bookings keep their turns, for deadlines and spares too,
-  and are filled once they can be.
+  same way. Its bookings keep their turns, for deadlines and spares too, and are filled once they
+  can be.
 - The plan ends when nothing more can happen. A booking with no tray by then is reported as never
   filled, so the shifts should run past the last booking.
 - A delay leaves out a tray's late issue if it has a later one of that tray whose own delay leads to

@@ -89,9 +89,20 @@ unopened. Such a booking can't have `Damage`.
 room.Bookings[0].Unopened = true
 ```
 Times are minutes from the start of the plan. hosts/go/room.go and hosts/go/report.go describe each
-field. A month with 1,000 trays, 60,000 instruments and 9,000 bookings takes two or three seconds.
-The time grows with the trays times the bookings, so four times that hospital takes 20 to 30.
-Listing every operation adds little, unless thousands wait at once, when the month takes up to 7.
+field.
+
+The time grows with the trays times the bookings. These are from one machine, and a slower one may
+take twice as long:
+
+| A month with 1,000 trays, 60,000 instruments and 9,000 bookings | Seconds |
+|-|-|
+| As it is, or with every operation listed | 0.9 to 1.1 |
+| With thousands of operations waiting at once | 1.5 to 2.2 |
+| With 100 retired trays and 20 spares, or with five drills in repair | 0.9 |
+| With 100 more trays that are empty | 1.5 |
+| With 100 more that are incomplete, for the costliest reason that was tried | 2 |
+| With 3 to 10% of its instruments missing, and hundreds of spares | 1.3 to 1.9 |
+| Four times that hospital | 10 |
 
 ## How it decides
 - **Deadlines.** Each booking counts on one tray, and on a complete one if it can. Working back from
@@ -101,6 +112,16 @@ Listing every operation adds little, unless thousands wait at once, when the mon
   or when one has waited `MaxWaitMinutes`.
 - **Borrowing.** An incomplete tray takes spares, apart from those that a tray needed sooner lacks.
   At its deadline for assembly it takes any spare, or borrows from the tray that's needed last.
+- **Lending within a theatre.** A sealed tray isn't opened once its own deadline for washing has
+  come, unless its operation comes after the borrower's in the same theatre. Then it lends while the
+  borrower could still be ready by its operation's latest start, given the shifts, with no queue and
+  no margin. Operations can still hold each other up across theatres.
+- **Repairs.** While repairs leave too few instruments to make a recipe even once, its trays lend as
+  if they had no bookings. Its bookings keep their turns, and are filled once they can be.
+- **Dirty lenders.** With borrowing on, if a washed tray with a booking lacks a tool, and has no
+  spare or lender for it at present, a dirty tray that could lend it has to be out of the washer by
+  the borrower's deadline for assembly. A lender that's on its way through the sterilizer, or is
+  dirty while the borrower is too, can still cost a night.
 - **Stand-ins.** With borrowing on, if a booking's complete tray has yet to be washed and can't be
   in time, a washed, incomplete one takes spares and borrows for that booking.
 - **Operations.** A listed operation starts once it's due, its theatre is free for it and all its
@@ -190,15 +211,15 @@ the order that tracing relies on. If it didn't, `Plan` would return an error.
 **Also only tested:** that a good room is accepted; that planning ends without an error; that a
 booking is filled when it can be, and only once; which tool a booking damages; that a machine runs
 one load at a time; and deadlines, staffing, and the choice of loads, spares, stand-ins and lenders,
-including rules 7 and 8.
+including rules 7, 8, 14 and 15.
 
 Besides examples, the reports of over 8,000 random rooms are audited, and 500 of those rooms have
 numbers at their upper limits. The audit (tests/audit.tests) checks rules 1 to 6, replays every
 instrument's transfers against the bookings' damage, and works out each tray's moves and each
 delay's trace again. It also works out each tray's deadlines, and from those which tray is assembled
-next, which spares it takes, whether it may borrow (rule 8), which trays were passed over for lack
-of a tool, and which go into each load. Another 1,000 rooms are planned with their shifts cut into
-short rows (rule 7).
+next, which spares it takes, whether it may borrow and from which trays (rules 8 and 15), which were
+passed over for lack of a tool, which are hurried to lend, and which go into each load. Another
+1,000 rooms are planned with their shifts cut into short rows (rule 7).
 
 The same audit runs on 3,300 rooms that list operations. There it also checks rules 9 to 11, and
 decides again, minute by minute, who starts, who waits and for what, and who is cancelled. It
@@ -207,6 +228,13 @@ rooms check that marking a booking unopened changes no move before its tray come
 
 Random rooms with no queues or borrowing check that waiting for a full load makes no booking late,
 and that a tray which is needed much later costs no booking its tray. With one booking and no
-queues, they check that one more dirty tray doesn't make it late. A Go test checks that the records
-of a large hospital's month agree with each other, with and without every operation listed, and
-with trays on standby.
+queues, they check that one more dirty tray doesn't make it late.
+
+Other random rooms check that a theatre with time to spare gets through its list, that no tool is
+passed back and forth while operations wait (rule 14), that with no spares or queues a long repair
+serves the other bookings just as a loss does, and that holding the wash of its only lender, if
+that's incomplete, doesn't delay a borrower.
+
+A Go test checks that the records of a large hospital's month agree with each other, with and
+without every operation listed, and with trays on standby. Others check that 100 incomplete trays,
+of many kinds, make it take at most three times as long.
