@@ -149,7 +149,7 @@ recipe, times and whether it's unopened, and each listed operation's bookings, l
 and turnover. Every program, machine, recipe, tray, instrument, tool, worker, listed operation and
 theatre has a name. No unopened booking has damage. Following your shifts and policy is only tested.
 
-**Trays and instruments** (rules 1 to 4, 12 and 13). The planner keeps its own record of each tray
+**Trays and instruments** (rules 1 to 4 and 11). The planner keeps its own record of each tray
 and instrument (src/stock.stet). These hold of that record, whatever the planner decides:
 - Each tray starts in the condition, and with the instruments, that it was given. Any other
   instrument is a spare.
@@ -188,7 +188,7 @@ program, and their sizes add up to no more than the machine's capacity.
 That an operation starts as soon as it can, and so isn't cancelled needlessly, is only tested. So is
 what it's said to have waited for.
 
-**Delays** (rules 6 and 11). A setback is something that kept a tray off the shelf: a missing tool,
+**Delays** (rule 6). A setback is something that kept a tray off the shelf: a missing tool,
 being opened to lend, a recall, or going out late.
 - Each issue gives a booking a tray of the recipe that it asked for, and isn't early.
 - Each booking has an issue in the minute that it's due, or else exactly one delay.
@@ -211,19 +211,19 @@ the order that tracing relies on. If it didn't, `Plan` would return an error.
 **Also only tested:** that a good room is accepted; that planning ends without an error; that a
 booking is filled when it can be, and only once; which tool a booking damages; that a machine runs
 one load at a time; and deadlines, staffing, and the choice of loads, spares, stand-ins and lenders,
-including rules 7, 8, 14 and 15.
+including rules 7, 8, 12 and 13.
 
 Besides examples, the reports of over 8,000 random rooms are audited, and 500 of those rooms have
 numbers at their upper limits. The audit (tests/audit.tests) checks rules 1 to 6, replays every
 instrument's transfers against the bookings' damage, and works out each tray's moves and each
 delay's trace again. It also works out each tray's deadlines, and from those which tray is assembled
-next, which spares it takes, whether it may borrow and from which trays (rules 8 and 15), which were
+next, which spares it takes, whether it may borrow and from which trays (rules 8 and 13), which were
 passed over for lack of a tool, which are hurried to lend, and which go into each load. Another
 1,000 rooms are planned with their shifts cut into short rows (rule 7).
 
-The same audit runs on 3,300 rooms that list operations. There it also checks rules 9 to 11, and
+The same audit runs on 3,300 rooms that list operations. There it also checks rules 9 and 10, and
 decides again, minute by minute, who starts, who waits and for what, and who is cancelled. It
-also runs on 4,300 rooms where trays come back unopened, and checks rules 12 and 13. Other random
+also runs on 4,300 rooms where trays come back unopened, and checks rule 11. Other random
 rooms check that marking a booking unopened changes no move before its tray comes back.
 
 Random rooms with no queues or borrowing check that waiting for a full load makes no booking late,
@@ -231,7 +231,7 @@ and that a tray which is needed much later costs no booking its tray. With one b
 queues, they check that one more dirty tray doesn't make it late.
 
 Other random rooms check that a theatre with time to spare gets through its list, that no tool is
-passed back and forth while operations wait (rule 14), that with no spares or queues a long repair
+passed back and forth while operations wait (rule 12), that with no spares or queues a long repair
 serves the other bookings just as a loss does, and that holding the wash of its only lender, if
 that's incomplete, doesn't delay a borrower.
 

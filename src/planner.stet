@@ -72,7 +72,7 @@ type Planner {
   }
   claim is_none_reused_early(@report.issues, @setup)
 
-// What's proved of a finished report, by rules 3, 5, 6, 9 to 11 and 13 in NOTES.md.
+// What's proved of a finished report, by rules 2, 3, 5, 6, 9 and 10 in NOTES.md.
 pub spec fn keeps_rules(report: Report, setup: Setup) -> Bool {
   report.places.size == setup.instrument_tools.size
     and is_no_slot_shared(report.places)

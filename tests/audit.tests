@@ -135,7 +135,7 @@ fn audit(room: Room) -> Report {
   each_rule.report
 }
 
-// Rules 1, 2 and 13.
+// Rules 1 and 2.
 fn Audit.check_issues(self) {
   for position, issue in @report.issues {
     booking = @room.bookings[issue.booking]
@@ -305,7 +305,7 @@ fn Audit.check_instruments(self) {
   }
 }
 
-// Rule 12. An instrument may be lent in the minute that its tray comes back.
+// Rule 11. An instrument may be lent in the minute that its tray comes back.
 fn Audit.check_unopened(self) {
   for issue in @report.issues.filter(issue => @room.bookings[issue.booking].is_unopened) {
     back_at = issue.at + @room.bookings[issue.booking].minutes

@@ -89,7 +89,7 @@ test "with time to spare, a theatre gets through its list if the room has each t
   }
 }
 
-// Rule 14. Operations that can never start keep their trays wanted for as long as they wait.
+// Rule 12. Operations that can never start keep their trays wanted for as long as they wait.
 test "no tool is passed back and forth while operations wait" {
   for seed in 0..1_000 {
     var room = with_operations(patient_room(u32(seed)), u32(seed))

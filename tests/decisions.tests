@@ -260,7 +260,7 @@ fn Model.is_lender(self, lender: Int, borrower: Int, booking: Int) -> Bool {
     and (stage == :washed or (stage is :packed | :ready and @may_open(lender, borrower, booking)))
 }
 
-// Rule 15. A tray counts as having no booking while the room is short of a tool for its recipe.
+// Rule 13. A tray counts as having no booking while the room is short of a tool for its recipe.
 fn Model.turn_to_lend(self, tray: Int) -> (Int, Int) {
   @turn(if @has_enough(@recipes[tray], [:lost, :in_repair]) { @roles[tray].need } else { none })
 }

@@ -59,7 +59,7 @@ test "a tray with one of its two saws in repair doesn't borrow the other from it
   expect borrowings(room) == [(330, 0, 1), (10_140, 1, 0)]
 }
 
-// Rule 15. There are no spares, as a booking that's only waiting keeps its turn for those.
+// Rule 13. There are no spares, as a booking that's only waiting keeps its turn for those.
 test "until a repair is done, the other bookings fare just as if the tool had been lost" {
   var lent = 0
   for seed in 0..1_000 {
