@@ -1,5 +1,6 @@
 // A sealed tray lends to an operation that's ahead of its own in the theatre.
 
+import ./lookups { recipe_named }
 import ./random_rooms { short_room, with_operations }
 import ./rooms { add_operation, borrowings, outcomes, room_with_one_clamp }
 import /src/room { Operation, Room, Shift }
@@ -71,7 +72,7 @@ fn patient_room(seed: u32) -> Room {
 }
 
 fn can_be_made(room: Room, name: Str) -> Bool {
-  tools = room.recipes.first_where(recipe => recipe.name == name)?.tools else panic("no recipe")
+  tools = recipe_named(room, name).tools
   room.trays.any(tray => tray.recipe == name) and tools.all(tool => {
     tools.count(each => each == tool) <= room.instruments.count(each => each.tool == tool)
   })

@@ -2,8 +2,9 @@
 // a time, and works out from the rules in NOTES.md which tray is assembled next, with what tools,
 // and which were passed over.
 
+import ./lookups { minutes_of, recipe_named, recipe_of }
 import ./staff { earliest_start, is_anyone_free, latest_start }
-import ./transfers { Gap, recipe_of }
+import ./transfers { Gap }
 import ./turns { operation_of, turn_of }
 import /src/report { Load, Report, Setback, Shortage }
 import /src/room { Machine, Recipe, Room }
@@ -61,7 +62,7 @@ pub fn check_decisions(room: Room, report: Report, gaps: [Gap]) -> List<Setback>
 
 fn deadlines(room: Room, position: Int, margin: Int) -> Deadlines {
   booking = room.bookings[position]
-  recipe = room.recipes.first_where(each => each.name == booking.recipe) else panic("no recipe")
+  recipe = recipe_named(room, booking.recipe)
   cool_from = booking.needed_at - recipe.cooling_minutes
   sterilize = deadline(room, cool_from - minutes_of(room, recipe.sterilize_program), 1, margin)
   assembly = deadline(room, sterilize - recipe.assembly_minutes, recipe.assembly_minutes, margin)
@@ -72,10 +73,6 @@ fn deadlines(room: Room, position: Int, margin: Int) -> Deadlines {
 fn deadline(room: Room, limit: Int, minutes: Int, margin: Int) -> Int {
   last_chance = latest_start(room, limit, minutes) else return 0
   latest_start(room, last_chance - margin, minutes) else 0
-}
-
-fn minutes_of(room: Room, program: Str) -> Int {
-  room.programs.first_where(each => each.name == program)?.minutes else panic("no program")
 }
 
 // Returns the minutes in which something happened, or might have had to.

@@ -9,9 +9,10 @@ import /src/room { Policy, Room, Shift }
 import /trays { plan }
 
 // The knee tray is out for an hour with the only clamp, and the washer would hold it for 45
-// minutes.
+// minutes. Hand is a clamp too, but has no tray yet.
 fn room_with_a_night(knee_at: Int = 335, hip_at: Int = 500) -> Room {
   var room = room_with_one_clamp()
+  room.recipes[2].tools = ["clamp"]
   room.shifts = [
     Shift { worker: "Ann", start: 0, end: 480 },
     Shift { worker: "Ann", start: 1_440, end: 1_920 },

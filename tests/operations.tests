@@ -1,5 +1,6 @@
 import ./rooms {
   add_operation, add_tray, book, fail_test, history, issues, one_tool_room, outcomes,
+  room_with_one_clamp,
 }
 import /src/report { Setback, Shortage }
 import /src/room { Booking, Operation, Room }
@@ -91,10 +92,7 @@ test "an operation that books a recipe twice waits for two trays" {
 }
 
 test "a cancelled operation counts on no tray, so its tray lends from that minute" {
-  var room = one_tool_room()
-  room.recipes[1].tools = ["clamp"]
-  add_tray(edit room, "hip", :washed, without: ["clamp"])
-  add_tray(edit room, "knee", :sterile)
+  var room = room_with_one_clamp()
   add_operation(edit room, "A", ["knee", "hand"], 50, latest_start: 300)
   book(edit room, "hip", 200)
   expect plan(room).borrowings.map(each => (each.at, each.lender)) == [(300, 1)]

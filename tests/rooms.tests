@@ -1,5 +1,6 @@
-// A small room for tests to build on.
+// Small rooms for tests to build on, and short ways to read their reports.
 
+import ./lookups { recipe_named }
 import /src/report { Report }
 import /src/room {
   Booking, Condition, Damage, FailedTest, Instrument, Machine, Operation, Program, Recipe, Room,
@@ -29,7 +30,7 @@ pub fn small_room() -> Room {
   }
 }
 
-// The same room, but it borrows, each recipe is one clamp, and Ann leaves at 1,000.
+// A `small_room` that borrows, where each recipe is one clamp, and Ann leaves at 1,000.
 pub fn clamp_room() -> Room {
   var room = small_room()
   for edit each in room.recipes { each.tools = ["clamp"] }
@@ -38,7 +39,7 @@ pub fn clamp_room() -> Room {
   room
 }
 
-// The same room, but it borrows, each recipe is one tool of its own, and Ann leaves at 2,000.
+// A `small_room` that borrows, where each recipe is one tool of its own, and Ann leaves at 2,000.
 pub fn one_tool_room() -> Room {
   var room = small_room()
   room.recipes = [recipe("hip", ["clamp"]), recipe("knee", ["saw"]), recipe("hand", ["hook"])]
@@ -63,8 +64,7 @@ pub fn recipe(name: Str, tools: [Str]) -> Recipe {
 pub fn add_tray(edit room: Room, recipe: Str, condition: Condition, without: [Str] = []) {
   name = "{recipe} {room.trays.size}"
   room.trays.push(Tray { name, recipe, condition })
-  found = room.recipes.first_where(each => each.name == recipe) else panic("no such recipe")
-  for tool in copy found.tools {
+  for tool in copy recipe_named(room, recipe).tools {
     if not without.has(tool) { add_instrument(edit room, tool, name) }
   }
 }
@@ -114,10 +114,11 @@ pub fn room_short_of_a_clamp() -> Room {
   room
 }
 
-// Hip tray 0 is washed but has no clamp, and knee tray 1 is sterile, with the only one.
+// A `one_tool_room` in which knee is a clamp too. Hip tray 0 is washed but has no clamp, and knee
+// tray 1 is sterile, with the only one.
 pub fn room_with_one_clamp() -> Room {
-  var room = clamp_room()
-  room.shifts[0].end = 20_000
+  var room = one_tool_room()
+  room.recipes[1].tools = ["clamp"]
   add_tray(edit room, "hip", :washed, without: ["clamp"])
   add_tray(edit room, "knee", :sterile)
   room

@@ -1,3 +1,4 @@
+import ./lookups { minutes_of }
 import ./random_rooms { quiet_room }
 import ./rooms { add_instrument, add_tray, book, clamp_room, history, issues }
 import /src/report { Borrowing }
@@ -16,7 +17,7 @@ fn room_with_two_hip_trays(needed_at: Int) -> Room {
 }
 
 // Returns the minute, the borrower and the booking of each borrowing.
-fn borrowings(room: Room) -> List<(Int, Int, Int)> {
+fn borrowed_for(room: Room) -> List<(Int, Int, Int)> {
   plan(room).borrowings.map(each => (each.at, each.borrower, each.booking))
 }
 
@@ -45,10 +46,10 @@ test "the complete tray goes if it's in time, if no tray can lend, or if borrowi
     no_lender,
     Room { ..room_with_two_hip_trays(70), policy: Policy {} },
   ] {
-    expect borrowings(room).is_empty() and issues(plan(room)) == [(0, 1, 100)]
+    expect borrowed_for(room).is_empty() and issues(plan(room)) == [(0, 1, 100)]
   }
 
-  expect borrowings(room_with_two_hip_trays(99)) == [(29, 0, 0)]
+  expect borrowed_for(room_with_two_hip_trays(99)) == [(29, 0, 0)]
 }
 
 // Hip tray 1 comes back at 10, but a hand tray has the washer until 100. It's needed again at 130,
@@ -74,19 +75,19 @@ test "a tray stands in once a queue has made the complete one late, and borrows 
 test "a margin brings the borrowing forward, but not into the complete tray's last chance" {
   var room = room_with_a_busy_washer()
   room.policy.margin_minutes = 10
-  expect borrowings(room) == [(40, 0, 0)]
+  expect borrowed_for(room) == [(40, 0, 0)]
   room.policy.margin_minutes = 25
-  expect borrowings(room) == [(31, 0, 0)]
+  expect borrowed_for(room) == [(31, 0, 0)]
 }
 
 test "the shifts can be what keeps the complete tray from being in time" {
   var room = room_with_two_hip_trays(500)
   room.shifts = [Shift { worker: "Ann", start: 0, end: 41 }]
-  expect borrowings(room).is_empty() and issues(plan(room)) == [(0, 1, 500)]
+  expect borrowed_for(room).is_empty() and issues(plan(room)) == [(0, 1, 500)]
 
   // Nobody would be there to start its sterilizer.
   room.shifts[0].end = 40
-  expect borrowings(room) == [(29, 0, 0)] and issues(plan(room)) == [(0, 0, 500)]
+  expect borrowed_for(room) == [(29, 0, 0)] and issues(plan(room)) == [(0, 0, 500)]
 }
 
 test "a stand-in takes a spare before a tray that's needed later" {
@@ -95,7 +96,7 @@ test "a stand-in takes a spare before a tray that's needed later" {
   add_instrument(edit room, "clamp")
   book(edit room, "hand", 900)
   expect plan(room).assemblies[0].tray == 0 and issues(plan(room))[0] == (0, 0, 80)
-  expect borrowings(room).all(each => each.1 != 0)
+  expect borrowed_for(room).all(each => each.1 != 0)
 }
 
 test "one tray stands in for one booking, and the earliest goes first" {
@@ -105,10 +106,10 @@ test "one tray stands in for one booking, and the earliest goes first" {
   book(edit room, "hip", 80)
   room.machines.push(room.machines[1])
   room.machines[2].name = "sterilizer 2"
-  expect borrowings(room) == [(10, 0, 1)]
+  expect borrowed_for(room) == [(10, 0, 1)]
 
   add_tray(edit room, "hip", :washed, without: ["clamp"])
-  expect borrowings(room) == [(10, 0, 1), (20, 5, 0)] and plan(room).delays.is_empty()
+  expect borrowed_for(room) == [(10, 0, 1), (20, 5, 0)] and plan(room).delays.is_empty()
 }
 
 test "the complete tray keeps its deadlines until the stand-in is completed" {
@@ -129,7 +130,7 @@ test "a stand-in keeps its tools from a tray whose booking comes later" {
   room.recipes[2].cooling_minutes = 50
   add_tray(edit room, "hand", :washed, without: ["saw"])
   book(edit room, "hand", 100)
-  expect borrowings(room)[0] == (20, 0, 0) and issues(plan(room))[0] == (0, 0, 90)
+  expect borrowed_for(room)[0] == (20, 0, 0) and issues(plan(room))[0] == (0, 0, 90)
 }
 
 test "one more dirty tray makes no booking late, and nothing is borrowed if it can be in time" {
@@ -154,10 +155,7 @@ test "one more dirty tray makes no booking late, and nothing is borrowed if it c
       expect with_it.delays.size <= without_it.delays.size
       if with_it.borrowings.is_empty() { continue }
 
-      cycles = [recipe.wash_program, recipe.sterilize_program].sum(name => {
-        room.programs.first_where(program => program.name == name)?.minutes else panic("no program")
-      })
-
+      cycles = minutes_of(room, recipe.wash_program) + minutes_of(room, recipe.sterilize_program)
       expect needed_at < cycles + recipe.assembly_minutes + recipe.cooling_minutes
       if with_it.delays.is_empty() { saved_by_borrowing += 1 }
     }

@@ -1,6 +1,6 @@
 import ./rooms {
   add_operation, add_tray, book, fail_test, history, issues, leave_unopened, one_tool_room,
-  outcomes,
+  outcomes, room_with_one_clamp,
 }
 import /src/report { Recall, Setback }
 import /src/room { Room }
@@ -9,15 +9,6 @@ import /trays { plan }
 fn book_standby(edit room: Room, recipe: Str, needed_at: Int) {
   book(edit room, recipe, needed_at)
   leave_unopened(edit room)
-}
-
-// The hip tray is washed but lacks a clamp, and the only one is in the sterile knee tray.
-fn room_with_one_clamp() -> Room {
-  var room = one_tool_room()
-  room.recipes[1].tools = ["clamp"]
-  add_tray(edit room, "hip", :washed, without: ["clamp"])
-  add_tray(edit room, "knee", :sterile)
-  room
 }
 
 test "an unopened tray goes straight to the shelf, and may be issued in that minute" {

@@ -1,14 +1,13 @@
-import ./rooms { add_operation, add_tray, book, issues, one_tool_room, outcomes }
+import ./rooms {
+  add_operation, add_tray, book, issues, one_tool_room, outcomes, room_with_one_clamp,
+}
 import /src/report { Setback }
 import /src/room { Room }
 import /trays { plan }
 
 // The hip tray takes the knee tray's clamp at 0, so the knee tray isn't on the shelf until 230.
 fn room_with_a_late_knee_tray() -> Room {
-  var room = one_tool_room()
-  room.recipes[1].tools = ["clamp"]
-  add_tray(edit room, "hip", :washed, without: ["clamp"])
-  add_tray(edit room, "knee", :sterile)
+  var room = room_with_one_clamp()
   add_tray(edit room, "hand", :sterile)
   book(edit room, "hip", 70)
   room

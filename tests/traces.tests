@@ -1,8 +1,9 @@
 // The part of the audit that checks rule 6. It works out each delay's setbacks and borrowings again
 // from the rest of the report, in the slowest and plainest way.
 
+import ./lookups { recipe_of }
 import ./staff { is_anyone_free }
-import ./transfers { Gap, recipe_of }
+import ./transfers { Gap }
 import ./turns { bookings_of, fellows_of, operation_of, turn_of }
 import /src/report { Cause, Issue, Recall, Report, Setback, Shortage }
 import /src/room { Room }

@@ -1,7 +1,8 @@
 // The part of the audit that follows each instrument, by replaying a report's transfers.
 
+import ./lookups { recipe_of }
 import /src/report { Report }
-import /src/room { Damage, Recipe, Room }
+import /src/room { Damage, Room }
 import /src/stock { Origin, Place, SlotId, Transfer }
 
 // A slot was empty from one minute until another, or for good.
@@ -42,10 +43,6 @@ pub fn replay_transfers(room: Room, report: Report) -> List<Gap> {
   }
 
   replay.gaps
-}
-
-pub fn recipe_of(room: Room, tray: Int) -> Recipe {
-  room.recipes.first_where(recipe => recipe.name == room.trays[tray].recipe) else panic("no recipe")
 }
 
 // Each of a tray's instruments starts in the first slot that's left for its tool.

@@ -1,6 +1,7 @@
 // The part of the audit that decides again, in each minute, who starts, who waits and for what, and
 // who is cancelled. It also holds each outcome to rules 9 and 10.
 
+import ./lookups { recipe_position }
 import /src/report { Holdup, Report }
 import /src/room { Room }
 
@@ -88,7 +89,9 @@ fn Model.minutes(self) -> List<Int> {
 fn Model.check_minute(self, now: Int, firsts: [Int]) {
   var shelf = List.filled(@room.recipes.size, 0)
   for tray, given in @room.trays {
-    if shelved_at(@report, tray, now) is not none { shelf[@recipe_named(given.recipe)] += 1 }
+    if shelved_at(@report, tray, now) is not none {
+      shelf[recipe_position(@room, given.recipe)] += 1
+    }
   }
 
   for first in firsts {
@@ -98,7 +101,8 @@ fn Model.check_minute(self, now: Int, firsts: [Int]) {
     ended_at = operation.map(each => @report.outcomes[each].at) else issued_at else now
     if ended_at < now { continue }
 
-    recipes = fellows_of(@room, first).map(each => @recipe_named(@room.bookings[each].recipe))
+    recipes =
+      fellows_of(@room, first).map(each => recipe_position(@room, @room.bookings[each].recipe))
     short = Set.of(recipes).keys().filter(r => shelf[r] < recipes.count(each => each == r))
     var holdup: Holdup? = if short.is_empty() { none } else { :recipes(short) }
     if operation is some(listed) {
@@ -141,8 +145,4 @@ fn Model.leaves_at(self, operation: Int) -> Int {
 
 fn Model.turn(self, operation: Int) -> (Int, Int) {
   turn_of(@room, bookings_of(@room, operation)[0])
-}
-
-fn Model.recipe_named(self, name: Str) -> Int {
-  @room.recipes.find_where(recipe => recipe.name == name) else panic("no recipe")
 }
