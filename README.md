@@ -214,7 +214,7 @@ one load at a time; and deadlines, staffing, and the choice of loads, spares, st
 including rules 7, 8, 12 and 13.
 
 Besides examples, the reports of over 8,000 random rooms are audited, and 500 of those rooms have
-numbers at their upper limits. The audit (tests/audit.tests) checks rules 1 to 6, replays every
+numbers at their upper limits. The audit (tests/audit/) checks rules 1 to 6, replays every
 instrument's transfers against the bookings' damage, and works out each tray's moves and each
 delay's trace again. It also works out each tray's deadlines, and from those which tray is assembled
 next, which spares it takes, whether it may borrow and from which trays (rules 8 and 13), which were

@@ -1,40 +1,40 @@
 // The part of the audit that checks rule 6. It works out each delay's setbacks and borrowings again
 // from the rest of the report, in the slowest and plainest way.
 
-import ./lookups { recipe_of }
 import ./staff { is_anyone_free }
 import ./transfers { Gap }
 import ./turns { bookings_of, fellows_of, operation_of, turn_of }
 import /src/report { Cause, Issue, Recall, Report, Setback, Shortage }
 import /src/room { Room }
+import /tests/lookups { recipe_of }
 
-type Model { room: Room, report: Report, setbacks: List<Setback> = [] }
+type TraceAudit { room: Room, report: Report, setbacks: List<Setback> = [] }
 
 pub fn check_traces(room: Room, report: Report, gaps: [Gap], passed_over: [Setback]) {
-  var model = Model { room, report }
-  model.add_recorded_setbacks()
-  model.add_shortages(gaps, passed_over)
+  var audit = TraceAudit { room, report }
+  audit.add_recorded_setbacks()
+  audit.add_shortages(gaps, passed_over)
 
   late = List
     .filled_by(room.bookings.size, booking => booking)
-    .filter(booking => model.issue_of(booking)?.at != room.bookings[booking].needed_at)
+    .filter(booking => audit.issue_of(booking)?.at != room.bookings[booking].needed_at)
     .sorted_by(booking => turn_of(room, booking))
   expect report.delays.map(delay => delay.booking) == late
 
   var setbacks = List.filled(room.bookings.size, List<Setback>())
   for delay in report.delays {
-    expect delay.issue == model.issue_of(delay.booking)
-    all = model.setbacks.filter(setback => model.holds_up(setback, delay.booking))
-    listed = all.filter(setback => not model.is_superseded(setback, all))
+    expect delay.issue == audit.issue_of(delay.booking)
+    all = audit.setbacks.filter(setback => audit.holds_up(setback, delay.booking))
+    listed = all.filter(setback => not audit.is_superseded(setback, all))
     expect delay.setbacks.size == listed.size and listed.all(each => delay.setbacks.has(each))
     expect delay.setbacks.map(setback => setback.at).is_sorted()
     setbacks[delay.booking] = all
   }
 
-  // The model follows every late issue, so this also shows that listing only some loses nothing.
+  // This audit follows every late issue, so this also shows that listing only some loses nothing.
   var blamed = List.filled(room.bookings.size, List<Int>())
   loop {
-    next = List.filled_by(blamed.size, each => model.borrowings_behind(each, setbacks, blamed))
+    next = List.filled_by(blamed.size, each => audit.borrowings_behind(each, setbacks, blamed))
     if next == blamed { break }
     blamed = next
   }
@@ -53,7 +53,7 @@ pub fn recalled_at(room: Room, report: Report, recall: Recall, tray: Int) -> Int
 }
 
 // Each opening, recall and late issue sets a tray back.
-fn Model.add_recorded_setbacks(edit self) {
+fn TraceAudit.add_recorded_setbacks(edit self) {
   for number, borrowing in @report.borrowings {
     if borrowing.opened {
       @setbacks.push(Setback { at: borrowing.at, tray: borrowing.lender, cause: :opened(number) })
@@ -76,7 +76,7 @@ fn Model.add_recorded_setbacks(edit self) {
 
 // An empty slot is a setback from the first minute in which its tray waited, with too few spares of
 // that tool, and either someone was left idle or it was passed over for a less urgent tray.
-fn Model.add_shortages(edit self, gaps: [Gap], passed_over: [Setback]) {
+fn TraceAudit.add_shortages(edit self, gaps: [Gap], passed_over: [Setback]) {
   for gap in gaps {
     tray = gap.slot.tray
     tools = recipe_of(@room, tray).tools
@@ -101,7 +101,7 @@ fn Model.add_shortages(edit self, gaps: [Gap], passed_over: [Setback]) {
 
 // Returns the minutes at whose end a tray was washed and still had a gap, leaving out those in
 // which nothing moved and nobody came to work.
-fn Model.waiting_minutes(self, gap: Gap) -> List<Int> {
+fn TraceAudit.waiting_minutes(self, gap: Gap) -> List<Int> {
   moves = @report.moves.filter(move => move.tray == gap.slot.tray)
   minutes = @report.moves.map(move => move.at)
     + @report.transfers.map(transfer => transfer.at)
@@ -111,7 +111,7 @@ fn Model.waiting_minutes(self, gap: Gap) -> List<Int> {
 }
 
 // Returns how many spares of a tool there are at the end of a minute.
-fn Model.spare_count(self, tool: Str, at: Int) -> Int {
+fn TraceAudit.spare_count(self, tool: Str, at: Int) -> Int {
   var count = 0
   for position, instrument in @room.instruments {
     latest = @report.transfers.last_where(each => each.instrument == position and each.at <= at)
@@ -128,18 +128,18 @@ fn Model.spare_count(self, tool: Str, at: Int) -> Int {
 }
 
 // Tests whether someone could still assemble a tray at the end of a minute.
-fn Model.is_anyone_idle(self, tray: Int, at: Int) -> Bool {
+fn TraceAudit.is_anyone_idle(self, tray: Int, at: Int) -> Bool {
   begun = @report.assemblies.filter(job => job.start <= at)
   is_anyone_free(@room, begun, at, recipe_of(@room, tray).assembly_minutes)
 }
 
-fn Model.issue_of(self, booking: Int) -> Issue? {
+fn TraceAudit.issue_of(self, booking: Int) -> Issue? {
   @report.issues.first_where(issue => issue.booking == booking)
 }
 
 // A setback counts if it hit one of the recipe's trays before a wait for that recipe ended, and
 // that tray hadn't been back on the shelf by the time that the wait began.
-fn Model.holds_up(self, setback: Setback, booking: Int) -> Bool {
+fn TraceAudit.holds_up(self, setback: Setback, booking: Int) -> Bool {
   @room.trays[setback.tray].recipe == @room.bookings[booking].recipe
     and @waits_of(booking).any(((start, end)) => {
       setback.at < end and not @report.moves.any(move => {
@@ -149,7 +149,7 @@ fn Model.holds_up(self, setback: Setback, booking: Int) -> Bool {
 }
 
 // Returns the start and end of each of a booking's waits for its recipe.
-fn Model.waits_of(self, position: Int) -> List<(Int, Int)> {
+fn TraceAudit.waits_of(self, position: Int) -> List<(Int, Int)> {
   booking = @room.bookings[position]
   operation = operation_of(@room, position)
     else return [(booking.needed_at, @issue_of(position)?.at else Int.max_value())]
@@ -161,7 +161,7 @@ fn Model.waits_of(self, position: Int) -> List<(Int, Int)> {
 }
 
 // A delay lists only the latest late issue of each tray, and any that no later one leads to.
-fn Model.is_superseded(self, setback: Setback, setbacks: [Setback]) -> Bool {
+fn TraceAudit.is_superseded(self, setback: Setback, setbacks: [Setback]) -> Bool {
   setback.cause is :issued_late(_) and setbacks.any(later => {
     later.tray == setback.tray
       and later.at > setback.at
@@ -171,7 +171,7 @@ fn Model.is_superseded(self, setback: Setback, setbacks: [Setback]) -> Bool {
 }
 
 // For each booking, `setbacks` has its own, and `blamed` the borrowings that were found so far.
-fn Model.borrowings_behind(
+fn TraceAudit.borrowings_behind(
   self,
   position: Int,
   setbacks: [List<Setback>],

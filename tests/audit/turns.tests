@@ -1,11 +1,11 @@
 // The part of the audit that decides again, in each minute, who starts, who waits and for what, and
 // who is cancelled. It also holds each outcome to rules 9 and 10.
 
-import ./lookups { recipe_position }
 import /src/report { Holdup, Report }
 import /src/room { Room }
+import /tests/lookups { recipe_position }
 
-type Model { room: Room, report: Report }
+type TurnAudit { room: Room, report: Report }
 
 pub fn operation_of(room: Room, booking: Int) -> Int? {
   room.operations.find_where(operation => operation.name == room.bookings[booking].operation)
@@ -36,19 +36,19 @@ pub fn shelved_at(report: Report, tray: Int, at: Int) -> Int? {
 }
 
 pub fn check_operations(room: Room, report: Report) {
-  model = Model { room, report }
+  audit = TurnAudit { room, report }
   expect report.outcomes.size == room.operations.size
-  for operation in 0..room.operations.size { model.check_outcome(operation) }
+  for operation in 0..room.operations.size { audit.check_outcome(operation) }
   if room.operations.is_empty() { return }
 
   firsts = List
     .filled_by(room.bookings.size, booking => booking)
     .filter(booking => fellows_of(room, booking)[0] == booking)
     .sorted_by(booking => turn_of(room, booking))
-  for minute in model.minutes() { model.check_minute(minute, firsts) }
+  for minute in audit.minutes() { audit.check_minute(minute, firsts) }
 }
 
-fn Model.check_outcome(self, operation: Int) {
+fn TurnAudit.check_outcome(self, operation: Int) {
   outcome = @report.outcomes[operation]
   bookings = bookings_of(@room, operation)
   needed_at = @turn(operation).0
@@ -76,7 +76,7 @@ fn Model.check_outcome(self, operation: Int) {
 }
 
 // Returns the minutes in which an answer could change, or is said to.
-fn Model.minutes(self) -> List<Int> {
+fn TurnAudit.minutes(self) -> List<Int> {
   minutes = @report.moves.flat_map(move => [move.at, move.at + 1][..])
     + @room.bookings.map(booking => booking.needed_at)
     + @report.outcomes.flat_map(outcome => outcome.waits.map(wait => wait.start))
@@ -86,7 +86,7 @@ fn Model.minutes(self) -> List<Int> {
 }
 
 // `firsts` has each lone booking and the first of each operation, in turn.
-fn Model.check_minute(self, now: Int, firsts: [Int]) {
+fn TurnAudit.check_minute(self, now: Int, firsts: [Int]) {
   var shelf = List.filled(@room.recipes.size, 0)
   for tray, given in @room.trays {
     if shelved_at(@report, tray, now) is not none {
@@ -118,7 +118,7 @@ fn Model.check_minute(self, now: Int, firsts: [Int]) {
   }
 }
 
-fn Model.in_the_way_of(self, operation: Int, now: Int) -> Int? {
+fn TurnAudit.in_the_way_of(self, operation: Int, now: Int) -> Int? {
   ahead = @ahead_of(operation)
   user = ahead.first_where(each => {
     outcome = @report.outcomes[each]
@@ -129,7 +129,7 @@ fn Model.in_the_way_of(self, operation: Int, now: Int) -> Int? {
 }
 
 // Returns the operations that come before this one in its theatre.
-fn Model.ahead_of(self, operation: Int) -> List<Int> {
+fn TurnAudit.ahead_of(self, operation: Int) -> List<Int> {
   theatre = @room.operations[operation].theatre else return []
   List
     .filled_by(@room.operations.size, other => other)
@@ -137,12 +137,12 @@ fn Model.ahead_of(self, operation: Int) -> List<Int> {
 }
 
 // Returns when an operation's turnover ends, supposing that it started.
-fn Model.leaves_at(self, operation: Int) -> Int {
+fn TurnAudit.leaves_at(self, operation: Int) -> Int {
   longest = bookings_of(@room, operation).map(booking => @room.bookings[booking].minutes).max()
     else panic("no bookings")
   @report.outcomes[operation].at + longest + @room.operations[operation].turnover_minutes
 }
 
-fn Model.turn(self, operation: Int) -> (Int, Int) {
+fn TurnAudit.turn(self, operation: Int) -> (Int, Int) {
   turn_of(@room, bookings_of(@room, operation)[0])
 }

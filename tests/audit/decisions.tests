@@ -2,13 +2,13 @@
 // a time, and works out from the rules in NOTES.md which tray is assembled next, with what tools,
 // and which were passed over.
 
-import ./lookups { minutes_of, recipe_named, recipe_of }
 import ./staff { earliest_start, is_anyone_free, latest_start }
 import ./transfers { Gap }
 import ./turns { operation_of, turn_of }
 import /src/report { Load, Report, Setback, Shortage }
 import /src/room { Machine, Recipe, Room }
 import /src/stock { Move, Place, Stage }
+import /tests/lookups { minutes_of, recipe_named, recipe_of }
 
 type Deadlines { wash: Int, assembly: Int, sterilize: Int }
 
@@ -16,7 +16,7 @@ type Deadlines { wash: Int, assembly: Int, sterilize: Int }
 // to.
 type Role { need: Int?, due: Int? }
 
-type Model {
+type DecisionAudit {
   room: Room,
   report: Report,
   gaps: List<Gap>,
@@ -35,7 +35,7 @@ type Model {
 
 // Returns what each tray lacked, whenever it was passed over.
 pub fn check_decisions(room: Room, report: Report, gaps: [Gap]) -> List<Setback> {
-  var model = Model {
+  var audit = DecisionAudit {
     room,
     report,
     gaps,
@@ -48,16 +48,16 @@ pub fn check_decisions(room: Room, report: Report, gaps: [Gap]) -> List<Setback>
   }
 
   for position, instrument in room.instruments {
-    if instrument.tray is none { model.spares.add(position) }
+    if instrument.tray is none { audit.spares.add(position) }
   }
 
-  for minute in model.minutes() {
-    model.advance(minute)
-    while model.check_next_start() {}
+  for minute in audit.minutes() {
+    audit.advance(minute)
+    while audit.check_next_start() {}
   }
 
-  expect model.jobs_seen == report.assemblies.size and model.loads_seen == report.loads.size
-  model.passed_over
+  expect audit.jobs_seen == report.assemblies.size and audit.loads_seen == report.loads.size
+  audit.passed_over
 }
 
 fn deadlines(room: Room, position: Int, margin: Int) -> Deadlines {
@@ -76,7 +76,7 @@ fn deadline(room: Room, limit: Int, minutes: Int, margin: Int) -> Int {
 }
 
 // Returns the minutes in which something happened, or might have had to.
-fn Model.minutes(self) -> List<Int> {
+fn DecisionAudit.minutes(self) -> List<Int> {
   minutes = @report.moves.map(move => move.at)
     + @report.transfers.map(transfer => transfer.at)
     + @room.shifts.map(shift => shift.start)
@@ -91,7 +91,7 @@ fn Model.minutes(self) -> List<Int> {
 }
 
 // Follows what happens by itself at the start of a minute.
-fn Model.advance(edit self, now: Int) {
+fn DecisionAudit.advance(edit self, now: Int) {
   @now = now
   for move in @report.moves {
     if move.at != now or move.stage is :washing | :assembling | :sterilizing { continue }
@@ -108,7 +108,7 @@ fn Model.advance(edit self, now: Int) {
 }
 
 // Assemblies start before machines. Returns false if nothing more starts in this minute.
-fn Model.check_next_start(edit self) -> Bool {
+fn DecisionAudit.check_next_start(edit self) -> Bool {
   if not @room.shifts.any(shift => shift.start <= @now < shift.end) { return false }
   if not @latest.any(move => move.stage is :dirty | :washed | :packed) { return false }
 
@@ -148,7 +148,7 @@ fn Model.check_next_start(edit self) -> Bool {
 
 // A recipe's bookings count on its complete trays, nearest to the shelf first, then on its
 // incomplete ones, and then on those that are in use.
-fn Model.assign_roles(edit self) {
+fn DecisionAudit.assign_roles(edit self) {
   @roles = List.filled(@room.trays.size, Role { need: none, due: none })
   for recipe in @room.recipes {
     bookings = @open_bookings(recipe)
@@ -178,7 +178,7 @@ fn Model.assign_roles(edit self) {
 }
 
 // Works forward to when a tray that has yet to be assembled could be on the shelf, with no queues.
-fn Model.soonest_ready(self, tray: Int) -> Int? {
+fn DecisionAudit.soonest_ready(self, tray: Int) -> Int? {
   recipe = @recipes[tray]
   wash = if @latest[tray].stage == :dirty { @now } else { @latest[tray].at }
   washed = if @latest[tray].stage == :washed {
@@ -194,7 +194,7 @@ fn Model.soonest_ready(self, tray: Int) -> Int? {
 
 // Returns a recipe's bookings that have no tray yet and aren't cancelled, in turn, unless it can no
 // longer be made.
-fn Model.open_bookings(self, recipe: Recipe) -> List<Int> {
+fn DecisionAudit.open_bookings(self, recipe: Recipe) -> List<Int> {
   if not @has_enough(recipe, [:lost]) { return [] }
 
   List
@@ -209,7 +209,7 @@ fn Model.open_bookings(self, recipe: Recipe) -> List<Int> {
 }
 
 // Tests whether a recipe could be made once, without the instruments that are in some places.
-fn Model.has_enough(self, recipe: Recipe, left_out: [Place]) -> Bool {
+fn DecisionAudit.has_enough(self, recipe: Recipe, left_out: [Place]) -> Bool {
   recipe.tools.all(tool => {
     var count = 0
     for number, instrument in @room.instruments {
@@ -222,35 +222,35 @@ fn Model.has_enough(self, recipe: Recipe, left_out: [Place]) -> Bool {
   })
 }
 
-fn Model.can_supply(self, tray: Int, tool: Str) -> Bool {
+fn DecisionAudit.can_supply(self, tray: Int, tool: Str) -> Bool {
   on_offer = if @due_to_borrow(tray) is some(booking) { @on_offer(tray, booking, tool) } else { 0 }
   @spares_taken(tray, tool) + on_offer >= @missing(tray, tool)
 }
 
-fn Model.on_offer(self, borrower: Int, booking: Int, tool: Str) -> Int {
+fn DecisionAudit.on_offer(self, borrower: Int, booking: Int, tool: Str) -> Int {
   @trays()
     .filter(lender => @is_lender(lender, borrower, booking))
     .sum(lender => @held(lender, tool))
 }
 
 // Until its deadline, a tray leaves the spares that trays with earlier bookings lack.
-fn Model.spares_taken(self, tray: Int, tool: Str) -> Int {
+fn DecisionAudit.spares_taken(self, tray: Int, tool: Str) -> Int {
   sooner = @trays().filter(other => @turn(@roles[other].due) < @turn(@roles[tray].due))
   left = if @now < @deadline_of(tray) { sooner.sum(other => @missing(other, tool)) } else { 0 }
   (@spare_count(tool) - left).clamp(0, @missing(tray, tool))
 }
 
-fn Model.may_borrow(self, borrower: Int, lender: Int) -> Bool {
+fn DecisionAudit.may_borrow(self, borrower: Int, lender: Int) -> Bool {
   @due_to_borrow(borrower) is some(booking) and @is_lender(lender, borrower, booking)
 }
 
 // Returns the booking that a tray may borrow for by now.
-fn Model.due_to_borrow(self, tray: Int) -> Int? {
+fn DecisionAudit.due_to_borrow(self, tray: Int) -> Int? {
   booking = try @roles[tray].need
   if @room.policy.may_borrow and @now >= @deadlines[booking].assembly { booking } else { none }
 }
 
-fn Model.is_lender(self, lender: Int, borrower: Int, booking: Int) -> Bool {
+fn DecisionAudit.is_lender(self, lender: Int, borrower: Int, booking: Int) -> Bool {
   stage = @latest[lender].stage
   lender != borrower
     and @turn(booking) < @turn_to_lend(lender)
@@ -258,13 +258,13 @@ fn Model.is_lender(self, lender: Int, borrower: Int, booking: Int) -> Bool {
 }
 
 // Rule 13. A tray counts as having no booking while the room is short of a tool for its recipe.
-fn Model.turn_to_lend(self, tray: Int) -> (Int, Int) {
+fn DecisionAudit.turn_to_lend(self, tray: Int) -> (Int, Int) {
   @turn(if @has_enough(@recipes[tray], [:lost, :in_repair]) { @roles[tray].need } else { none })
 }
 
 // After its own deadline for washing, a tray is opened only for an operation in its own theatre,
 // which the borrower could still be ready for.
-fn Model.may_open(self, lender: Int, borrower: Int, booking: Int) -> Bool {
+fn DecisionAudit.may_open(self, lender: Int, borrower: Int, booking: Int) -> Bool {
   own = @roles[lender].need else return true
   if @now < @deadlines[own].wash { return true }
 
@@ -275,7 +275,7 @@ fn Model.may_open(self, lender: Int, borrower: Int, booking: Int) -> Bool {
     and (@soonest_ready(borrower) else Int.max_value()) <= first.latest_start
 }
 
-fn Model.check_assembly(edit self, tray: Int) {
+fn DecisionAudit.check_assembly(edit self, tray: Int) {
   job = @report.assemblies.get(@jobs_seen)
   expect (job?.tray, job?.start) == (tray, @now)
 
@@ -312,7 +312,7 @@ fn Model.check_assembly(edit self, tray: Int) {
 }
 
 // A load takes the most urgent trays that fit.
-fn Model.check_load(edit self, load: Load) {
+fn DecisionAudit.check_load(edit self, load: Load) {
   machine = @room.machines[load.machine]
   waiting = @waiting_for(machine)
   var trays = List<Int>(), room_left = machine.capacity
@@ -339,20 +339,20 @@ fn Model.check_load(edit self, load: Load) {
 }
 
 // Returns the trays in a stage, with the most urgent first.
-fn Model.waiting(self, stage: Stage) -> List<Int> {
+fn DecisionAudit.waiting(self, stage: Stage) -> List<Int> {
   @trays()
     .filter(tray => @latest[tray].stage == stage)
     .sorted_by(tray => (@deadline_of(tray), @turn(@roles[tray].need), @latest[tray].at))
 }
 
-fn Model.waiting_for(self, machine: Machine) -> List<Int> {
+fn DecisionAudit.waiting_for(self, machine: Machine) -> List<Int> {
   @waiting(if machine.kind == :washer { :dirty } else { :packed }).filter(tray => {
     @recipes[tray].size <= machine.capacity and machine.programs.has(@program_of(tray))
   })
 }
 
 // Returns when a waiting tray should start its next step.
-fn Model.deadline_of(self, tray: Int) -> Int {
+fn DecisionAudit.deadline_of(self, tray: Int) -> Int {
   own = @roles[tray].due.map(booking => @deadlines[booking])
   match @latest[tray].stage {
     :dirty => min(own?.wash else Int.max_value(), @deadline_to_lend(tray))
@@ -363,7 +363,7 @@ fn Model.deadline_of(self, tray: Int) -> Int {
 
 // A dirty tray has to be out of the washer in time for each washed tray that it could lend a tool,
 // and that has too few spares and lenders for that tool.
-fn Model.deadline_to_lend(self, dirty: Int) -> Int {
+fn DecisionAudit.deadline_to_lend(self, dirty: Int) -> Int {
   var soonest = Int.max_value()
   for borrower in @trays() {
     booking = @roles[borrower].need else continue
@@ -385,17 +385,17 @@ fn Model.deadline_to_lend(self, dirty: Int) -> Int {
 }
 
 // Returns the last start of a wash that ends by a booking's deadline for assembly.
-fn Model.wash_for(self, booking: Int, program: Str) -> Int {
+fn DecisionAudit.wash_for(self, booking: Int, program: Str) -> Int {
   latest_start(@room, @deadlines[booking].assembly - minutes_of(@room, program), 1) else 0
 }
 
-fn Model.program_of(self, tray: Int) -> Str {
+fn DecisionAudit.program_of(self, tray: Int) -> Str {
   recipe = @recipes[tray]
   if @latest[tray].stage == :dirty { recipe.wash_program } else { recipe.sterilize_program }
 }
 
 // Returns a tray's empty slots, partway through a minute.
-fn Model.gaps_in(self, tray: Int) -> List<Gap> {
+fn DecisionAudit.gaps_in(self, tray: Int) -> List<Gap> {
   @gaps.filter(gap => {
     is_filled =
       gap.until is some(at) and (at < @now or (at == @now and @latest[tray].stage == :assembling))
@@ -409,30 +409,30 @@ fn Model.gaps_in(self, tray: Int) -> List<Gap> {
   })
 }
 
-fn Model.missing(self, tray: Int, tool: Str) -> Int {
+fn DecisionAudit.missing(self, tray: Int, tool: Str) -> Int {
   @gaps_in(tray).count(gap => @recipes[tray].tools[gap.slot.slot] == tool)
 }
 
-fn Model.held(self, tray: Int, tool: Str) -> Int {
+fn DecisionAudit.held(self, tray: Int, tool: Str) -> Int {
   @recipes[tray].tools.count(each => each == tool) - @missing(tray, tool)
 }
 
-fn Model.spare_count(self, tool: Str) -> Int {
+fn DecisionAudit.spare_count(self, tool: Str) -> Int {
   @spares.count(instrument => @room.instruments[instrument].tool == tool)
 }
 
-fn Model.back_at(self, tray: Int) -> Int {
+fn DecisionAudit.back_at(self, tray: Int) -> Int {
   issue = @report.issues.last_where(each => each.tray == tray and each.at <= @now)
     else panic("it was never issued")
   issue.at + @room.bookings[issue.booking].minutes
 }
 
-fn Model.turn(self, booking: Int?) -> (Int, Int) {
+fn DecisionAudit.turn(self, booking: Int?) -> (Int, Int) {
   booking.map(each => @turns[each]) else (Int.max_value(), 0)
 }
 
-fn Model.trays(self) -> List<Int> { List.filled_by(@room.trays.size, tray => tray) }
+fn DecisionAudit.trays(self) -> List<Int> { List.filled_by(@room.trays.size, tray => tray) }
 
-fn Model.enter(edit self, tray: Int, stage: Stage) {
+fn DecisionAudit.enter(edit self, tray: Int, stage: Stage) {
   @latest[tray] = Move { at: @now, tray, stage }
 }

@@ -1,9 +1,9 @@
 // The part of the audit that follows each instrument, by replaying a report's transfers.
 
-import ./lookups { recipe_of }
 import /src/report { Report }
 import /src/room { Damage, Room }
 import /src/stock { Origin, Place, SlotId, Transfer }
+import /tests/lookups { recipe_of }
 
 // A slot was empty from one minute until another, or for good.
 pub data Gap { slot: SlotId, origin: Origin, from: Int, until: Int? = none }

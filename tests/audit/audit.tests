@@ -2,8 +2,6 @@
 // report, and calls none of the planner's helpers, so that it doesn't share their mistakes.
 
 import ./decisions { check_decisions }
-import ./lookups { recipe_of }
-import ./random_rooms { extreme_room, random_room, short_room, with_operations, with_standby }
 import ./staff { home_at }
 import ./traces { check_traces, recalled_at }
 import ./transfers { replay_transfers }
@@ -11,6 +9,8 @@ import ./turns { check_operations, operation_of, shelved_at, turn_of }
 import /src/report { Load, Report }
 import /src/room { MachineKind, Recipe, Room }
 import /src/stock { Place, Stage }
+import /tests/lookups { recipe_of }
+import /tests/random_rooms { extreme_room, random_room, short_room, with_operations, with_standby }
 import /trays { plan }
 
 type Audit { room: Room, report: Report }
