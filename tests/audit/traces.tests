@@ -29,6 +29,12 @@ pub fn check_traces(room: Room, report: Report, gaps: [Gap], passed_over: [Setba
     expect delay.setbacks.size == listed.size and listed.all(each => delay.setbacks.has(each))
     expect delay.setbacks.map(setback => setback.at).is_sorted()
     setbacks[delay.booking] = all
+
+    // A lone booking waits only for its recipe, so its late issue leads to all the earlier ones.
+    if room.operations.is_empty() {
+      late_issues = delay.setbacks.filter(setback => setback.cause is :issued_late(_))
+      expect Set.of(late_issues.map(setback => setback.tray)).size == late_issues.size
+    }
   }
 
   // This audit follows every late issue, so this also shows that listing only some loses nothing.
@@ -166,7 +172,7 @@ fn TraceAudit.is_superseded(self, setback: Setback, setbacks: [Setback]) -> Bool
     later.tray == setback.tray
       and later.at > setback.at
       and later.cause is :issued_late(booking)
-      and (@room.operations.is_empty() or @holds_up(setback, booking))
+      and @holds_up(setback, booking)
   })
 }
 
