@@ -104,7 +104,9 @@ fn Planner.spares_for(self, tray: Int, tool: Int) -> Int {
 }
 
 // Returns none if the tray can wait for good.
-fn Planner.gives_way_until(self, tray: Int) -> Int? { @deadlines[try @due_for[tray]].assembly }
+fn Planner.gives_way_until(self, tray: Int) -> Int? {
+  @tables.timings[try @due_for[tray]].deadlines.assembly
+}
 
 fn Planner.supply(edit self, tray: Int, supplies: Supplies) {
   for slot in supplies.from_spares {

@@ -15,7 +15,7 @@ type Offers {
 // may turn up, and no other tray has to be opened.
 fn Planner.borrowing_time(self, tray: Int) -> Int? {
   if not @setup.policy.may_borrow { return none }
-  @deadlines[try @needs[tray]].assembly
+  @tables.timings[try @needs[tray]].deadlines.assembly
 }
 
 // Goes round a tool's holders from `start`, but only until it has found as many as are wanted,
@@ -69,13 +69,13 @@ fn Planner.stops_lending_at(self, lender: Int, borrower: Int) -> Int? {
 
   // Opening a tray that there's no time to process again would be sure to make it late.
   booking = try @needs[lender]
-  wash = @deadlines[booking].wash
+  wash = @tables.timings[booking].deadlines.wash
 
   // But it's of no use until an operation that's ahead in its theatre has started or is cancelled.
   ahead = @needs[borrower] else panic("a tray borrows only for a booking")
   theatre = @setup.theatre_of(booking) else return wash
   if @setup.theatre_of(ahead) != theatre { return wash }
-  last_chance = @last_assembly[ahead] else return wash
+  last_chance = @tables.timings[ahead].last_assembly_for_latest_start else return wash
   max(wash, last_chance + 1)
 }
 

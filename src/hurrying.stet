@@ -40,7 +40,7 @@ fn Planner.hurry_for(edit self, tool: Int, dirty: [Int]) {
     for lender in dirty {
       if not @would_hurry(lender, borrower, borrow_at) { continue }
       limit = borrow_at - @recipe_of(lender).times.wash
-      @wash_to_lend[lender] = @roster.latest_machine_start(limit) else 0
+      @wash_to_lend[lender] = @tables.roster.latest_machine_start(limit) else 0
     }
   }
 }

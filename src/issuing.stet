@@ -2,9 +2,6 @@
 
 part of planner
 
-// How many trays of one recipe an operation books.
-type Want { recipe: Int, count: Int }
-
 // An operation that has started got every one of its trays in that minute. Any other has none.
 spec fn has_all_or_none(operation: Int, ended: Outcome?, issues: [Issue], setup: Setup) -> Bool {
   given = setup.operations.get(operation) else return false
@@ -42,12 +39,6 @@ spec fn reusable_at(issue: Issue, setup: Setup) -> Int {
   issue.at + booking.minutes + if booking.is_unopened { 0 } else { stock.whole_round(recipe.times) }
 }
 
-fn wants_of(operation: Operation, setup: Setup) -> List<Want> {
-  var counts = Map<Int, Int>()
-  for booking in operation.bookings { counts.increment(setup.bookings[booking].recipe) }
-  counts.map((recipe, count) => Want { recipe, count })
-}
-
 fn Planner.issue_trays(edit self) {
   proved require @is_settled()
   claim @is_settled()
@@ -72,10 +63,10 @@ fn Planner.holdup(edit self, operation: Int) -> Holdup? {
   if @agenda.in_the_way_of(operation) is some(other) { return :operation(other) }
 
   var short = List<Int>()
-  for i in 0..@wants[operation].size {
-    Want { recipe, count } = @wants[operation][i]
+  for i in 0..@tables.wants[operation].size {
+    Want { recipe, count } = @tables.wants[operation][i]
     @fill_lone_bookings(recipe, @setup.operations[operation].turn())
-    on_shelf = @trays_of[recipe].count(tray => @stock.trays[tray].stage == :ready)
+    on_shelf = @tables.trays_of[recipe].count(tray => @stock.trays[tray].stage == :ready)
     if on_shelf < count { short.push(recipe) }
   }
 
@@ -131,7 +122,7 @@ fn Planner.fill_lone_bookings(edit self, recipe: Int, limit: (Int, Int)) {
 
 // Returns the tray that has been on the shelf longest.
 fn Planner.next_tray(self, recipe: Int) -> Int? {
-  shelf = @trays_of[recipe].filter(tray => @stock.trays[tray].stage == :ready)
+  shelf = @tables.trays_of[recipe].filter(tray => @stock.trays[tray].stage == :ready)
   shelf.min_by(tray => @stock.trays[tray].since)
 }
 

@@ -43,7 +43,9 @@ fn Planner.start_machine(edit self) -> Bool {
     if @machines[machine].free_at > now { continue }
     capacity = @setup.machines[machine].capacity
     queue = @candidates(machine)
-    match loading.decide(queue, capacity, @setup.program_minutes, @setup.policy, @roster, now) {
+    match loading.decide(
+      queue, capacity, @setup.program_minutes, @setup.policy, @tables.roster, now,
+    ) {
       :start(batch, reason) => {
         @start_load(machine, batch, reason)
         return true
@@ -87,7 +89,7 @@ fn Planner.candidates(self, position: Int) -> List<Candidate> {
 }
 
 fn Planner.load_deadline(self, tray: Int, kind: MachineKind) -> Int? {
-  own = @due_for[tray].map(booking => @deadlines[booking].of_machine(kind))
+  own = @due_for[tray].map(booking => @tables.timings[booking].deadlines.of_machine(kind))
   earliest(own, @wash_to_lend.get(tray))
 }
 

@@ -10,8 +10,8 @@ Distance is Ordered
 
 // Pairs each recipe's trays, nearest to the shelf first, with its unfilled bookings in turn.
 fn Planner.match_needs(edit self) {
-  for recipe in 0..@trays_of.size {
-    var ranked = @trays_of[recipe].map(tray => @distance_from_shelf(tray))
+  for recipe in 0..@tables.trays_of.size {
+    var ranked = @tables.trays_of[recipe].map(tray => @distance_from_shelf(tray))
     ranked.sort()
 
     // Any short tray may be the next to be completed, so each is as urgent as the first.
@@ -42,7 +42,8 @@ fn Planner.match_stand_ins(edit self, complete: [Distance], others: [Distance]) 
       taken += 1
     } else if @stock.trays[each.tray].stage == :dirty {
       // It will be too late if it's still waiting then.
-      @alarm = earliest(@alarm, @last_wash[booking].map(at => at + 1))
+      @alarm =
+        earliest(@alarm, @tables.timings[booking].last_wash_for_booked_time.map(at => at + 1))
     }
   }
 }
@@ -56,7 +57,7 @@ fn Planner.is_too_late(self, position: Int, booking: Int) -> Bool {
     else => return false
   }
 
-  last_chance = @last_wash[booking] else return true
+  last_chance = @tables.timings[booking].last_wash_for_booked_time else return true
   wash_start > last_chance
 }
 

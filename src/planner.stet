@@ -7,21 +7,16 @@ import ./crew { Crew }
 import ./loading { Batch, Candidate, Reason }
 import ./report { Assembly, Borrowing, Holdup, Issue, Load, Outcome, Recall, Report, Shortage }
 import ./room { MachineKind }
-import ./roster { Deadlines, Roster }
-import ./setup { Booking, Operation, Recipe, Setup, is_grouped }
+import ./setup { Booking, Recipe, Setup, is_grouped }
 import ./spares { Spares }
 import ./stock { Loan, Origin, Place, SlotId, Stage, Stock }
+import ./tables { Tables, Want }
 import ./trace { SetbackLog, Span }
 
 type Planner {
   setup: Setup,
-  roster: Roster,
-  deadlines: List<Deadlines>,    // For each booking.
-  last_wash: List<Int?>,         // For each booking.
-  last_assembly: List<Int?>,     // For each listed booking, by its operation's latest start.
-  trays_of: List<List<Int>>,     // For each recipe.
+  tables: Tables,
   slots_of: List<List<SlotId>>,  // For each tool, every slot that it belongs in.
-  wants: List<List<Want>>,       // For each operation.
   stock: Stock,
   spares: Spares,
   crew: Crew,
@@ -45,7 +40,7 @@ type Planner {
 }
   claim every load in @report.loads { is_compatible(load, @setup) }
   claim every issue in @report.issues { is_as_booked(issue, @setup) }
-  claim every recipe, trays in @trays_of {
+  claim every recipe, trays in @tables.trays_of {
     every tray in trays { @setup.trays.get(tray)?.recipe == recipe }
   }
   claim every recipe, bookings in @unfilled {
@@ -117,24 +112,6 @@ fn Planner.new(take setup: Setup) -> Planner {
   proved require is_grouped(setup)
   claim identical(result.setup, setup) and result.is_settled()
 
-  roster = Roster.new(setup.stretches)
-  deadlines = setup.bookings.map(booking => {
-    times = setup.recipes[booking.recipe].times
-    roster.deadlines(booking.needed_at, times, setup.policy.margin_minutes)
-  })
-
-  last_wash = setup.bookings.map(booking => {
-    roster.last_wash(booking.needed_at, setup.recipes[booking.recipe].times)
-  })
-
-  last_assembly = setup.bookings.map(booking => {
-    latest_start = setup.operations[try booking.operation].latest_start
-    roster.last_assembly(latest_start, setup.recipes[booking.recipe].times)
-  })
-
-  var trays_of = List.filled(setup.recipes.size, List<Int>())
-  for position, tray in setup.trays { trays_of[tray.recipe].push(position) }
-
   var slots_of = List.filled(setup.tool_names.size, List<SlotId>())
   for tray, given in setup.trays {
     for slot, tool in setup.recipes[given.recipe].tools {
@@ -154,13 +131,8 @@ fn Planner.new(take setup: Setup) -> Planner {
 
   stock = Stock.new(setup)
   var planner = Planner {
-    roster,
-    deadlines,
-    last_wash,
-    last_assembly,
-    trays_of,
+    tables: Tables.new(setup),
     slots_of,
-    wants: setup.operations.map(operation => wants_of(operation, setup)),
     unfilled,
     lone,
     scarce: List.filled(setup.recipes.size, Set<Int>()),

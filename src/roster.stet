@@ -52,14 +52,14 @@ pub fn Roster.deadlines(self, needed_at: Int, times: Times, margin: Int) -> Dead
 
 // Returns the last minute at which a wash can start for its tray to be ready in time, with no queue
 // and no margin. Unlike a deadline, it's none if no minute is early enough.
-pub fn Roster.last_wash(self, needed_at: Int, times: Times) -> Int? {
-  assembly = try @last_assembly(needed_at, times)
+pub fn Roster.last_wash(self, ready_by: Int, times: Times) -> Int? {
+  assembly = try @last_assembly(ready_by, times)
   @latest_machine_start(assembly - times.wash)
 }
 
 // Returns the same for an assembly.
-pub fn Roster.last_assembly(self, needed_at: Int, times: Times) -> Int? {
-  sterilize = try @latest_machine_start(needed_at - times.cooling - times.sterilize)
+pub fn Roster.last_assembly(self, ready_by: Int, times: Times) -> Int? {
+  sterilize = try @latest_machine_start(ready_by - times.cooling - times.sterilize)
   @latest_start(sterilize - times.assembly, times.assembly)
 }
 
