@@ -94,9 +94,9 @@ fn Planner.spares_for(self, tray: Int, tool: Int) -> Int {
   var left = @spares.count(tool)
   if @gives_way_until(tray) is some(at) and at <= @stock.now { return left }
 
-  turn = @turn_or_last(@due_for[tray])
+  turn = @turn_or_last(@roles[tray].paced_by)
   for other, count in @stock.tally.lacking[tool] {
-    if @turn_or_last(@due_for[other]) < turn { left -= count }
+    if @turn_or_last(@roles[other].paced_by) < turn { left -= count }
     if left <= 0 { return 0 }
   }
 
@@ -105,7 +105,7 @@ fn Planner.spares_for(self, tray: Int, tool: Int) -> Int {
 
 // Returns none if the tray can wait for good.
 fn Planner.gives_way_until(self, tray: Int) -> Int? {
-  @tables.timings[try @due_for[tray]].deadlines.assembly
+  @tables.timings[try @roles[tray].paced_by].deadlines.assembly
 }
 
 fn Planner.supply(edit self, tray: Int, supplies: Supplies) {

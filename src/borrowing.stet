@@ -15,7 +15,7 @@ type Offers {
 // may turn up, and no other tray has to be opened.
 fn Planner.borrowing_time(self, tray: Int) -> Int? {
   if not @setup.policy.may_borrow { return none }
-  @tables.timings[try @needs[tray]].deadlines.assembly
+  @tables.timings[try @roles[tray].meant_for].deadlines.assembly
 }
 
 // Goes round a tool's holders from `start`, but only until it has found as many as are wanted,
@@ -48,7 +48,9 @@ fn Planner.find_lender(self, borrower: Int, tool: Int, requested: [Request]) -> 
 
 // A tray that can't be made until a repair is done lends as if it had no booking.
 fn Planner.turn_to_lend(self, tray: Int) -> (Int, Int) {
-  @turn_or_last(if @scarce[@setup.trays[tray].recipe].is_empty() { @needs[tray] } else { none })
+  @turn_or_last(
+    if @scarce[@setup.trays[tray].recipe].is_empty() { @roles[tray].meant_for } else { none }
+  )
 }
 
 // Tools only go to a tray that's needed sooner, or from one that can't be completed and so can't
@@ -68,11 +70,11 @@ fn Planner.stops_lending_at(self, lender: Int, borrower: Int) -> Int? {
   if @stock.trays[lender].stage == :washed { return none }
 
   // Opening a tray that there's no time to process again would be sure to make it late.
-  booking = try @needs[lender]
+  booking = try @roles[lender].meant_for
   wash = @tables.timings[booking].deadlines.wash
 
   // But it's of no use until an operation that's ahead in its theatre has started or is cancelled.
-  ahead = @needs[borrower] else panic("a tray borrows only for a booking")
+  ahead = @roles[borrower].meant_for else panic("a tray borrows only for a booking")
   theatre = @setup.theatre_of(booking) else return wash
   if @setup.theatre_of(ahead) != theatre { return wash }
   last_chance = @tables.timings[ahead].last_assembly_for_latest_start else return wash
@@ -80,7 +82,7 @@ fn Planner.stops_lending_at(self, lender: Int, borrower: Int) -> Int? {
 }
 
 fn Planner.borrow(edit self, lender: Int, borrower: Int, requests: [Request]) {
-  booking = @needs[borrower] else panic("a tray borrows only for a booking")
+  booking = @roles[borrower].meant_for else panic("a tray borrows only for a booking")
   opened = @stock.trays[lender].stage != :washed
   var loans = List<Loan>()
   for request in requests {

@@ -89,7 +89,7 @@ fn Planner.candidates(self, position: Int) -> List<Candidate> {
 }
 
 fn Planner.load_deadline(self, tray: Int, kind: MachineKind) -> Int? {
-  own = @due_for[tray].map(booking => @tables.timings[booking].deadlines.of_machine(kind))
+  own = @roles[tray].paced_by.map(booking => @tables.timings[booking].deadlines.of_machine(kind))
   earliest(own, @wash_to_lend.get(tray))
 }
 

@@ -1,6 +1,6 @@
 // Runs the supply room from one event to the next, until nothing more can happen.
 
-part issuing, needs, machines, bench, borrowing, hurrying
+part issuing, roles, machines, bench, borrowing, hurrying
 
 import ./agenda { Agenda }
 import ./crew { Crew }
@@ -24,8 +24,7 @@ type Planner {
   unfilled: List<Deque<Int>>,  // For each recipe, the bookings that have no tray yet, in turn.
   lone: List<Deque<Int>>,      // For each recipe, those of them that belong to no operation.
   scarce: List<Set<Int>>,      // For each recipe, the tools that damage has left too few of.
-  needs: List<Int?>,           // For each tray, the booking that counts on it or it stands in for.
-  due_for: List<Int?>,         // For each tray, the booking whose deadlines it works to.
+  roles: List<Role>,           // For each tray.
   // The deadline of each dirty tray that's wanted as a lender.
   wash_to_lend: Map<Int, Int> = Map(),
   out: Map<Int, Int> = Map(),  // The booking of each tray that's in use.
@@ -142,8 +141,7 @@ fn Planner.new(take setup: Setup) -> Planner {
     stock,
     crew: Crew.new(setup.stretches),
     agenda: Agenda.new(setup.operations, setup.theatre_names.size),
-    needs: List<Int?>.filled(setup.trays.size, none),
-    due_for: List<Int?>.filled(setup.trays.size, none),
+    roles: List.filled(setup.trays.size, Role {}),
     machines: List.filled(setup.machines.size, MachineState {}),
     setbacks: SetbackLog.new(setup.trays.size),
     setup,
@@ -174,7 +172,7 @@ fn Planner.work(edit self) {
   // Starting one thing can change which tray a booking counts on, so each start is decided afresh.
   loop {
     @alarm = none
-    @match_needs()
+    @assign_roles()
     if not (@start_assembly() or @start_machine()) { break }
   }
 

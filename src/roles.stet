@@ -2,6 +2,14 @@
 
 part of planner
 
+// The two bookings differ only for an incomplete tray, where its recipe has several.
+type Role {
+  // The booking that counts on it or that it stands in for. It borrows and lends by this one.
+  meant_for: Int? = none,
+  // The booking whose deadlines it works to. It queues and takes spares by this one.
+  paced_by: Int? = none,
+}
+
 // How far a tray is from the shelf. An incomplete tray may be stuck, so it comes after every
 // complete one that's in the room.
 type Distance { is_in_use: Bool, is_short: Bool, steps_left: Int, minute: Int, tray: Int }
@@ -9,7 +17,7 @@ type Distance { is_in_use: Bool, is_short: Bool, steps_left: Int, minute: Int, t
 Distance is Ordered
 
 // Pairs each recipe's trays, nearest to the shelf first, with its unfilled bookings in turn.
-fn Planner.match_needs(edit self) {
+fn Planner.assign_roles(edit self) {
   for recipe in 0..@tables.trays_of.size {
     var ranked = @tables.trays_of[recipe].map(tray => @distance_from_shelf(tray))
     ranked.sort()
@@ -17,28 +25,29 @@ fn Planner.match_needs(edit self) {
     // Any short tray may be the next to be completed, so each is as urgent as the first.
     first_short = ranked.find_where(each => each.is_short) else ranked.size
     for rank, each in ranked {
-      @needs[each.tray] = @unfilled[recipe].get(rank)
-      @due_for[each.tray] = @unfilled[recipe].get(if each.is_short { first_short } else { rank })
+      @roles[each.tray] = Role {
+        meant_for: @unfilled[recipe].get(rank),
+        paced_by: @unfilled[recipe].get(if each.is_short { first_short } else { rank }),
+      }
     }
 
     if @setup.policy.may_borrow {
-      @match_stand_ins(ranked[..first_short], ranked[first_short..])
+      @assign_stand_ins(ranked[..first_short], ranked[first_short..])
     }
   }
 }
 
 // Gives a washed, incomplete tray to each booking in turn whose complete tray can't be in time. The
 // complete tray keeps the booking too, since the stand-in may never get its tools.
-fn Planner.match_stand_ins(edit self, complete: [Distance], others: [Distance]) {
+fn Planner.assign_stand_ins(edit self, complete: [Distance], others: [Distance]) {
   var taken = 0
   for each in complete {
-    booking = @needs[each.tray] else return
+    booking = @roles[each.tray].meant_for else return
     stand_in = others.get(taken)?.tray else return
     if @stock.trays[stand_in].stage != :washed { return }
 
     if @is_too_late(each.tray, booking) {
-      @needs[stand_in] = booking
-      @due_for[stand_in] = booking
+      @roles[stand_in] = Role { meant_for: booking, paced_by: booking }
       taken += 1
     } else if @stock.trays[each.tray].stage == :dirty {
       // It will be too late if it's still waiting then.
@@ -89,10 +98,10 @@ fn Planner.trays_in(self, stage: Stage) -> List<Int> {
 }
 
 // Orders trays by when they're needed. One that no booking is counting on comes last.
-fn Planner.turn_of(self, tray: Int) -> (Int, Int) { @turn_or_last(@needs[tray]) }
+fn Planner.turn_of(self, tray: Int) -> (Int, Int) { @turn_or_last(@roles[tray].meant_for) }
 
-fn Planner.turn_or_last(self, need: Int?) -> (Int, Int) {
-  if need is some(booking) { @setup.turn(booking) } else { (Int.max_value(), 0) }
+fn Planner.turn_or_last(self, booking: Int?) -> (Int, Int) {
+  if booking is some(given) { @setup.turn(given) } else { (Int.max_value(), 0) }
 }
 
 // Gives up on a recipe once the room no longer owns enough instruments to make it. Otherwise its
