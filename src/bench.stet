@@ -8,7 +8,7 @@ type Supplies { from_spares: List<Int> = [], from_trays: List<Request> = [] }
 type MissingTool { tray: Int, tool: Int, origin: Origin }
 
 // Starts on the most urgent tray that someone can finish. Returns false if there's none.
-fn Planner.start_assembly(edit self) -> Bool {
+fn Planner.start_assembly(edit self, edit alarm: Alarm) -> Bool {
   longest_job = @crew.longest_job()
   for tray in @queue(:washed, tray => @gives_way_until(tray)) {
     minutes = @recipe_of(tray).times.assembly
@@ -17,7 +17,7 @@ fn Planner.start_assembly(edit self) -> Bool {
     borrow_at = @borrowing_time(tray)
     if not @can_complete(tray, borrow_at is some(at) and at <= @stock.now) {
       for retry_at in [borrow_at, @gives_way_until(tray)] {
-        if retry_at is some(at) and at > @stock.now { @alarm = earliest(@alarm, at) }
+        if retry_at is some(at) and at > @stock.now { alarm.ring_by(at) }
       }
 
       @note_shortages(tray)

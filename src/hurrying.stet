@@ -2,8 +2,13 @@
 
 part of planner
 
-// Gives each such tray a deadline for washing, in `wash_to_lend`.
-fn Planner.hurry_lenders(edit self) {
+// The deadline for washing of each dirty tray that's wanted as a lender.
+type Hurried = Map<Int, Int>
+
+fn Planner.hurry_lenders(self, edit alarm: Alarm) -> Hurried {
+  var hurried: Hurried = Map()
+  if not (@setup.policy.may_borrow and @is_any_washer_idle()) { return hurried }
+
   var holders = Map<Int, List<Int>>()
   for tray in @trays_in(:dirty) {
     for slot, tool in @stock.trays[tray].tools {
@@ -16,15 +21,16 @@ fn Planner.hurry_lenders(edit self) {
     }
   }
 
-  for tool, dirty in holders { @hurry_for(tool, dirty) }
+  for tool, dirty in holders { @hurry_for(tool, dirty, edit hurried, edit alarm) }
+  hurried
 }
 
-fn Planner.hurry_for(edit self, tool: Int, dirty: [Int]) {
+fn Planner.hurry_for(self, tool: Int, dirty: [Int], edit hurried: Hurried, edit alarm: Alarm) {
   var start = 0
   for borrower, count in @stock.tally.lacking[tool] {
     if @stock.trays[borrower].stage != :washed { continue }
     borrow_at = @borrowing_time(borrower) else continue
-    if not dirty.any(lender => @would_hurry(lender, borrower, borrow_at)) { continue }
+    if not dirty.any(lender => @would_hurry(lender, borrower, borrow_at, hurried)) { continue }
 
     // A tray that would lend to the last borrower is likely to lend to this one.
     offers = @count_offers(borrower, tool, count, start)
@@ -32,21 +38,22 @@ fn Planner.hurry_for(edit self, tool: Int, dirty: [Int]) {
 
     // Time alone can take a lender away or free a spare, so the planner has to look again then.
     if @has_spares(borrower, tool, count - offers.held) {
-      @alarm = earliest(@alarm, offers.until)
+      alarm.ring_by(offers.until)
       continue
     }
 
-    if @gives_way_until(borrower) is some(at) and at > @stock.now { @alarm = earliest(@alarm, at) }
+    if @gives_way_until(borrower) is some(at) and at > @stock.now { alarm.ring_by(at) }
     for lender in dirty {
-      if not @would_hurry(lender, borrower, borrow_at) { continue }
+      if not @would_hurry(lender, borrower, borrow_at, hurried) { continue }
       limit = borrow_at - @recipe_of(lender).times.wash
-      @wash_to_lend[lender] = @tables.roster.latest_machine_start(limit) else 0
+      hurried[lender] = @tables.roster.latest_machine_start(limit) else 0
     }
   }
 }
 
 // Tests whether a dirty tray could lend once washed, but has no deadline yet that's soon enough.
-fn Planner.would_hurry(self, lender: Int, borrower: Int, borrow_at: Int) -> Bool {
+fn Planner.would_hurry(self, lender: Int, borrower: Int, borrow_at: Int, hurried: Hurried) -> Bool {
   limit = borrow_at - @recipe_of(lender).times.wash
-  limit < (@load_deadline(lender, :washer) else Int.max_value()) and @yields_to(lender, borrower)
+  limit < (@load_deadline(lender, :washer, hurried) else Int.max_value())
+    and @yields_to(lender, borrower)
 }

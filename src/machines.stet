@@ -34,15 +34,13 @@ spec fn is_for_machine(candidate: Candidate, position: Int, setup: Setup) -> Boo
 }
 
 // Starts the first idle machine that has a load worth starting. Returns false if there's none.
-fn Planner.start_machine(edit self) -> Bool {
-  @wash_to_lend.clear()
-  if @setup.policy.may_borrow and @is_any_washer_idle() { @hurry_lenders() }
-
+fn Planner.start_machine(edit self, edit alarm: Alarm) -> Bool {
+  hurried = @hurry_lenders(edit alarm)
   now = @stock.now
   for machine in 0..@setup.machines.size {
     if @machines[machine].free_at > now { continue }
     capacity = @setup.machines[machine].capacity
-    queue = @candidates(machine)
+    queue = @candidates(machine, hurried)
     match loading.decide(
       queue, capacity, @setup.program_minutes, @setup.policy, @tables.roster, now,
     ) {
@@ -50,7 +48,7 @@ fn Planner.start_machine(edit self) -> Bool {
         @start_load(machine, batch, reason)
         return true
       }
-      :hold_until(at) => @alarm = earliest(@alarm, at)
+      :hold_until(at) => alarm.ring_by(at)
       :nothing_waiting => {}
     }
   }
@@ -66,7 +64,7 @@ fn Planner.is_any_washer_idle(self) -> Bool {
   false
 }
 
-fn Planner.candidates(self, position: Int) -> List<Candidate> {
+fn Planner.candidates(self, position: Int, hurried: Hurried) -> List<Candidate> {
   claim every candidate in result { is_for_machine(candidate, position, @setup) }
 
   machine = @setup.machines[position]
@@ -75,7 +73,7 @@ fn Planner.candidates(self, position: Int) -> List<Candidate> {
     :sterilizer => :packed
   }
 
-  @queue(stage, tray => @load_deadline(tray, machine.kind)).filter_map(tray => {
+  @queue(stage, tray => @load_deadline(tray, machine.kind, hurried)).filter_map(tray => {
     recipe = @recipe_of(tray)
     if not machine.accepts(recipe) { return none }
     Candidate {
@@ -83,14 +81,14 @@ fn Planner.candidates(self, position: Int) -> List<Candidate> {
       program: recipe.program(machine.kind),
       size: recipe.size,
       since: @stock.trays[tray].since,
-      deadline: @load_deadline(tray, machine.kind),
+      deadline: @load_deadline(tray, machine.kind, hurried),
     }
   })
 }
 
-fn Planner.load_deadline(self, tray: Int, kind: MachineKind) -> Int? {
+fn Planner.load_deadline(self, tray: Int, kind: MachineKind, hurried: Hurried) -> Int? {
   own = @roles[tray].paced_by.map(booking => @tables.timings[booking].deadlines.of_machine(kind))
-  earliest(own, @wash_to_lend.get(tray))
+  earliest(own, hurried.get(tray))
 }
 
 fn Planner.start_load(edit self, machine: Int, batch: Batch, reason: Reason) {

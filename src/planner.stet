@@ -25,12 +25,9 @@ type Planner {
   lone: List<Deque<Int>>,      // For each recipe, those of them that belong to no operation.
   scarce: List<Set<Int>>,      // For each recipe, the tools that damage has left too few of.
   roles: List<Role>,           // For each tray.
-  // The deadline of each dirty tray that's wanted as a lender.
-  wash_to_lend: Map<Int, Int> = Map(),
   out: Map<Int, Int> = Map(),  // The booking of each tray that's in use.
   machines: List<MachineState>,
   unread_tests: List<UnreadTest> = [],
-  alarm: Int? = none,                     // When to reconsider the work that's being held back.
   passed_over: Set<MissingTool> = Set(),  // What has held up an assembly in this minute.
   unnoted: List<Map<Int, Int>>,           // For each tray, what it lacks but hasn't waited for yet.
   stuck_on: List<Int?>,                   // For each tray, the tool that it last couldn't get.
@@ -65,6 +62,11 @@ type Planner {
       and reusable_at(issue, @setup) <= stock.soonest_ready(tray)
   }
   claim is_none_reused_early(@report.issues, @setup)
+
+// When to look again at the work that's being held back, even if nothing else has happened by then.
+type Alarm { at: Int? = none }
+
+fn Alarm.ring_by(edit self, at: Int?) { @at = earliest(@at, at) }
 
 // What's proved of a finished report, by rules 2, 3, 5, 6, 9 and 10 in NOTES.md.
 pub spec fn keeps_rules(report: Report, setup: Setup) -> Bool {
@@ -101,8 +103,8 @@ pub fn run(take setup: Setup) -> Report {
     // The report is about the setup that was given, since planning never changes it.
     invariant identical(planner.setup, old setup) and planner.is_settled()
 
-    planner.work()
-    next = planner.next_event() else return planner.finish()
+    alarm = planner.work()
+    next = planner.next_event(alarm) else return planner.finish()
     planner.stock.advance(next)
   }
 }
@@ -152,7 +154,7 @@ fn Planner.new(take setup: Setup) -> Planner {
 }
 
 // Does everything that's due in the current minute.
-fn Planner.work(edit self) {
+fn Planner.work(edit self) -> Alarm {
   proved require @is_settled()
   claim @is_settled()
 
@@ -165,18 +167,22 @@ fn Planner.work(edit self) {
   @read_tests()
   @issue_trays()
 
-  @alarm = none
   @crew.advance(@stock.now)
-  if not @crew.is_anyone_present() { return }
+  if not @crew.is_anyone_present() { return Alarm {} }
 
-  // Starting one thing can change which tray a booking counts on, so each start is decided afresh.
-  loop {
-    @alarm = none
-    @assign_roles()
-    if not (@start_assembly() or @start_machine()) { break }
-  }
-
+  alarm = @start_jobs()
   @log_shortages()
+  alarm
+}
+
+// Starts every assembly and load that should start now. Starting one can change which tray a
+// booking counts on, so each is decided afresh.
+fn Planner.start_jobs(edit self) -> Alarm {
+  loop {
+    var alarm = Alarm {}
+    @assign_roles(edit alarm)
+    if not (@start_assembly(edit alarm) or @start_machine(edit alarm)) { return alarm }
+  }
 }
 
 fn Planner.finish_stages(edit self) {
@@ -209,8 +215,8 @@ fn Planner.take_back(edit self, tray: Int, booking: Int) {
   @reset_shortages(tray)
 }
 
-fn Planner.next_event(self) -> Int? {
-  var next = earliest(@alarm, earliest(@crew.next_arrival(), @spares.next_return()))
+fn Planner.next_event(self, alarm: Alarm) -> Int? {
+  var next = earliest(alarm.at, earliest(@crew.next_arrival(), @spares.next_return()))
   for tray in @stock.trays { next = earliest(next, tray.busy_until()) }
   for unread in @unread_tests { next = earliest(next, unread.at) }
   for bookings in @lone {

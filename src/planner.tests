@@ -14,7 +14,7 @@ test "skipping from event to event gives the same plan as looking every minute" 
       var planner = Planner.new(setup)
       for minute in 0..2_500 {
         planner.stock.advance(minute)
-        planner.work()
+        _ = planner.work()
       }
 
       expect planner.finish() == run(setup)
@@ -25,7 +25,7 @@ test "skipping from event to event gives the same plan as looking every minute" 
 test "the stock's tally agrees with its slots throughout a plan" (seed: u32) {
   var planner = Planner.new(Setup.new(short_room(seed)))
   loop {
-    planner.work()
+    alarm = planner.work()
     tally = planner.stock.tally
     for position, tray in planner.stock.trays {
       for tool in 0..planner.setup.tool_names.size {
@@ -38,7 +38,7 @@ test "the stock's tally agrees with its slots throughout a plan" (seed: u32) {
       }
     }
 
-    planner.stock.advance(planner.next_event() else return)
+    planner.stock.advance(planner.next_event(alarm) else return)
   }
 }
 

@@ -17,7 +17,7 @@ type Distance { is_in_use: Bool, is_short: Bool, steps_left: Int, minute: Int, t
 Distance is Ordered
 
 // Pairs each recipe's trays, nearest to the shelf first, with its unfilled bookings in turn.
-fn Planner.assign_roles(edit self) {
+fn Planner.assign_roles(edit self, edit alarm: Alarm) {
   for recipe in 0..@tables.trays_of.size {
     var ranked = @tables.trays_of[recipe].map(tray => @distance_from_shelf(tray))
     ranked.sort()
@@ -32,14 +32,19 @@ fn Planner.assign_roles(edit self) {
     }
 
     if @setup.policy.may_borrow {
-      @assign_stand_ins(ranked[..first_short], ranked[first_short..])
+      @assign_stand_ins(ranked[..first_short], ranked[first_short..], edit alarm)
     }
   }
 }
 
 // Gives a washed, incomplete tray to each booking in turn whose complete tray can't be in time. The
 // complete tray keeps the booking too, since the stand-in may never get its tools.
-fn Planner.assign_stand_ins(edit self, complete: [Distance], others: [Distance]) {
+fn Planner.assign_stand_ins(
+  edit self,
+  complete: [Distance],
+  others: [Distance],
+  edit alarm: Alarm,
+) {
   var taken = 0
   for each in complete {
     booking = @roles[each.tray].meant_for else return
@@ -51,8 +56,7 @@ fn Planner.assign_stand_ins(edit self, complete: [Distance], others: [Distance])
       taken += 1
     } else if @stock.trays[each.tray].stage == :dirty {
       // It will be too late if it's still waiting then.
-      @alarm =
-        earliest(@alarm, @tables.timings[booking].last_wash_for_booked_time.map(at => at + 1))
+      alarm.ring_by(@tables.timings[booking].last_wash_for_booked_time.map(at => at + 1))
     }
   }
 }
