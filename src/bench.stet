@@ -5,8 +5,6 @@ part of planner
 // The empty slots of a tray, by where their tools will come from.
 type Supplies { from_spares: List<Int> = [], from_trays: List<Request> = [] }
 
-type MissingTool { tray: Int, tool: Int, origin: Origin }
-
 // Starts on the most urgent tray that someone can finish. Returns false if there's none.
 fn Planner.start_assembly(edit self, edit alarm: Alarm) -> Bool {
   longest_job = @crew.longest_job()
@@ -20,7 +18,7 @@ fn Planner.start_assembly(edit self, edit alarm: Alarm) -> Bool {
         if retry_at is some(at) and at > @stock.now { alarm.ring_by(at) }
       }
 
-      @note_shortages(tray)
+      @shortages.pass_over(tray, @stock, @spares)
       continue
     }
 
@@ -115,33 +113,5 @@ fn Planner.supply(edit self, tray: Int, supplies: Supplies) {
 
   for lender, requests in supplies.from_trays.group_by(request => request.from.tray) {
     @borrow(lender, tray, requests)
-  }
-}
-
-// A tray isn't waiting for a tool that has enough spares, though it hasn't taken them yet.
-fn Planner.note_shortages(edit self, position: Int) {
-  if @unnoted[position].all((tool, count) => count <= @spares.count(tool)) { return }
-
-  tray = @stock.trays[position]
-  for slot, contents in tray.slots {
-    :empty(origin) = contents else continue
-    tool = tray.tools[slot]
-    if @unnoted[position].get(tool) is some(count) and count > @spares.count(tool) {
-      @passed_over.add(MissingTool { tray: position, tool, origin })
-    }
-  }
-
-  @unnoted[position].retain((tool, count) => count <= @spares.count(tool))
-}
-
-// A shortage is noted once, so this has to follow whatever takes a tool out of a tray.
-fn Planner.reset_shortages(edit self, tray: Int) { @unnoted[tray] = @stock.tally.lacked_by[tray] }
-
-// Ends a minute. A tray that was passed over and then found a lender after all hasn't waited.
-fn Planner.log_shortages(edit self) {
-  for missing in replace(edit @passed_over, Set()) {
-    MissingTool { tray, tool, origin } = missing
-    if @stock.trays[tray].stage != :washed { continue }
-    @setbacks.note(@stock.now, tray, :lacked(Shortage { tool: @setup.tool_names[tool], origin }))
   }
 }

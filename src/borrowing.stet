@@ -104,5 +104,4 @@ fn Planner.borrow(edit self, lender: Int, borrower: Int, requests: [Request]) {
   }
 
   @stock.lend(lender, borrower, loans)
-  @reset_shortages(lender)
 }

@@ -5,11 +5,12 @@ part issuing, roles, machines, bench, borrowing, hurrying
 import ./agenda { Agenda }
 import ./crew { Crew }
 import ./loading { Batch, Candidate, Reason }
-import ./report { Assembly, Borrowing, Holdup, Issue, Load, Outcome, Recall, Report, Shortage }
+import ./report { Assembly, Borrowing, Holdup, Issue, Load, Outcome, Recall, Report }
 import ./room { MachineKind }
 import ./setup { Booking, Recipe, Setup, is_grouped }
+import ./shortages { Shortages }
 import ./spares { Spares }
-import ./stock { Loan, Origin, Place, SlotId, Stage, Stock }
+import ./stock { Loan, Place, SlotId, Stage, Stock }
 import ./tables { Tables, Want }
 import ./trace { SetbackLog, Span }
 
@@ -28,9 +29,8 @@ type Planner {
   out: Map<Int, Int> = Map(),  // The booking of each tray that's in use.
   machines: List<MachineState>,
   unread_tests: List<UnreadTest> = [],
-  passed_over: Set<MissingTool> = Set(),  // What has held up an assembly in this minute.
-  unnoted: List<Map<Int, Int>>,           // For each tray, what it lacks but hasn't waited for yet.
-  stuck_on: List<Int?>,                   // For each tray, the tool that it last couldn't get.
+  shortages: Shortages,
+  stuck_on: List<Int?>,  // For each tray, the tool that it last couldn't get.
   setbacks: SetbackLog,
   report: Report = Report {},
 }
@@ -138,7 +138,7 @@ fn Planner.new(take setup: Setup) -> Planner {
     lone,
     scarce: List.filled(setup.recipes.size, Set<Int>()),
     spares: Spares.new(setup, stock.places),
-    unnoted: stock.tally.lacked_by,
+    shortages: Shortages.new(stock),
     stuck_on: List<Int?>.filled(setup.trays.size, none),
     stock,
     crew: Crew.new(setup.stretches),
@@ -171,7 +171,7 @@ fn Planner.work(edit self) -> Alarm {
   if not @crew.is_anyone_present() { return Alarm {} }
 
   alarm = @start_jobs()
-  @log_shortages()
+  @shortages.end_minute(@stock, @setup.tool_names, edit @setbacks)
   alarm
 }
 
@@ -211,8 +211,6 @@ fn Planner.take_back(edit self, tray: Int, booking: Int) {
       @drop_hopeless_bookings()
     }
   }
-
-  @reset_shortages(tray)
 }
 
 fn Planner.next_event(self, alarm: Alarm) -> Int? {
