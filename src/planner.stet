@@ -1,6 +1,6 @@
 // Runs the supply room from one event to the next, until nothing more can happen.
 
-part issuing, roles, machines, bench, borrowing, hurrying
+part issuing, roles, machines, bench, sharing, borrowing, hurrying
 
 import ./agenda { Agenda }
 import ./crew { Crew }
