@@ -48,9 +48,8 @@ fn Planner.find_lender(self, borrower: Int, tool: Int, requested: [Request]) -> 
 
 // A tray that can't be made until a repair is done lends as if it had no booking.
 fn Planner.turn_to_lend(self, tray: Int) -> (Int, Int) {
-  @turn_or_last(
-    if @scarce[@setup.trays[tray].recipe].is_empty() { @roles[tray].meant_for } else { none }
-  )
+  is_stalled = @census.outlooks[@setup.trays[tray].recipe] == :after_repair
+  @turn_or_last(if is_stalled { none } else { @roles[tray].meant_for })
 }
 
 // Tools only go to a tray that's needed sooner, or from one that can't be completed and so can't

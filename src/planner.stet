@@ -3,6 +3,7 @@
 part issuing, roles, machines, bench, sharing, borrowing, hurrying
 
 import ./agenda { Agenda }
+import ./census { Census }
 import ./crew { Crew }
 import ./loading { Batch, Candidate, Reason }
 import ./report { Assembly, Borrowing, Holdup, Issue, Load, Outcome, Recall, Report }
@@ -20,11 +21,11 @@ type Planner {
   slots_of: List<List<SlotId>>,  // For each tool, every slot that it belongs in.
   stock: Stock,
   spares: Spares,
+  census: Census,
   crew: Crew,
   agenda: Agenda,
   unfilled: List<Deque<Int>>,  // For each recipe, the bookings that have no tray yet, in turn.
   lone: List<Deque<Int>>,      // For each recipe, those of them that belong to no operation.
-  scarce: List<Set<Int>>,      // For each recipe, the tools that damage has left too few of.
   roles: List<Role>,           // For each tray.
   out: Map<Int, Int> = Map(),  // The booking of each tray that's in use.
   machines: List<MachineState>,
@@ -136,7 +137,7 @@ fn Planner.new(take setup: Setup) -> Planner {
     slots_of,
     unfilled,
     lone,
-    scarce: List.filled(setup.recipes.size, Set<Int>()),
+    census: Census.new(setup),
     spares: Spares.new(setup, stock.places),
     shortages: Shortages.new(stock),
     stuck_on: List<Int?>.filled(setup.trays.size, none),
@@ -161,7 +162,7 @@ fn Planner.work(edit self) -> Alarm {
   @finish_stages()
   while @spares.next_repaired(@stock.now) is some(instrument) {
     @stock.finish_repair(instrument)
-    @recount(@setup.instrument_tools[instrument])
+    @census.finish_repair(@setup.instrument_tools[instrument])
   }
 
   @read_tests()
@@ -204,10 +205,11 @@ fn Planner.take_back(edit self, tray: Int, booking: Int) {
     from = SlotId { tray, slot: damage.slot }
     instrument = @stock.remove_damaged(from, booking, damage.repair_minutes is not none)
     tool = @setup.instrument_tools[instrument]
-    @recount(tool)
     if damage.repair_minutes is some(minutes) {
+      @census.send_for_repair(tool)
       @spares.expect_back(instrument, tool, @stock.now + minutes)
     } else {
+      @census.lose(tool)
       @drop_hopeless_bookings()
     }
   }

@@ -111,27 +111,9 @@ fn Planner.turn_or_last(self, booking: Int?) -> (Int, Int) {
 // Gives up on a recipe once the room no longer owns enough instruments to make it. Otherwise its
 // trays would hold on to their other tools for bookings that can never be filled.
 fn Planner.drop_hopeless_bookings(edit self) {
-  var owned = List.filled(@setup.tool_names.size, 0)
-  for instrument, place in @stock.places {
-    if place != :lost { owned[@setup.instrument_tools[instrument]] += 1 }
-  }
-
-  for position, recipe in @setup.recipes {
-    if recipe.tools.any(tool => recipe.tools.count(each => each == tool) > owned[tool]) {
-      @unfilled[position].clear()
-      @lone[position].clear()
-    }
-  }
-}
-
-// Finds the recipes that the room now has too few of a tool for, after one has left or come back.
-fn Planner.recount(edit self, tool: Int) {
-  in_room = @spares.count(tool) + @stock.tally.holding[tool].values().sum()
-  for position, recipe in @setup.recipes {
-    if recipe.tools.count(each => each == tool) > in_room {
-      @scarce[position].add(tool)
-    } else {
-      @scarce[position].swap_remove(tool)
-    }
+  for recipe, outlook in @census.outlooks {
+    if outlook != :hopeless { continue }
+    @unfilled[recipe].clear()
+    @lone[recipe].clear()
   }
 }
