@@ -59,7 +59,13 @@ fn Planner.can_complete(edit self, tray: Int, may_borrow: Bool) -> Bool {
 }
 
 fn Planner.can_get(self, tray: Int, tool: Int, count: Int, may_borrow: Bool) -> Bool {
-  on_offer = if may_borrow { @count_offers(tray, tool, count).held } else { 0 }
+  var search = Search { tool }
+  on_offer = if may_borrow {
+    @count_offers(edit search, tray, count, _ => {})
+  } else {
+    0
+  }
+
   @has_spares(tray, tool, count - on_offer)
 }
 
@@ -74,7 +80,9 @@ fn Planner.find_tools(self, position: Int) -> Supplies {
     if taken < @spares_for(position, tool) {
       found.from_spares.push(slot)
     } else {
-      from = @find_lender(position, tool, found.from_trays) else panic("lenders were counted first")
+      lent =
+        found.from_trays.filter(each => tray.tools[each.into_slot] == tool).map(each => each.from)
+      from = @choose_loan(position, tool, lent) else panic("the tray can be completed")
       found.from_trays.push(Request { from, into_slot: slot })
     }
   }

@@ -4,12 +4,9 @@ part of planner
 
 type Request { from: SlotId, into_slot: Int }
 
-// What was found by counting a tool's lenders.
-type Offers {
-  held: Int = 0,       // How many of the tool they have.
-  until: Int? = none,  // When the first of them stops lending.
-  first: Int? = none,  // Where the first was found among the tool's holders.
-}
+// A search among a tool's holders in the tally. A tray that would lend to one borrower is likely to
+// lend to the next, so each search starts at the first lender that the last one found.
+type Search { tool: Int, start: Int = 0 }
 
 // A tray borrows only for a booking, and not before its deadline for assembly. Until then a spare
 // may turn up, and no other tray has to be opened.
@@ -18,32 +15,51 @@ fn Planner.borrowing_time(self, tray: Int) -> Int? {
   @tables.timings[try @roles[tray].meant_for].deadlines.assembly
 }
 
-// Goes round a tool's holders from `start`, but only until it has found as many as are wanted,
-// since a common tool may have a thousand.
-fn Planner.count_offers(self, borrower: Int, tool: Int, wanted: Int, start: Int = 0) -> Offers {
-  holders = @stock.tally.holding[tool]
-  var offers = Offers {}
+// Returns how many of a tool other trays would lend, and passes each of those trays to `on_lender`.
+// It stops once it has found as many as are wanted, since a common tool may have a thousand
+// holders.
+fn Planner.count_offers(
+  self,
+  edit search: Search,
+  borrower: Int,
+  wanted: Int,
+  on_lender: fn(Int),
+) -> Int {
+  holders = @stock.tally.holding[search.tool]
+  start = search.start
+  var count = 0
   for step in start..start + holders.size {
     at = if step < holders.size { step } else { step - holders.size }
     if not @may_lend(holders.key_at(at), borrower) { continue }
-    offers.held += holders.value_at(at)
-    offers.until = earliest(offers.until, @stops_lending_at(holders.key_at(at), borrower))
-    offers.first = offers.first else at
-    if offers.held >= wanted { break }
+    if count == 0 { search.start = at }
+    on_lender(holders.key_at(at))
+    count += holders.value_at(at)
+    if count >= wanted { break }
   }
 
-  offers
+  count
 }
 
-// Prefers the tray that's needed last, and then the one that has the least work to lose.
-fn Planner.find_lender(self, borrower: Int, tool: Int, requested: [Request]) -> SlotId? {
-  offers = @slots_of[tool].filter(id => {
-    @may_lend(id.tray, borrower)
-      and @stock.trays[id.tray].slots[id.slot] is :holds(_)
-      and requested.all(request => request.from != id)
+// Chooses the next instrument of a tool to borrow, after those that are already `taken`. It prefers
+// the tray that's needed last, and then the one that has the least work to lose.
+fn Planner.choose_loan(self, borrower: Int, tool: Int, taken: [SlotId]) -> SlotId? {
+  lenders = @stock.tally.holding[tool].filter_map((tray, held) => {
+    if @may_lend(tray, borrower) and held > taken.count(id => id.tray == tray) {
+      tray
+    } else {
+      none
+    }
   })
 
-  offers.max_by(id => (@turn_to_lend(id.tray), -Int(@stock.trays[id.tray].stage), -id.tray))
+  lender = try lenders.max_by(tray => (@turn_to_lend(tray), -Int(@stock.trays[tray].stage), -tray))
+  for slot, contents in @stock.trays[lender].slots {
+    id = SlotId { tray: lender, slot }
+    if @stock.trays[lender].tools[slot] == tool and contents is :holds(_) and not taken.has(id) {
+      return id
+    }
+  }
+
+  none
 }
 
 // A tray that can't be made until a repair is done lends as if it had no booking.

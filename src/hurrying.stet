@@ -26,29 +26,42 @@ fn Planner.hurry_lenders(self, edit alarm: Alarm) -> Hurried {
 }
 
 fn Planner.hurry_for(self, tool: Int, dirty: [Int], edit hurried: Hurried, edit alarm: Alarm) {
-  var start = 0
+  var search = Search { tool }
   for borrower, count in @stock.tally.lacking[tool] {
     if @stock.trays[borrower].stage != :washed { continue }
     borrow_at = @borrowing_time(borrower) else continue
     if not dirty.any(lender => @would_hurry(lender, borrower, borrow_at, hurried)) { continue }
+    if @is_covered(edit search, borrower, count, edit alarm) { continue }
 
-    // A tray that would lend to the last borrower is likely to lend to this one.
-    offers = @count_offers(borrower, tool, count, start)
-    start = offers.first else start
-
-    // Time alone can take a lender away or free a spare, so the planner has to look again then.
-    if @has_spares(borrower, tool, count - offers.held) {
-      alarm.ring_by(offers.until)
-      continue
-    }
-
-    if @gives_way_until(borrower) is some(at) and at > @stock.now { alarm.ring_by(at) }
     for lender in dirty {
       if not @would_hurry(lender, borrower, borrow_at, hurried) { continue }
       limit = borrow_at - @recipe_of(lender).times.wash
       hurried[lender] = @tables.roster.latest_machine_start(limit) else 0
     }
   }
+}
+
+// Tests whether a borrower has enough spares and lenders of a tool at present. Time alone can take
+// a lender away or free a spare, so it sets the alarm for when the answer could change.
+fn Planner.is_covered(
+  self,
+  edit search: Search,
+  borrower: Int,
+  count: Int,
+  edit alarm: Alarm,
+) -> Bool {
+  var first_withdrawal: Int? = none
+  on_offer = @count_offers(edit search, borrower, count, lender => {
+    first_withdrawal = earliest(first_withdrawal, @stops_lending_at(lender, borrower))
+  })
+
+  if @has_spares(borrower, search.tool, count - on_offer) {
+    alarm.ring_by(first_withdrawal)
+    return true
+  }
+
+  if @gives_way_until(borrower) is some(at) and at > @stock.now { alarm.ring_by(at) }
+  false
 }
 
 // Tests whether a dirty tray could lend once washed, but has no deadline yet that's soon enough.

@@ -18,7 +18,6 @@ import ./trace { SetbackLog, Span }
 type Planner {
   setup: Setup,
   tables: Tables,
-  slots_of: List<List<SlotId>>,  // For each tool, every slot that it belongs in.
   stock: Stock,
   spares: Spares,
   census: Census,
@@ -114,13 +113,6 @@ fn Planner.new(take setup: Setup) -> Planner {
   proved require is_grouped(setup)
   claim identical(result.setup, setup) and result.is_settled()
 
-  var slots_of = List.filled(setup.tool_names.size, List<SlotId>())
-  for tray, given in setup.trays {
-    for slot, tool in setup.recipes[given.recipe].tools {
-      slots_of[tool].push(SlotId { tray, slot })
-    }
-  }
-
   var unfilled = List.filled(setup.recipes.size, Deque<Int>())
   var lone = List.filled(setup.recipes.size, Deque<Int>())
   for booking in setup.bookings_in_turn() {
@@ -134,7 +126,6 @@ fn Planner.new(take setup: Setup) -> Planner {
   stock = Stock.new(setup)
   var planner = Planner {
     tables: Tables.new(setup),
-    slots_of,
     unfilled,
     lone,
     census: Census.new(setup),
