@@ -80,24 +80,29 @@ fn Planner.may_lend(self, lender: Int, borrower: Int) -> Bool {
     and @stock.now < (@stops_lending_at(lender, borrower) else Int.max_value())
 }
 
-// Returns when a sealed tray may no longer be opened for a borrower that's needed sooner, if ever.
+// Returns when a tray may no longer be opened for a borrower that's needed sooner, if ever. It may
+// be while there's time to process it again, or while its own operation has to wait for the
+// borrower's.
 fn Planner.stops_lending_at(self, lender: Int, borrower: Int) -> Int? {
   if @stock.trays[lender].stage == :washed { return none }
+  own = try @roles[lender].meant_for
+  max(@tables.timings[own].deadlines.wash, @blocks_theatre_until(@borrows_for(borrower), own))
+}
 
-  // Opening a tray that there's no time to process again would be sure to make it late.
-  booking = try @roles[lender].meant_for
-  wash = @tables.timings[booking].deadlines.wash
+// A booking's operation blocks a later one in its theatre, and a loan could clear the way for as
+// long as its tray could be ready by its latest start. Returns 0 if there's no such time.
+fn Planner.blocks_theatre_until(self, booking: Int, later: Int) -> Int {
+  if not @setup.share_a_theatre(later, booking) { return 0 }
+  last_chance = @tables.timings[booking].last_assembly_for_latest_start else return 0
+  last_chance + 1
+}
 
-  // But it's of no use until an operation that's ahead in its theatre has started or is cancelled.
-  ahead = @roles[borrower].meant_for else panic("a tray borrows only for a booking")
-  theatre = @setup.theatre_of(booking) else return wash
-  if @setup.theatre_of(ahead) != theatre { return wash }
-  last_chance = @tables.timings[ahead].last_assembly_for_latest_start else return wash
-  max(wash, last_chance + 1)
+fn Planner.borrows_for(self, borrower: Int) -> Int {
+  @roles[borrower].meant_for else panic("a tray borrows only for a booking")
 }
 
 fn Planner.borrow(edit self, lender: Int, borrower: Int, requests: [Request]) {
-  booking = @roles[borrower].meant_for else panic("a tray borrows only for a booking")
+  booking = @borrows_for(borrower)
   opened = @stock.trays[lender].stage != :washed
   var loans = List<Loan>()
   for request in requests {

@@ -52,7 +52,7 @@ fn Planner.issue_trays(edit self) {
     }
   }
 
-  for recipe in 0..@lone.size { @fill_lone_bookings(recipe, @turn_or_last(none)) }
+  for recipe in 0..@lone.size { @fill_lone_bookings(recipe) }
 }
 
 // Returns why an operation can't start, once the lone bookings ahead of it have had their turn.
@@ -65,7 +65,7 @@ fn Planner.holdup(edit self, operation: Int) -> Holdup? {
   var short = List<Int>()
   for i in 0..@tables.wants[operation].size {
     Want { recipe, count } = @tables.wants[operation][i]
-    @fill_lone_bookings(recipe, @setup.operations[operation].turn())
+    @fill_lone_bookings(recipe, ahead_of: operation)
     on_shelf = @tables.trays_of[recipe].count(tray => @stock.trays[tray].stage == :ready)
     if on_shelf < count { short.push(recipe) }
   }
@@ -106,14 +106,18 @@ fn Planner.start_operation(edit self, operation: Int) {
   }
 }
 
-// Fills a recipe's lone bookings that are due, and whose turn comes before `limit`.
-fn Planner.fill_lone_bookings(edit self, recipe: Int, limit: (Int, Int)) {
+// Fills a recipe's lone bookings that are due, or just those of them that are ahead of an
+// operation.
+fn Planner.fill_lone_bookings(edit self, recipe: Int, ahead_of: Int? = none) {
   proved require @is_settled()
   claim @is_settled() and @stock.now == old @stock.now
 
   while @lone[recipe].first() is some(booking)
       and @setup.bookings[booking].needed_at <= @stock.now {
-    if @setup.turn(booking) >= limit { return }
+    if ahead_of is some(operation) and @setup.turn(booking) >= @setup.operations[operation].turn() {
+      return
+    }
+
     tray = @next_tray(recipe) else return
     @issue(booking, tray)
     @lone[recipe].pop_front()

@@ -89,7 +89,11 @@ pub fn Setup.first_of(self, booking: Int) -> Int {
   @operations[@bookings[booking].operation else return booking].bookings[0]
 }
 
-pub fn Setup.theatre_of(self, booking: Int) -> Int? {
+pub fn Setup.share_a_theatre(self, booking: Int, other: Int) -> Bool {
+  @theatre_of(booking) is some(theatre) and @theatre_of(other) == theatre
+}
+
+fn Setup.theatre_of(self, booking: Int) -> Int? {
   @operations[try @bookings[booking].operation].theatre
 }
 
