@@ -16,23 +16,32 @@ import ./tables { Tables, Want }
 import ./trace { SetbackLog, Span }
 
 type Planner {
+  // These never change.
   setup: Setup,
   tables: Tables,
+
+  // The state of the room.
   stock: Stock,
   spares: Spares,
   census: Census,
   crew: Crew,
+  machines: List<MachineState>,
+  unread_tests: List<UnreadTest> = [],
+
+  // The state of the schedule.
   agenda: Agenda,
   unfilled: List<Deque<Int>>,  // For each recipe, the bookings that have no tray yet, in turn.
   lone: List<Deque<Int>>,      // For each recipe, those of them that belong to no operation.
-  roles: List<Role>,           // For each tray.
   out: Map<Int, Int> = Map(),  // The booking of each tray that's in use.
-  machines: List<MachineState>,
-  unread_tests: List<UnreadTest> = [],
+
+  // What has happened so far.
   shortages: Shortages,
-  stuck_on: List<Int?>,  // For each tray, the tool that it last couldn't get.
   setbacks: SetbackLog,
   report: Report = Report {},
+
+  // For each tray. Neither needs resetting.
+  roles: List<Role>,     // Worked out afresh before each start.
+  stuck_on: List<Int?>,  // The tool that it last couldn't get, which is only a hint.
 }
   claim every load in @report.loads { is_compatible(load, @setup) }
   claim every issue in @report.issues { is_as_booked(issue, @setup) }
