@@ -55,7 +55,7 @@ pub fn delays(setup: Setup, log: SetbackLog, issues: [Issue], outcomes: [Outcome
     setbacks = if operation is some(listed) {
       setbacks_during(windows[recipe].entries, spans_waiting_for(recipe, outcomes[listed]))
     } else {
-      windows[recipe].slide_to(needed_at, issue?.at else Int.max_value())
+      windows[recipe].slide_to(Span { start: needed_at, end: issue?.at else Int.max_value() })
     }
 
     found.push(Delay { booking, issue, setbacks, borrowings: [] })
@@ -116,13 +116,16 @@ spec fn is_late(delay: Delay, setup: Setup, issues: [Issue]) -> Bool {
 
 spec fn has_its_setbacks(delay: Delay, setup: Setup, all: [Entry], outcomes: [Outcome]) -> Bool {
   booking = setup.bookings.get(delay.booking) else return false
-  entries = of_recipe(all, setup, booking.recipe)
-  if booking.operation is some(operation) {
-    outcomes.get(operation) is some(outcome)
-      and are_during_any(delay.setbacks, entries, spans_waiting_for(booking.recipe, outcome))
-  } else {
-    are_during(delay.setbacks, entries, booking.needed_at, delay.issue?.at else Int.max_value())
-  }
+  spans = spans_of(delay, booking, outcomes) else return false
+  are_during(delay.setbacks, of_recipe(all, setup, booking.recipe), spans)
+}
+
+// When a late booking was waiting for its recipe.
+spec fn spans_of(delay: Delay, booking: Booking, outcomes: [Outcome]) -> List<Span>? {
+  end = delay.issue?.at else Int.max_value()
+  operation = booking.operation else return [Span { start: booking.needed_at, end }]
+  outcome = try outcomes.get(operation)
+  spans_waiting_for(booking.recipe, outcome)
 }
 
 spec fn of_recipe(entries: [Entry], setup: Setup, recipe: Int) -> [Entry] {

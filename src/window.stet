@@ -2,23 +2,30 @@
 
 part of trace
 
-// The minutes from `start` until just before `end`.
+// The minutes from `start` until just before `end`. A booking's wait for its recipe is a list of
+// these: one for a lone booking, and any number for a booking of a listed operation.
 pub data Span { start: Int, end: Int }
 
-// One recipe's setbacks in order of time, and those among them that overlap the latest wait. Its
-// lone bookings are filled in turn, so both ends of a wait only move forward.
+// One recipe's setbacks in order of time, and those among them that overlap the latest span.
+//
+// It finds what `setbacks_during` would, but that goes through all the setbacks for each delay,
+// which takes a long backlog quadratic time. A recipe's lone bookings are filled in turn, so both
+// ends of their spans only move forward, and a window takes in each setback once.
 type Window {
   entries: List<Entry>,
   seen: Int = 0,
-  start: Int = Int.min_value(),
-  end: Int = Int.min_value(),
+  span: Span = Span { start: Int.min_value(), end: Int.min_value() },
   current: List<Entry> = [],
 }
   claim 0 <= @seen <= @entries.size
   claim is_in_order(@entries)
-  claim every entry in @current { @entries[..@seen].has(entry) and entry.setback.at < @end }
+  claim every entry in @current {
+    @entries[..@seen].has(entry) and entry.setback.at < @span.end
+  }
   claim every entry in @entries[..@seen] {
-    @current.has(entry) or not lasts_past(entry, @start) or is_superseded(entry, @entries, @end)
+    @current.has(entry)
+      or not lasts_past(entry, @span.start)
+      or is_superseded(entry, @entries, @span.end)
   }
 
 fn Window.new(take entries: List<Entry>) -> Window {
@@ -28,28 +35,27 @@ fn Window.new(take entries: List<Entry>) -> Window {
   Window { entries }
 }
 
-// Returns the setbacks that overlap a wait.
-fn Window.slide_to(edit self, start: Int, end: Int) -> List<Setback> {
-  require start >= @start and end >= @end
+// Returns the setbacks that overlap a lone booking's wait.
+fn Window.slide_to(edit self, span: Span) -> List<Setback> {
+  require span.start >= @span.start and span.end >= @span.end
   claim @entries == old @entries
-  claim are_during(result, @entries, start, end)
+  claim are_during(result, @entries, [span])
 
-  @start = start
-  @end = end
-  while @entries.get(@seen) is some(next) and next.setback.at < end {
+  @span = span
+  while @entries.get(@seen) is some(next) and next.setback.at < span.end {
     add_latest(edit @current, next)
     @seen += 1
   }
 
-  @current.retain(entry => (entry.until else Int.max_value()) > start)
+  @current.retain(entry => entry.overlaps_any([span]))
   @current.map(entry => entry.setback)
 }
 
-// Returns the setbacks that overlap an operation's waits for a recipe. Those may have gaps and may
-// outlast a later booking's, so no window can slide to them.
+// Returns the setbacks that overlap any wait. An operation's may have gaps and may outlast a later
+// booking's, so no window can slide to it.
 fn setbacks_during(entries: [Entry], spans: [Span]) -> List<Setback> {
   proved require is_in_order(entries)
-  claim are_during_any(result, entries, spans)
+  claim are_during(result, entries, spans)
 
   var found = List<Entry>()
   for done, entry in entries {
@@ -84,7 +90,8 @@ fn Entry.overlaps_any(self, spans: [Span]) -> Bool {
   spans.any(span => @setback.at < span.end and span.start < (@until else Int.max_value()))
 }
 
-spec fn are_during_any(setbacks: [Setback], entries: [Entry], spans: [Span]) -> Bool {
+// The setbacks are those of the entries that overlap a wait, but for superseded late issues.
+spec fn are_during(setbacks: [Setback], entries: [Entry], spans: [Span]) -> Bool {
   is_none_extra = every setback in setbacks {
     any entry in entries { entry.setback == setback and is_during(entry, spans) }
   }
@@ -97,24 +104,9 @@ spec fn are_during_any(setbacks: [Setback], entries: [Entry], spans: [Span]) -> 
 }
 
 spec fn is_during(entry: Entry, spans: [Span]) -> Bool {
-  any span in spans { overlaps(entry, span.start, span.end) }
-}
-
-// The setbacks are those of the entries that overlap a wait, but for superseded late issues.
-spec fn are_during(setbacks: [Setback], entries: [Entry], start: Int, end: Int) -> Bool {
-  is_none_extra = every setback in setbacks {
-    any entry in entries { entry.setback == setback and overlaps(entry, start, end) }
+  any span in spans {
+    entry.setback.at < span.end and lasts_past(entry, span.start)
   }
-
-  is_none_extra and every entry in entries {
-    if overlaps(entry, start, end) {
-      setbacks.has(entry.setback) or is_superseded(entry, entries, end)
-    }
-  }
-}
-
-spec fn overlaps(entry: Entry, start: Int, end: Int) -> Bool {
-  entry.setback.at < end and lasts_past(entry, start)
 }
 
 spec fn lasts_past(entry: Entry, minute: Int) -> Bool {
