@@ -22,6 +22,10 @@ pub data Timing {
 pub data Want { recipe: Int, count: Int }
 
 pub fn Tables.new(setup: Setup) -> Tables {
+  claim every recipe, trays in result.trays_of {
+    every tray in trays { setup.trays.get(tray)?.recipe == recipe }
+  }
+
   roster = Roster.new(setup.stretches)
   var trays_of = List.filled(setup.recipes.size, List<Int>())
   for position, tray in setup.trays { trays_of[tray.recipe].push(position) }
