@@ -155,7 +155,7 @@ fn Planner.issue(edit self, booking: Int, tray: Int) {
 fn Planner.time_waited(self, booking: Int) -> List<Span> {
   Booking { operation, recipe, needed_at, .. } = @setup.bookings[booking]
   listed = operation else return [Span { start: needed_at, end: @stock.now }]
-  trace.spans_waiting_for(recipe, @agenda.outcomes[listed] else panic("it has started"))
+  delays.spans_waiting_for(recipe, @agenda.outcomes[listed] else panic("it has started"))
 }
 
 // Stops a booking from counting on a tray. A hopeless one has stopped already.

@@ -5,6 +5,7 @@ part issuing, roles, machines, bench, sharing, borrowing, hurrying
 import ./agenda { Agenda }
 import ./census { Census }
 import ./crew { Crew }
+import ./delays { SetbackLog, Span }
 import ./loading { Batch, Candidate, Reason }
 import ./report { Assembly, Borrowing, Holdup, Issue, Load, Outcome, Recall, Report }
 import ./room { MachineKind }
@@ -13,7 +14,6 @@ import ./shortages { Shortages }
 import ./spares { Spares }
 import ./stock { Loan, Place, SlotId, Stage, Stock }
 import ./tables { Tables, Want }
-import ./trace { SetbackLog, Span }
 
 type Planner {
   // These never change.
@@ -86,8 +86,8 @@ pub spec fn keeps_rules(report: Report, setup: Setup) -> Bool {
     and is_none_reused_early(report.issues, setup)
     and agenda.is_in_order(report.outcomes, setup.operations)
     and (every o, outcome in report.outcomes { has_all_or_none(o, outcome, report.issues, setup) })
-    and trace.are_all_late_listed(report.delays, setup, report.issues)
-    and trace.are_all_traced(report, setup)
+    and delays.are_all_late_listed(report.delays, setup, report.issues)
+    and delays.are_all_traced(report, setup)
 }
 
 // An operation never gets the wrong kind of tray, nor gets one before it's due.
@@ -236,14 +236,14 @@ fn Planner.finish(self) -> Report {
   outcomes = @agenda.finish()
   var report = Report {
     ..@report,
-    delays: trace.delays(@setup, @setbacks, @report.issues, outcomes),
+    delays: delays.find_delays(@setup, @setbacks, @report.issues, outcomes),
     outcomes,
     moves: @stock.moves,
     transfers: @stock.transfers,
     places: @stock.places,
   }
 
-  trace.add_borrowings(edit report, @setup)
+  delays.add_borrowings(edit report, @setup)
   report
 }
 

@@ -1,9 +1,9 @@
 // Notices when a tray starts to wait for a tool, which is a setback.
 
+import ./delays { SetbackLog }
 import ./report { Shortage }
 import ./spares { Spares }
 import ./stock { Origin, Stock }
-import ./trace { SetbackLog }
 
 pub type Shortages {
   unnoted: List<Unnoted>,                 // For each tray.

@@ -1,6 +1,6 @@
 // Picks out the setbacks that overlap a booking's wait.
 
-part of trace
+part of delays
 
 // The minutes from `start` until just before `end`. A booking's wait for its recipe is a list of
 // these: one for a lone booking, and any number for a booking of a listed operation.

@@ -1,7 +1,7 @@
 // Says which borrowings a delay or an outcome has to list. An operation's first booking stands for
 // all of them.
 
-part of trace
+part of delays
 
 pub spec fn are_all_traced(report: Report, setup: Setup) -> Bool {
   any held_up: List<List<Int>> { is_traced_by(held_up, report, setup) }

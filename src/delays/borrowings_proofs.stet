@@ -1,6 +1,6 @@
-// The terms and lemmas that show that blame.stet does what traced.stet says.
+// The terms and lemmas that show that borrowings.stet does what borrowings_spec.stet says.
 
-part of trace
+part of delays
 
 spec fn is_same_but_for_borrowings(report: Report, was: Report) -> Bool {
   identical(report, Report { ..was, delays: report.delays, outcomes: report.outcomes })

@@ -1,6 +1,6 @@
 // Follows a delay's setbacks back to the borrowings behind them.
 
-part of trace
+part of delays
 
 // Fills in the borrowings of each delay and outcome. A late issue passes its booking's on to the
 // delays that list it, and an operation passes its own to those that waited for it. Those may come

@@ -3,7 +3,7 @@
 // Any tray of a recipe can fill a booking, so a delay is traced through all of them. The tray that
 // finally came may be blameless, while another sits without a tool that it lent yesterday.
 
-part window, blame, traced, blame_proofs
+part delays/setbacks, delays/borrowings, delays/borrowings_spec, delays/borrowings_proofs
 
 import ./report { Borrowing, Cause, Delay, Issue, Outcome, Report, Setback, Wait }
 import ./setup { Booking, Setup }
@@ -34,7 +34,12 @@ pub fn SetbackLog.reach_shelf(edit self, at: Int, tray: Int) {
 }
 
 // Leaves each delay's borrowings for `add_borrowings`.
-pub fn delays(setup: Setup, log: SetbackLog, issues: [Issue], outcomes: [Outcome]) -> List<Delay> {
+pub fn find_delays(
+  setup: Setup,
+  log: SetbackLog,
+  issues: [Issue],
+  outcomes: [Outcome],
+) -> List<Delay> {
   claim are_all_late_listed(result, setup, issues)
   claim every delay in result { has_its_setbacks(delay, setup, log.entries, outcomes) }
 
