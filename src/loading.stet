@@ -3,7 +3,8 @@
 import ./room { Policy }
 import ./roster { Roster }
 
-// A tray that's waiting for the machine. It has no deadline if no booking needs it.
+// A tray that's waiting for the machine. It has a deadline if it works to a booking's, or if it's
+// being hurried through the washer to lend a tool.
 pub data Candidate { tray: Int, program: Int, size: Int, since: Int, deadline: Int? }
 
 // Why a machine was started.

@@ -52,7 +52,7 @@ pub type Holdup =
 pub data Setback { at: Int, tray: Int, cause: Cause }
 
 pub type Cause =
-  | lacked(Shortage)  // Someone was free to assemble it, but a missing tool had no spare.
+  | lacked(Shortage)  // Someone was free to assemble it, but a missing tool had too few spares.
   | opened(Int)       // It was sealed until this borrowing.
   | recalled(Int)     // It was sent back by this recall.
   | issued_late(Int)  // It went out late for this booking, and so came back late.

@@ -101,7 +101,7 @@ fn Planner.trays_in(self, stage: Stage) -> List<Int> {
   found
 }
 
-// Orders trays by when they're needed. One that no booking is counting on comes last.
+// Orders trays by when they're needed. One that's meant for no booking comes last.
 fn Planner.turn_of(self, tray: Int) -> (Int, Int) { @turn_or_last(@roles[tray].meant_for) }
 
 fn Planner.turn_or_last(self, booking: Int?) -> (Int, Int) {

@@ -44,8 +44,8 @@ pub data Instrument { name: Text, tool: Text, tray: Text? }
 // stretch of work.
 pub data Shift { worker: Text, start: Int, end: Int }
 
-// An operation needs one tray of a recipe, and returns it `minutes` after it's issued. If that
-// operation isn't listed, this is a lone booking, which is filled on its own.
+// Asks for one tray of a recipe, and returns it `minutes` after it's issued. If its operation isn't
+// listed, this is a lone booking, which is filled on its own.
 pub data Booking {
   operation: Text,
   recipe: Text,

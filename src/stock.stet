@@ -45,8 +45,8 @@ pub data Tray {
   stage: Stage = :dirty,
   since: Int = 0,
   load: Int? = none,          // The latest load that sterilized it, if that was during the plan.
-  minutes_out: Int = 0,       // How long its latest operation keeps it.
-  is_unopened: Bool = false,  // Whether that operation sends it back sealed.
+  minutes_out: Int = 0,       // How long its latest booking keeps it.
+  is_unopened: Bool = false,  // Whether that booking sends it back sealed.
 }
 
 pub type Stock {
@@ -272,7 +272,7 @@ pub fn Stock.issue(edit self, tray: Int, minutes: Int, is_unopened: Bool) {
   claim @trays[tray].stage == :in_use and @trays[tray].minutes_out == minutes
   claim @trays[tray].is_unopened == is_unopened
 
-  // The theater gets every tool in the recipe, and never a tray from a load that's known to be bad.
+  // The theatre gets every tool in the recipe, and never a tray from a load that's known to be bad.
   claim every s in 0..@trays[tray].tools.size {
     @trays[tray].slots[s] is :holds(i) and @instrument_tools[i] == @trays[tray].tools[s]
   }

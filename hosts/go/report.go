@@ -59,7 +59,7 @@ type Setback struct {
 // A Cause is a Lacked, an Opened, a Recalled or an IssuedLate.
 type Cause interface{ isCause() }
 
-// Lacked means that someone was free to assemble the tray, but a missing tool had no spare.
+// Lacked means that someone was free to assemble the tray, but a missing tool had too few spares.
 type Lacked struct {
 	Tool   string
 	Origin Origin
@@ -129,7 +129,7 @@ type Issue struct {
 	Load              int // The load that sterilized it, or None if it has been sterile since the plan began.
 }
 
-// None stands for an index or a time that doesn't apply.
+// None stands for an index that doesn't apply.
 const None = -1
 
 type PlaceKind string
