@@ -8,27 +8,39 @@ import (
 	"slices"
 )
 
-const year = 365 * 1440
+const (
+	month = 30         // In days.
+	year  = 365 * 1440 // In minutes.
+)
+
+// The numbers of machines that make a hospital so.
+const (
+	wellEquipped = 6
+	overloaded   = 2
+)
 
 // hospital has 1,000 trays of 60 instruments each, and 300 bookings a day. It has `machines`
 // washers, as many sterilizers, and twice as many workers on each of two shifts.
 func hospital(days, machines int) Room {
 	random := rand.New(rand.NewSource(1))
 	room := Room{
-		Programs: []Program{{"wash", 45}, {"steam", 60}, {"long steam", 75}},
+		Programs: []Program{{Name: "wash", Minutes: 45}, {Name: "steam", Minutes: 60}, {Name: "long steam", Minutes: 75}},
 		Policy:   Policy{FillPercent: 75, MaxWaitMinutes: 45, MarginMinutes: 20, MayBorrow: true},
 	}
 	for n := range machines {
 		sterilizer := fmt.Sprint("sterilizer ", n)
 		room.Machines = append(room.Machines,
-			Machine{fmt.Sprint("washer ", n), Washer, 12, []string{"wash"}},
-			Machine{sterilizer, Sterilizer, 16, []string{"steam", "long steam"}})
+			Machine{Name: fmt.Sprint("washer ", n), Kind: Washer, Capacity: 12, Programs: []string{"wash"}},
+			Machine{Name: sterilizer, Kind: Sterilizer, Capacity: 16, Programs: []string{"steam", "long steam"}})
 		for cycle := 1 + n; cycle < days*16; cycle += 50 {
-			room.FailedTests = append(room.FailedTests, FailedTest{sterilizer, cycle, 180})
+			room.FailedTests = append(room.FailedTests, FailedTest{Sterilizer: sterilizer, Cycle: cycle, ReadAfterMinutes: 180})
 		}
 	}
 	for n := range 200 {
-		recipe := Recipe{fmt.Sprint("recipe ", n), nil, 1 + n%3, "wash", 15 + n%20, room.Programs[1+n%2].Name, 40}
+		recipe := Recipe{
+			Name: fmt.Sprint("recipe ", n), Size: 1 + n%3, WashProgram: "wash", AssemblyMinutes: 15 + n%20,
+			SterilizeProgram: room.Programs[1+n%2].Name, CoolingMinutes: 40,
+		}
 		for range 60 {
 			recipe.Tools = append(recipe.Tools, fmt.Sprint("tool ", random.Intn(1+random.Intn(1500))))
 		}
@@ -36,22 +48,24 @@ func hospital(days, machines int) Room {
 	}
 	for n := range 1000 {
 		recipe, tray := room.Recipes[n%200], fmt.Sprint("tray ", n)
-		room.Trays = append(room.Trays, Tray{tray, recipe.Name, StartsSterile})
+		room.Trays = append(room.Trays, Tray{Name: tray, Recipe: recipe.Name, Condition: StartsSterile})
 		for slot, tool := range recipe.Tools {
-			room.Instruments = append(room.Instruments, Instrument{fmt.Sprint(tray, " #", slot), tool, tray})
+			room.Instruments = append(room.Instruments, Instrument{Name: fmt.Sprint(tray, " #", slot), Tool: tool, Tray: tray})
 		}
 	}
 	for day := range days {
 		morning := day*1440 + 6*60
 		for n := range 4 * machines {
 			start := morning + n%2*480
-			room.Shifts = append(room.Shifts, Shift{fmt.Sprint("worker ", n), start, start + 480})
+			room.Shifts = append(room.Shifts, Shift{Worker: fmt.Sprint("worker ", n), Start: start, End: start + 480})
 		}
 		for range 300 {
 			recipe := room.Recipes[random.Intn(200)]
-			booking := Booking{"op", recipe.Name, morning + 60 + random.Intn(600), 60 + random.Intn(180), nil, false}
+			booking := Booking{
+				Operation: "op", Recipe: recipe.Name, NeededAt: morning + 60 + random.Intn(600), Minutes: 60 + random.Intn(180),
+			}
 			if random.Intn(10) == 0 {
-				booking.Damage = []Damage{{recipe.Tools[random.Intn(60)], 7 * 1440, random.Intn(10) == 0}}
+				booking.Damage = []Damage{{Tool: recipe.Tools[random.Intn(60)], RepairMinutes: 7 * 1440, Lost: random.Intn(10) == 0}}
 			}
 			room.Bookings = append(room.Bookings, booking)
 		}
@@ -59,20 +73,37 @@ func hospital(days, machines int) Room {
 	return room
 }
 
-// listOperations gathers each `size` bookings into an operation, which may start up to `slack`
-// minutes late, and deals the operations out to the theatres, if there are any.
-func listOperations(room Room, size, theatres, slack int) Room {
+const traysPerOperation = 3
+
+// A listing says how a month's operations are listed.
+type listing struct {
+	theatres int // They're dealt out to these, if there are any.
+	slack    int // How many minutes late each may start.
+}
+
+// listedMonth gathers every booking into an operation.
+func listedMonth(machines int, list listing) Room {
+	room := hospital(month, machines)
 	for index := range room.Bookings {
-		booking := &room.Bookings[index]
-		booking.Operation = fmt.Sprint("op ", index/size)
-		booking.NeededAt = room.Bookings[index-index%size].NeededAt
-		if index%size == 0 {
-			operation := Operation{booking.Operation, booking.NeededAt + slack, "", 20}
-			if theatres > 0 {
-				operation.Theatre = fmt.Sprint("theatre ", index/size%theatres)
+		booking, number := &room.Bookings[index], index/traysPerOperation
+		booking.Operation = fmt.Sprint("op ", number)
+		booking.NeededAt = room.Bookings[number*traysPerOperation].NeededAt
+		if index%traysPerOperation == 0 {
+			operation := Operation{Name: booking.Operation, LatestStart: booking.NeededAt + list.slack, TurnoverMinutes: 20}
+			if list.theatres > 0 {
+				operation.Theatre = fmt.Sprint("theatre ", number%list.theatres)
 			}
 			room.Operations = append(room.Operations, operation)
 		}
+	}
+	return room
+}
+
+// monthWithStandbyTrays has each operation's first tray come back unopened, unless it's damaged.
+func monthWithStandbyTrays() Room {
+	room := listedMonth(wellEquipped, listing{theatres: 40, slack: 240})
+	for index := 0; index < len(room.Bookings); index += traysPerOperation {
+		room.Bookings[index].Unopened = room.Bookings[index].Damage == nil
 	}
 	return room
 }
@@ -82,23 +113,26 @@ func forceps(count int) []string { return slices.Repeat([]string{"forceps"}, cou
 // addInstruments adds spares if the tray is "".
 func addInstruments(room *Room, tray string, tools []string) {
 	for _, tool := range tools {
-		room.Instruments = append(room.Instruments, Instrument{fmt.Sprint("#", len(room.Instruments)), tool, tray})
+		room.Instruments = append(room.Instruments, Instrument{Name: fmt.Sprint("#", len(room.Instruments)), Tool: tool, Tray: tray})
 	}
 }
 
 func addTray(room *Room, recipe string, condition Condition, tools []string) {
 	name := fmt.Sprint("tray ", len(room.Trays))
-	room.Trays = append(room.Trays, Tray{name, recipe, condition})
+	room.Trays = append(room.Trays, Tray{Name: name, Recipe: recipe, Condition: condition})
 	addInstruments(room, name, tools)
 }
 
 func addRecipe(room *Room, name string, tools []string) {
-	room.Recipes = append(room.Recipes, Recipe{name, tools, 1, "wash", 15, "steam", 40})
+	room.Recipes = append(room.Recipes, Recipe{
+		Name: name, Tools: tools, Size: 1, WashProgram: "wash", AssemblyMinutes: 15,
+		SterilizeProgram: "steam", CoolingMinutes: 40,
+	})
 }
 
 // hospitalWithForceps has 12 more instruments in each tray, all of one tool.
 func hospitalWithForceps(days int) Room {
-	room := hospital(days, 6)
+	room := hospital(days, wellEquipped)
 	for i := range room.Recipes {
 		room.Recipes[i].Tools = append(forceps(12), room.Recipes[i].Tools...)
 	}
@@ -109,7 +143,7 @@ func hospitalWithForceps(days int) Room {
 }
 
 func monthWithRetiredTrays() Room {
-	room := hospitalWithForceps(30)
+	room := hospitalWithForceps(month)
 	addRecipe(&room, "old", append(forceps(6), "drill"))
 	for range 100 {
 		addTray(&room, "old", StartsWashed, nil)
@@ -118,30 +152,36 @@ func monthWithRetiredTrays() Room {
 	return room
 }
 
-// monthWithGaps draws 40 of each recipe's 60 tools from 10 common ones, leaves out some of the
-// trays' instruments, and has spares of each common tool.
-func monthWithGaps(recipes, percentMissing, spares int) Room {
+// A commonStock describes 1,000 trays that are mostly made of the same few tools.
+type commonStock struct {
+	recipes        int
+	percentMissing int // Of the trays' instruments.
+	spares         int // Of each common tool.
+}
+
+// monthWithCommonTools draws 40 of each recipe's 60 tools from 10 common ones.
+func monthWithCommonTools(stock commonStock) Room {
 	random := rand.New(rand.NewSource(2))
-	room := hospital(30, 6)
-	room.Recipes, room.Trays, room.Instruments = room.Recipes[:recipes], nil, nil
+	room := hospital(month, wellEquipped)
+	room.Recipes, room.Trays, room.Instruments = room.Recipes[:stock.recipes], nil, nil
 	for _, recipe := range room.Recipes {
 		for slot := range 40 {
 			recipe.Tools[slot] = fmt.Sprint("common ", random.Intn(10))
 		}
 	}
 	for n := range 1000 {
-		recipe, condition := room.Recipes[n%recipes], StartsSterile
-		tools := slices.DeleteFunc(slices.Clone(recipe.Tools), func(string) bool { return random.Intn(100) < percentMissing })
+		recipe, condition := room.Recipes[n%stock.recipes], StartsSterile
+		tools := slices.DeleteFunc(slices.Clone(recipe.Tools), func(string) bool { return random.Intn(100) < stock.percentMissing })
 		if len(tools) < len(recipe.Tools) {
 			condition = StartsWashed
 		}
 		addTray(&room, recipe.Name, condition, tools)
 	}
 	for n := range 10 {
-		addInstruments(&room, "", slices.Repeat([]string{fmt.Sprint("common ", n)}, spares))
+		addInstruments(&room, "", slices.Repeat([]string{fmt.Sprint("common ", n)}, stock.spares))
 	}
 	for i := range room.Bookings {
-		recipe := room.Recipes[random.Intn(recipes)]
+		recipe := room.Recipes[random.Intn(stock.recipes)]
 		room.Bookings[i].Recipe = recipe.Name
 		for k := range room.Bookings[i].Damage {
 			room.Bookings[i].Damage[k].Tool = recipe.Tools[random.Intn(60)]
@@ -151,21 +191,23 @@ func monthWithGaps(recipes, percentMissing, spares int) Room {
 }
 
 func monthWithDrillsInRepair() Room {
-	room := hospitalWithForceps(30)
+	room := hospitalWithForceps(month)
 	for n := range 5 {
 		name := fmt.Sprint("drill ", n)
 		tools := append(forceps(12), name)
 		addRecipe(&room, name, tools)
 		addTray(&room, name, StartsSterile, tools)
 		addTray(&room, name, StartsWashed, nil)
-		room.Bookings = append(room.Bookings, Booking{"", name, 500, 60, []Damage{{name, 28 * 1440, false}}, false},
-			Booking{"", name, 2000, 60, nil, false}, Booking{"", name, 3500, 60, nil, false})
+		room.Bookings = append(room.Bookings,
+			Booking{Recipe: name, NeededAt: 500, Minutes: 60, Damage: []Damage{{Tool: name, RepairMinutes: 28 * 1440}}},
+			Booking{Recipe: name, NeededAt: 2000, Minutes: 60},
+			Booking{Recipe: name, NeededAt: 3500, Minutes: 60})
 	}
 	return room
 }
 
 func monthWithEmptyTrays() Room {
-	room := hospital(30, 6)
+	room := hospital(month, wellEquipped)
 	for _, recipe := range room.Recipes[:100] {
 		addTray(&room, recipe.Name, StartsWashed, nil)
 	}
@@ -178,8 +220,8 @@ var reasonsForNoDrill = []struct {
 	apply func(room *Room)
 }{
 	{"not owned", func(room *Room) {}},
-	{"lost", func(room *Room) { sendOut(room, "drill", 60, Damage{"drill", 0, true}) }},
-	{"in repair", func(room *Room) { sendOut(room, "drill", 60, Damage{"drill", year, false}) }},
+	{"lost", func(room *Room) { sendOut(room, "drill", 60, Damage{Tool: "drill", Lost: true}) }},
+	{"in repair", func(room *Room) { sendOut(room, "drill", 60, Damage{Tool: "drill", RepairMinutes: year}) }},
 	{"in use", func(room *Room) { sendOut(room, "drill", year) }},
 	{"in a tray that's needed sooner", func(room *Room) { addStuckTray(room, []string{"drill"}) }},
 	{"left for a tray that's needed sooner", func(room *Room) {
@@ -192,7 +234,7 @@ var reasonsForNoDrill = []struct {
 func sendOut(room *Room, tool string, minutes int, damage ...Damage) {
 	addRecipe(room, tool, []string{tool})
 	addTray(room, tool, StartsSterile, []string{tool})
-	room.Bookings = append(room.Bookings, Booking{"", tool, 0, minutes, damage, false})
+	room.Bookings = append(room.Bookings, Booking{Recipe: tool, NeededAt: 0, Minutes: minutes, Damage: damage})
 }
 
 // addStuckTray adds a tray that's needed at 0, and calls for a drill and for a bit that's in use.
@@ -200,7 +242,7 @@ func addStuckTray(room *Room, holds []string) {
 	sendOut(room, "bit", year)
 	addRecipe(room, "stuck", []string{"drill", "bit"})
 	addTray(room, "stuck", StartsWashed, holds)
-	room.Bookings = append(room.Bookings, Booking{"", "stuck", 0, 60, nil, false})
+	room.Bookings = append(room.Bookings, Booking{Recipe: "stuck", NeededAt: 0, Minutes: 60})
 }
 
 // An extraStock describes 100 washed trays, each of which lacks a drill.
@@ -228,7 +270,7 @@ func (extra extraStock) addTo(room *Room) {
 		name := fmt.Sprint("extra ", n%extra.recipes)
 		addTray(room, name, StartsWashed, room.Recipes[n%extra.recipes].Tools[extra.lacks:])
 		if extra.neededAt > 0 {
-			room.Bookings = append(room.Bookings, Booking{"", name, extra.neededAt + n, 60, nil, false})
+			room.Bookings = append(room.Bookings, Booking{Recipe: name, NeededAt: extra.neededAt + n, Minutes: 60})
 		}
 	}
 	if extra.listedFirst {

@@ -6,15 +6,22 @@ import (
 	"time"
 )
 
+func planAndAudit(t *testing.T, room Room) *Report {
+	t.Helper()
+	started := time.Now()
+	report := mustPlan(t, room)
+	t.Logf("%v for %d issues, %d delays and %d borrowings",
+		time.Since(started), len(report.Issues), len(report.Delays), len(report.Borrowings))
+	auditReport(t, room, report)
+	return report
+}
+
 func TestAMonthAtALargeHospital(t *testing.T) {
-	for name, machines := range map[string]int{"well equipped": 6, "overloaded": 2} {
+	for name, machines := range map[string]int{"well equipped": wellEquipped, "overloaded": overloaded} {
 		t.Run(name, func(t *testing.T) {
 			t.Parallel()
-			room := hospital(30, machines)
-			started := time.Now()
-			report := mustPlan(t, room)
-			t.Logf("%v for %d issues, %d delays and %d borrowings",
-				time.Since(started), len(report.Issues), len(report.Delays), len(report.Borrowings))
+			room := hospital(month, machines)
+			report := planAndAudit(t, room)
 
 			onTime := 0
 			for _, issue := range report.Issues {
@@ -23,46 +30,31 @@ func TestAMonthAtALargeHospital(t *testing.T) {
 				}
 			}
 			expectEqual(t, onTime+len(report.Delays), len(room.Bookings))
-			expectEqual(t, len(report.Delays) > len(room.Bookings)/10, name == "overloaded")
-			auditReport(t, room, report)
+			expectEqual(t, len(report.Delays) > len(room.Bookings)/10, machines == overloaded)
 		})
 	}
 }
 
 func TestAMonthWithEveryOperationListed(t *testing.T) {
-	for name, c := range map[string]struct{ machines, size, theatres, slack int }{
-		"well equipped":             {6, 3, 40, 240},
-		"too few theatres":          {6, 3, 8, year},
-		"overloaded, no cancelling": {2, 3, 0, year},
+	for name, room := range map[string]Room{
+		"well equipped":             listedMonth(wellEquipped, listing{theatres: 40, slack: 240}),
+		"too few theatres":          listedMonth(wellEquipped, listing{theatres: 8, slack: year}),
+		"overloaded, no cancelling": listedMonth(overloaded, listing{slack: year}),
 	} {
 		t.Run(name, func(t *testing.T) {
 			t.Parallel()
-			room := listOperations(hospital(30, c.machines), c.size, c.theatres, c.slack)
-			started := time.Now()
-			report := mustPlan(t, room)
-			t.Logf("%v for %d issues, %d delays and %d borrowings",
-				time.Since(started), len(report.Issues), len(report.Delays), len(report.Borrowings))
-			expectEqual(t, len(report.Issues) > len(room.Bookings)/2, true)
-			auditReport(t, room, report)
+			expectEqual(t, len(planAndAudit(t, room).Issues) > len(room.Bookings)/2, true)
 		})
 	}
 }
 
 func TestAMonthWithATrayOnStandbyForEachOperation(t *testing.T) {
-	room := listOperations(hospital(30, 6), 3, 40, 240)
-	for index := 0; index < len(room.Bookings); index += 3 {
-		room.Bookings[index].Unopened = room.Bookings[index].Damage == nil
-	}
-	started := time.Now()
-	report := mustPlan(t, room)
-	t.Logf("%v for %d issues, %d delays and %d borrowings",
-		time.Since(started), len(report.Issues), len(report.Delays), len(report.Borrowings))
-	expectEqual(t, len(report.Issues) > len(room.Bookings)/2, true)
-	auditReport(t, room, report)
+	room := monthWithStandbyTrays()
+	expectEqual(t, len(planAndAudit(t, room).Issues) > len(room.Bookings)/2, true)
 }
 
 func TestAMonthWithItsRosterInShortRows(t *testing.T) {
-	room := hospital(30, 6)
+	room := hospital(month, wellEquipped)
 	whole := mustPlan(t, room)
 
 	// Every assembly is longer than these rows.
@@ -70,7 +62,7 @@ func TestAMonthWithItsRosterInShortRows(t *testing.T) {
 	room.Shifts = nil
 	for _, shift := range shifts {
 		for start := shift.Start; start < shift.End; start += 10 {
-			room.Shifts = append(room.Shifts, Shift{shift.Worker, start, start + 10})
+			room.Shifts = append(room.Shifts, Shift{Worker: shift.Worker, Start: start, End: start + 10})
 		}
 	}
 	for i, job := range whole.Assemblies {

@@ -47,29 +47,29 @@ func (plain *yardstick) expectWithin(t *testing.T, times float64, room Room) {
 }
 
 func TestRetiredTraysAndAFewSparesAddLittleTime(t *testing.T) {
-	plain := yardstick{room: hospitalWithForceps(30)}
+	plain := yardstick{room: hospitalWithForceps(month)}
 	plain.expectWithin(t, 3, monthWithRetiredTrays())
 }
 
 // These have no exact target, but should take seconds.
 func TestAMonthWithMostOfItsTraysIncompleteTakesSeconds(t *testing.T) {
-	plain := yardstick{room: hospital(30, 6)}
-	plain.expectWithin(t, 10, monthWithGaps(40, 10, 600))
+	plain := yardstick{room: hospital(month, wellEquipped)}
+	plain.expectWithin(t, 10, monthWithCommonTools(commonStock{recipes: 40, percentMissing: 10, spares: 600}))
 
-	room := monthWithGaps(200, 5, 400)
+	room := monthWithCommonTools(commonStock{recipes: 200, percentMissing: 5, spares: 400})
 	room.Policy.MayBorrow = false
 	plain.expectWithin(t, 10, room)
 }
 
 func TestDrillsInRepairAddLittleTime(t *testing.T) {
-	plain := yardstick{room: hospitalWithForceps(30)}
+	plain := yardstick{room: hospitalWithForceps(month)}
 	plain.expectWithin(t, 3, monthWithDrillsInRepair())
 }
 
 func TestEmptyTraysAddLittleTime(t *testing.T) {
 	for _, mayBorrow := range []bool{true, false} {
 		t.Run(fmt.Sprint("borrowing ", mayBorrow), func(t *testing.T) {
-			plain, room := yardstick{room: hospital(30, 6)}, monthWithEmptyTrays()
+			plain, room := yardstick{room: hospital(month, wellEquipped)}, monthWithEmptyTrays()
 			plain.room.Policy.MayBorrow, room.Policy.MayBorrow = mayBorrow, mayBorrow
 			plain.expectWithin(t, 3, room)
 		})
@@ -88,7 +88,10 @@ func TestIncompleteTraysAddLittleTimeWhateverKeepsThemSo(t *testing.T) {
 			for _, extra := range []extraStock{
 				{recipes: 100, lacks: 72, neededAt: 500, listedFirst: true},
 				{recipes: 100, lacks: 72, neededAt: days * 1440, spares: 20},
-				{draw(1, 10, 100), draw(0, 6, 72), draw(0, 500, days*1440), draw(0, 20), draw(0, 1) == 1},
+				{
+					recipes: draw(1, 10, 100), lacks: draw(0, 6, 72), neededAt: draw(0, 500, days*1440),
+					spares: draw(0, 20), listedFirst: draw(0, 1) == 1,
+				},
 			} {
 				t.Run(fmt.Sprintf("%s, borrowing %v, %+v", reason.name, mayBorrow, extra), func(t *testing.T) {
 					room := hospitalWithForceps(days)
@@ -105,7 +108,8 @@ func TestIncompleteTraysAddLittleTimeWhateverKeepsThemSo(t *testing.T) {
 // The extra trays come first among the holders of each common tool, but are mostly needed too soon
 // to lend to one another.
 func TestHalfEmptyTraysAddLittleTimeWhereMostToolsAreCommon(t *testing.T) {
-	plain, room := yardstick{room: monthWithGaps(200, 0, 0)}, monthWithGaps(200, 0, 0)
+	complete := commonStock{recipes: 200}
+	plain, room := yardstick{room: monthWithCommonTools(complete)}, monthWithCommonTools(complete)
 	extraStock{recipes: 40, lacks: 20, neededAt: 500, listedFirst: true}.addTo(&room)
 	sendOut(&room, "drill", year)
 	plain.expectWithin(t, 3, room)
