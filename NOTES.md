@@ -111,5 +111,5 @@ README.md explains the words that are used here, and gives the broad rules by wh
 - Each booking of a late or cancelled operation has a delay. A cancelled one has the setbacks of the
   whole of its last minute, even a late issue to the next in its theatre.
 - A delay leaves out a tray's late issue only if it has a later one of that tray whose own delay
-  leads to it. With no listed operations, that leaves only the latest. A later one doesn't lead there
-  if its operation waited only for something else.
+  leads to it. With no listed operations, that leaves only the latest. A later one doesn't lead
+  there if its operation waited only for something else.

@@ -1,14 +1,17 @@
 # Trays Through the Sterilizer
 
-A library, called from Go, that circulates surgical instrument trays through washing, assembly and
-sterilizing. You give it recipes, trays, machines, shifts and a schedule. It forms compatible loads,
-decides whether to start a partly empty machine, borrows missing tools and recalls loads that fail a
-test. An operation that you list waits for all its trays and for its theatre, or is cancelled. It
-returns the late trays and operations, each traced through the borrowings behind it, and every event
-for your charts.
+A hospital's supply room has to wash, assemble, sterilize and cool each used tray of surgical
+instruments before the next operation needs it. This library, which you call from Go, plans that
+work. It shows how borrowing one missing tool today can leave several trays incomplete tomorrow.
 
-## Run it
-It needs Go 1.24 and a C compiler.
+You give it trays, machines, shifts and a schedule. It forms compatible loads, decides whether to
+start a partly empty machine, borrows missing tools and recalls loads that fail a test. It returns
+the late trays and operations, each traced through the borrowings behind it, and every event for
+your charts.
+
+## Run the sample
+You need Stet, Go 1.24 and a C compiler. From the top of the project, build the library and run the
+sample planner:
 ```sh
 stet release --lib c trays.stet -o hosts/go/lib
 cd hosts/go
@@ -34,8 +37,29 @@ hip C was cancelled Tue 12:30
     Tue 07:45  shoulder tray 1 took bone clamp #8 from hip tray 1, as its own was lent to hip tray 1
 ```
 
-## Call it
-In your own module, run `go mod edit -require trays@v0.0.0 -replace trays=PATH/hosts/go`.
+## Words
+- A **recipe** lists the tools that a kind of tray holds, and how it's processed. An **instrument**
+  is one physical copy of a tool, and is a **spare** if it's in no tray and ready for use.
+- A **booking** asks for one tray of a recipe at a given time. The tray is **issued** when it leaves
+  the shelf for that booking.
+- A **listed operation** is one that you put in `Room.Operations`. Its bookings are those labelled
+  with exactly its name, and they get their trays together. Any other booking is a **lone** one,
+  and is filled on its own.
+- A booking **counts on** the tray that the planner expects to fill it. That can change as the plan
+  goes on.
+- A tray is **sealed** from when it's packed until it's opened. Opening it, even to lend one tool,
+  sends it back to be washed. One that was only on standby comes back from the theatre **unopened**.
+- A **delay** is a booking that got its tray late, or never. A **setback** is something that kept a
+  tray off the shelf: a missing tool, being opened to lend, a recall, or going out late.
+
+## Call it from Go
+Build the library as above. Then make a module of your own in a new folder, where PATH stands for
+this project's folder:
+```sh
+go mod init example
+go mod edit -require trays@v0.0.0 -replace trays=PATH/hosts/go
+```
+Save this as main.go. It books a dirty tray, which needs 100 minutes of processing, for minute 90.
 ```go
 package main
 
@@ -71,25 +95,77 @@ func main() {
 		booking := room.Bookings[delay.Booking]
 		if delay.Issue == nil {
 			fmt.Println(booking.Operation, "never got a tray")
-		} else { // This prints "hip A waited 10 minutes".
+		} else {
 			fmt.Println(booking.Operation, "waited", delay.Issue.At-booking.NeededAt, "minutes")
 		}
 	}
 }
 ```
-That booking is filled on its own. To have all the bookings labelled "hip A" go out together, list
-the operation. `report.Outcomes` then says when it started or was cancelled, what it waited for, and
-the borrowings behind that.
+`go run .` then prints:
+```text
+hip A waited 10 minutes
+```
+That's a lone booking. To have all the bookings labelled "hip A" go out together, list the
+operation. `report.Outcomes` then says when it started or was cancelled, what it waited for, and the
+borrowings behind that.
 ```go
 room.Operations = []trays.Operation{{Name: "hip A", LatestStart: 240, Theatre: "1", TurnoverMinutes: 20}}
 ```
-Mark a booking, lone or of a listed operation, if its tray is only on standby and comes back
-unopened. Such a booking can't have `Damage`.
+Mark any booking whose tray comes back unopened. Such a booking can't have `Damage`.
 ```go
 room.Bookings[0].Unopened = true
 ```
 Times are minutes from the start of the plan. hosts/go/room.go and hosts/go/report.go describe each
 field.
+
+## How it decides
+The planner knows the schedule and the shifts. It doesn't know of damage or a failed test before it
+happens, nor that a tray is unopened before it comes back.
+- **Deadlines.** Each booking counts on one tray, and on a complete one if it can. Working back from
+  it through the shifts gives that tray a deadline for each step, with `MarginMinutes` allowed for
+  queuing. The earliest deadline goes first.
+- **Loads.** A machine starts when its load reaches `FillPercent`, when a tray reaches its deadline,
+  or when one has waited `MaxWaitMinutes`.
+- **Borrowing.** An incomplete tray takes spares, apart from those that a tray needed sooner lacks.
+  At its deadline for assembly it takes any spare, or, with `MayBorrow`, borrows from the tray
+  that's needed last. A borrowed instrument stays in its new tray, and a repaired one comes back as
+  a spare.
+- **Operations.** A listed operation starts in the first minute that it's due, its theatre is free
+  for it and all its trays are on the shelf. It holds none of them until then. If it can't start by
+  its latest start, it's cancelled in that minute.
+- **Unopened trays.** An unopened tray stays out for its booked time, and then goes straight to the
+  shelf, unless its load has failed a test.
+- **Traces.** A delay lists the setbacks of every tray of its recipe while it waited for one, and
+  follows each borrowing back to the first missing tool. An operation has the borrowings of all its
+  bookings and of each operation that it waited for, and each of its delays lists them all.
+
+NOTES.md has the finer rules, such as when a sealed tray may be opened, when a dirty tray is washed
+early so that it can lend, and when an incomplete tray stands in for a complete one that's late.
+
+## Limits
+These are rules of thumb, and don't search for the best plan.
+- A load doesn't wait for a more urgent tray that's on its way, so a tray that nobody has booked can
+  take the sterilizer for hours. Machines are tried in the order listed, so a tray can be late while
+  a machine stands idle.
+- An operation that can never start still borrows, and isn't cancelled before its latest start.
+- A sealed tray can lend to an operation that's ahead of its own in the same theatre, but operations
+  can still hold each other up across theatres.
+- A sealed tray may be opened for a booking though a complete tray will be back from the theatre in
+  time.
+- A lender that's on its way through the sterilizer, or is dirty while the borrower is too, can cost
+  the borrower a night. A dirty lender may also be washed early for nothing, if the borrower lacks
+  another tool that it can't get.
+- A mistyped label takes a booking out of its operation, with no warning.
+
+A trace can say more or less than you might expect.
+- It doesn't say that the booking would have been on time without the borrowings that it lists, and
+  it doesn't blame a borrowing for only lengthening a queue.
+- A recall can hide the borrowing that put the tray in that load, if the tray had reached the shelf
+  by then.
+- It doesn't stop at a cancellation. A cancelled operation has all the borrowings of an operation
+  that it waited for, even later ones.
+- Of a tray's late issues, a delay lists the latest, and any earlier one that a later one doesn't
+  lead to.
 
 The time grows with the trays times the bookings. These are from one machine, and a slower one may
 take twice as long:
@@ -104,44 +180,9 @@ take twice as long:
 | With 3 to 10% of its instruments missing, and hundreds of spares | 1.3 to 1.9 |
 | Four times that hospital | 10 |
 
-## How it decides
-- **Deadlines.** Each booking counts on one tray, and on a complete one if it can. Working back from
-  it through the shifts gives that tray a deadline for each step, with `MarginMinutes` allowed for
-  queuing. The earliest goes first.
-- **Loads.** A machine starts when its load reaches `FillPercent`, when a tray reaches its deadline,
-  or when one has waited `MaxWaitMinutes`.
-- **Borrowing.** An incomplete tray takes spares, apart from those that a tray needed sooner lacks.
-  At its deadline for assembly it takes any spare, or borrows from the tray that's needed last.
-- **Lending within a theatre.** A sealed tray isn't opened once its own deadline for washing has
-  come, unless its operation comes after the borrower's in the same theatre. Then it lends while the
-  borrower could still be ready by its operation's latest start, given the shifts, with no queue and
-  no margin. Operations can still hold each other up across theatres.
-- **Repairs.** While repairs leave too few instruments to make a recipe even once, its trays lend as
-  if they had no bookings. Its bookings keep their turns, and are filled once they can be.
-- **Dirty lenders.** With borrowing on, if a washed tray with a booking lacks a tool, and has no
-  spare or lender for it at present, a dirty tray that could lend it has to be out of the washer by
-  the borrower's deadline for assembly. A lender that's on its way through the sterilizer, or is
-  dirty while the borrower is too, can still cost a night.
-- **Stand-ins.** With borrowing on, if a booking's complete tray has yet to be washed and can't be
-  in time, a washed, incomplete one takes spares and borrows for that booking.
-- **Operations.** A listed operation starts once it's due, its theatre is free for it and all its
-  trays are on the shelf, and holds none of them until then. It's cancelled at its latest start.
-- **Standby trays.** An unopened tray stays out for its booked time, and then goes straight to the
-  shelf. The planner doesn't know until it comes back. It hasn't been used, so a failed test recalls
-  it, on its return if it's out at the time, and doesn't name its booking.
-- **Traces.** A delay lists what kept any tray of its recipe off the shelf while it waited for one,
-  and follows each borrowing back to the first missing tool. An operation has the borrowings of all
-  its bookings, and of each operation that it waited for. A trace doesn't say that the booking would
-  have been on time without them, or blame a borrowing for only lengthening a queue. Nor does it
-  stop at a cancellation: a cancelled operation has all the borrowings of an operation that it
-  waited for, even later ones. Of a tray's late issues, a delay lists the latest, and any earlier
-  one that a later one doesn't lead to.
-
-These are rules of thumb, and don't search for the best plan. NOTES.md has the finer rules.
-
 ## What's proved
 The proofs hold for every room, whenever `plan` returns a report. They don't cover the Go package,
-which is only tested. The rules' numbers are those in NOTES.md.
+which is only tested. The rules' numbers are those in NOTES.md. `stet prove` checks the proofs.
 
 **The room.** The planner works from the room that you gave: its programs' times, its machines, each
 recipe's tools, size, programs and times, each tray's condition and instruments, each booking's
@@ -188,8 +229,7 @@ program, and their sizes add up to no more than the machine's capacity.
 That an operation starts as soon as it can, and so isn't cancelled needlessly, is only tested. So is
 what it's said to have waited for.
 
-**Delays** (rule 6). A setback is something that kept a tray off the shelf: a missing tool,
-being opened to lend, a recall, or going out late.
+**Delays** (rule 6).
 - Each issue gives a booking a tray of the recipe that it asked for, and isn't early.
 - Each booking has an issue in the minute that it's due, or else exactly one delay.
 - Of the setbacks that the planner noted for its recipe's trays, a delay lists those that overlap
@@ -203,38 +243,24 @@ So a trace is only as good as what the planner noted, and that's only tested: wh
 were, when each ended, and why each borrower lacked its tool. So is the rule that leaving out an
 earlier late issue loses no borrowing.
 
-**Checked on every call:** that the planner asks for no step out of turn, such as assembling an
-incomplete tray or starting an operation whose theatre isn't free, that every listed operation has
-started or been cancelled by the end, and that it hands over its setbacks, issues and borrowings in
-the order that tracing relies on. If it didn't, `Plan` would return an error.
+**Checks on every call.** Three more things aren't proved, but `Plan` returns an error if one fails.
+The planner asks for no step out of turn, such as assembling an incomplete tray or starting an
+operation whose theatre isn't free. Every listed operation has started or been cancelled by the end.
+The setbacks, issues and borrowings are in the order that tracing relies on.
 
-**Also only tested:** that a good room is accepted; that planning ends without an error; that a
-booking is filled when it can be, and only once; which tool a booking damages; that a machine runs
-one load at a time; and deadlines, staffing, and the choice of loads, spares, stand-ins and lenders,
-including rules 7, 8, 12 and 13.
+## What's only tested
+Besides what's named above, these are tested and not proved:
+- A good room is accepted, and planning ends without an error (rule 12).
+- A booking is filled when it can be, and only once, and it damages the tool that you named.
+- A machine runs one load at a time, and work is done only within the shifts, however they're cut
+  into rows (rule 7).
+- Deadlines are worked out, and loads, spares, stand-ins and lenders are chosen, as this page and
+  NOTES.md say (including rules 8 and 13).
+- A hundred incomplete trays, of many kinds, make a large hospital take at most three times as long
+  to plan.
 
-Besides examples, the reports of over 8,000 random rooms are audited, and 500 of those rooms have
-numbers at their upper limits. The audit (tests/audit/) checks rules 1 to 6, replays every
-instrument's transfers against the bookings' damage, and works out each tray's moves and each
-delay's trace again. It also works out each tray's deadlines, and from those which tray is assembled
-next, which spares it takes, whether it may borrow and from which trays (rules 8 and 13), which were
-passed over for lack of a tool, which are hurried to lend, and which go into each load. Another
-1,000 rooms are planned with their shifts cut into short rows (rule 7).
-
-The same audit runs on 3,300 rooms that list operations. There it also checks rules 9 and 10, and
-decides again, minute by minute, who starts, who waits and for what, and who is cancelled. It
-also runs on 4,300 rooms where trays come back unopened, and checks rule 11. Other random
-rooms check that marking a booking unopened changes no move before its tray comes back.
-
-Random rooms with no queues or borrowing check that waiting for a full load makes no booking late,
-and that a tray which is needed much later costs no booking its tray. With one booking and no
-queues, they check that one more dirty tray doesn't make it late.
-
-Other random rooms check that a theatre with time to spare gets through its list, that no tool is
-passed back and forth while operations wait (rule 12), that with no spares or queues a long repair
-serves the other bookings just as a loss does, and that holding the wash of its only lender, if
-that's incomplete, doesn't delay a borrower.
-
-A Go test checks that the records of a large hospital's month agree with each other, with and
-without every operation listed, and with trays on standby. Others check that 100 incomplete trays,
-of many kinds, make it take at most three times as long.
+`stet test --scripts` runs the tests. Along with worked examples, they audit the reports of over
+15,000 random rooms, some with numbers at their upper limits. The audit, in tests/audit/, shares no
+logic with the planner, and works out the deadlines, the choices of trays and the traces again from
+the rules. Other tests plan a room twice with one thing changed, and compare the plans. The Go tests
+check that the records of a large hospital's month agree with each other.
