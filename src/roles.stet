@@ -24,11 +24,11 @@ fn Planner.assign_roles(edit self, edit alarm: Alarm) {
 
     // Any short tray may be the next to be completed, so each is as urgent as the first.
     first_short = ranked.find_where(each => each.is_short) else ranked.size
+    short_pace: Int? = @unfilled[recipe].get(first_short)
     for rank, each in ranked {
-      @roles[each.tray] = Role {
-        meant_for: @unfilled[recipe].get(rank),
-        paced_by: @unfilled[recipe].get(if each.is_short { first_short } else { rank }),
-      }
+      meant_for: Int? = @unfilled[recipe].get(rank)
+      paced_by = if each.is_short { short_pace } else { meant_for }
+      @roles[each.tray] = Role { meant_for, paced_by }
     }
 
     if @setup.policy.may_borrow {

@@ -44,11 +44,13 @@ pub fn Shortages.pass_over(edit self, position: Int, stock: Stock, spares: Spare
 
 // Logs the minute's shortages. A tray that was passed over and then found a lender hasn't waited.
 pub fn Shortages.end_minute(edit self, stock: Stock, tool_names: [Text], edit log: SetbackLog) {
-  for missing in replace(edit @passed_over, Set()) {
+  for missing in @passed_over {
     MissingTool { tray, tool, origin } = missing
     if stock.trays[tray].stage != :washed { continue }
     log.note(stock.now, tray, :lacked(Shortage { tool: tool_names[tool], origin }))
   }
+
+  @passed_over.clear()
 }
 
 fn all_that_it_lacks(tray: Int, stock: Stock) -> Unnoted {
